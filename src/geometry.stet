@@ -1,0 +1,42 @@
+// Points, sizes and upright boxes in the plane.
+import vectors { Vec2 }
+
+pub type Point = Vec2<F64>
+
+pub data Dimensions { width: F64, height: F64 }
+
+pub fn point(x: F64, y: F64) -> Point { Point { x, y } }
+
+// Unlike `length`, this doesn't overflow or underflow on the way to its answer.
+pub fn distance_between(a: Point, b: Point) -> F64 { (b.x - a.x).hypot(b.y - a.y) }
+
+// Returns the unit vector that's this many degrees counterclockwise from the x axis. Quarter turns
+// are exact, so that an upright or a sideways page lines up with the axes.
+pub fn direction_of(degrees: F64) -> Point {
+  turn = degrees.floor_mod(360.0)
+  if turn == 90.0 { return point(0.0, 1.0) }
+  if turn == 180.0 { return point(-1.0, 0.0) }
+  if turn == 270.0 { return point(0.0, -1.0) }
+  point(turn.to_radians().cos(), turn.to_radians().sin())
+}
+
+// Measures a vector along the unit vector `axis`, and across it to the left.
+pub fn onto_axis(vector: Point, axis: Point) -> Point {
+  point(axis.dot(vector), axis.cross(vector))
+}
+
+// An upright box, including its edges.
+pub data Bounds { low: Point, high: Point }
+
+pub fn Bounds.at(spot: Point) -> Bounds { Bounds { low: spot, high: spot } }
+
+pub fn Bounds.including(self, spot: Point) -> Bounds {
+  Bounds { low: @low.min(spot), high: @high.max(spot) }
+}
+
+pub fn Bounds.center(self) -> Point { (@low + @high) / 2.0 }
+
+pub fn Bounds.span(self) -> Point { @high - @low }
+
+// Whether the box is no wider than `room.x` and no taller than `room.y`.
+pub fn Bounds.fits(self, room: Point) -> Bool { @span().x <= room.x and @span().y <= room.y }

@@ -1,0 +1,18 @@
+test "quarter turns are exact, however they're written" {
+  expect direction_of(each(0.0, 360.0, -720.0)) == point(1.0, 0.0)
+  expect direction_of(each(90.0, -270.0)) == point(0.0, 1.0)
+  expect direction_of(each(180.0, -180.0)) == point(-1.0, 0.0)
+  expect direction_of(each(270.0, -90.0)) == point(0.0, -1.0)
+}
+
+test "other turns go counterclockwise" {
+  expect distance_between(direction_of(30.0), point(0.75.sqrt(), 0.5)) < 1e-15
+}
+
+test "a box grows to include each point" {
+  box = Bounds.at(point(1.0, 1.0)).including(point(5.0, -1.0)).including(point(2.0, 0.0))
+  expect box == Bounds { low: point(1.0, -1.0), high: point(5.0, 1.0) }
+  expect box.center() == point(3.0, 0.0)
+  expect box.fits(point(4.0, 2.0))
+  expect not box.fits(point(3.9, 2.0)) and not box.fits(point(4.0, 1.9))
+}
