@@ -1,0 +1,64 @@
+// A path whose places are named by their distance from its start.
+import ./geometry { Bounds, Point, distance_between, point }
+
+// The distances start at 0 and rise strictly, so every segment has a direction.
+pub type Route { pub readonly points: List<Point>, pub readonly distances: List<F64> }
+  where points.size >= 1 and distances.size == points.size
+
+// The part of a route between two distances from its start.
+pub data Stretch { start: F64, end: F64 }
+
+// Leaves out each point that adds no length, such as a repeat.
+pub fn Route.new(path: [Point]) -> Route {
+  require not path.is_empty()
+
+  var points: List<Point> = [path[0]], distances: List<F64> = [0.0]
+  for spot in path[1..] {
+    so_far = distances[distances.size - 1]
+    distance = so_far + distance_between(points[points.size - 1], spot)
+    if distance > so_far {
+      points.push(spot)
+      distances.push(distance)
+    }
+  }
+
+  Route { points, distances }
+}
+
+pub fn Route.length(self) -> F64 { @distances[@distances.size - 1] }
+
+// Returns the route as it's seen from its end. The distances are mirrored and not measured again,
+// since a second sum would drift from the first.
+pub fn Route.reversed(self) -> Route {
+  var points = List<Point>(), distances = List<F64>()
+  for index, spot in reverse @points {
+    distance = @length() - @distances[index]
+    if distances.last() == distance { continue }
+    points.push(spot)
+    distances.push(distance)
+  }
+
+  Route { points, distances }
+}
+
+// Returns the index of the first point beyond a distance, or the count of points if there's none.
+pub fn Route.index_after(self, distance: F64) -> Int {
+  @distances.partition_point(passed => passed <= distance)
+}
+
+// A distance that's off either end gives that end.
+pub fn Route.point_at(self, distance: F64) -> Point {
+  next = @index_after(distance)
+  if next == 0 { return @points[0] }
+  if next == @points.size { return @points[next - 1] }
+  fraction = (distance - @distances[next - 1]) / (@distances[next] - @distances[next - 1])
+  @points[next - 1] + (@points[next] - @points[next - 1]) * fraction
+}
+
+// Returns the points that a stretch runs straight between, including its two ends.
+pub fn Route.points_of(self, stretch: Stretch) -> List<Point> {
+  var points: List<Point> = [@point_at(stretch.start)]
+  points.extend(@points[@index_after(stretch.start)..@index_after(stretch.end)])
+  points.push(@point_at(stretch.end))
+  points
+}
