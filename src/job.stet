@@ -1,0 +1,33 @@
+// A request that has been checked, with what every later step needs to know about it.
+import ./geometry { Point }
+import ./options { Options, Problem, check_input, room_of }
+import ./route { Route }
+
+// A place goes through several roundings, so this is a dozen or more steps of a float.
+const relative_grain = 4e-15
+
+pub type Job {
+  pub readonly route: Route,
+  pub readonly options: Options,
+  // The page less its margins, in ground units.
+  pub readonly room: Point,
+  // The most that rounding can move a place on the route by, in ground units.
+  pub readonly grain: F64,
+}
+
+pub fn Job.new(path: [Point], options: Options) -> Job fails Problem {
+  check_input(path, options)
+  route = Route.new(path)
+  room = room_of(options)
+  var largest = max(route.length(), max(options.page.width, options.page.height) * options.scale)
+  for spot in path { largest = max(largest, spot.max_abs_component()) }
+  job = Job { route, options, room, grain: largest * relative_grain }
+
+  // Beyond these, a sum could overflow, or rounding could take a visible part of the margin.
+  is_in_range = [largest, options.page.width, options.page.height].all(n => 1e-150 < n < 1e150)
+  if not (is_in_range and job.tolerance() <= min(room.x, room.y) * 1e-6) { fail :beyond_precision }
+  job
+}
+
+// Returns the most that the finished pages may be off by, in ground units.
+pub fn Job.tolerance(self) -> F64 { @grain * 8.0 }

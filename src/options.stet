@@ -1,0 +1,89 @@
+// What a caller asks for, and why it may be refused.
+import ./geometry { Dimensions, Point, point }
+
+// Lengths on the page are in paper units, such as millimeters. Lengths along the path are in ground
+// units, which are the path's own.
+pub data Options {
+  // Ground units for each paper unit. For 1:25,000, with meters and millimeters, it's 25.
+  scale: F64,
+  // The area that's printed, in paper units.
+  page: Dimensions,
+  // The least space between the line and the page's edge, in paper units.
+  margin: F64 = 0.0,
+  // The least length of path that a page shares with the next, in ground units.
+  overlap: F64 = 0.0,
+  // The turns that a page may take, in degrees counterclockwise, with the most wanted first.
+  rotations: List<F64> = [0.0],
+  // Set this if the input isn't trusted, since two points can ask for millions of pages.
+  max_pages: Int? = none,
+}
+
+pub type Problem =
+  | empty_path
+  // This has the point's index in the path.
+  | bad_point(Int)
+  | bad_scale
+  | bad_page
+  | bad_margin
+  | bad_overlap
+  | bad_rotations
+  | beyond_precision
+  // The page that starts at this distance can't hold more than the overlap.
+  | overlap_too_long(F64)
+  // This has `max_pages`.
+  | too_many_pages(Int)
+
+pub Problem is Shown {
+  fn text(self) -> Text {
+    match self {
+      :empty_path => "the path has no points"
+      :bad_point(index) => "point {index} of the path isn't finite"
+      :bad_scale => "the scale must be finite and above 0"
+      :bad_page => "the page's width and height must be finite and above 0"
+      :bad_margin => "the margin must be at least 0, and under half of the page's shorter side"
+      :bad_overlap => "the overlap must be finite and at least 0"
+      :bad_rotations => "there must be at least one rotation, and each must be finite"
+      :beyond_precision => "floats can't place a page of this size accurately on this path"
+      :overlap_too_long(start) => "the page that starts at {start} holds no more than the overlap"
+      :too_many_pages(limit) => "the path needs more pages than max_pages, which is {limit}"
+    }
+  }
+}
+
+// Returns 0, step, -step and so on, out to `limit` degrees each way. As `rotations`, that keeps
+// each page as upright as it can be. A limit of 90 gives a page every shape that it can cover.
+pub fn rotations_within(limit: F64, step: F64 = 1.0) -> List<F64> {
+  require 0.0 <= limit <= 180.0, step > 0.0
+
+  var rotations: List<F64> = [0.0]
+  steps = (limit / step).ceil().to_int() else panic("the step is too small to count")
+  for count in 1..=steps {
+    turn = min(F64(count) * step, limit)
+    rotations.extend([turn, -turn])
+  }
+
+  rotations
+}
+
+// Returns the size of the page less its margins, in ground units.
+pub fn room_of(options: Options) -> Point {
+  margins = point(options.margin, options.margin) * 2.0
+  (point(options.page.width, options.page.height) - margins) * options.scale
+}
+
+pub fn check_input(path: [Point], options: Options) fails Problem {
+  if path.is_empty() { fail :empty_path }
+  if path.find_where(spot => not spot.is_finite()) is some(index) { fail :bad_point(index) }
+  if not is_positive(options.scale) { fail :bad_scale }
+  page = options.page
+  if not (is_positive(page.width) and is_positive(page.height)) { fail :bad_page }
+  if not (0.0 <= options.margin * 2.0 < min(page.width, page.height)) { fail :bad_margin }
+  if not is_length(options.overlap) { fail :bad_overlap }
+  if options.rotations.is_empty() or not options.rotations.all(turn => turn.is_finite()) {
+    fail :bad_rotations
+  }
+}
+
+fn is_positive(number: F64) -> Bool { number.is_finite() and number > 0.0 }
+
+fn is_length(number: F64) -> Bool { number.is_finite() and number >= 0.0 }

@@ -1,0 +1,31 @@
+expect rotations_within(0.0) == [0.0]
+expect rotations_within(20.0, 10.0) == [0.0, 10.0, -10.0, 20.0, -20.0]
+expect rotations_within(25.0, 20.0) == [0.0, 20.0, -20.0, 25.0, -25.0]
+
+const line: List<Point> = [point(0.0, 0.0), point(1.0, 0.0)]
+const usual = Options { scale: 2.0, page: Dimensions { width: 30.0, height: 20.0 }, margin: 5.0 }
+
+expect room_of(usual) == point(40.0, 20.0)
+expect check_input(line, usual) succeeds
+
+test "a path needs points, and finite ones" {
+  expect check_input([], usual) fails :empty_path
+  bad = each(F64.nan(), F64.infinity())
+  expect check_input(line + [point(0.0, bad)], usual) fails :bad_point(2)
+}
+
+test "each option is refused if it's negative or isn't finite" {
+  bad = each(-1.0, F64.nan(), F64.infinity())
+  page = each(Dimensions { width: bad, height: 20.0 }, Dimensions { width: 30.0, height: bad })
+  expect check_input(line, Options { ..usual, scale: bad }) fails :bad_scale
+  expect check_input(line, Options { ..usual, page }) fails :bad_page
+  expect check_input(line, Options { ..usual, margin: bad }) fails :bad_margin
+  expect check_input(line, Options { ..usual, overlap: bad }) fails :bad_overlap
+}
+
+test "options that leave nothing to print on are refused" {
+  expect check_input(line, Options { ..usual, scale: 0.0 }) fails :bad_scale
+  expect check_input(line, Options { ..usual, margin: 10.0 }) fails :bad_margin
+  expect check_input(line, Options { ..usual, rotations: [] }) fails :bad_rotations
+  expect check_input(line, Options { ..usual, rotations: [0.0, F64.nan()] }) fails :bad_rotations
+}
