@@ -2,9 +2,39 @@
 
 pub module
 
-import ./src/frame
+import ./src/frame as frames
 import ./src/geometry
+import ./src/job { Job }
+import ./src/joins { Walker }
+import ./src/options as request
+import ./src/page { pages_for }
 
 pub type Point = geometry.Point
 pub type Dimensions = geometry.Dimensions
-pub type Frame = frame.Frame
+pub type Options = request.Options
+pub type Problem = request.Problem
+pub type Frame = frames.Frame
+pub type Page = page.Page
+
+// Returns the pages that cover a path, in travel order. The path runs straight from each point to
+// the next, on a flat plane.
+pub fn plan(path: [Point], options: Options) -> List<Page> fails Problem {
+  job = Job.new(path, options)
+  fewest = Walker.new(job).extend(options.overlap, options.max_pages)
+  pages_for(job, fewest)
+}
+
+// Returns 0, step, -step and so on, out to `limit` degrees each way. As `rotations`, that keeps
+// each page as upright as it can be. A limit of 90 gives a page every shape that it can cover.
+pub fn rotations_within(limit: F64, step: F64 = 1.0) -> List<F64> {
+  require 0.0 <= limit <= 180.0, step > 0.0
+
+  var rotations: List<F64> = [0.0]
+  steps = (limit / step).ceil().to_int() else panic("the step is too small to count")
+  for count in 1..=steps {
+    turn = min(F64(count) * step, limit)
+    rotations.extend([turn, -turn])
+  }
+
+  rotations
+}

@@ -50,21 +50,6 @@ pub Problem is Shown {
   }
 }
 
-// Returns 0, step, -step and so on, out to `limit` degrees each way. As `rotations`, that keeps
-// each page as upright as it can be. A limit of 90 gives a page every shape that it can cover.
-pub fn rotations_within(limit: F64, step: F64 = 1.0) -> List<F64> {
-  require 0.0 <= limit <= 180.0, step > 0.0
-
-  var rotations: List<F64> = [0.0]
-  steps = (limit / step).ceil().to_int() else panic("the step is too small to count")
-  for count in 1..=steps {
-    turn = min(F64(count) * step, limit)
-    rotations.extend([turn, -turn])
-  }
-
-  rotations
-}
-
 // Returns the size of the page less its margins, in ground units.
 pub fn room_of(options: Options) -> Point {
   margins = point(options.margin, options.margin) * 2.0

@@ -1,7 +1,3 @@
-expect rotations_within(0.0) == [0.0]
-expect rotations_within(20.0, 10.0) == [0.0, 10.0, -10.0, 20.0, -20.0]
-expect rotations_within(25.0, 20.0) == [0.0, 20.0, -20.0, 25.0, -25.0]
-
 const line: List<Point> = [point(0.0, 0.0), point(1.0, 0.0)]
 const usual = Options { scale: 2.0, page: Dimensions { width: 30.0, height: 20.0 }, margin: 5.0 }
 

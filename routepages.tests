@@ -1,0 +1,76 @@
+import ./src/geometry { point }
+
+expect rotations_within(0.0) == [0.0]
+expect rotations_within(20.0, 10.0) == [0.0, 10.0, -10.0, 20.0, -20.0]
+expect rotations_within(25.0, 20.0) == [0.0, 20.0, -20.0, 25.0, -25.0]
+
+// The room inside the margins is 1000 by 600 on the ground.
+const usual = Options {
+  scale: 10.0,
+  page: Dimensions { width: 120.0, height: 80.0 },
+  margin: 10.0,
+  overlap: 100.0,
+}
+
+fn east(length: F64) -> List<Point> { [point(0.0, 0.0), point(length, 0.0)] }
+
+// Returns each page's start and end, to the nearest hundredth.
+fn stretches(pages: [Page]) -> List<(F64, F64)> {
+  pages.map(sheet => (sheet.start.round_to(2), sheet.end.round_to(2)))
+}
+
+test "a short path is centered on one page" {
+  pages = plan(east(300.0), usual)
+  expect stretches(pages) == [(0.0, 300.0)]
+  expect pages[0].frame
+    == Frame { center: point(150.0, 0.0), rotation: 0.0, size: usual.page, scale: 10.0 }
+}
+
+test "a path with no length gets one page" {
+  pages = plan(List.filled(each(1, 3), point(7.0, 8.0)), usual)
+  expect stretches(pages) == [(0.0, 0.0)] and pages[0].frame.center == point(7.0, 8.0)
+}
+
+test "an exact fit costs no extra page, but anything longer does" {
+  expect stretches(plan(east(2800.0), usual)) == [(0.0, 1000.0), (900.0, 1900.0), (1800.0, 2800.0)]
+  expect plan(east(2800.001), usual).size == 4
+}
+
+test "an exact fit survives numbers that floats can't hold" {
+  unit = each(0.1, 0.3, 0.7, 1.1)
+  options = Options { ..usual, scale: 10.0 * unit, overlap: 100.0 * unit }
+  expect plan(east(1000.0 * unit), options).size == 1
+  expect plan(east(2800.0 * unit), options).size == 3
+}
+
+test "each page turns to follow its part of the path" {
+  path = [point(0.0, 0.0), point(1900.0, 0.0), point(1900.0, 2300.0)]
+  pages = plan(path, Options { ..usual, rotations: [0.0, 90.0] })
+  expect pages.map(sheet => sheet.frame.rotation) == [0.0, 0.0, 90.0, 90.0]
+}
+
+test "of the rotations that fit, the first is used" {
+  north = [point(0.0, 0.0), point(0.0, 900.0)]
+  expect plan(north, Options { ..usual, rotations: [0.0, -80.0, 90.0] })[0].frame.rotation == -80.0
+}
+
+test "an overlap that fills a page is refused, unless one page is enough" {
+  options = Options { ..usual, overlap: each(1000.0, 5000.0) }
+  expect plan(east(2000.0), options) fails :overlap_too_long(_)
+  expect plan(east(1000.0), options).size == 1
+}
+
+test "the refusal says where the pages got stuck" {
+  path = [point(0.0, 0.0), point(3000.0, 0.0), point(3000.0, 3000.0)]
+  _ = plan(path, Options { ..usual, overlap: 700.0 }) catch e {
+    expect e is :overlap_too_long(start) and 3000.0 - 700.0 < start < 3600.0
+    return
+  }
+
+  expect false
+}
+
+test "max_pages is the most that's allowed" {
+  expect plan(east(2800.0), Options { ..usual, max_pages: 3 }).size == 3
+  expect plan(east(2800.0), Options { ..usual, max_pages: 2 }) fails :too_many_pages(2)
+}
