@@ -2,6 +2,7 @@
 
 pub module
 
+import ./src/audit { passes_audit }
 import ./src/frame as frames
 import ./src/geometry
 import ./src/job { Job }
@@ -21,7 +22,9 @@ pub type Page = page.Page
 pub fn plan(path: [Point], options: Options) -> List<Page> fails Problem {
   job = Job.new(path, options)
   fewest = Walker.new(job).extend(options.overlap, options.max_pages)
-  pages_for(job, fewest)
+  pages = pages_for(job, fewest)
+  if not passes_audit(job, pages) { panic("the planned pages failed their audit") }
+  pages
 }
 
 // Returns 0, step, -step and so on, out to `limit` degrees each way. As `rotations`, that keeps

@@ -1,0 +1,41 @@
+import ./geometry { Dimensions, point }
+import ./joins { Joins }
+import ./options { Options }
+import ./page { pages_for }
+
+// The first page runs from 0 to 100, with no room to spare, and the second from 90 to 190.
+fn sample() -> (Job, List<Page>) {
+  size = Dimensions { width: 120.0, height: 80.0 }
+  path = [point(0.0, 0.0), point(100.0, 0.0), point(100.0, 45.0), point(145.0, 45.0)]
+  job = Job.new(path, Options { scale: 1.0, page: size, margin: 10.0, overlap: 10.0 })
+  (job, pages_for(job, Joins { places: [95.0], overlap: 10.0 }))
+}
+
+test "good pages pass" {
+  (job, pages) = sample()
+  expect passes_audit(job, pages)
+}
+
+test "missing or misordered pages don't" {
+  (job, pages) = sample()
+  expect not passes_audit(job, [])
+  expect not passes_audit(job, pages[..1]) and not passes_audit(job, pages[1..])
+  expect not passes_audit(job, [pages[0], pages[1], pages[0], pages[1]])
+}
+
+test "nor does a short overlap" {
+  (job, pages) = sample()
+  expect not passes_audit(job, [pages[0], Page { ..pages[1], start: 90.001 }])
+}
+
+test "nor does a margin that's cut on any side" {
+  (job, pages) = sample()
+  var first = copy pages[0]
+  first.frame.center += each(
+    point(0.001, 0.0),
+    point(-0.001, 0.0),
+    point(0.0, 31.0),
+    point(0.0, -31.0),
+  )
+  expect not passes_audit(job, [first, pages[1]])
+}

@@ -1,0 +1,87 @@
+// Slow, plain geometry that shares no code with the package.
+import routepages { Frame, Options, Point }
+
+pub fn length_of(path: [Point]) -> F64 {
+  var length = 0.0
+  for index in 1..path.size { length += (path[index] - path[index - 1]).length() }
+  length
+}
+
+pub fn place_at(path: [Point], distance: F64) -> Point {
+  var left = distance
+  for index in 1..path.size {
+    step = path[index] - path[index - 1]
+    if left < step.length() { return path[index - 1] + step * (left / step.length()) }
+    left -= step.length()
+  }
+
+  path[path.size - 1]
+}
+
+// Returns the ends of a stretch, and the bends between them.
+pub fn piece_of(path: [Point], start: F64, end: F64) -> List<Point> {
+  var piece: List<Point> = [place_at(path, start), place_at(path, end)], distance = 0.0
+  for index in 1..path.size {
+    distance += (path[index] - path[index - 1]).length()
+    if start < distance < end { piece.push(path[index]) }
+  }
+
+  piece
+}
+
+// Returns how far a place is inside the nearest edge of a page, in ground units.
+pub fn depth_inside(frame: Frame, spot: Point) -> F64 {
+  corners = frame.corners()
+  var depth = F64.infinity()
+  for index, corner in corners {
+    edge = corners[(index + 1) % 4] - corner
+    depth = min(depth, edge.cross(spot - corner) / edge.length())
+  }
+
+  depth
+}
+
+fn extent(piece: [Point], degrees: F64) -> F64 {
+  axis = Point { x: degrees.to_radians().cos(), y: degrees.to_radians().sin() }
+  var low = 0.0, high = 0.0
+  for spot in piece {
+    low = min(low, axis.dot(spot - piece[0]))
+    high = max(high, axis.dot(spot - piece[0]))
+  }
+
+  high - low
+}
+
+// Whether one page can hold a stretch. A negative `slack` asks for room to spare.
+pub fn fits(path: [Point], options: Options, start: F64, end: F64, slack: F64) -> Bool {
+  piece = piece_of(path, start, end)
+  width = (options.page.width - 2.0 * options.margin) * options.scale + slack
+  height = (options.page.height - 2.0 * options.margin) * options.scale + slack
+  options.rotations.any(
+    turn => extent(piece, turn) <= width and extent(piece, turn + 90.0) <= height
+  )
+}
+
+// Returns how far a page that starts at `start` can go, by bisection.
+pub fn reach(path: [Point], options: Options, start: F64, slack: F64) -> F64 {
+  var low = start, high = length_of(path)
+  if fits(path, options, start, high, slack) { return high }
+  for _ in 0..40 {
+    middle = (low + high) / 2.0
+    if fits(path, options, start, middle, slack) { low = middle } else { high = middle }
+  }
+
+  low
+}
+
+// Whether this many pages can cover the path with this overlap.
+pub fn can_cover(path: [Point], options: Options, count: Int, overlap: F64, slack: F64) -> Bool {
+  var start = 0.0
+  for _ in 0..count {
+    end = reach(path, options, start, slack)
+    if end == length_of(path) { return true }
+    start = max(end - overlap, start)
+  }
+
+  false
+}

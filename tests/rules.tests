@@ -1,0 +1,46 @@
+// Tries the rules in NOTES.md on random requests, as a user of the package sees them.
+import routepages { plan }
+
+import ./model
+import ./samples { Request, Shape, sample }
+
+test "every part of the path is on a page, with its full margin" (shape: Shape, seed: u64) {
+  Request { path, options } = sample(shape, seed)
+  pages = plan(path, options)
+  expect pages[0].start == 0.0
+  expect pages[pages.size - 1].end.is_near(model.length_of(path), 1e-6)
+  for page in pages {
+    for spot in model.piece_of(path, page.start, page.end) {
+      expect model.depth_inside(page.frame, spot) >= 10.0 - 1e-6
+    }
+  }
+}
+
+test "every page has the size, the scale and an allowed rotation" (shape: Shape, seed: u64) {
+  Request { path, options } = sample(shape, seed)
+  for page in plan(path, options) {
+    expect page.frame.scale == 2.0 and page.frame.size == options.page
+    expect options.rotations.has(page.frame.rotation)
+    corners = page.frame.corners()
+    expect (corners[1] - corners[0]).length().is_near(120.0, 1e-6)
+    expect (corners[2] - corners[1]).length().is_near(80.0, 1e-6)
+  }
+}
+
+test "each page moves on, and shares the overlap with the last" (shape: Shape, seed: u64) {
+  Request { path, options } = sample(shape, seed)
+  pages = plan(path, options)
+  for index, page in pages {
+    expect page.number == index + 1
+    if index == 0 { continue }
+    last = pages[index - 1]
+    expect last.start < page.start and last.end < page.end
+    expect last.end - page.start >= options.overlap
+  }
+}
+
+test "one page fewer wouldn't be enough" (shape: Shape, seed: u64) {
+  Request { path, options } = sample(shape, seed)
+  count = plan(path, options).size
+  expect not model.can_cover(path, options, count - 1, options.overlap, slack: 0.0)
+}

@@ -1,0 +1,34 @@
+// Random requests, for the tests of the package's rules.
+import random
+
+import routepages { Dimensions, Options, Point }
+
+// A grid's segments run along the page's edges and fill it exactly, which is where rounding hurts.
+pub type Shape = trail | switchbacks | grid | scribble
+
+pub data Request { path: List<Point>, options: Options }
+
+// The room on a page is 100 by 60 on the ground, so any path gets past an overlap of under 60.
+pub fn sample(shape: Shape, seed: u64) -> Request {
+  var rng = random.new(seed)
+  far = if rng.below(3) == 0 { 5e6 } else { 0.0 }
+  var path: List<Point> = [Point { x: far, y: -far }], heading = rng.float() * 6.0
+  for index in 0..rng.below(60) {
+    heading += (rng.float() - 0.5) * 1.5
+    ahead = Point { x: heading.cos(), y: heading.sin() }
+    step = match shape {
+      :trail => ahead * rng.float() * 30.0
+      :switchbacks => Point { x: if index % 2 == 0 { 70.0 } else { -70.0 }, y: 9.0 } * rng.float()
+      :grid => Point { x: F64(rng.below(4) - 1), y: F64(rng.below(3) - 1) } * 20.0
+      :scribble => Point { x: rng.float() - 0.5, y: rng.float() - 0.5 } * 150.0
+    }
+
+    path.push(path[index] + step)
+  }
+
+  var rotations: List<F64> = [F64(rng.below(4) * 90)]
+  for _ in 0..rng.below(4) { rotations.push(F64(rng.below(48) * 15 - 360)) }
+  overlap = F64(rng.below(5) * 10)
+  size = Dimensions { width: 60.0, height: 40.0 }
+  Request { path, options: Options { scale: 2.0, page: size, margin: 5.0, overlap, rotations } }
+}
