@@ -16,6 +16,7 @@ pub type Options = request.Options
 pub type Problem = request.Problem
 pub type Frame = frames.Frame
 pub type Page = page.Page
+pub type Mark = page.Mark
 
 // Returns the pages that cover a path, in travel order. The path runs straight from each point to
 // the next, on a flat plane.

@@ -74,3 +74,16 @@ test "max_pages is the most that's allowed" {
   expect plan(east(2800.0), Options { ..usual, max_pages: 3 }).size == 3
   expect plan(east(2800.0), Options { ..usual, max_pages: 2 }) fails :too_many_pages(2)
 }
+
+test "both pages mark the middle of what they share, and name each other" {
+  north = [point(0.0, 0.0), point(0.0, 1900.0)]
+  [first, second] = plan(north, Options { ..usual, rotations: [90.0] }) else panic("not two pages")
+  expect first.previous is none and second.next is none
+  onward = first.next else panic("no mark on the first page")
+  back = second.previous else panic("no mark on the second page")
+  expect onward.page == 2 and back.page == 1
+  expect onward.distance.is_near(950.0, 1e-6) and back.distance == onward.distance
+  expect (onward.at - point(105.0, 40.0)).length() < 1e-6
+  expect (back.at - point(15.0, 40.0)).length() < 1e-6
+  expect onward.heading == point(1.0, 0.0) and back.heading == point(1.0, 0.0)
+}

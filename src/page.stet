@@ -1,5 +1,6 @@
 // The finished pages.
 import ./frame { Frame }
+import ./geometry { Point, direction_of, onto_axis }
 import ./job { Job }
 import ./joins { Joins }
 import ./placement { place }
@@ -11,14 +12,39 @@ pub data Page {
   // The page shows the path between these distances from its start, with the full margin.
   start: F64,
   end: F64,
+  // "Continued from", which the first page lacks.
+  previous: Mark?,
+  // "Continues on", which the last page lacks.
+  next: Mark?,
+}
+
+// Where the reader changes pages. Both pages mark the same place, in the middle of what they share.
+pub data Mark {
+  // The number of the other page.
+  page: Int,
+  // From the start of the path, in ground units.
+  distance: F64,
+  // On this page's paper.
+  at: Point,
+  // The direction of travel on this page's paper, as a unit vector.
+  heading: Point,
 }
 
 pub fn pages_for(job: Job, joins: Joins) -> List<Page> {
   var pages = List<Page>()
   for index, stretch in joins.stretches(job.route.length()) {
     frame = place(job, stretch)
-    pages.push(Page { number: index + 1, frame, start: stretch.start, end: stretch.end })
+    number = index + 1
+    previous = joins.places.get(index - 1).map(join => mark_for(job, frame, join, number - 1))
+    next = joins.places.get(index).map(join => mark_for(job, frame, join, number + 1))
+    pages.push(Page { number, frame, start: stretch.start, end: stretch.end, previous, next })
   }
 
   pages
+}
+
+fn mark_for(job: Job, frame: Frame, distance: F64, page: Int) -> Mark {
+  at = frame.to_paper(job.route.point_at(distance))
+  heading = onto_axis(job.route.heading_at(distance), direction_of(frame.rotation))
+  Mark { page, distance, at, heading }
 }

@@ -55,6 +55,19 @@ pub fn Route.point_at(self, distance: F64) -> Point {
   @points[next - 1] + (@points[next] - @points[next - 1]) * fraction
 }
 
+// Returns the direction of travel as a unit vector. At a bend, it's that of the segment ahead.
+pub fn Route.heading_at(self, distance: F64) -> Point {
+  require @points.size >= 2
+
+  @heading_to(@index_after(distance).clamp(1, @points.size - 1))
+}
+
+// Returns the direction of the segment that ends at a point.
+pub fn Route.heading_to(self, index: Int) -> Point {
+  (from, to) = (@points[index - 1], @points[index])
+  (to - from) / distance_between(from, to)
+}
+
 // Returns the points that a stretch runs straight between, including its two ends.
 pub fn Route.points_of(self, stretch: Stretch) -> List<Point> {
   var points: List<Point> = [@point_at(stretch.start)]

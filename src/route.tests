@@ -28,3 +28,8 @@ test "a step that's too short to measure from the far end is left out there" {
   route = Route.new([point(0.0, 0.0), point(1e-20, 0.0), point(1.0, 0.0)])
   expect route.reversed().distances == [0.0, 1.0]
 }
+
+test "the heading is that of the segment ahead, or of the last one" {
+  expect bend().heading_at(each(0.0, 4.9)) == point(0.6, 0.8)
+  expect bend().heading_at(each(5.0, 15.0)) == point(0.0, 1.0)
+}

@@ -44,3 +44,20 @@ test "one page fewer wouldn't be enough" (shape: Shape, seed: u64) {
   count = plan(path, options).size
   expect not model.can_cover(path, options, count - 1, options.overlap, slack: 0.0)
 }
+
+test "a mark names the page that really has the path beyond it" (shape: Shape, seed: u64) {
+  Request { path, options } = sample(shape, seed)
+  pages = plan(path, options)
+  expect pages[0].previous is none and pages[pages.size - 1].next is none
+  for page in pages[..pages.size - 1] {
+    onward = page.next else panic("a page has no mark for the next")
+    named = pages.first_where(other => other.number == onward.page) else panic("no such page")
+    back = named.previous else panic("a page has no mark for the last")
+    expect onward.page == page.number + 1 and back.page == page.number
+    expect onward.distance.is_near((named.start + page.end) / 2.0, 1e-6)
+
+    join = model.place_at(path, onward.distance)
+    expect (page.frame.to_ground(onward.at) - join).length() < 1e-6
+    expect (named.frame.to_ground(back.at) - join).length() < 1e-6
+  }
+}
