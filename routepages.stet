@@ -22,8 +22,9 @@ pub type Mark = page.Mark
 // the next, on a flat plane.
 pub fn plan(path: [Point], options: Options) -> List<Page> fails Problem {
   job = Job.new(path, options)
-  fewest = Walker.new(job).extend(options.overlap, options.max_pages)
-  pages = pages_for(job, fewest)
+  walker = Walker.new(job)
+  fewest = walker.extend(options.overlap, options.max_pages)
+  pages = pages_for(job, walker.even_out(fewest))
   if not passes_audit(job, pages) { panic("the planned pages failed their audit") }
   pages
 }

@@ -87,3 +87,8 @@ test "both pages mark the middle of what they share, and name each other" {
   expect (back.at - point(15.0, 40.0)).length() < 1e-6
   expect onward.heading == point(1.0, 0.0) and back.heading == point(1.0, 0.0)
 }
+
+test "what the last page doesn't need is shared among the overlaps" {
+  expect stretches(plan(east(2400.0), usual)) == [(0.0, 1000.0), (700.0, 1700.0), (1400.0, 2400.0)]
+  expect stretches(plan(east(1001.0), usual)) == [(0.0, 1000.0), (1.0, 1001.0)]
+}

@@ -61,3 +61,15 @@ test "a mark names the page that really has the path beyond it" (shape: Shape, s
     expect (named.frame.to_ground(back.at) - join).length() < 1e-6
   }
 }
+
+test "the overlaps are equal, and couldn't all be wider" (shape: Shape, seed: u64) {
+  Request { path, options } = sample(shape, seed)
+  pages = plan(path, options)
+  if pages.size == 1 { return }
+  overlap = pages[0].end - pages[1].start
+  for index in 1..pages.size {
+    expect (pages[index - 1].end - pages[index].start).is_near(overlap, 1e-6)
+  }
+
+  expect not model.can_cover(path, options, pages.size, overlap + 1e-3, slack: 0.0)
+}
