@@ -34,6 +34,17 @@ pub fn Bounds.including(self, spot: Point) -> Bounds {
   Bounds { low: @low.min(spot), high: @high.max(spot) }
 }
 
+pub fn Bounds.union(self, other: Bounds) -> Bounds { @including(other.low).including(other.high) }
+
+pub fn Bounds.padded(self, padding: F64) -> Bounds {
+  Bounds { low: @low - point(padding, padding), high: @high + point(padding, padding) }
+}
+
+pub fn Bounds.meets(self, other: Bounds) -> Bool {
+  (@low.x <= other.high.x and other.low.x <= @high.x)
+    and (@low.y <= other.high.y and other.low.y <= @high.y)
+}
+
 pub fn Bounds.center(self) -> Point { (@low + @high) / 2.0 }
 
 pub fn Bounds.span(self) -> Point { @high - @low }

@@ -16,3 +16,9 @@ test "a box grows to include each point" {
   expect box.fits(point(4.0, 2.0))
   expect not box.fits(point(3.9, 2.0)) and not box.fits(point(4.0, 1.9))
 }
+
+test "boxes meet if they touch" {
+  box = Bounds.at(point(0.0, 0.0)).padded(1.0)
+  side = direction_of(each(0.0, 90.0, 180.0, 270.0))
+  expect box.meets(Bounds.at(side)) and not box.meets(Bounds.at(side * 1.1))
+}

@@ -1,0 +1,13 @@
+import ./geometry { point }
+
+test "it finds just what a plain scan does" (rest: List<(i8, i8)>, x: i8, y: i8, reach: u8) {
+  route = Route.new([point(0.0, 0.0)] + rest.map(pair => point(F64(pair.0), F64(pair.1))))
+  area = Bounds.at(point(F64(x), F64(y))).padded(F64(reach))
+  var expected = List<Int>()
+  for index in 1..route.points.size {
+    box = Bounds.at(route.points[index - 1]).including(route.points[index])
+    if box.meets(area) { expected.push(index) }
+  }
+
+  expect SegmentTree.new(route).near(area).list() == expected
+}
