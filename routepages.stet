@@ -13,6 +13,7 @@ import ./src/page { pages_for }
 pub type Point = geometry.Point
 pub type Dimensions = geometry.Dimensions
 pub type Options = request.Options
+pub type Landmark = request.Landmark
 pub type Problem = request.Problem
 pub type Frame = frames.Frame
 pub type Page = page.Page

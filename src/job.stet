@@ -2,12 +2,14 @@
 import ./geometry { Point }
 import ./options { Options, Problem, check_input, room_of }
 import ./route { Route }
+import ./segments { SegmentTree }
 
 // A place goes through several roundings, so this is a dozen or more steps of a float.
 const relative_grain = 4e-15
 
 pub type Job {
   pub readonly route: Route,
+  pub readonly segments: SegmentTree,
   pub readonly options: Options,
   // The page less its margins, in ground units.
   pub readonly room: Point,
@@ -21,7 +23,8 @@ pub fn Job.new(path: [Point], options: Options) -> Job fails Problem {
   room = room_of(options)
   var largest = max(route.length(), max(options.page.width, options.page.height) * options.scale)
   for spot in path { largest = max(largest, spot.max_abs_component()) }
-  job = Job { route, options, room, grain: largest * relative_grain }
+  segments = SegmentTree.new(route)
+  job = Job { route, segments, options, room, grain: largest * relative_grain }
 
   // Beyond these, a sum could overflow, or rounding could take a visible part of the margin.
   is_in_range = [largest, options.page.width, options.page.height].all(n => 1e-150 < n < 1e150)

@@ -14,8 +14,16 @@ pub data Options {
   overlap: F64 = 0.0,
   // The turns that a page may take, in degrees counterclockwise, with the most wanted first.
   rotations: List<F64> = [0.0],
+  landmarks: List<Landmark> = [],
   // Set this if the input isn't trusted, since two points can ask for millions of pages.
   max_pages: Int? = none,
+}
+
+// A point of interest, which needn't be on the path.
+pub data Landmark {
+  at: Point,
+  // How far joins should stay from it in a straight line, in ground units.
+  clearance: F64,
 }
 
 pub type Problem =
@@ -27,6 +35,8 @@ pub type Problem =
   | bad_margin
   | bad_overlap
   | bad_rotations
+  // This has the landmark's index.
+  | bad_landmark(Int)
   | beyond_precision
   // The page that starts at this distance can't hold more than the overlap.
   | overlap_too_long(F64)
@@ -43,6 +53,7 @@ pub Problem is Shown {
       :bad_margin => "the margin must be at least 0, and under half of the page's shorter side"
       :bad_overlap => "the overlap must be finite and at least 0"
       :bad_rotations => "there must be at least one rotation, and each must be finite"
+      :bad_landmark(index) => "landmark {index} must be finite, with a clearance of at least 0"
       :beyond_precision => "floats can't place a page of this size accurately on this path"
       :overlap_too_long(start) => "the page that starts at {start} holds no more than the overlap"
       :too_many_pages(limit) => "the path needs more pages than max_pages, which is {limit}"
@@ -66,6 +77,10 @@ pub fn check_input(path: [Point], options: Options) fails Problem {
   if not is_length(options.overlap) { fail :bad_overlap }
   if options.rotations.is_empty() or not options.rotations.all(turn => turn.is_finite()) {
     fail :bad_rotations
+  }
+
+  for index, landmark in options.landmarks {
+    if not (landmark.at.is_finite() and is_length(landmark.clearance)) { fail :bad_landmark(index) }
   }
 }
 

@@ -25,3 +25,14 @@ test "options that leave nothing to print on are refused" {
   expect check_input(line, Options { ..usual, rotations: [] }) fails :bad_rotations
   expect check_input(line, Options { ..usual, rotations: [0.0, F64.nan()] }) fails :bad_rotations
 }
+
+test "a bad landmark is named" {
+  good = Landmark { at: point(0.0, 0.0), clearance: 0.0 }
+  bad = each(
+    Landmark { ..good, at: point(F64.nan(), 0.0) },
+    Landmark { ..good, clearance: -1.0 },
+    Landmark { ..good, clearance: F64.infinity() },
+  )
+
+  expect check_input(line, Options { ..usual, landmarks: [good, bad] }) fails :bad_landmark(1)
+}
