@@ -25,7 +25,8 @@ pub fn plan(path: [Point], options: Options) -> List<Page> fails Problem {
   job = Job.new(path, options)
   walker = Walker.new(job)
   fewest = walker.extend(options.overlap, options.max_pages)
-  pages = pages_for(job, walker.even_out(fewest))
+  even = walker.even_out(fewest)
+  pages = pages_for(job, walker.avoid_landmarks(job, fewest, even))
   if not passes_audit(job, pages) { panic("the planned pages failed their audit") }
   pages
 }

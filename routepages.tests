@@ -92,3 +92,40 @@ test "what the last page doesn't need is shared among the overlaps" {
   expect stretches(plan(east(2400.0), usual)) == [(0.0, 1000.0), (700.0, 1700.0), (1400.0, 2400.0)]
   expect stretches(plan(east(1001.0), usual)) == [(0.0, 1000.0), (1.0, 1001.0)]
 }
+
+// Plans a straight path with landmarks along it, each given as its distance and its clearance.
+fn plan_past(length: F64, spots: [(F64, F64)]) -> List<Page> {
+  landmarks = spots.map(((x, clearance)) => Landmark { at: point(x, 0.0), clearance })
+  plan(east(length), Options { ..usual, landmarks })
+}
+
+fn joins_of(pages: [Page]) -> List<F64> {
+  pages.filter_map(sheet => sheet.next).map(mark => mark.distance.round_to(2))
+}
+
+test "a landmark that's clear of the even joins changes nothing" {
+  expect plan_past(2400.0, [(500.0, 100.0)]) == plan_past(2400.0, [])
+}
+
+test "a join leaves a landmark by the side that keeps more overlap" {
+  expect joins_of(plan_past(1600.0, [])) == [800.0]
+  expect stretches(plan_past(1600.0, [(820.0, 70.0)])) == [(0.0, 900.0), (600.0, 1600.0)]
+  expect stretches(plan_past(1600.0, [(780.0, 70.0)])) == [(0.0, 1000.0), (700.0, 1600.0)]
+}
+
+test "a join makes way for its neighbor" {
+  // The second join can only be clear from 1800 on, which is too far from the first at 850.
+  // Two pages then reach it with an overlap of 133.33.
+  expect joins_of(plan_past(2400.0, [(1600.0, 200.0)])) == [933.33, 1800.0]
+}
+
+test "a join that can't get clear goes part of the way, and says so" {
+  pages = plan_past(1600.0, [(0.0, 1.0), (801.0, 199.0)])
+  expect joins_of(pages) == [651.75]
+  expect pages[0].next?.too_close_to == [1] and pages[1].previous?.too_close_to == [1]
+}
+
+test "one hopeless join doesn't stop another from getting clear" {
+  pages = plan_past(2750.0, [(925.0, 400.0), (1825.0, 10.0)])
+  expect pages.filter_map(sheet => sheet.next).map(mark => mark.too_close_to) == [[0], []]
+}

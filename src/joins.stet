@@ -6,9 +6,13 @@ import ./job { Job }
 import ./options { Problem }
 import ./reach { Gauge }
 import ./route { Route, Stretch }
+import ./zones { Zones }
 
 // This finds the overlap to a billionth of the first page's stretch.
 const halvings = 30
+
+// A join that can't have a landmark's whole clearance gets as many quarters of it as it can.
+const clearance_steps = 4
 
 // There's one more page than there are joins, and each join has the same overlap.
 pub data Joins { places: List<F64>, overlap: F64 }
@@ -31,6 +35,15 @@ fn sum_rounded_up(start: F64, length: F64) -> F64 {
   end = start + length
   if end - start >= length { end } else { end.nextafter(F64.infinity()) }
 }
+
+// How much of the landmarks' clearance each join keeps, as an index in `zones_by_step`.
+type Detours { zones_by_step: List<Zones>, steps: List<Int> }
+
+fn Detours.none_for(count: Int) -> Detours {
+  Detours { zones_by_step: [Zones.empty()], steps: List.filled(count, 0) }
+}
+
+fn Detours.zones(self, join_index: Int) -> read Zones { @zones_by_step[@steps[join_index]] }
 
 // Walks a route a page at a time, in either direction.
 pub type Walker { route: Route, backward: Route, gauge: Gauge }
@@ -56,40 +69,68 @@ pub fn Walker.extend(self, overlap: F64, max_pages: Int?) -> Joins fails Problem
 
 // Shares out what `extend` left unused on the last page, so that every join gets the same overlap.
 pub fn Walker.even_out(self, fewest: Joins) -> Joins {
-  latest = @widen(fewest)
+  detours = Detours.none_for(fewest.places.size)
+  latest = @widen(fewest, detours)
 
   // Some slack can remain, where a slightly wider overlap would push a whole loop of the path off
   // its page. Each page takes its part of that.
-  earliest = @earliest(latest)
+  earliest = @earliest(latest, detours)
   targets = List.filled_by(earliest.size, index => {
     share = F64(index + 1) / F64(earliest.size + 1)
     latest.places[index] - (latest.places[index] - earliest[index]) * share
   })
 
-  @settle(latest, targets)
+  @settle(latest, detours, targets)
+}
+
+// Moves the `even` joins away from the landmarks. The overlap narrows as far as that takes, but not
+// below that of `fewest`.
+pub fn Walker.avoid_landmarks(self, job: Job, fewest: Joins, even: Joins) -> Joins {
+  whole = Zones.new(job, 1.0)
+  if even.places.all(place => whole.clear_before(place) == place) { return even }
+
+  // Every join gets a little clearance before any gets more, since one that's right on top of a
+  // landmark does the most harm.
+  var latest = copy fewest, detours = Detours.none_for(fewest.places.size)
+  for step in 1..=clearance_steps {
+    detours.zones_by_step.push(Zones.new(job, F64(step) / F64(clearance_steps)))
+    @promote(edit latest, edit detours, step)
+  }
+
+  @settle(@widen(latest, detours), detours, even.places)
+}
+
+// Raises each join to `step`, unless the rest of the route would then need another page or lose
+// clearance that it has. `latest` stays the latest joins that keep to `detours`.
+fn Walker.promote(self, edit latest: Joins, edit detours: Detours, step: Int) {
+  earliest = @earliest(latest, detours)
+  var join = latest.overlap / 2.0
+  for index, low in earliest {
+    high = latest.places[index]
+    limit = (@latest_after(join, latest.overlap) else high).clamp(low, high)
+    if detours.zones_by_step[step].clear_before(limit) >= low { detours.steps[index] = step }
+    join = detours.zones(index).clear_before(limit)
+    latest.places[index] = join
+  }
 }
 
 // Finds the widest overlap that needs no more pages, and returns the latest joins that have it.
-fn Walker.widen(self, latest: Joins) -> Joins {
-  first = latest.places.first() else return latest
-  var best = latest, too_wide = first + latest.overlap / 2.0
+fn Walker.widen(self, latest: Joins, detours: Detours) -> Joins {
+  if latest.places.is_empty() { return latest }
+  var best = latest, too_wide = @gauge.reach(@route, 0.0)
   for _ in 0..halvings {
     overlap = (best.overlap + too_wide) / 2.0
-    if @latest(latest.places.size, overlap) is some(wider) {
-      best = wider
-    } else {
-      too_wide = overlap
-    }
+    if @latest(overlap, detours) is some(wider) { best = wider } else { too_wide = overlap }
   }
 
   best
 }
 
-// Puts each of `count` joins as late as it can be, or returns none if the route needs more.
-fn Walker.latest(self, count: Int, overlap: F64) -> Joins? {
+// Puts each join as late as it can be, or returns none if the route needs more of them.
+fn Walker.latest(self, overlap: F64, detours: Detours) -> Joins? {
   var places = List<F64>(), join = overlap / 2.0
-  for _ in 0..count {
-    next = try @latest_after(join, overlap)
+  for index in 0..detours.steps.size {
+    next = detours.zones(index).clear_before(try @latest_after(join, overlap))
     if next <= join { return none }
     places.push(next)
     join = next
@@ -98,18 +139,18 @@ fn Walker.latest(self, count: Int, overlap: F64) -> Joins? {
   if @latest_after(join, overlap) is none { Joins { places, overlap } } else { none }
 }
 
-fn Walker.earliest(self, latest: Joins) -> List<F64> {
-  @settle(latest, List.filled(latest.places.size, 0.0)).places
+fn Walker.earliest(self, latest: Joins, detours: Detours) -> List<F64> {
+  @settle(latest, detours, List.filled(latest.places.size, 0.0)).places
 }
 
 // Puts each join as near its target as the pages allow, working back from the end of the route.
-fn Walker.settle(self, latest: Joins, targets: [F64]) -> Joins {
+fn Walker.settle(self, latest: Joins, detours: Detours, targets: [F64]) -> Joins {
   var places = copy latest.places, join = @route.length() - latest.overlap / 2.0
   for index, target in reverse targets {
     // The latest place is known to work, so it wins if rounding makes the two limits cross.
     high = min(latest.places[index], join)
     low = min(@earliest_before(join, latest.overlap), high)
-    join = target.clamp(low, high)
+    join = detours.zones(index).nearest_clear(target, low, high)
     places[index] = join
   }
 

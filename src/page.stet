@@ -1,6 +1,6 @@
 // The finished pages.
 import ./frame { Frame }
-import ./geometry { Point, direction_of, onto_axis }
+import ./geometry { Point, direction_of, distance_between, onto_axis }
 import ./job { Job }
 import ./joins { Joins }
 import ./placement { place }
@@ -28,6 +28,8 @@ pub data Mark {
   at: Point,
   // The direction of travel on this page's paper, as a unit vector.
   heading: Point,
+  // The indexes of the landmarks whose clearance the join couldn't be moved out of.
+  too_close_to: List<Int>,
 }
 
 pub fn pages_for(job: Job, joins: Joins) -> List<Page> {
@@ -44,7 +46,12 @@ pub fn pages_for(job: Job, joins: Joins) -> List<Page> {
 }
 
 fn mark_for(job: Job, frame: Frame, distance: F64, page: Int) -> Mark {
-  at = frame.to_paper(job.route.point_at(distance))
+  ground = job.route.point_at(distance)
   heading = onto_axis(job.route.heading_at(distance), direction_of(frame.rotation))
-  Mark { page, distance, at, heading }
+  var too_close_to = List<Int>()
+  for index, landmark in job.options.landmarks {
+    if distance_between(ground, landmark.at) < landmark.clearance { too_close_to.push(index) }
+  }
+
+  Mark { page, distance, at: frame.to_paper(ground), heading, too_close_to }
 }

@@ -85,3 +85,26 @@ pub fn can_cover(path: [Point], options: Options, count: Int, overlap: F64, slac
 
   false
 }
+
+// Whether this many pages can cover the path with every join clear of the landmarks. It backs away
+// from a landmark in small steps, so it can miss a way that only just works.
+pub fn can_keep_clear(path: [Point], options: Options, count: Int) -> Bool {
+  var start = 0.0
+  for _ in 0..count {
+    end = reach(path, options, start, -1e-3)
+    if end == length_of(path) { return true }
+    var join = end - options.overlap / 2.0
+    while is_crowded(options, place_at(path, join)) {
+      join -= 0.25
+      if join <= start + options.overlap / 2.0 { return false }
+    }
+
+    start = join - options.overlap / 2.0
+  }
+
+  false
+}
+
+fn is_crowded(options: Options, spot: Point) -> Bool {
+  options.landmarks.any(landmark => (spot - landmark.at).length() < landmark.clearance + 1e-3)
+}

@@ -1,5 +1,5 @@
 // Tries the rules in NOTES.md on random requests, as a user of the package sees them.
-import routepages { plan }
+import routepages { Options, plan }
 
 import ./model
 import ./samples { Request, Shape, sample }
@@ -62,14 +62,35 @@ test "a mark names the page that really has the path beyond it" (shape: Shape, s
   }
 }
 
-test "the overlaps are equal, and couldn't all be wider" (shape: Shape, seed: u64) {
+test "the overlaps are equal" (shape: Shape, seed: u64) {
   Request { path, options } = sample(shape, seed)
   pages = plan(path, options)
-  if pages.size == 1 { return }
-  overlap = pages[0].end - pages[1].start
   for index in 1..pages.size {
-    expect (pages[index - 1].end - pages[index].start).is_near(overlap, 1e-6)
+    expect (pages[index - 1].end - pages[index].start).is_near(pages[0].end - pages[1].start, 1e-6)
+  }
+}
+
+test "with no landmarks, the overlaps couldn't all be wider" (shape: Shape, seed: u64) {
+  Request { path, options } = sample(shape, seed)
+  pages = plan(path, Options { ..options, landmarks: [] })
+  if pages.size == 1 { return }
+  wider = pages[0].end - pages[1].start + 1e-3
+  expect not model.can_cover(path, options, pages.size, wider, slack: 0.0)
+}
+
+test "joins are clear of landmarks if they all can be, or else say so" (shape: Shape, seed: u64) {
+  Request { path, options } = sample(shape, seed)
+  pages = plan(path, options)
+  marks = pages.filter_map(page => page.next)
+  for mark in marks {
+    join = model.place_at(path, mark.distance)
+    for index, landmark in options.landmarks {
+      gap = (join - landmark.at).length() - landmark.clearance
+      expect if mark.too_close_to.has(index) { gap < 1e-6 } else { gap > -1e-6 }
+    }
   }
 
-  expect not model.can_cover(path, options, pages.size, overlap + 1e-3, slack: 0.0)
+  if model.can_keep_clear(path, options, pages.size) {
+    expect marks.all(mark => mark.too_close_to.is_empty())
+  }
 }

@@ -1,7 +1,7 @@
 // Random requests, for the tests of the package's rules.
 import random
 
-import routepages { Dimensions, Options, Point }
+import routepages { Dimensions, Landmark, Options, Point }
 
 // A grid's segments run along the page's edges and fill it exactly, which is where rounding hurts.
 pub type Shape = trail | switchbacks | grid | scribble
@@ -30,5 +30,10 @@ pub fn sample(shape: Shape, seed: u64) -> Request {
   for _ in 0..rng.below(4) { rotations.push(F64(rng.below(48) * 15 - 360)) }
   overlap = F64(rng.below(5) * 10)
   size = Dimensions { width: 60.0, height: 40.0 }
-  Request { path, options: Options { scale: 2.0, page: size, margin: 5.0, overlap, rotations } }
+  landmarks = List.filled_by(rng.below(12), _ => {
+    Landmark { at: path[rng.below(path.size)], clearance: F64(rng.below(7) * 5) }
+  })
+
+  options = Options { scale: 2.0, page: size, margin: 5.0, overlap, rotations, landmarks }
+  Request { path, options }
 }
