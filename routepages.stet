@@ -7,6 +7,7 @@ import ./src/frame as frames
 import ./src/geometry
 import ./src/job { Job }
 import ./src/joins { Walker }
+import ./src/legend
 import ./src/options as request
 import ./src/page { pages_for }
 
@@ -18,6 +19,8 @@ pub type Problem = request.Problem
 pub type Frame = frames.Frame
 pub type Page = page.Page
 pub type Mark = page.Mark
+pub type Legend = legend.Legend
+pub type Corner = legend.Corner
 
 // Returns the pages that cover a path, in travel order. The path runs straight from each point to
 // the next, on a flat plane.

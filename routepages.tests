@@ -129,3 +129,42 @@ test "one hopeless join doesn't stop another from getting clear" {
   pages = plan_past(2750.0, [(925.0, 400.0), (1825.0, 10.0)])
   expect pages.filter_map(sheet => sheet.next).map(mark => mark.too_close_to) == [[0], []]
 }
+
+const small_legend = Dimensions { width: 30.0, height: 20.0 }
+const with_legend = Options { ..usual, legend: small_legend }
+
+test "the legend goes at the bottom right if that's clear" {
+  expect plan(east(300.0), usual)[0].legend is none
+  expect plan(east(300.0), with_legend)[0].legend
+    == Legend { corner: :bottom_right, at: point(90.0, 0.0), size: small_legend }
+}
+
+test "it keeps off the path, and off a landmark" {
+  downhill = [point(0.0, 600.0), point(1000.0, 0.0)]
+  expect plan(downhill, with_legend)[0].legend?.corner == :bottom_left
+  landmarks: List<Landmark> = [Landmark { at: point(50.0, 50.0), clearance: 0.0 }]
+  expect plan(downhill, Options { ..with_legend, landmarks })[0].legend
+    == Legend { corner: :top_right, at: point(90.0, 60.0), size: small_legend }
+}
+
+test "it keeps off a later part of the path that crosses the page" {
+  path = [point(0.0, 0.0), point(3000.0, 0.0), point(3000.0, -300.0), point(900.0, -300.0)]
+  expect plan(path, with_legend)[0].legend?.corner == :bottom_left
+}
+
+test "a page slides or turns to make room" {
+  tall = Options { ..usual, legend: Dimensions { width: 30.0, height: 40.0 } }
+  slid = plan(east(1000.0), tall)[0]
+  expect slid.legend?.corner == :top_right and slid.frame.center == point(500.0, 150.0)
+
+  column = Options { ..usual, legend: Dimensions { width: 60.0, height: 80.0 } }
+  expect plan(east(550.0), column)[0].legend is none
+  turned = plan(east(550.0), Options { ..column, rotations: [0.0, 90.0] })[0]
+  expect turned.legend is not none and turned.frame.rotation == 90.0
+}
+
+test "a page with no clear corner gets no legend" {
+  ring = [point(0.0, 0.0), point(1000.0, 0.0), point(1000.0, 600.0), point(0.0, 600.0)]
+  expect plan(ring, with_legend)[0].legend is none
+  expect plan([point(0.0, 0.0)], Options { ..usual, legend: usual.page })[0].legend is none
+}

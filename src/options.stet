@@ -15,6 +15,8 @@ pub data Options {
   // The turns that a page may take, in degrees counterclockwise, with the most wanted first.
   rotations: List<F64> = [0.0],
   landmarks: List<Landmark> = [],
+  // The size of the legend to find a corner for on each page, in paper units.
+  legend: Dimensions? = none,
   // Set this if the input isn't trusted, since two points can ask for millions of pages.
   max_pages: Int? = none,
 }
@@ -37,6 +39,7 @@ pub type Problem =
   | bad_rotations
   // This has the landmark's index.
   | bad_landmark(Int)
+  | bad_legend
   | beyond_precision
   // The page that starts at this distance can't hold more than the overlap.
   | overlap_too_long(F64)
@@ -54,6 +57,7 @@ pub Problem is Shown {
       :bad_overlap => "the overlap must be finite and at least 0"
       :bad_rotations => "there must be at least one rotation, and each must be finite"
       :bad_landmark(index) => "landmark {index} must be finite, with a clearance of at least 0"
+      :bad_legend => "the legend's width and height must be above 0, and fit on the page"
       :beyond_precision => "floats can't place a page of this size accurately on this path"
       :overlap_too_long(start) => "the page that starts at {start} holds no more than the overlap"
       :too_many_pages(limit) => "the path needs more pages than max_pages, which is {limit}"
@@ -81,6 +85,12 @@ pub fn check_input(path: [Point], options: Options) fails Problem {
 
   for index, landmark in options.landmarks {
     if not (landmark.at.is_finite() and is_length(landmark.clearance)) { fail :bad_landmark(index) }
+  }
+
+  if options.legend is some(size) {
+    if not (0.0 < size.width <= page.width and 0.0 < size.height <= page.height) {
+      fail :bad_legend
+    }
   }
 }
 

@@ -36,3 +36,10 @@ test "a bad landmark is named" {
 
   expect check_input(line, Options { ..usual, landmarks: [good, bad] }) fails :bad_landmark(1)
 }
+
+test "a legend has to fit on the page" {
+  expect check_input(line, Options { ..usual, legend: usual.page }) succeeds
+  bad = each(0.0, 31.0, F64.nan())
+  legend = each(Dimensions { width: bad, height: 5.0 }, Dimensions { width: 5.0, height: bad })
+  expect check_input(line, Options { ..usual, legend }) fails :bad_legend
+}

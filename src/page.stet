@@ -3,7 +3,9 @@ import ./frame { Frame }
 import ./geometry { Point, direction_of, distance_between, onto_axis }
 import ./job { Job }
 import ./joins { Joins }
+import ./legend { Legend }
 import ./placement { place }
+import ./route { Stretch }
 
 pub data Page {
   // Pages count from 1, in travel order.
@@ -16,6 +18,8 @@ pub data Page {
   previous: Mark?,
   // "Continues on", which the last page lacks.
   next: Mark?,
+  // This is none if no legend was asked for, or if no corner of this page could be kept clear.
+  legend: Legend?,
 }
 
 // Where the reader changes pages. Both pages mark the same place, in the middle of what they share.
@@ -35,11 +39,12 @@ pub data Mark {
 pub fn pages_for(job: Job, joins: Joins) -> List<Page> {
   var pages = List<Page>()
   for index, stretch in joins.stretches(job.route.length()) {
-    frame = place(job, stretch)
+    (frame, legend) = place(job, stretch)
     number = index + 1
     previous = joins.places.get(index - 1).map(join => mark_for(job, frame, join, number - 1))
     next = joins.places.get(index).map(join => mark_for(job, frame, join, number + 1))
-    pages.push(Page { number, frame, start: stretch.start, end: stretch.end, previous, next })
+    Stretch { start, end } = stretch
+    pages.push(Page { number, frame, start, end, previous, next, legend })
   }
 
   pages

@@ -1,20 +1,41 @@
 // Lays a page over its stretch of the route.
 import ./frame { Frame }
-import ./geometry { Bounds, Point, direction_of, onto_axis, point }
+import ./geometry { Bounds, Point, direction_of, distance_between, onto_axis, point }
 import ./job { Job }
+import ./legend { Legend, clear_legend }
 import ./route { Stretch }
 
-// Returns a frame that's centered on the stretch, at the first rotation that holds it.
-pub fn place(job: Job, stretch: Stretch) -> Frame {
-  points = job.route.points_of(stretch)
-  for rotation in job.options.rotations {
-    if centered_frame(job, points, rotation) is some(frame) { return frame }
-  }
+// The ways to slide a page, as fractions of how far it can go along each axis, smallest first.
+const slides: List<Point> = all_slides()
 
-  panic("a stretch that was measured to fit has no frame")
+fn all_slides() -> List<Point> {
+  steps = [0.0, 0.5, -0.5, 1.0, -1.0]
+  steps.flat_map(x => steps.map(y => point(x, y))).sorted_by(slide => slide.length_squared())
 }
 
-fn centered_frame(job: Job, points: [Point], rotation: F64) -> Frame? {
+// A page's center when its stretch is in the middle, and how far it can slide along its own axes.
+data Fit { rotation: F64, center: Point, play: Point }
+
+// Centers a page on a stretch, at the first rotation that holds it. If that leaves no corner for
+// the legend, it tries sliding the page, and then the other rotations.
+pub fn place(job: Job, stretch: Stretch) -> (Frame, Legend?) {
+  points = job.route.points_of(stretch)
+  fits = job.options.rotations.filter_map(rotation => fit_at(job, points, rotation))
+  first = fits.first() else panic("a stretch that was measured to fit has no frame")
+  if job.options.legend is some(size) {
+    spots = spots_near(job, points[0])
+    for fit in fits {
+      for slide in slides {
+        frame = frame_for(job, fit, slide)
+        if clear_legend(job, frame, size, spots) is some(legend) { return (frame, legend) }
+      }
+    }
+  }
+
+  (frame_for(job, first, Point.zero()), none)
+}
+
+fn fit_at(job: Job, points: [Point], rotation: F64) -> Fit? {
   axis = direction_of(rotation)
   origin = points[0]
   room = job.room + point(job.tolerance(), job.tolerance())
@@ -24,6 +45,19 @@ fn centered_frame(job: Job, points: [Point], rotation: F64) -> Frame? {
     if not box.fits(room) { return none }
   }
 
-  center = origin + box.center().rotate(axis)
-  Frame { center, rotation, size: job.options.page, scale: job.options.scale }
+  play = (job.room - box.span()).max(Point.zero()) / 2.0
+  Fit { rotation, center: origin + box.center().rotate(axis), play }
+}
+
+fn frame_for(job: Job, fit: Fit, slide: Point) -> Frame {
+  center = fit.center + (fit.play * slide).rotate(direction_of(fit.rotation))
+  Frame { center, rotation: fit.rotation, size: job.options.page, scale: job.options.scale }
+}
+
+// Returns the landmarks that could share a page with a place on the route. It adds the place
+// itself, since a route that's only one point has no segment to keep the legend off it.
+fn spots_near(job: Job, on_page: Point) -> List<Point> {
+  diagonal = job.options.page.width.hypot(job.options.page.height) * job.options.scale
+  spots = job.options.landmarks.map(landmark => landmark.at) + [on_page]
+  spots.filter(spot => distance_between(spot, on_page) <= diagonal)
 }

@@ -1,5 +1,5 @@
 // Tries the rules in NOTES.md on random requests, as a user of the package sees them.
-import routepages { Options, plan }
+import routepages { Options, Point, plan }
 
 import ./model
 import ./samples { Request, Shape, sample }
@@ -92,5 +92,31 @@ test "joins are clear of landmarks if they all can be, or else say so" (shape: S
 
   if model.can_keep_clear(path, options, pages.size) {
     expect marks.all(mark => mark.too_close_to.is_empty())
+  }
+}
+
+test "a legend is in its corner, a margin away from everything on the page" (
+  shape: Shape,
+  seed: u64,
+) {
+  Request { path, options } = sample(shape, seed)
+  var spots = options.landmarks.map(landmark => landmark.at) + [path[0]]
+  for index in 1..path.size {
+    for step in 1..=50 {
+      spots.push(path[index - 1].mix(path[index], F64(step) / 50.0))
+    }
+  }
+
+  for page in plan(path, options) {
+    legend = page.legend else continue
+    far = legend.at + Point { x: legend.size.width, y: legend.size.height }
+    expect options.legend == legend.size
+    expect if legend.corner.name.ends_with("right") { far.x == 60.0 } else { legend.at.x == 0.0 }
+    expect if legend.corner.name.starts_with("top") { far.y == 40.0 } else { legend.at.y == 0.0 }
+    for spot in spots {
+      paper = page.frame.to_paper(spot)
+      if not (1e-6 < paper.x < 60.0 - 1e-6 and 1e-6 < paper.y < 40.0 - 1e-6) { continue }
+      expect (paper - paper.max(legend.at).min(far)).length() >= options.margin - 1e-6
+    }
   }
 }

@@ -34,6 +34,7 @@ pub fn sample(shape: Shape, seed: u64) -> Request {
     Landmark { at: path[rng.below(path.size)], clearance: F64(rng.below(7) * 5) }
   })
 
-  options = Options { scale: 2.0, page: size, margin: 5.0, overlap, rotations, landmarks }
+  legend = Dimensions { width: F64(1 + rng.below(25)), height: F64(1 + rng.below(15)) }
+  options = Options { scale: 2.0, page: size, margin: 5.0, overlap, rotations, landmarks, legend }
   Request { path, options }
 }
