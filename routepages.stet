@@ -8,6 +8,7 @@ import ./src/geometry
 import ./src/job { Job }
 import ./src/joins { Walker }
 import ./src/legend
+import ./src/legend_room { make_room_for_legends }
 import ./src/options as request
 import ./src/page { pages_for }
 
@@ -29,7 +30,9 @@ pub fn plan(path: [Point], options: Options) -> List<Page> fails Problem {
   walker = Walker.new(job)
   fewest = walker.extend(options.overlap, options.max_pages)
   even = walker.even_out(fewest)
-  pages = pages_for(job, walker.avoid_landmarks(job, fewest, even))
+  clear = walker.avoid_landmarks(job, fewest, even)
+  pages = pages_for(job, make_room_for_legends(job, clear))
+  if options.max_pages is some(limit) and pages.size > limit { fail :too_many_pages(limit) }
   if not passes_audit(job, pages) { panic("the planned pages failed their audit") }
   pages
 }

@@ -158,13 +158,45 @@ test "a page slides or turns to make room" {
   expect slid.legend?.corner == :top_right and slid.frame.center == point(500.0, 150.0)
 
   column = Options { ..usual, legend: Dimensions { width: 60.0, height: 80.0 } }
-  expect plan(east(550.0), column)[0].legend is none
-  turned = plan(east(550.0), Options { ..column, rotations: [0.0, 90.0] })[0]
+  [turned] = plan(east(550.0), Options { ..column, rotations: [0.0, 90.0] }) else panic("split")
   expect turned.legend is not none and turned.frame.rotation == 90.0
 }
 
-test "a page with no clear corner gets no legend" {
-  ring = [point(0.0, 0.0), point(1000.0, 0.0), point(1000.0, 600.0), point(0.0, 600.0)]
-  expect plan(ring, with_legend)[0].legend is none
-  expect plan([point(0.0, 0.0)], Options { ..usual, legend: usual.page })[0].legend is none
+test "overlap that wasn't asked for is given up before a page is added" {
+  // The legend takes 400 of the room's length, so it can't share a page with more than 600.
+  column = Options { ..usual, legend: Dimensions { width: 40.0, height: 80.0 } }
+  expect stretches(plan(east(1050.0), usual)) == [(0.0, 1000.0), (50.0, 1050.0)]
+  pages = plan(east(1050.0), column)
+  expect stretches(pages) == [(0.0, 575.0), (475.0, 1050.0)]
+  expect pages.map(sheet => sheet.legend?.corner) == [some(:bottom_left), some(:bottom_right)]
+}
+
+const ring: List<Point> = [
+  point(0.0, 0.0),
+  point(1000.0, 0.0),
+  point(1000.0, 600.0),
+  point(0.0, 600.0),
+]
+
+test "a page with the path in every corner is split in two" {
+  expect plan(ring, usual).size == 1
+  pages = plan(ring, with_legend)
+  expect pages.size == 2 and pages.all(sheet => sheet.legend is not none)
+  expect plan(ring, Options { ..with_legend, max_pages: 1 }) fails :too_many_pages(1)
+}
+
+test "the split keeps clear of landmarks, or isn't made" {
+  column = Options { ..usual, legend: Dimensions { width: 40.0, height: 80.0 } }
+  expect joins_of(plan(east(800.0), column)) == [400.0]
+  beside: List<Landmark> = [Landmark { at: point(400.0, 0.0), clearance: 50.0 }]
+  expect joins_of(plan(east(800.0), Options { ..column, landmarks: beside })) == [312.5]
+
+  // Only a split halfway round leaves the ring two corners.
+  halfway: List<Landmark> = [Landmark { at: point(1000.0, 300.0), clearance: 50.0 }]
+  expect plan(ring, Options { ..with_legend, landmarks: halfway }).size == 1
+}
+
+test "a page that splitting wouldn't help gets no legend" {
+  whole_page = Options { ..usual, legend: usual.page }
+  expect plan(each(copy ring, east(0.0)), whole_page).map(sheet => sheet.legend) == [none]
 }

@@ -87,7 +87,7 @@ pub fn Walker.even_out(self, fewest: Joins) -> Joins {
 // below that of `fewest`.
 pub fn Walker.avoid_landmarks(self, job: Job, fewest: Joins, even: Joins) -> Joins {
   whole = Zones.new(job, 1.0)
-  if even.places.all(place => whole.clear_before(place) == place) { return even }
+  if even.places.all(place => whole.is_clear(place)) { return even }
 
   // Every join gets a little clearance before any gets more, since one that's right on top of a
   // landmark does the most harm.

@@ -49,6 +49,8 @@ fn part_within(route: Route, index: Int, center: Point, radius: F64) -> Stretch?
   if start < end { Stretch { start, end } } else { none }
 }
 
+pub fn Zones.is_clear(self, distance: F64) -> Bool { @around(distance) is none }
+
 // Returns the last clear place that's not after `distance`.
 pub fn Zones.clear_before(self, distance: F64) -> F64 { @around(distance)?.start else distance }
 

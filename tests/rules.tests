@@ -39,9 +39,9 @@ test "each page moves on, and shares the overlap with the last" (shape: Shape, s
   }
 }
 
-test "one page fewer wouldn't be enough" (shape: Shape, seed: u64) {
+test "with no legend, one page fewer wouldn't be enough" (shape: Shape, seed: u64) {
   Request { path, options } = sample(shape, seed)
-  count = plan(path, options).size
+  count = plan(path, Options { ..options, legend: none }).size
   expect not model.can_cover(path, options, count - 1, options.overlap, slack: 0.0)
 }
 
@@ -70,9 +70,9 @@ test "the overlaps are equal" (shape: Shape, seed: u64) {
   }
 }
 
-test "with no landmarks, the overlaps couldn't all be wider" (shape: Shape, seed: u64) {
+test "if nothing is in the way, no wider overlap works" (shape: Shape, seed: u64) {
   Request { path, options } = sample(shape, seed)
-  pages = plan(path, Options { ..options, landmarks: [] })
+  pages = plan(path, Options { ..options, landmarks: [], legend: none })
   if pages.size == 1 { return }
   wider = pages[0].end - pages[1].start + 1e-3
   expect not model.can_cover(path, options, pages.size, wider, slack: 0.0)
@@ -90,7 +90,8 @@ test "joins are clear of landmarks if they all can be, or else say so" (shape: S
     }
   }
 
-  if model.can_keep_clear(path, options, pages.size) {
+  fewest = plan(path, Options { ..options, legend: none }).size
+  if model.can_keep_clear(path, options, fewest) {
     expect marks.all(mark => mark.too_close_to.is_empty())
   }
 }
@@ -119,4 +120,12 @@ test "a legend is in its corner, a margin away from everything on the page" (
       expect (paper - paper.max(legend.at).min(far)).length() >= options.margin - 1e-6
     }
   }
+}
+
+test "a page is added only for a legend, and never for a landmark" (shape: Shape, seed: u64) {
+  Request { path, options } = sample(shape, seed)
+  fewest = plan(path, Options { ..options, landmarks: [], legend: none }).size
+  expect plan(path, Options { ..options, legend: none }).size == fewest
+  pages = plan(path, options)
+  expect 0 <= 2 * (pages.size - fewest) <= pages.count(page => page.legend is not none)
 }
