@@ -10,7 +10,8 @@ import ./src/joins { Walker }
 import ./src/legend
 import ./src/legend_room { make_room_for_legends }
 import ./src/options as request
-import ./src/page { pages_for }
+import ./src/page { is_in_sequence, pages_for }
+import ./src/placement { is_as_asked }
 
 pub type Point = geometry.Point
 pub type Dimensions = geometry.Dimensions
@@ -26,6 +27,14 @@ pub type Corner = legend.Corner
 // Returns the pages that cover a path, in travel order. The path runs straight from each point to
 // the next, on a flat plane.
 pub fn plan(path: [Point], options: Options) -> List<Page> fails Problem {
+  claim if succeeds { is_in_sequence(result) }
+  claim if succeeds {
+    every sheet in result { is_as_asked(sheet.frame, options) }
+  }
+
+  // This holds because every plan is checked before it's returned.
+  claim if succeeds { passes_audit(Job.new(path, options), result) }
+
   job = Job.new(path, options)
   walker = Walker.new(job)
   fewest = walker.extend(options.overlap, options.max_pages)

@@ -18,6 +18,8 @@ pub type Job {
 }
 
 pub fn Job.new(path: [Point], options: Options) -> Job fails Problem {
+  claim if succeeds { identical(result.options, options) }
+
   check_input(path, options)
   route = Route.new(path)
   room = room_of(options)

@@ -19,6 +19,8 @@ pub data Joins { places: List<F64>, overlap: F64 }
 
 // Returns the stretch that each page has to show.
 pub fn Joins.stretches(self, length: F64) -> List<Stretch> {
+  claim result.size == @places.size + 1
+
   var stretches = List<Stretch>(), start = 0.0
   for place in @places {
     next_start = max(place - @overlap / 2.0, start)

@@ -4,7 +4,7 @@ import ./geometry { Point, direction_of, distance_between, onto_axis }
 import ./job { Job }
 import ./joins { Joins }
 import ./legend { Legend }
-import ./placement { place }
+import ./placement { is_as_asked, place }
 import ./route { Stretch }
 
 pub data Page {
@@ -37,8 +37,14 @@ pub data Mark {
 }
 
 pub fn pages_for(job: Job, joins: Joins) -> List<Page> {
+  claim is_in_sequence(result)
+  claim every sheet in result { is_as_asked(sheet.frame, job.options) }
+
   var pages = List<Page>()
   for index, stretch in joins.stretches(job.route.length()) {
+    invariant pages.size == index
+    invariant every at, sheet in pages { has_marks(sheet, at, joins.places) }
+
     (frame, legend) = place(job, stretch)
     number = index + 1
     previous = joins.places.get(index - 1).map(join => mark_for(job, frame, join, number - 1))
@@ -51,6 +57,8 @@ pub fn pages_for(job: Job, joins: Joins) -> List<Page> {
 }
 
 fn mark_for(job: Job, frame: Frame, distance: F64, page: Int) -> Mark {
+  claim result.page == page and identical(result.distance, distance)
+
   ground = job.route.point_at(distance)
   heading = onto_axis(job.route.heading_at(distance), direction_of(frame.rotation))
   var too_close_to = List<Int>()
@@ -59,4 +67,32 @@ fn mark_for(job: Job, frame: Frame, distance: F64, page: Int) -> Mark {
   }
 
   Mark { page, distance, at: frame.to_paper(ground), heading, too_close_to }
+}
+
+// Whether the pages are numbered from 1, each marks the same join as the next and they name each
+// other there, and no mark leads off either end.
+pub spec fn is_in_sequence(pages: [Page]) -> Bool {
+  (every index, sheet in pages { sheet.number == index + 1 })
+    and (every index in 1..pages.size { are_linked(pages[index - 1], pages[index]) })
+    and (pages.size >= 1 and pages[0].previous is none and pages[pages.size - 1].next is none)
+}
+
+spec fn are_linked(earlier: Page, later: Page) -> Bool {
+  onward = earlier.next else return false
+  back = later.previous else return false
+  onward.page == later.number
+    and back.page == earlier.number
+    and identical(onward.distance, back.distance)
+}
+
+// Whether the page at `index` has its number, and marks for the joins on either side of it.
+spec fn has_marks(sheet: Page, index: Int, places: [F64]) -> Bool {
+  sheet.number == index + 1
+    and is_mark_for(sheet.previous, places.get(index - 1), index)
+    and is_mark_for(sheet.next, places.get(index), index + 2)
+}
+
+spec fn is_mark_for(slot: Mark?, join: F64?, page: Int) -> Bool {
+  distance = join else return slot is none
+  slot is some(mark) and mark.page == page and identical(mark.distance, distance)
 }

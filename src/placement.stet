@@ -3,6 +3,7 @@ import ./frame { Frame }
 import ./geometry { Bounds, Point, direction_of, distance_between, onto_axis, point }
 import ./job { Job }
 import ./legend { Legend, clear_legend }
+import ./options { Options }
 import ./route { Stretch }
 
 // The ways to slide a page, as fractions of how far it can go along each axis, smallest first.
@@ -19,6 +20,8 @@ data Fit { rotation: F64, center: Point, play: Point }
 // Centers a page on a stretch, at the first rotation that holds it. If that leaves no corner for
 // the legend, it tries sliding the page, and then the other rotations.
 pub fn place(job: Job, stretch: Stretch) -> (Frame, Legend?) {
+  claim is_as_asked(result.0, job.options)
+
   points = job.route.points_of(stretch)
   fits = job.options.rotations.filter_map(rotation => fit_at(job, points, rotation))
   first = fits.first() else panic("a stretch that was measured to fit has no frame")
@@ -36,6 +39,8 @@ pub fn place(job: Job, stretch: Stretch) -> (Frame, Legend?) {
 }
 
 fn fit_at(job: Job, points: [Point], rotation: F64) -> Fit? {
+  claim if result is some(fit) { identical(fit.rotation, rotation) }
+
   axis = direction_of(rotation)
   origin = points[0]
   room = job.room + point(job.tolerance(), job.tolerance())
@@ -60,4 +65,11 @@ fn spots_near(job: Job, on_page: Point) -> List<Point> {
   diagonal = job.options.page.width.hypot(job.options.page.height) * job.options.scale
   spots = job.options.landmarks.map(landmark => landmark.at) + [on_page]
   spots.filter(spot => distance_between(spot, on_page) <= diagonal)
+}
+
+// Whether a frame has exactly the scale and the size that were asked for, and an allowed rotation.
+pub spec fn is_as_asked(frame: Frame, options: Options) -> Bool {
+  identical(frame.scale, options.scale)
+    and identical(frame.size, options.page)
+    and any rotation in options.rotations { identical(frame.rotation, rotation) }
 }
