@@ -15,3 +15,19 @@
 5. I don't print more pages than the route needs, except to make room for a legend.
 6. If the joins can all stay clear of my points of interest without an extra page, they do.
 7. A legend never hides the route, its margin or a point of interest.
+
+## Other rules that a user would notice
+- A page shows one unbroken stretch. A route that comes back the same way gets those pages again.
+- A join is the middle of the stretch that two pages share. Frames often show more than that stretch.
+- All joins have the same overlap, so one awkward landmark or legend can narrow every one of them.
+- A page is centered on its stretch at the first rotation that holds it, unless the legend needs more.
+- A landmark's clearance is a straight-line distance, and counts each time that the route passes it.
+- A join that can't have the whole clearance gets a quarter, a half or three quarters of it if it
+  can. Every join is offered a quarter before any is offered more.
+- A legend touches the page's edges. The corners are tried in the order bottom right, bottom left,
+  top right, top left. Of a landmark it avoids the point and the margin, and not the whole clearance.
+- A page isn't split for its legend if the new join would be too close to a landmark.
+- A path with one point, or with no length, gets one page. Repeated points are ignored.
+- A page has to hold a millionth more than the overlap, unless it's the last.
+- `beyond_precision` refuses a path whose length or coordinates are over about 30 million times the
+  page's shorter side inside its margins, and sizes outside 1e-150 to 1e150.
