@@ -43,3 +43,8 @@ test "a legend has to fit on the page" {
   legend = each(Dimensions { width: bad, height: 5.0 }, Dimensions { width: 5.0, height: bad })
   expect check_input(line, Options { ..usual, legend }) fails :bad_legend
 }
+
+test "a problem's message says which input is at fault" {
+  expect "{Problem.bad_point(3)}" == "point 3 of the path isn't finite"
+  expect "{Problem.too_many_pages(20)}" == "the path needs more pages than max_pages, which is 20"
+}
