@@ -88,6 +88,15 @@ test "both pages mark the middle of what they share, and name each other" {
   expect onward.heading == point(1.0, 0.0) and back.heading == point(1.0, 0.0)
 }
 
+test "a mark points the way that the path goes at its own join" {
+  // East, north and then west, with a join on each leg.
+  path = [point(0.0, 0.0), point(1400.0, 0.0), point(1400.0, 900.0), point(0.0, 900.0)]
+  pages = plan(path, usual)
+  headings: List<Point> = [point(1.0, 0.0), point(0.0, 1.0), point(-1.0, 0.0)]
+  expect pages.filter_map(sheet => sheet.next?.heading) == headings
+  expect pages.filter_map(sheet => sheet.previous?.heading) == headings
+}
+
 test "what the last page doesn't need is shared among the overlaps" {
   expect stretches(plan(east(2400.0), usual)) == [(0.0, 1000.0), (700.0, 1700.0), (1400.0, 2400.0)]
   expect stretches(plan(east(1001.0), usual)) == [(0.0, 1000.0), (1.0, 1001.0)]

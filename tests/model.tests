@@ -18,6 +18,22 @@ pub fn place_at(path: [Point], distance: F64) -> Point {
   path[path.size - 1]
 }
 
+// Returns the direction of each segment that a place is on, or within rounding of.
+pub fn headings_at(path: [Point], distance: F64) -> List<Point> {
+  var headings = List<Point>(), start = 0.0
+  for index in 1..path.size {
+    step = path[index] - path[index - 1]
+    end = start + step.length()
+    if start < end and start - 1e-6 <= distance <= end + 1e-6 {
+      headings.push(step / step.length())
+    }
+
+    start = end
+  }
+
+  headings
+}
+
 // Returns the ends of a stretch, and the bends between them.
 pub fn piece_of(path: [Point], start: F64, end: F64) -> List<Point> {
   var piece: List<Point> = [place_at(path, start), place_at(path, end)], distance = 0.0

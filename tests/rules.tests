@@ -62,6 +62,18 @@ test "a mark names the page that really has the path beyond it" (shape: Shape, s
   }
 }
 
+test "a mark points along the path, however its page is turned" (shape: Shape, seed: u64) {
+  Request { path, options } = sample(shape, seed)
+  for page in plan(path, options) {
+    for slot in [page.previous, page.next] {
+      mark = slot else continue
+      step = page.frame.to_ground(mark.at + mark.heading) - page.frame.to_ground(mark.at)
+      expect model.headings_at(path, mark.distance)
+        .any(heading => (step / options.scale - heading).length() < 1e-6)
+    }
+  }
+}
+
 test "the overlaps are equal" (shape: Shape, seed: u64) {
   Request { path, options } = sample(shape, seed)
   pages = plan(path, options)
