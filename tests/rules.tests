@@ -1,5 +1,5 @@
 // Tries the rules in NOTES.md on random requests, as a user of the package sees them.
-import routepages { Options, Point, plan }
+import routepages { Dimensions, Options, Point, plan }
 
 import ./model
 import ./samples { Request, Shape, sample }
@@ -11,7 +11,7 @@ test "every part of the path is on a page, with its full margin" (shape: Shape, 
   expect pages[pages.size - 1].end.is_near(model.length_of(path), 1e-6)
   for page in pages {
     for spot in model.piece_of(path, page.start, page.end) {
-      expect model.depth_inside(page.frame, spot) >= 10.0 - 1e-6
+      expect model.depth_inside(page.frame, spot) >= options.margin * options.scale - 1e-6
     }
   }
 }
@@ -19,11 +19,11 @@ test "every part of the path is on a page, with its full margin" (shape: Shape, 
 test "every page has the size, the scale and an allowed rotation" (shape: Shape, seed: u64) {
   Request { path, options } = sample(shape, seed)
   for page in plan(path, options) {
-    expect page.frame.scale == 2.0 and page.frame.size == options.page
+    expect page.frame.scale == options.scale and page.frame.size == options.page
     expect options.rotations.has(page.frame.rotation)
     corners = page.frame.corners()
-    expect (corners[1] - corners[0]).length().is_near(120.0, 1e-6)
-    expect (corners[2] - corners[1]).length().is_near(80.0, 1e-6)
+    expect (corners[1] - corners[0]).length().is_near(options.page.width * options.scale, 1e-6)
+    expect (corners[2] - corners[1]).length().is_near(options.page.height * options.scale, 1e-6)
   }
 }
 
@@ -120,16 +120,30 @@ test "a legend is in its corner, a margin away from everything on the page" (
     }
   }
 
+  Dimensions { width, height } = options.page
   for page in plan(path, options) {
     legend = page.legend else continue
     far = legend.at + Point { x: legend.size.width, y: legend.size.height }
     expect options.legend == legend.size
-    expect if legend.corner.name.ends_with("right") { far.x == 60.0 } else { legend.at.x == 0.0 }
-    expect if legend.corner.name.starts_with("top") { far.y == 40.0 } else { legend.at.y == 0.0 }
+    expect if legend.corner.name.ends_with("right") {
+      legend.at.x == width - legend.size.width
+    } else {
+      legend.at.x == 0.0
+    }
+
+    expect if legend.corner.name.starts_with("top") {
+      legend.at.y == height - legend.size.height
+    } else {
+      legend.at.y == 0.0
+    }
+
     for spot in spots {
       paper = page.frame.to_paper(spot)
-      if not (1e-6 < paper.x < 60.0 - 1e-6 and 1e-6 < paper.y < 40.0 - 1e-6) { continue }
+      if not (1e-6 < paper.x < width - 1e-6 and 1e-6 < paper.y < height - 1e-6) { continue }
       expect (paper - paper.max(legend.at).min(far)).length() >= options.margin - 1e-6
+
+      // With no margin, that would allow a place under the legend.
+      expect not (legend.at.x < paper.x < far.x and legend.at.y < paper.y < far.y)
     }
   }
 }

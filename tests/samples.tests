@@ -8,7 +8,7 @@ pub type Shape = trail | switchbacks | grid | scribble
 
 pub data Request { path: List<Point>, options: Options }
 
-// The room on a page is 100 by 60 on the ground, so any path gets past an overlap of under 60.
+// The room on a page is at least 50 each way on the ground, so any path gets past the overlap.
 pub fn sample(shape: Shape, seed: u64) -> Request {
   var rng = random.new(seed)
   far = if rng.below(3) == 0 { 5e6 } else { 0.0 }
@@ -36,5 +36,26 @@ pub fn sample(shape: Shape, seed: u64) -> Request {
 
   legend = Dimensions { width: F64(1 + rng.below(25)), height: F64(1 + rng.below(15)) }
   options = Options { scale: 2.0, page: size, margin: 5.0, overlap, rotations, landmarks, legend }
-  Request { path, options }
+  Request {
+    path,
+    options: if rng.below(2) == 0 { options } else { on_other_paper(options, edit rng) },
+  }
+}
+
+// Changes the scale, the page's shape and the margin, which may become 0.
+fn on_other_paper(options: Options, edit rng: random.Rng) -> Options {
+  scale = [0.3, 1.0, 7.0][rng.below(3)]
+  margin = F64(rng.below(3) * 8) / scale
+  side = [50.0, 60.0, 100.0, 140.0]
+  page = Dimensions {
+    width: side[rng.below(4)] / scale + 2.0 * margin,
+    height: side[rng.below(4)] / scale + 2.0 * margin,
+  }
+
+  legend = Dimensions {
+    width: page.width * F64(1 + rng.below(8)) / 16.0,
+    height: page.height * F64(1 + rng.below(8)) / 16.0,
+  }
+
+  Options { ..options, scale, page, margin, legend }
 }
