@@ -102,6 +102,18 @@ test "what the last page doesn't need is shared among the overlaps" {
   expect stretches(plan(east(1001.0), usual)) == [(0.0, 1000.0), (1.0, 1001.0)]
 }
 
+test "slack that a wider overlap can't use is shared among the pages" {
+  // A spur goes 500 north and back. With an overlap of over 200, the middle page can't reach it,
+  // and a fourth is needed. The join on the spur is then free to be anywhere from 1800 to 2700.
+  spur = [point(1800.0, 0.0), point(1800.0, 500.0), point(1800.0, 0.0)]
+  path = east(1800.0) + spur + [point(2700.0, 0.0)]
+
+  // Two pages come before that join and one after it, so they give up 600 and 300.
+  expect stretches(plan(path, usual)) == [(0.0, 1000.0), (800.0, 2200.0), (2000.0, 3700.0)]
+  expect stretches(plan(path.reversed(), usual))
+    == [(0.0, 1700.0), (1500.0, 2900.0), (2700.0, 3700.0)]
+}
+
 // Plans a straight path with landmarks along it, each given as its distance and its clearance.
 fn plan_past(length: F64, spots: [(F64, F64)]) -> List<Page> {
   landmarks = spots.map(((x, clearance)) => Landmark { at: point(x, 0.0), clearance })

@@ -102,6 +102,17 @@ pub fn can_cover(path: [Point], options: Options, count: Int, overlap: F64, slac
   false
 }
 
+// Returns the joins that it takes if each page goes as far as it can, up to `count` of them.
+pub fn latest_joins(path: [Point], options: Options, count: Int, slack: F64) -> List<F64> {
+  var joins = List<F64>(), start = 0.0
+  for _ in 0..count {
+    start = reach(path, options, start, slack) - options.overlap
+    joins.push(start + options.overlap / 2.0)
+  }
+
+  joins
+}
+
 // Whether this many pages can cover the path with every join clear of the landmarks. It backs away
 // from a landmark in small steps, so it can miss a way that only just works.
 pub fn can_keep_clear(path: [Point], options: Options, count: Int) -> Bool {

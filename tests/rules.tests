@@ -90,6 +90,31 @@ test "if nothing is in the way, no wider overlap works" (shape: Shape, seed: u64
   expect not model.can_cover(path, options, pages.size, wider, slack: 0.0)
 }
 
+test "each join takes its share of the slack, if the next page allows" (shape: Shape, seed: u64) {
+  Request { path, options } = sample(shape, seed)
+  pages = plan(path, Options { ..options, landmarks: [], legend: none })
+  if pages.size == 1 { return }
+  widened = Options { ..options, overlap: pages[0].end - pages[1].start }
+  (count, half) = (pages.size - 1, widened.overlap / 2.0)
+
+  // Rounding can decide whether a page holds a whole loop, so this is tried with more or less room.
+  aims = [-1e-6, 1e-6].flat_map(slack => [-1e-6, 1e-6].map(other_slack => {
+    latest = model.latest_joins(path, widened, count, slack)
+    from_end = model.latest_joins(path.reversed(), widened, count, other_slack).reversed()
+    List.filled_by(count, index => {
+      earliest = model.length_of(path) - from_end[index]
+      (latest[index] * F64(count - index) + earliest * F64(index + 1)) / F64(pages.size)
+    })
+  }))
+
+  for index, mark in pages.filter_map(page => page.next) {
+    expect aims.any(aim => aim[index] <= mark.distance + 1e-2)
+    is_held_by_next =
+      not model.fits(path, options, mark.distance - half - 1e-2, pages[index + 1].end, -1e-6)
+    expect is_held_by_next or aims.any(aim => aim[index] >= mark.distance - 1e-2)
+  }
+}
+
 test "joins are clear of landmarks if they all can be, or else say so" (shape: Shape, seed: u64) {
   Request { path, options } = sample(shape, seed)
   pages = plan(path, options)
