@@ -11,7 +11,7 @@ import ./src/legend
 import ./src/legend_room { make_room_for_legends }
 import ./src/options as request
 import ./src/page { is_in_sequence, pages_for }
-import ./src/placement { is_as_asked }
+import ./src/placement { is_as_asked, is_fair_legend }
 
 pub type Point = geometry.Point
 pub type Dimensions = geometry.Dimensions
@@ -30,6 +30,10 @@ pub fn plan(path: [Point], options: Options) -> List<Page> fails Problem {
   claim if succeeds { is_in_sequence(result) }
   claim if succeeds {
     every sheet in result { is_as_asked(sheet.frame, options) }
+  }
+
+  claim if succeeds {
+    every sheet in result { is_fair_legend(sheet.legend, sheet.frame, options) }
   }
 
   // This holds because every plan is checked before it's returned.

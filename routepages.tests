@@ -168,6 +168,41 @@ test "it keeps off the path, and off a landmark" {
     == Legend { corner: :top_right, at: point(90.0, 60.0), size: small_legend }
 }
 
+test "it keeps off a landmark at the far end of the page, right up to the edge" {
+  // The page runs from (-100, -400) to (1100, 400), and starts at the other end from the legend.
+  at = each(point(1000.0, -350.0), point(1100.0, -400.0), point(701.0, -101.0))
+  options = Options { ..with_legend, landmarks: [Landmark { at, clearance: 0.0 }] }
+  expect plan(east(1000.0), options)[0].legend?.corner == :bottom_left
+}
+
+test "it ignores a landmark that's beyond its margin, or off the page" {
+  at = each(
+    point(699.0, -350.0),
+    point(1000.0, -99.0),
+    point(1101.0, -350.0),
+    point(1000.0, -401.0),
+  )
+  options = Options { ..with_legend, landmarks: [Landmark { at, clearance: 0.0 }] }
+  expect plan(east(1000.0), options)[0].legend?.corner == :bottom_right
+}
+
+test "so does a legend that's as tall as the page" {
+  column = Options { ..usual, legend: Dimensions { width: 30.0, height: 80.0 } }
+  landmarks: List<Landmark> = [Landmark { at: point(600.0, each(401.0, -401.0)), clearance: 0.0 }]
+  expect plan(east(300.0), Options { ..column, landmarks }) == plan(east(300.0), column)
+}
+
+test "it keeps off a landmark that's a whole diagonal from the path's start" {
+  // With no margin, the path starts in the top left corner, and the landmark is in the bottom
+  // right.
+  scale = F64(each(1..40)) / 10.0
+  path = [point(0.0, 80.0), point(120.0, 80.0), point(60.0, 0.0)].map(spot => spot * scale)
+  landmarks: List<Landmark> = [Landmark { at: point(120.0, 0.0) * scale, clearance: 0.0 }]
+  sheet = plan(path, Options { ..with_legend, scale, margin: 0.0, landmarks })[0]
+  paper = sheet.frame.to_paper(landmarks[0].at)
+  expect sheet.legend?.corner == :bottom_left or paper.x > 120.0 or paper.y < 0.0
+}
+
 test "it keeps off a later part of the path that crosses the page" {
   path = [point(0.0, 0.0), point(3000.0, 0.0), point(3000.0, -300.0), point(900.0, -300.0)]
   expect plan(path, with_legend)[0].legend?.corner == :bottom_left

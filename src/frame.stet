@@ -14,12 +14,18 @@ pub data Frame {
   scale: F64,
 }
 
-pub fn Frame.to_paper(self, ground: Point) -> Point {
-  onto_axis(ground - @center, direction_of(@rotation)) / @scale + @middle()
+pub fn Frame.to_paper(self, ground: Point) -> Point { @to_paper_along(@axis(), ground) }
+
+// Returns the direction of the page's x axis on the ground.
+internal fn Frame.axis(self) -> Point { direction_of(@rotation) }
+
+// The axis takes longer to work out than the rest does, so a loop gets it once and passes it here.
+internal fn Frame.to_paper_along(self, axis: Point, ground: Point) -> Point {
+  onto_axis(ground - @center, axis) / @scale + @middle()
 }
 
 pub fn Frame.to_ground(self, paper: Point) -> Point {
-  ((paper - @middle()) * @scale).rotate(direction_of(@rotation)) + @center
+  ((paper - @middle()) * @scale).rotate(@axis()) + @center
 }
 
 // Returns the page's corners on the ground, counterclockwise from its bottom left.

@@ -2,6 +2,7 @@
 import ./frame { Frame }
 import ./geometry { Bounds, Dimensions, Point, distance_between, point }
 import ./job { Job }
+import ./options { Options }
 
 // They're tried in this order, so that the legend is in the same place on most pages.
 pub table Corner | is_right: Bool | is_top: Bool {
@@ -18,22 +19,40 @@ pub data Legend {
   size: Dimensions,
 }
 
-// Returns a legend in a corner that's a margin away from each of `spots`, and from all of the route
-// that crosses the page, even what belongs to other pages.
+// Returns a legend in a corner that's a margin away from the landmarks and `spots`, and from all of
+// the route that crosses the page, even what belongs to other pages. `spots` are tried first, so
+// it's quickest if they include the landmarks on the page.
 pub fn clear_legend(job: Job, frame: Frame, size: Dimensions, spots: [Point]) -> Legend? {
-  margin = job.options.margin
-  with_margin = Dimensions { width: size.width + margin, height: size.height + margin }
-  corner = try Corner.all.first_where(candidate => {
-    is_clear(job, frame, box_in(candidate, frame.size, with_margin), spots)
-  })
+  claim if result is some(legend) {
+    identical(legend.size, size) and hides_no_landmark(legend, frame, job.options)
+  }
 
-  Legend { corner, at: box_in(corner, frame.size, size).low, size }
+  for corner in Corner.all {
+    legend = legend_in(corner, frame.size, size)
+    box = legend.with_margin(job.options.margin, frame.size)
+    if is_clear(job, frame, box, spots) and misses_landmarks(job, frame, box) { return legend }
+  }
+
+  none
 }
 
-fn box_in(corner: Corner, page: Dimensions, size: Dimensions) -> Bounds {
+fn legend_in(corner: Corner, page: Dimensions, size: Dimensions) -> Legend {
   x = if corner.is_right { page.width - size.width } else { 0.0 }
   y = if corner.is_top { page.height - size.height } else { 0.0 }
-  Bounds { low: point(x, y), high: point(x + size.width, y + size.height) }
+  Legend { corner, at: point(x, y), size }
+}
+
+// Returns the part of the page that has to be empty.
+fn Legend.with_margin(self, margin: F64, page: Dimensions) -> Bounds {
+  box = Bounds { low: @at, high: @at + point(@size.width, @size.height) }.padded(margin)
+  Bounds { low: box.low.max(Point.zero()), high: box.high.min(point(page.width, page.height)) }
+}
+
+fn misses_landmarks(job: Job, frame: Frame, box: Bounds) -> Bool {
+  axis = frame.axis()
+  not job.options.landmarks.any(
+    landmark => box.meets(Bounds.at(frame.to_paper_along(axis, landmark.at)))
+  )
 }
 
 // `box` is on the paper.
@@ -57,4 +76,17 @@ fn crosses(box: Bounds, from: Point, to: Point) -> Bool {
   heading = (to - from) / distance_between(from, to)
   half_width = heading.perpendicular().abs().dot(box.span()) / 2.0
   heading.cross(box.center() - from).abs() <= half_width
+}
+
+// Whether each landmark on the page is more than the margin away from the legend.
+pub spec fn hides_no_landmark(legend: Legend, frame: Frame, options: Options) -> Bool {
+  every landmark in options.landmarks {
+    not is_crowded(frame.to_paper(landmark.at), legend, frame.size, options.margin)
+  }
+}
+
+spec fn is_crowded(paper: Point, legend: Legend, page: Dimensions, margin: F64) -> Bool {
+  (0.0 <= paper.x <= page.width and 0.0 <= paper.y <= page.height)
+    and legend.at.x - margin <= paper.x <= legend.at.x + legend.size.width + margin
+    and legend.at.y - margin <= paper.y <= legend.at.y + legend.size.height + margin
 }

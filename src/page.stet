@@ -4,7 +4,7 @@ import ./geometry { Point, direction_of, distance_between, onto_axis }
 import ./job { Job }
 import ./joins { Joins }
 import ./legend { Legend }
-import ./placement { is_as_asked, place }
+import ./placement { is_as_asked, is_fair_legend, place }
 import ./route { Stretch }
 
 pub data Page {
@@ -39,6 +39,7 @@ pub data Mark {
 pub fn pages_for(job: Job, joins: Joins) -> List<Page> {
   claim is_in_sequence(result)
   claim every sheet in result { is_as_asked(sheet.frame, job.options) }
+  claim every sheet in result { is_fair_legend(sheet.legend, sheet.frame, job.options) }
 
   var pages = List<Page>()
   for index, stretch in joins.stretches(job.route.length()) {

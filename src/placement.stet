@@ -2,7 +2,7 @@
 import ./frame { Frame }
 import ./geometry { Bounds, Point, direction_of, distance_between, onto_axis, point }
 import ./job { Job }
-import ./legend { Legend, clear_legend }
+import ./legend { Legend, clear_legend, hides_no_landmark }
 import ./options { Options }
 import ./route { Stretch }
 
@@ -21,6 +21,7 @@ data Fit { rotation: F64, center: Point, play: Point }
 // the legend, it tries sliding the page, and then the other rotations.
 pub fn place(job: Job, stretch: Stretch) -> (Frame, Legend?) {
   claim is_as_asked(result.0, job.options)
+  claim is_fair_legend(result.1, result.0, job.options)
 
   points = job.route.points_of(stretch)
   fits = job.options.rotations.filter_map(rotation => fit_at(job, points, rotation))
@@ -72,4 +73,11 @@ pub spec fn is_as_asked(frame: Frame, options: Options) -> Bool {
   identical(frame.scale, options.scale)
     and identical(frame.size, options.page)
     and any rotation in options.rotations { identical(frame.rotation, rotation) }
+}
+
+// Whether a legend, if there is one, has the size that was asked for and keeps off the landmarks.
+pub spec fn is_fair_legend(slot: Legend?, frame: Frame, options: Options) -> Bool {
+  legend = slot else return true
+  (options.legend is some(size) and identical(legend.size, size))
+    and hides_no_landmark(legend, frame, options)
 }
