@@ -218,6 +218,12 @@ test "a page slides or turns to make room" {
   expect turned.legend is not none and turned.frame.rotation == 90.0
 }
 
+test "every rotation is tried before a page is split" {
+  column = Options { ..usual, legend: Dimensions { width: 60.0, height: 80.0 } }
+  pages = plan(east(550.0), Options { ..column, rotations: [0.0, 1.0, -1.0, 2.0, 180.0, 90.0] })
+  expect pages.map(sheet => (sheet.frame.rotation, sheet.legend is not none)) == [(90.0, true)]
+}
+
 test "overlap that wasn't asked for is given up before a page is added" {
   // The legend takes 400 of the room's length, so it can't share a page with more than 600.
   column = Options { ..usual, legend: Dimensions { width: 40.0, height: 80.0 } }

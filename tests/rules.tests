@@ -1,6 +1,7 @@
 // Tries the rules in NOTES.md on random requests, as a user of the package sees them.
 import routepages { Dimensions, Options, Point, plan }
 
+import ./corners
 import ./model
 import ./samples { Request, Shape, sample }
 
@@ -179,4 +180,25 @@ test "a page is added only for a legend, and never for a landmark" (shape: Shape
   expect plan(path, Options { ..options, legend: none }).size == fewest
   pages = plan(path, options)
   expect 0 <= 2 * (pages.size - fewest) <= pages.count(page => page.legend is not none)
+}
+
+test "a page has no legend only if no turn or slide clears a corner" (shape: Shape, seed: u64) {
+  Request { path, options } = sample(shape, seed)
+  for page in plan(path, options) {
+    expect page.legend is not none or not corners.has_corner(path, options, page.start, page.end)
+  }
+}
+
+test "a page is split only if it has no corner, and both halves do" (shape: Shape, seed: u64) {
+  Request { path, options } = sample(shape, seed)
+  needed = plan(path, Options { ..options, legend: none }).filter_map(page => page.next?.distance)
+  pages = plan(path, options)
+  joins = pages.filter_map(page => page.next?.distance)
+  expect needed.all(join => joins.has(join))
+  for index, join in joins {
+    if needed.has(join) { continue }
+    (first, second) = (pages[index], pages[index + 1])
+    expect not corners.has_corner(path, options, first.start, second.end)
+    expect first.legend is not none and second.legend is not none
+  }
 }
