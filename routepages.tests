@@ -247,6 +247,16 @@ test "a page with the path in every corner is split in two" {
   expect plan(ring, Options { ..with_legend, max_pages: 1 }) fails :too_many_pages(1)
 }
 
+test "overlap that wasn't asked for doesn't stop a split" {
+  // The first page has the path in every corner at any overlap. It can be split with the overlap of
+  // 100 that was asked for, but not with the 800 that evening out gave.
+  path = [point(0.0, 0.0), point(800.0, 0.0), point(800.0, 600.0), point(-400.0, 600.0)]
+  expect stretches(plan(path, usual)) == [(0.0, 2400.0), (1600.0, 2600.0)]
+  pages = plan(path, with_legend)
+  expect stretches(pages) == [(0.0, 1075.0), (975.0, 2050.0), (1950.0, 2600.0)]
+  expect pages.all(sheet => sheet.legend is not none)
+}
+
 test "the split keeps clear of landmarks, or isn't made" {
   column = Options { ..usual, legend: Dimensions { width: 40.0, height: 80.0 } }
   expect joins_of(plan(east(800.0), column)) == [400.0]
@@ -261,4 +271,7 @@ test "the split keeps clear of landmarks, or isn't made" {
 test "a page that splitting wouldn't help gets no legend" {
   whole_page = Options { ..usual, legend: usual.page }
   expect plan(each(copy ring, east(0.0)), whole_page).map(sheet => sheet.legend) == [none]
+
+  // Nor is its overlap given up for nothing.
+  expect plan(east(1300.0), whole_page) == plan(east(1300.0), usual)
 }

@@ -11,8 +11,7 @@ const surplus_fractions = [0.75, 0.5, 0.25, 0.0]
 // How far between its two joins a page may be split, in the order that they're tried.
 const split_fractions = [0.5, 0.375, 0.625, 0.25, 0.75, 0.125, 0.875]
 
-// First gives up overlap that wasn't asked for, which costs nothing. A page that still has no clear
-// corner is split in two, but only if both halves then have one.
+// First gives up overlap that wasn't asked for, which costs nothing, and then splits pages.
 pub fn make_room_for_legends(job: Job, joins: Joins) -> Joins {
   if job.options.legend is none { return joins }
   var best = copy joins, count = count_without_legend(job, joins)
@@ -27,12 +26,22 @@ pub fn make_room_for_legends(job: Job, joins: Joins) -> Joins {
     }
   }
 
-  zones = Zones.new(job, 1.0)
-  splits = best.stretches(job.route.length())
-    .filter(stretch => not has_legend(job, stretch))
-    .filter_map(stretch => split_for_legends(job, zones, stretch, best.overlap))
+  (split, left) = split_pages(job, best)
+  if left == 0 or best.overlap == job.options.overlap { return split }
 
-  Joins { places: (best.places + splits).sorted_by(join => join), overlap: best.overlap }
+  // Both halves of a page have to hold the overlap, so a wide one can be all that stops a split.
+  (narrow_split, narrow_left) = split_pages(job, Joins { ..joins, overlap: job.options.overlap })
+  if narrow_left < left { narrow_split } else { split }
+}
+
+// Splits each page that has no clear corner in two, but only if both halves then have one. It also
+// returns how many pages still have none.
+fn split_pages(job: Job, joins: Joins) -> (Joins, Int) {
+  zones = Zones.new(job, 1.0)
+  crowded = joins.stretches(job.route.length()).filter(stretch => not has_legend(job, stretch))
+  splits = crowded.filter_map(stretch => split_for_legends(job, zones, stretch, joins.overlap))
+  places = (joins.places + splits).sorted_by(join => join)
+  (Joins { places, overlap: joins.overlap }, crowded.size - splits.size)
 }
 
 // Returns a join that's clear of the landmarks, and leaves a corner on the pages to both sides.

@@ -31,6 +31,23 @@ pub fn has_corner(path: [Point], options: Options, start: F64, end: F64) -> Bool
   false
 }
 
+// Whether a join that's clear of the landmarks can give a stretch two pages that each have a
+// corner.
+pub fn can_split(path: [Point], options: Options, start: F64, end: F64) -> Bool {
+  for eighths in 1..8 {
+    second_start = start + (end - start - options.overlap) * F64(eighths) / 8.0
+    first_end = second_start + options.overlap
+    join = model.place_at(path, (second_start + first_end) / 2.0)
+    if second_start < start + 1e-3 or model.is_crowded(options, join) { continue }
+    if has_corner(path, options, start, first_end)
+        and has_corner(path, options, second_start, end) {
+      return true
+    }
+  }
+
+  false
+}
+
 // Returns places for the bottom left corner of an upright page that holds `piece`.
 fn origins_for(piece: [Point], page: Point, margin: Point) -> List<Point> {
   var least = piece[0] + margin - page, most = piece[0] - margin

@@ -132,6 +132,6 @@ pub fn can_keep_clear(path: [Point], options: Options, count: Int) -> Bool {
   false
 }
 
-fn is_crowded(options: Options, spot: Point) -> Bool {
+pub fn is_crowded(options: Options, spot: Point) -> Bool {
   options.landmarks.any(landmark => (spot - landmark.at).length() < landmark.clearance + 1e-3)
 }

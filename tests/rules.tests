@@ -202,3 +202,16 @@ test "a page is split only if it has no corner, and both halves do" (shape: Shap
     expect first.legend is not none and second.legend is not none
   }
 }
+
+test "no more pages lack a legend than at the least overlap, split" (shape: Shape, seed: u64) {
+  Request { path, options } = sample(shape, seed)
+  half = options.overlap / 2.0
+  hopeless = plan(path, Options { ..options, legend: none }).count(page => {
+    start = page.previous.map(mark => mark.distance - half) else page.start
+    end = page.next.map(mark => mark.distance + half) else page.end
+    not (corners.has_corner(path, options, start, end)
+      or corners.can_split(path, options, start, end))
+  })
+
+  expect plan(path, options).count(page => page.legend is none) <= hopeless
+}
