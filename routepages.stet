@@ -36,6 +36,15 @@ pub fn plan(path: [Point], options: Options) -> List<Page> fails Problem {
     every sheet in result { is_fair_legend(sheet.legend, sheet.frame, options) }
   }
 
+  claim if succeeds and options.max_pages is some(limit) { result.size <= limit }
+
+  // An invalid request is refused, and a valid one is never called invalid.
+  claim if request.is_valid(path, options) {
+    if fails problem { request.is_limit(problem) }
+  } else {
+    fails
+  }
+
   // This holds because every plan is checked before it's returned.
   claim if succeeds { passes_audit(Job.new(path, options), result) }
 

@@ -1,6 +1,6 @@
 // A request that has been checked, with what every later step needs to know about it.
 import ./geometry { Point }
-import ./options { Options, Problem, check_input, room_of }
+import ./options { Options, Problem, check_input, is_valid, room_of }
 import ./route { Route }
 import ./segments { SegmentTree }
 
@@ -19,6 +19,7 @@ pub type Job {
 
 pub fn Job.new(path: [Point], options: Options) -> Job fails Problem {
   claim if succeeds { identical(result.options, options) }
+  claim if is_valid(path, options) { succeeds or fails :beyond_precision } else { fails }
 
   check_input(path, options)
   route = Route.new(path)

@@ -21,8 +21,24 @@ pub data Joins { places: List<F64>, overlap: F64 }
 pub fn Joins.stretches(self, length: F64) -> List<Stretch> {
   claim result.size == @places.size + 1
 
+  // Wherever the joins are, rounding opens no gap between the pages and takes none of the overlap.
+  claim result[0].start == 0.0 and identical(result[@places.size].end, length)
+  claim if @is_finite() {
+    every index in 1..result.size { hands_over(result[index - 1], result[index].start, @overlap) }
+  }
+
   var stretches = List<Stretch>(), start = 0.0
-  for place in @places {
+  for done, place in @places {
+    invariant stretches.size == done
+    invariant if done == 0 { start == 0.0 } else { stretches[0].start == 0.0 }
+    invariant if @is_finite() { 0.0 <= start < F64.infinity() }
+    invariant if @is_finite() and done > 0 { hands_over(stretches[done - 1], start, @overlap) }
+    invariant if @is_finite() {
+      every index in 1..done {
+        hands_over(stretches[index - 1], stretches[index].start, @overlap)
+      }
+    }
+
     next_start = max(place - @overlap / 2.0, start)
     stretches.push(Stretch { start, end: sum_rounded_up(next_start, @overlap) })
     start = next_start
@@ -32,10 +48,22 @@ pub fn Joins.stretches(self, length: F64) -> List<Stretch> {
   stretches
 }
 
-// A caller who subtracts `start` again must get at least `length`.
+spec fn Joins.is_finite(self) -> Bool {
+  0.0 <= @overlap < F64.infinity() and every place in @places { place.is_finite() }
+}
+
+spec fn hands_over(earlier: Stretch, next_start: F64, overlap: F64) -> Bool {
+  earlier.start <= next_start and earlier.end - next_start >= overlap
+}
+
+// A caller who subtracts `start` again must get at least `length`. One step up is always enough,
+// but only a loop can be proved to get there.
 fn sum_rounded_up(start: F64, length: F64) -> F64 {
-  end = start + length
-  if end - start >= length { end } else { end.nextafter(F64.infinity()) }
+  claim if start.is_finite() and length.is_finite() { result - start >= length }
+
+  var end = start + length
+  while end - start < length { end = end.nextafter(F64.infinity()) }
+  end
 }
 
 // How much of the landmarks' clearance each join keeps, as an index in `zones_by_step`.

@@ -72,6 +72,8 @@ pub fn room_of(options: Options) -> Point {
 }
 
 pub fn check_input(path: [Point], options: Options) fails Problem {
+  claim succeeds == is_valid(path, options)
+
   if path.is_empty() { fail :empty_path }
   if path.find_where(spot => not spot.is_finite()) is some(index) { fail :bad_point(index) }
   if not is_positive(options.scale) { fail :bad_scale }
@@ -97,3 +99,24 @@ pub fn check_input(path: [Point], options: Options) fails Problem {
 fn is_positive(number: F64) -> Bool { number.is_finite() and number > 0.0 }
 
 fn is_length(number: F64) -> Bool { number.is_finite() and number >= 0.0 }
+
+pub spec fn is_valid(path: [Point], options: Options) -> Bool {
+  Dimensions { width, height } = options.page
+  infinity = F64.infinity()
+  (path.size >= 1 and every spot in path { spot.is_finite() })
+    and (0.0 < options.scale < infinity and 0.0 < width < infinity and 0.0 < height < infinity)
+    and (0.0 <= options.margin * 2.0 < width and options.margin * 2.0 < height)
+    and 0.0 <= options.overlap < infinity
+    and (options.rotations.size >= 1 and every turn in options.rotations { turn.is_finite() })
+    and (every landmark in options.landmarks {
+      landmark.at.is_finite() and 0.0 <= landmark.clearance < infinity
+    })
+    and if options.legend is some(size) {
+      0.0 < size.width <= width and 0.0 < size.height <= height
+    }
+}
+
+// Whether a problem is with what a valid request would take, and not with one of its inputs.
+pub spec fn is_limit(problem: Problem) -> Bool {
+  problem is :beyond_precision | :overlap_too_long(_) | :too_many_pages(_)
+}
