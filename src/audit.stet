@@ -1,16 +1,22 @@
 // Checks finished pages against the request. It knows nothing of how they were planned, so a slip
 // in the search can't reach the printer.
+import ./frame { Frame }
+import ./geometry { Point }
 import ./job { Job }
 import ./page { Page }
 import ./route { Stretch }
 
 pub fn passes_audit(job: Job, pages: [Page]) -> Bool {
+  claim if result { is_audited(job, pages) }
+
   leaves_no_gap(pages, job.route.length(), job.options.overlap)
-    and pages.all(sheet => keeps_margin(job, sheet))
+    and pages.all(sheet => is_sound(job, sheet.frame) and keeps_margin(job, sheet))
 }
 
 // Whether the pages run in order from one end of the path to the other, with the overlap.
 pub fn leaves_no_gap(pages: [Page], length: F64, overlap: F64) -> Bool {
+  claim if result { is_gapless(pages, length, overlap) }
+
   if pages.is_empty() { return false }
   for index in 1..pages.size {
     if not follows(pages[index - 1], pages[index], overlap) { return false }
@@ -23,12 +29,47 @@ fn follows(earlier: Page, later: Page, overlap: F64) -> Bool {
   earlier.start <= later.start and earlier.end <= later.end and earlier.end - later.start >= overlap
 }
 
-// A page is convex, so it holds a whole segment if it holds both ends.
+// Whether a frame is near the route, and turning it changes no lengths.
+pub fn is_sound(job: Job, frame: Frame) -> Bool {
+  axis = frame.axis()
+  frame.center.max_abs_component() <= job.extent * 2.0
+    and axis.max_abs_component() <= 1.0
+    and axis.length_squared().is_near(1.0, 1e-14)
+}
+
+// A page is convex, so it holds a whole segment if it holds both ends, as convexity.stet proves.
 fn keeps_margin(job: Job, sheet: Page) -> Bool {
+  claim if result { holds_bends(job, sheet) }
+
+  axis = sheet.frame.axis()
+  points = job.route.points_of(Stretch { start: sheet.start, end: sheet.end })
+  points.all(ground => is_inside(job, sheet.frame.to_paper_along(axis, ground)))
+}
+
+pub fn is_inside(job: Job, paper: Point) -> Bool {
   margin = job.options.margin - job.tolerance() / job.options.scale
   size = job.options.page
-  job.route.points_of(Stretch { start: sheet.start, end: sheet.end }).all(ground => {
-    paper = sheet.frame.to_paper(ground)
-    margin <= paper.x <= size.width - margin and margin <= paper.y <= size.height - margin
-  })
+  margin <= paper.x <= size.width - margin and margin <= paper.y <= size.height - margin
+}
+
+pub spec fn is_audited(job: Job, pages: [Page]) -> Bool {
+  is_gapless(pages, job.route.length(), job.options.overlap)
+    and every sheet in pages { is_sound(job, sheet.frame) and holds_bends(job, sheet) }
+}
+
+// Whether the pages run from 0 to `length`, and each shares at least `overlap` with the next.
+pub spec fn is_gapless(pages: [Page], length: F64, overlap: F64) -> Bool {
+  (pages.size >= 1 and pages[0].start == 0.0 and pages[pages.size - 1].end == length)
+    and (every index in 1..pages.size { pages[index - 1].start <= pages[index].start })
+    and (every index in 1..pages.size { pages[index - 1].end <= pages[index].end })
+    and every index in 1..pages.size { pages[index - 1].end - pages[index].start >= overlap }
+}
+
+// Whether a page holds the ends of its stretch, and each of the route's points between them.
+pub spec fn holds_bends(job: Job, sheet: Page) -> Bool {
+  is_inside(job, sheet.frame.to_paper(job.route.point_at(sheet.start)))
+    and is_inside(job, sheet.frame.to_paper(job.route.point_at(sheet.end)))
+    and every index in job.route.index_after(sheet.start)..job.route.index_after(sheet.end) {
+      is_inside(job, sheet.frame.to_paper(job.route.points[index]))
+    }
 }

@@ -39,3 +39,13 @@ test "nor does a margin that's cut on any side" {
   )
   expect not passes_audit(job, [first, pages[1]])
 }
+
+test "nor does a page that holds both ends of its stretch, but not a bend between them" {
+  size = Dimensions { width: 120.0, height: 80.0 }
+  path = [point(0.0, 0.0), point(50.0, each(60.0, -60.0)), point(100.0, 0.0)]
+  job = Job.new(path, Options { scale: 1.0, page: size, margin: 10.0 })
+  var pages = pages_for(job, Joins { places: [], overlap: 0.0 })
+  expect passes_audit(job, pages)
+  pages[0].frame.center.y = 0.0
+  expect not passes_audit(job, pages)
+}

@@ -8,7 +8,14 @@ pub data Dimensions { width: F64, height: F64 }
 pub fn point(x: F64, y: F64) -> Point { Point { x, y } }
 
 // Unlike `length`, this doesn't overflow or underflow on the way to its answer.
-pub fn distance_between(a: Point, b: Point) -> F64 { (b.x - a.x).hypot(b.y - a.y) }
+pub fn distance_between(a: Point, b: Point) -> F64 {
+  claim if a.is_finite() and b.is_finite() {
+    result >= (b.x - a.x).abs() and result >= (b.y - a.y).abs()
+  }
+
+  // `hypot` is never below the longer side, but the prover can't see that.
+  (b.x - a.x).hypot(b.y - a.y).max_ignoring_nan((b - a).max_abs_component())
+}
 
 // Returns the unit vector that's this many degrees counterclockwise from the x axis. Quarter turns
 // are exact, so that an upright or a sideways page lines up with the axes.

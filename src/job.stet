@@ -13,6 +13,8 @@ pub type Job {
   pub readonly options: Options,
   // The page less its margins, in ground units.
   pub readonly room: Point,
+  // The largest of the route's length, its coordinates and the page's sides, in ground units.
+  pub readonly extent: F64,
   // The most that rounding can move a place on the route by, in ground units.
   pub readonly grain: F64,
 }
@@ -20,14 +22,26 @@ pub type Job {
 pub fn Job.new(path: [Point], options: Options) -> Job fails Problem {
   claim if succeeds { identical(result.options, options) }
   claim if is_valid(path, options) { succeeds or fails :beyond_precision } else { fails }
+  claim if succeeds { result.route.follows(path) and result.measures(path) }
 
   check_input(path, options)
   route = Route.new(path)
   room = room_of(options)
   var largest = max(route.length(), max(options.page.width, options.page.height) * options.scale)
-  for spot in path { largest = max(largest, spot.max_abs_component()) }
+  spec least = largest
+  for index, spot in path {
+    invariant if least == least { least <= largest } else { largest != largest }
+    invariant if least == least {
+      every done in 0..index {
+        path[done].x.abs() <= largest and path[done].y.abs() <= largest
+      }
+    }
+
+    largest = max(largest, spot.max_abs_component())
+  }
+
   segments = SegmentTree.new(route)
-  job = Job { route, segments, options, room, grain: largest * relative_grain }
+  job = Job { route, segments, options, room, extent: largest, grain: largest * relative_grain }
 
   // Beyond these, a sum could overflow, or rounding could take a visible part of the margin.
   is_in_range = [largest, options.page.width, options.page.height].all(n => 1e-150 < n < 1e150)
@@ -37,3 +51,12 @@ pub fn Job.new(path: [Point], options: Options) -> Job fails Problem {
 
 // Returns the most that the finished pages may be off by, in ground units.
 pub fn Job.tolerance(self) -> F64 { @grain * 8.0 }
+
+// Whether `extent` bounds all that it should, and the tolerance is a tiny part of the page.
+pub spec fn Job.measures(self, path: [Point]) -> Bool {
+  (every spot in path { spot.x.abs() <= @extent and spot.y.abs() <= @extent })
+    and @route.length() <= @extent
+    and max(@options.page.width, @options.page.height) * @options.scale <= @extent
+    and identical(@tolerance(), @extent * 4e-15 * 8.0)
+    and @tolerance() <= min(room_of(@options).x, room_of(@options).y) * 1e-6
+}

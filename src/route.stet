@@ -12,8 +12,22 @@ pub data Stretch { start: F64, end: F64 }
 pub fn Route.new(path: [Point]) -> Route {
   require not path.is_empty()
 
+  claim result.follows(path)
+
   var points: List<Point> = [path[0]], distances: List<F64> = [0.0]
-  for spot in path[1..] {
+  for index in 1..path.size {
+    invariant points.size >= 1 and distances.size == points.size
+    invariant rises_from_zero(distances)
+    invariant every kept in points {
+      any given in path { identical(kept, given) }
+    }
+
+    invariant stands_for(points[points.size - 1], distances[points.size - 1], path[index - 1])
+    invariant every done in 0..index {
+      has_step(points, distances, path[max(done - 1, 0)], path[done])
+    }
+
+    spot = path[index]
     so_far = distances[distances.size - 1]
     distance = so_far + distance_between(points[points.size - 1], spot)
     if distance > so_far {
@@ -70,8 +84,50 @@ pub fn Route.heading_to(self, index: Int) -> Point {
 
 // Returns the points that a stretch runs straight between, including its two ends.
 pub fn Route.points_of(self, stretch: Stretch) -> List<Point> {
+  claim result.size >= 2
+  claim identical(result[0], @point_at(stretch.start))
+  claim identical(result[result.size - 1], @point_at(stretch.end))
+  claim identical(
+    result[1..result.size - 1],
+    @points[@index_after(stretch.start)..@index_after(stretch.end)],
+  )
+
   var points: List<Point> = [@point_at(stretch.start)]
   points.extend(@points[@index_after(stretch.start)..@index_after(stretch.end)])
   points.push(@point_at(stretch.end))
   points
+}
+
+// Whether the route is made of the path's points, and has each of its segments.
+pub spec fn Route.follows(self, path: [Point]) -> Bool {
+  rises_from_zero(@distances)
+    and (every kept in @points {
+      any given in path { identical(kept, given) }
+    })
+    and every index in 0..path.size {
+      has_step(@points, @distances, path[max(index - 1, 0)], path[index])
+    }
+}
+
+pub spec fn rises_from_zero(distances: [F64]) -> Bool {
+  distances.size >= 1 and identical(distances[0], 0.0) and every later in 0..distances.size {
+    every earlier in 0..later { distances[earlier] < distances[later] }
+  }
+}
+
+// Whether a step of the path goes from one of `points` to the next, or stays at that one.
+pub spec fn has_step(points: [Point], distances: [F64], from: Point, to: Point) -> Bool {
+  any at in 0..min(points.size, distances.size) { is_step_at(points, distances, at, from, to) }
+}
+
+pub spec fn is_step_at(points: [Point], distances: [F64], at: Int, from: Point, to: Point) -> Bool {
+  0 <= at < min(points.size, distances.size)
+    and stands_for(points[at], distances[at], from)
+    and (stands_for(points[at], distances[at], to)
+      or (at + 1 < points.size and identical(points[at + 1], to)))
+}
+
+// Whether `given` is the point that was kept, or too close to it to add to the distance so far.
+pub spec fn stands_for(kept: Point, so_far: F64, given: Point) -> Bool {
+  identical(kept, given) or not (so_far + distance_between(kept, given) > so_far)
 }
