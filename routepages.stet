@@ -2,7 +2,8 @@
 
 pub module
 
-import ./src/audit { passes_audit }
+import ./src/audit { is_gapless, passes_audit }
+import ./src/coverage { has_ordinary_units, shows_all }
 import ./src/frame as frames
 import ./src/geometry
 import ./src/job { Job }
@@ -45,8 +46,14 @@ pub fn plan(path: [Point], options: Options) -> List<Page> fails Problem {
     fails
   }
 
-  // This holds because every plan is checked before it's returned.
+  // These hold because every plan is audited before it's returned. That the search always gets past
+  // the audit is only tested.
   claim if succeeds { passes_audit(Job.new(path, options), result) }
+  claim if succeeds {
+    is_gapless(result, Job.new(path, options).route.length(), options.overlap)
+  }
+
+  claim if succeeds and has_ordinary_units(options) { shows_all(result, path, options) }
 
   job = Job.new(path, options)
   walker = Walker.new(job)
@@ -56,6 +63,7 @@ pub fn plan(path: [Point], options: Options) -> List<Page> fails Problem {
   pages = pages_for(job, make_room_for_legends(job, clear))
   if options.max_pages is some(limit) and pages.size > limit { fail :too_many_pages(limit) }
   if not passes_audit(job, pages) { panic("the planned pages failed their audit") }
+  proof if has_ordinary_units(options) { coverage.audited_pages_show_all(job, path, pages) }
   pages
 }
 

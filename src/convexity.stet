@@ -108,6 +108,22 @@ pub proof fn has_its_places(segment: Segment, fraction: F64) {
   rounding.mix_is_bounded(segment.from.y, segment.to.y, fraction, segment.extent)
 }
 
+pub proof fn has_places_at_start(segment: Segment, place: Place) {
+  require segment.is_bounded(),
+    Segment { ..segment, to: segment.from }.has(place.spot, place.fraction)
+
+  claim segment.has(place.spot, 0.0)
+
+  prove between(segment.from, segment.from, place.fraction) == segment.from
+  prove between(segment.from, segment.to, 0.0) == segment.from
+}
+
+pub proof fn components_are_within(spot: Point, limit: F64) {
+  require spot.max_abs_component() <= limit
+
+  claim is_within(spot, limit)
+}
+
 // Moving a segment's ends by a rounding step moves the places on it by little more.
 pub proof fn has_places_of_twin(segment: Segment, from: Point, to: Point, fraction: F64) {
   require segment.is_bounded(), is_within(from, segment.extent), is_within(to, segment.extent)

@@ -79,7 +79,10 @@ pub fn check_input(path: [Point], options: Options) fails Problem {
   if not is_positive(options.scale) { fail :bad_scale }
   page = options.page
   if not (is_positive(page.width) and is_positive(page.height)) { fail :bad_page }
-  if not (0.0 <= options.margin * 2.0 < min(page.width, page.height)) { fail :bad_margin }
+  if not (options.margin >= 0.0 and options.margin * 2.0 < min(page.width, page.height)) {
+    fail :bad_margin
+  }
+
   if not is_length(options.overlap) { fail :bad_overlap }
   if options.rotations.is_empty() or not options.rotations.all(turn => turn.is_finite()) {
     fail :bad_rotations
@@ -105,7 +108,7 @@ pub spec fn is_valid(path: [Point], options: Options) -> Bool {
   infinity = F64.infinity()
   (path.size >= 1 and every spot in path { spot.is_finite() })
     and (0.0 < options.scale < infinity and 0.0 < width < infinity and 0.0 < height < infinity)
-    and (0.0 <= options.margin * 2.0 < width and options.margin * 2.0 < height)
+    and (options.margin >= 0.0 and options.margin * 2.0 < width and options.margin * 2.0 < height)
     and 0.0 <= options.overlap < infinity
     and (options.rotations.size >= 1 and every turn in options.rotations { turn.is_finite() })
     and (every landmark in options.landmarks {

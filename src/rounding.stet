@@ -286,3 +286,50 @@ proof fn scaling_is_monotonic(rise: F64, earlier: F64, later: F64) {
   claim if rise >= 0.0 { rise * earlier <= rise * later }
   claim if rise <= 0.0 { rise * later <= rise * earlier }
 }
+
+// A request whose tolerance is over a millionth of the room on a page is refused.
+pub proof fn tolerance_is_small(shorter: F64, longer: F64, margin: F64, scale: F64, extent: F64) {
+  require 1e-12 <= shorter <= longer <= 1e12, 1e-12 <= scale <= 1e12, 0.0 <= margin * 2.0 < shorter
+  require longer * scale <= extent, extent * 4e-15 * 8.0 <= (shorter - margin * 2.0) * scale * 1e-6
+
+  claim is_moderate(extent) and extent * 3e-8 <= shorter * scale
+  claim longer <= shorter * 4e7 by { scale_cancels(shorter, longer, scale, extent) }
+  claim 0.0 <= extent * 4e-15 * 8.0 / scale <= shorter * 1.1e-6
+}
+
+proof fn scale_cancels(shorter: F64, longer: F64, scale: F64, extent: F64) {
+  require 1e-12 <= shorter <= longer <= 1e12, 1e-12 <= scale <= 1e12, is_moderate(extent)
+  require longer * scale <= extent, extent * 3e-8 <= shorter * scale
+
+  claim longer <= shorter * 4e7
+
+  prove extent / scale <= shorter * 3.4e7
+  prove longer <= extent / scale * 1.001
+}
+
+pub proof fn half_is_less(half: F64, whole: F64) {
+  require 1e-12 <= whole <= 1e12, 0.0 <= half, half * 2.0 < whole
+
+  claim half <= whole and 0.0 <= half * 2.0
+
+  prove if half >= whole { half * 2.0 >= whole * 2.0 }
+}
+
+pub proof fn overlap_leaves_no_gap(end: F64, start: F64, overlap: F64) {
+  require end - start >= overlap, overlap >= 0.0
+
+  claim start <= end
+}
+
+pub proof fn lost_step_is_short(so_far: F64, step: F64, extent: F64) {
+  require is_moderate(extent), 0.0 <= so_far <= extent, step >= 0.0, not (so_far + step > so_far)
+
+  claim step <= extent * 3e-16
+}
+
+pub proof fn fractions_rise(start: F64, earlier: F64, later: F64, end: F64) {
+  require 0.0 <= start <= earlier <= later < end <= 1e35
+
+  claim 0.0 <= (earlier - start) / (end - start) <= (later - start) / (end - start) <= 1.0
+  claim if earlier == start { (earlier - start) / (end - start) == 0.0 }
+}

@@ -1,0 +1,327 @@
+// Proves that pages which pass the audit show every place on the caller's path, with its margin.
+import ./audit { holds_bends, is_audited, is_gapless, is_inside, is_sound }
+import ./convexity { Paper, Place, Segment, between, is_within }
+import ./frame { Frame }
+import ./geometry { Point, distance_between, point }
+import ./job { Job }
+import ./options { Options, is_valid, room_of }
+import ./page { Page }
+import ./placement { is_as_asked }
+import ./rounding { is_moderate }
+import ./route { Route, is_step_at, rises_from_zero, stands_for }
+
+// Whether every place on every segment of the path is on some page, with its margin. The first
+// point counts as a segment too, since it may be the only one.
+pub spec fn shows_all(pages: [Page], path: [Point], options: Options) -> Bool {
+  every index in 0..path.size {
+    every fraction: F64 {
+      if 0.0 <= fraction <= 1.0 {
+        is_shown(pages, between(path[max(index - 1, 0)], path[index], fraction), options)
+      }
+    }
+  }
+}
+
+spec fn is_shown(pages: [Page], spot: Point, options: Options) -> Bool {
+  any sheet in pages { has_margin(sheet.frame, spot, options) }
+}
+
+// Rounding may take up to a ten-thousandth of the page's shorter side.
+spec fn has_margin(frame: Frame, spot: Point, options: Options) -> Bool {
+  paper = frame.to_paper(spot)
+  margin = options.margin - min(options.page.width, options.page.height) * 1e-4
+  margin <= paper.x <= options.page.width - margin
+    and margin <= paper.y <= options.page.height - margin
+}
+
+// The prover can't follow rounding for the largest and smallest sizes that are planned.
+pub spec fn has_ordinary_units(options: Options) -> Bool {
+  1e-12 <= options.scale <= 1e12
+    and 1e-12 <= options.page.width <= 1e12
+    and 1e-12 <= options.page.height <= 1e12
+}
+
+pub proof fn audited_pages_show_all(job: Job, path: [Point], pages: [Page]) {
+  require is_valid(path, job.options), has_ordinary_units(job.options)
+  require job.route.follows(path), job.measures(path), is_audited(job, pages)
+  require every sheet in pages { is_as_asked(sheet.frame, job.options) }
+
+  claim shows_all(pages, path, job.options)
+
+  job_is_precise(job, path)
+  prove every index in 0..path.size {
+    every fraction: F64 {
+      if 0.0 <= fraction <= 1.0 {
+        is_shown(pages, between(path[max(index - 1, 0)], path[index], fraction), job.options)
+      }
+    }
+  } by {
+    if 0.0 <= fraction <= 1.0 {
+      step_is_shown(job, pages, path[max(index - 1, 0)], path[index], fraction)
+    }
+  }
+}
+
+spec fn paper_of(job: Job) -> Paper {
+  Options { scale, page, margin, .. } = job.options
+  Paper {
+    scale,
+    shorter: min(page.width, page.height),
+    margin,
+    tolerance: job.tolerance() / scale,
+    extent: job.extent,
+  }
+}
+
+spec fn is_precise(job: Job) -> Bool {
+  paper = paper_of(job)
+  paper.is_precise()
+    and paper.has_side(job.options.page.width)
+    and paper.has_side(job.options.page.height)
+    and rises_from_zero(job.route.distances)
+    and job.route.length() <= job.extent
+    and job.options.overlap >= 0.0
+    and every spot in job.route.points { is_within(spot, job.extent) }
+}
+
+proof fn job_is_precise(job: Job, path: [Point]) {
+  require is_valid(path, job.options), has_ordinary_units(job.options)
+  require job.route.follows(path), job.measures(path)
+
+  claim is_precise(job)
+
+  Options { scale, page, margin, .. } = job.options
+  shorter = min(page.width, page.height)
+  longer = max(page.width, page.height)
+  rounding.half_is_less(margin, shorter)
+  room_is_least_on_shorter_side(job.options)
+  rounding.tolerance_is_small(shorter, longer, margin, scale, job.extent)
+}
+
+proof fn room_is_least_on_shorter_side(options: Options) {
+  require has_ordinary_units(options),
+    0.0 <= options.margin * 2.0 < min(options.page.width, options.page.height)
+
+  spec shorter = min(options.page.width, options.page.height)
+  spec room = room_of(options)
+  claim min(room.x, room.y) * 1e-6 <= (shorter - options.margin * 2.0) * options.scale * 1e-6
+}
+
+spec fn is_checked(job: Job, pages: [Page]) -> Bool {
+  is_precise(job)
+    and is_audited(job, pages)
+    and every sheet in pages { is_as_asked(sheet.frame, job.options) }
+}
+
+// A step of the path is a segment of the route, or one of its points, to within rounding.
+proof fn step_is_shown(job: Job, pages: [Page], from: Point, to: Point, fraction: F64) {
+  require is_checked(job, pages), route.has_step(job.route.points, job.route.distances, from, to)
+  require is_within(from, job.extent), is_within(to, job.extent), 0.0 <= fraction <= 1.0
+
+  claim is_shown(pages, between(from, to, fraction), job.options)
+
+  Route { points, distances } = job.route
+  spot = between(from, to, fraction)
+  if range_list(0, points.size).first_where(at => is_step_at(points, distances, at, from, to))
+      is some(at) {
+    stand_in_is_near(points[at], distances[at], from, job.extent)
+    if stands_for(points[at], distances[at], to) {
+      stand_in_is_near(points[at], distances[at], to, job.extent)
+      convexity.has_places_of_twin(
+        Segment { from: points[at], to: points[at], extent: job.extent },
+        from,
+        to,
+        fraction,
+      )
+      bend_is_shown(job, pages, at, Place { spot, fraction })
+    } else {
+      stand_in_is_near(points[at + 1], distances[at], to, job.extent)
+      convexity.has_places_of_twin(segment_to(job, at + 1), from, to, fraction)
+      segment_is_shown(job, pages, at + 1, Place { spot, fraction })
+    }
+  }
+}
+
+proof fn stand_in_is_near(kept: Point, so_far: F64, given: Point, extent: F64) {
+  require is_moderate(extent), is_within(kept, extent), is_within(given, extent)
+  require 0.0 <= so_far <= extent, stands_for(kept, so_far, given)
+
+  claim is_within(given - kept, extent * 3e-16)
+
+  if not identical(kept, given) {
+    rounding.lost_step_is_short(so_far, distance_between(kept, given), extent)
+  }
+}
+
+spec fn segment_to(job: Job, index: Int) -> Segment {
+  require 1 <= index < job.route.points.size
+
+  Segment { from: job.route.points[index - 1], to: job.route.points[index], extent: job.extent }
+}
+
+// Returns how far along the segment that ends at `index` a distance is, from 0 to 1.
+spec fn fraction_at(distances: [F64], index: Int, distance: F64) -> F64 {
+  require 1 <= index < distances.size
+
+  if distance < distances[index - 1] { return 0.0 }
+  if distance >= distances[index] { return 1.0 }
+  (distance - distances[index - 1]) / (distances[index] - distances[index - 1])
+}
+
+// The place is on the last page that starts no later than it.
+proof fn segment_is_shown(job: Job, pages: [Page], index: Int, place: Place) {
+  require is_checked(job, pages), 1 <= index < job.route.points.size
+  require segment_to(job, index).has(place.spot, place.fraction)
+
+  claim is_shown(pages, place.spot, job.options)
+
+  distances = job.route.distances
+  rounding.fractions_rise(distances[0], pages[0].start, pages[0].start, distances[1])
+  prove starts_by(distances, pages[0].start, index, place.fraction)
+  if pages.find_last_where(sheet => starts_by(distances, sheet.start, index, place.fraction))
+      is some(at) {
+    if at + 1 < pages.size {
+      rounding.overlap_leaves_no_gap(pages[at].end, pages[at + 1].start, job.options.overlap)
+      no_place_falls_between(distances, pages[at + 1].start, pages[at].end, index, place.fraction)
+    }
+
+    page_shows(job, pages[at], index, place)
+    prove has_margin(pages[at].frame, place.spot, job.options)
+  }
+}
+
+spec fn starts_by(distances: [F64], start: F64, index: Int, fraction: F64) -> Bool {
+  1 <= index < distances.size
+    and start < distances[index]
+    and fraction_at(distances, index, start) <= fraction
+}
+
+spec fn reaches(distances: [F64], end: F64, index: Int, fraction: F64) -> Bool {
+  1 <= index < distances.size
+    and end >= distances[index - 1]
+    and fraction <= fraction_at(distances, index, end)
+}
+
+proof fn no_place_falls_between(distances: [F64], start: F64, end: F64, index: Int, fraction: F64) {
+  require 1 <= index < distances.size, 0.0 <= distances[index - 1] < distances[index] <= 1e35
+  require start <= end, 0.0 <= fraction <= 1.0
+
+  claim starts_by(distances, start, index, fraction) or reaches(distances, end, index, fraction)
+
+  if distances[index - 1] <= start and end < distances[index] {
+    rounding.fractions_rise(distances[index - 1], start, end, distances[index])
+  }
+}
+
+proof fn page_shows(job: Job, sheet: Page, index: Int, place: Place) {
+  require is_precise(job), 1 <= index < job.route.points.size
+  require is_as_asked(sheet.frame, job.options), is_sound(job, sheet.frame), holds_bends(job, sheet)
+  require segment_to(job, index).has(place.spot, place.fraction)
+  require starts_by(job.route.distances, sheet.start, index, place.fraction)
+  require reaches(job.route.distances, sheet.end, index, place.fraction)
+
+  claim has_margin(sheet.frame, place.spot, job.options)
+
+  nearest_is_on_segment(job, index, sheet.start)
+  nearest_is_on_segment(job, index, sheet.end)
+  frame_is_convex(
+    job,
+    sheet.frame,
+    segment_to(job, index),
+    nearest(job, index, sheet.start),
+    place,
+    nearest(job, index, sheet.end),
+  )
+}
+
+// Returns the place on a segment that's nearest to a distance along the route.
+spec fn nearest(job: Job, index: Int, distance: F64) -> Place {
+  require 1 <= index < job.route.points.size
+
+  Route { points, distances } = job.route
+  spot = if distance < distances[index - 1] {
+    points[index - 1]
+  } else if distance >= distances[index] {
+    points[index]
+  } else {
+    job.route.point_at(distance)
+  }
+
+  Place { spot, fraction: fraction_at(distances, index, distance) }
+}
+
+proof fn nearest_is_on_segment(job: Job, index: Int, distance: F64) {
+  require is_precise(job), 1 <= index < job.route.points.size, distance == distance
+
+  spec place = nearest(job, index, distance)
+  claim segment_to(job, index).has(place.spot, place.fraction)
+  claim (job.route.index_after(distance) >= index) == (distance >= job.route.distances[index - 1])
+  claim (job.route.index_after(distance) > index) == (distance >= job.route.distances[index])
+
+  distances = job.route.distances
+  if distances[index - 1] <= distance < distances[index] {
+    rounding.fractions_rise(distances[index - 1], distance, distance, distances[index])
+  }
+
+  convexity.has_its_places(segment_to(job, index), place.fraction)
+}
+
+proof fn frame_is_convex(
+  job: Job,
+  frame: Frame,
+  segment: Segment,
+  first: Place,
+  middle: Place,
+  last: Place,
+) {
+  require is_precise(job), is_as_asked(frame, job.options), is_sound(job, frame)
+  require segment.is_bounded(), identical(segment.extent, job.extent)
+  require segment.has(first.spot, first.fraction),
+    segment.has(middle.spot, middle.fraction),
+    segment.has(last.spot, last.fraction)
+  require first.fraction <= middle.fraction <= last.fraction
+  require is_inside(job, frame.to_paper(first.spot)), is_inside(job, frame.to_paper(last.spot))
+
+  claim has_margin(frame, middle.spot, job.options)
+
+  convexity.components_are_within(frame.axis(), 1.0)
+  convexity.components_are_within(frame.center, job.extent * 2.0)
+  size = point(job.options.page.width, job.options.page.height)
+  convexity.page_is_convex(
+    paper_of(job),
+    size,
+    frame.axis(),
+    frame.center,
+    segment,
+    first,
+    middle,
+    last,
+  )
+}
+
+// A point of the route starts a segment, or else it's where the last page ends.
+proof fn bend_is_shown(job: Job, pages: [Page], index: Int, place: Place) {
+  require is_checked(job, pages), 0 <= index < job.route.points.size
+
+  spec bend = job.route.points[index]
+  spec dot = Segment { from: bend, to: bend, extent: job.extent }
+
+  require dot.has(place.spot, place.fraction)
+
+  claim is_shown(pages, place.spot, job.options)
+
+  if index + 1 < job.route.points.size {
+    convexity.has_places_at_start(segment_to(job, index + 1), place)
+    segment_is_shown(job, pages, index + 1, Place { ..place, fraction: 0.0 })
+  } else {
+    convexity.has_its_places(dot, 0.0)
+    frame_is_convex(
+      job,
+      pages[pages.size - 1].frame,
+      dot,
+      Place { spot: bend, fraction: 0.0 },
+      place,
+      Place { spot: bend, fraction: 1.0 },
+    )
+  }
+}
