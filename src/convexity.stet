@@ -209,6 +209,8 @@ proof fn side_is_convex(
 
   rounding.mixes_keep_order(from, to, a, first, b, middle, paper.extent)
   rounding.mixes_keep_order(from, to, b, middle, c, last, paper.extent)
+
+  // The segment runs either up this side of the page or down it.
   if from <= to {
     holds_what_is_between(paper, side, a, b, c)
   } else {

@@ -136,6 +136,8 @@ proof fn step_is_shown(job: Job, pages: [Page], from: Point, to: Point, fraction
       bend_is_shown(job, pages, at, Place { spot, fraction })
     } else {
       stand_in_is_near(points[at + 1], distances[at], to, job.extent)
+
+      // The caller's place is as good as one on the route's own segment.
       convexity.has_places_of_twin(segment_to(job, at + 1), from, to, fraction)
       segment_is_shown(job, pages, at + 1, Place { spot, fraction })
     }
@@ -186,7 +188,6 @@ proof fn segment_is_shown(job: Job, pages: [Page], index: Int, place: Place) {
     }
 
     page_shows(job, pages[at], index, place)
-    prove has_margin(pages[at].frame, place.spot, job.options)
   }
 }
 
@@ -285,7 +286,6 @@ proof fn frame_is_convex(
   claim has_margin(frame, middle.spot, job.options)
 
   convexity.components_are_within(frame.axis(), 1.0)
-  convexity.components_are_within(frame.center, job.extent * 2.0)
   size = point(job.options.page.width, job.options.page.height)
   convexity.page_is_convex(
     paper_of(job),

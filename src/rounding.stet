@@ -176,7 +176,6 @@ pub proof fn mixes_keep_order(
 
   mix_is_monotonic(from, to, earlier, later)
   mix_is_bounded(from, to, earlier, extent * 7.0)
-  mix_is_bounded(from, to, later, extent * 7.0)
   keeps_order(a, mix(from, to, earlier), b, mix(from, to, later), extent * 7.0, extent * 2e-13)
 }
 
@@ -188,8 +187,6 @@ proof fn mix_is_monotonic(from: F64, to: F64, earlier: F64, later: F64) {
   } else {
     mix(from, to, later) <= mix(from, to, earlier)
   }
-
-  scaling_is_monotonic(to - from, earlier, later)
 }
 
 proof fn keeps_order(a: F64, exact_a: F64, b: F64, exact_b: F64, limit: F64, error: F64) {
@@ -280,13 +277,6 @@ proof fn scaling_keeps_small(factor: F64, a: F64, limit: F64) {
   claim (factor * a).abs() <= limit * 1.002
 }
 
-proof fn scaling_is_monotonic(rise: F64, earlier: F64, later: F64) {
-  require rise.abs() <= 1e41, 0.0 <= earlier <= later <= 1.0
-
-  claim if rise >= 0.0 { rise * earlier <= rise * later }
-  claim if rise <= 0.0 { rise * later <= rise * earlier }
-}
-
 // A request whose tolerance is over a millionth of the room on a page is refused.
 pub proof fn tolerance_is_small(shorter: F64, longer: F64, margin: F64, scale: F64, extent: F64) {
   require 1e-12 <= shorter <= longer <= 1e12, 1e-12 <= scale <= 1e12, 0.0 <= margin * 2.0 < shorter
@@ -303,7 +293,6 @@ proof fn scale_cancels(shorter: F64, longer: F64, scale: F64, extent: F64) {
 
   claim longer <= shorter * 4e7
 
-  prove extent / scale <= shorter * 3.4e7
   prove longer <= extent / scale * 1.001
 }
 
@@ -311,8 +300,6 @@ pub proof fn half_is_less(half: F64, whole: F64) {
   require 1e-12 <= whole <= 1e12, 0.0 <= half, half * 2.0 < whole
 
   claim half <= whole and 0.0 <= half * 2.0
-
-  prove if half >= whole { half * 2.0 >= whole * 2.0 }
 }
 
 pub proof fn overlap_leaves_no_gap(end: F64, start: F64, overlap: F64) {

@@ -18,9 +18,6 @@ pub fn Route.new(path: [Point]) -> Route {
   for index in 1..path.size {
     invariant points.size >= 1 and distances.size == points.size
     invariant rises_from_zero(distances)
-    invariant every kept in points {
-      any given in path { identical(kept, given) }
-    }
 
     invariant stands_for(points[points.size - 1], distances[points.size - 1], path[index - 1])
     invariant every done in 0..index {
