@@ -75,6 +75,15 @@ test "max_pages is the most that's allowed" {
   expect plan(east(2800.0), Options { ..usual, max_pages: 2 }) fails :too_many_pages(2)
 }
 
+test "max_pages stops the search, and doesn't just refuse its answer" {
+  // Going on would end in a different problem, at the bend.
+  path = [point(0.0, 0.0), point(9000.0, 0.0), point(9000.0, 3000.0)]
+  expect plan(path, Options { ..usual, overlap: 700.0, max_pages: 5 }) fails :too_many_pages(5)
+
+  // Two points ask for over 16 million pages.
+  expect plan(east(1.5e10), Options { ..usual, max_pages: 5 }) fails :too_many_pages(5)
+}
+
 test "both pages mark the middle of what they share, and name each other" {
   north = [point(0.0, 0.0), point(0.0, 1900.0)]
   [first, second] = plan(north, Options { ..usual, rotations: [90.0] }) else panic("not two pages")
@@ -102,15 +111,15 @@ test "what the last page doesn't need is shared among the overlaps" {
   expect stretches(plan(east(1001.0), usual)) == [(0.0, 1000.0), (1.0, 1001.0)]
 }
 
+const with_spur: List<Point> =
+  east(1800.0) + [point(1800.0, 500.0), point(1800.0, 0.0), point(2700.0, 0.0)]
+
 test "slack that a wider overlap can't use is shared among the pages" {
   // A spur goes 500 north and back. With an overlap of over 200, the middle page can't reach it,
   // and a fourth is needed. The join on the spur is then free to be anywhere from 1800 to 2700.
-  spur = [point(1800.0, 0.0), point(1800.0, 500.0), point(1800.0, 0.0)]
-  path = east(1800.0) + spur + [point(2700.0, 0.0)]
-
   // Two pages come before that join and one after it, so they give up 600 and 300.
-  expect stretches(plan(path, usual)) == [(0.0, 1000.0), (800.0, 2200.0), (2000.0, 3700.0)]
-  expect stretches(plan(path.reversed(), usual))
+  expect stretches(plan(with_spur, usual)) == [(0.0, 1000.0), (800.0, 2200.0), (2000.0, 3700.0)]
+  expect stretches(plan(with_spur.reversed(), usual))
     == [(0.0, 1700.0), (1500.0, 2900.0), (2700.0, 3700.0)]
 }
 
@@ -138,6 +147,19 @@ test "a join makes way for its neighbor" {
   // The second join can only be clear from 1800 on, which is too far from the first at 850.
   // Two pages then reach it with an overlap of 133.33.
   expect joins_of(plan_past(2400.0, [(1600.0, 200.0)])) == [933.33, 1800.0]
+}
+
+test "a join that isn't near the landmark stays where it was, if it can" {
+  landmarks: List<Landmark> = [Landmark { at: point(905.0, 0.0), clearance: 10.0 }]
+  expect joins_of(plan(with_spur, usual)) == [900.0, 2100.0]
+  expect joins_of(plan(with_spur, Options { ..usual, landmarks })) == [895.0, 2100.0]
+}
+
+test "a join isn't too close to a landmark that asks for no clearance" {
+  // The pages fit exactly, so the join can't move.
+  join = plan_past(1900.0, [])[0].next?.distance else panic("no join")
+  pages = plan_past(1900.0, [(join, 0.0)])
+  expect joins_of(pages) == [950.0] and pages[0].next?.too_close_to == []
 }
 
 test "a join that can't get clear goes part of the way, and says so" {
@@ -218,6 +240,12 @@ test "a page slides or turns to make room" {
   expect turned.legend is not none and turned.frame.rotation == 90.0
 }
 
+test "a page slides no further than it has to" {
+  // A whole slide north would clear a corner, but so does half of one east.
+  options = Options { ..usual, legend: Dimensions { width: 30.0, height: 50.0 } }
+  expect plan(east(500.0), options)[0].frame.center == point(375.0, 0.0)
+}
+
 test "every rotation is tried before a page is split" {
   column = Options { ..usual, legend: Dimensions { width: 60.0, height: 80.0 } }
   pages = plan(east(550.0), Options { ..column, rotations: [0.0, 1.0, -1.0, 2.0, 180.0, 90.0] })
@@ -231,6 +259,13 @@ test "overlap that wasn't asked for is given up before a page is added" {
   pages = plan(east(1050.0), column)
   expect stretches(pages) == [(0.0, 575.0), (475.0, 1050.0)]
   expect pages.map(sheet => sheet.legend?.corner) == [some(:bottom_left), some(:bottom_right)]
+}
+
+test "no more quarters of that overlap are given up than the legend needs" {
+  // The overlap is 850 more than was asked for, and each quarter of that shortens a page by 106.25.
+  (width, end) = each((10.0, 893.75), (20.0, 787.5), (30.0, 681.25))
+  column = Options { ..usual, legend: Dimensions { width, height: 80.0 } }
+  expect stretches(plan(east(1050.0), column))[0] == (0.0, end)
 }
 
 const ring: List<Point> = [
