@@ -6,6 +6,9 @@
 - **What if the path leaves no corner clear?** The spec wants one for each legend, so that
   wins over few pages, and the page is split in two. If that doesn't help, the page stays whole and
   gets no legend, since hiding the line seemed worse.
+- **How hard should a corner be looked for?** A page is tried centered, and slid half or all of the
+  way along each axis, at each rotation. It's split only in two, at an eighth of the way between its
+  joins or a multiple of that. So a corner that needs some other slide or a third page is missed.
 
 ## Rules that must always hold
 1. No part of my route is missing: all of it is on some page, with the full margin around it.
@@ -26,6 +29,9 @@
   can. Every join is offered a quarter before any is offered more.
 - A legend touches the page's edges. The corners are tried in the order bottom right, bottom left,
   top right, top left. Of a landmark it avoids the point and the margin, and not the whole clearance.
+- A legend's margin has square corners, and stops at the page's edges. Touching it counts as inside.
+- Overlap that wasn't asked for is given up for legends a quarter at a time. All of it goes if that
+  lets more of the pages be split.
 - A page isn't split for its legend if the new join would be too close to a landmark.
 - A path with one point, or with no length, gets one page. Repeated points are ignored.
 - A page has to hold a millionth more than the overlap, unless it's the last.

@@ -54,7 +54,7 @@ demo/main.stet draws a whole trail guide as SVG. Build it with `stet build demo/
 | `frame` | Its `center`, `rotation`, `size` and `scale`. `to_paper`, `to_ground` and `corners` convert. Paper coordinates start at the bottom left, with y up. |
 | `start`, `end` | The stretch that it shows with the full margin, as distances along the path. |
 | `previous`, `next` | The continuation marks. Each has the other `page`, its `distance` along the path, its place `at` on paper, and the `heading` of travel. `too_close_to` lists any landmarks that it couldn't be moved clear of. |
-| `legend` | Its `corner`, its bottom left `at` on paper, and its `size`. It's none if no corner could be cleared. |
+| `legend` | Its `corner`, its bottom left `at` on paper, and its `size`. It's none if none of the steps below cleared a corner. |
 
 Each page is first extended as far as it can go, which fixes the number of pages. The room left over widens all the overlaps equally, and then the joins move off the landmarks. A page with no clear corner slides or turns, then the overlaps narrow toward what you asked for, and as a last resort the page is split in two.
 
@@ -64,14 +64,30 @@ A trail of a million points, with 181 rotations and 2,000 landmarks, takes about
 **Proved,** for every plan that's returned:
 - The pages are numbered 1, 2, 3 and so on. Each has a mark that names the next, which has one at the same distance that names it back. No mark leads off either end.
 - Every frame has exactly the scale and the size that you gave, and one of your rotations.
+- A legend has the size that you gave, and keeps the margin from every landmark on its page. Keeping it off the path is only tested, and so is whether a page gets one.
+- There are no more than `max_pages`.
 
-**Checked on every call,** which panics if the check fails:
+It's also proved that an invalid request is refused, and that a valid one can only be refused as `beyond_precision`, `overlap_too_long` or `too_many_pages`. Whether it deserves one of those is only tested.
+
+**Checked on every call,** by an audit that panics if it fails:
 - The pages run in travel order from the path's start to its end, and each shares at least `overlap` with the next.
-- Each page holds its stretch with the full margin, to within rounding. That's never more than a millionth of the page's shorter side, and usually far less.
+- Each page holds the ends and the bends of its stretch with the full margin, to within rounding. That's never more than a millionth of the page's shorter side, and usually far less.
+
+**Proved about that audit:**
+- No plan is returned without passing it.
+- Passing it means that every place on the path that you gave, at any fraction of any segment, is on some page with its margin. That's about the floats that `to_paper` really returns. It allows a ten-thousandth of the page's shorter side for rounding, and needs a scale and page sides from 1e-12 to 1e12. Other sizes are audited in the same way, but only tested.
+- Turning joins into stretches can't open a gap or round away any of their overlap, if the joins are finite.
+
+It isn't proved that the search always gets past the audit, since the prover can't follow sines and cosines. So a bug there could panic, but couldn't return pages that miss part of the path.
 
 **Only tested,** mostly on random paths against a plain model:
-- Measuring the path and converting to paper, which those checks rely on, and where a mark is drawn.
+- A valid request gets a plan, and doesn't panic or run forever. That's tried at sizes from 1e-140 to 1e140, at the limit of precision, and with exact ties. An overlap is refused only where no page can hold it.
+- Distances along the path, which `overlap` is measured in, and that `to_paper` puts a place where a map would. The audit and the proofs take both as given.
+- Where a mark is drawn, which way it points, and what it's `too_close_to`.
 - With no legend, the pages are as few as possible, given that each shows one unbroken stretch.
-- The overlaps are equal, and if the joins can all be clear of the landmarks on those pages, they are.
-- A legend keeps the margin from the landmarks and from all of the path that crosses its page.
-- A valid request gets a plan, and doesn't panic or run forever.
+- The overlaps are equal and as wide as they can be, and the pages share the slack that's left.
+- If the joins can all be clear of the landmarks on those pages, they are.
+- A legend is in its corner, and keeps the margin from all of the path that crosses its page.
+- A page is split, or has no legend, only if none of the turns and slides that are tried clears a corner. No more pages lack one than would if they were split at the overlap that you asked for.
+
+The claims are at the top of `plan`. The proof of coverage is in src/coverage.stet, which rests on src/convexity.stet and src/rounding.stet. None of those three is compiled into your program.

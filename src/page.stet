@@ -18,7 +18,7 @@ pub data Page {
   previous: Mark?,
   // "Continues on", which the last page lacks.
   next: Mark?,
-  // This is none if no legend was asked for, or if no corner of this page could be kept clear.
+  // This is none if no legend was asked for, or if no clear corner was found on this page.
   legend: Legend?,
 }
 
