@@ -173,6 +173,14 @@ test "one hopeless join doesn't stop another from getting clear" {
   expect pages.filter_map(sheet => sheet.next).map(mark => mark.too_close_to) == [[0], []]
 }
 
+test "a landmark that a join can't get clear of doesn't keep it on another" {
+  // The join can be from 650 to 950. That's all too close to the town, but mostly clear of the hut.
+  hut = Landmark { at: point(800.0, 0.0), clearance: 50.0 }
+  town = Landmark { at: point(800.0, each(100.0, 250.0)), clearance: 800.0 }
+  expect plan(east(1600.0), Options { ..usual, landmarks: [hut, town] })[0].next?.too_close_to
+    == [1]
+}
+
 const small_legend = Dimensions { width: 30.0, height: 20.0 }
 const with_legend = Options { ..usual, legend: small_legend }
 
