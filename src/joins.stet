@@ -66,14 +66,8 @@ fn sum_rounded_up(start: F64, length: F64) -> F64 {
   end
 }
 
-// How much of the landmarks' clearance each join keeps, as an index in `zones_by_step`.
-type Detours { zones_by_step: List<Zones>, steps: List<Int> }
-
-fn Detours.none_for(count: Int) -> Detours {
-  Detours { zones_by_step: [Zones.empty()], steps: List.filled(count, 0) }
-}
-
-fn Detours.zones(self, join_index: Int) -> read Zones { @zones_by_step[@steps[join_index]] }
+// For each join, the zones that it keeps out of.
+type Detours = List<Zones>
 
 // Walks a route a page at a time, in either direction.
 pub type Walker { route: Route, backward: Route, gauge: Gauge }
@@ -99,7 +93,7 @@ pub fn Walker.extend(self, overlap: F64, max_pages: Int?) -> Joins fails Problem
 
 // Shares out what `extend` left unused on the last page, so that every join gets the same overlap.
 pub fn Walker.even_out(self, fewest: Joins) -> Joins {
-  detours = Detours.none_for(fewest.places.size)
+  detours = List.filled(fewest.places.size, Zones.empty())
   latest = @widen(fewest, detours)
 
   // Some slack can remain, where a slightly wider overlap would push a whole loop of the path off
@@ -116,32 +110,57 @@ pub fn Walker.even_out(self, fewest: Joins) -> Joins {
 // Moves the `even` joins away from the landmarks. The overlap narrows as far as that takes, but not
 // below that of `fewest`.
 pub fn Walker.avoid_landmarks(self, job: Job, fewest: Joins, even: Joins) -> Joins {
-  whole = Zones.new(job, 1.0)
+  whole = Zones.new(job)
   if even.places.all(place => whole.is_clear(place)) { return even }
 
   // Every join gets a little clearance before any gets more, since one that's right on top of a
   // landmark does the most harm.
-  var latest = copy fewest, detours = Detours.none_for(fewest.places.size)
+  var latest = copy fewest, detours = List.filled(fewest.places.size, Zones.empty())
   for step in 1..=clearance_steps {
-    detours.zones_by_step.push(Zones.new(job, F64(step) / F64(clearance_steps)))
-    @promote(edit latest, edit detours, step)
+    fraction = F64(step) / F64(clearance_steps)
+    wanted = job.options.landmarks.map(landmark => Zones.of(job, landmark, fraction))
+    @add_detours(edit latest, edit detours, wanted)
   }
 
   @settle(@widen(latest, detours), detours, even.places)
 }
 
-// Raises each join to `step`, unless the rest of the route would then need another page or lose
-// clearance that it has. `latest` stays the latest joins that keep to `detours`.
-fn Walker.promote(self, edit latest: Joins, edit detours: Detours, step: Int) {
+// `wanted` has the zones of each landmark. This keeps each join out of each landmark's in turn,
+// unless the route would then need another page or lose clearance that it has. `latest` stays the
+// latest joins that keep to `detours`.
+fn Walker.add_detours(self, edit latest: Joins, edit detours: Detours, wanted: [Zones]) {
   earliest = @earliest(latest, detours)
+  nearby = landmarks_by_join(wanted, earliest, latest.places)
   var join = latest.overlap / 2.0
   for index, low in earliest {
     high = latest.places[index]
     limit = (@latest_after(join, latest.overlap) else high).clamp(low, high)
-    if detours.zones_by_step[step].clear_before(limit) >= low { detours.steps[index] = step }
-    join = detours.zones(index).clear_before(limit)
+    edit avoided = detours[index]
+    for landmark in nearby[index] {
+      if avoided.clear_of_both_before(wanted[landmark], limit) < low { continue }
+      for zone in wanted[landmark].touching(Stretch { start: low, end: limit }) {
+        avoided.add(zone)
+      }
+    }
+
+    join = avoided.clear_before(limit)
     latest.places[index] = join
   }
+}
+
+// For each join, lists the landmarks that have a zone between its earliest and its latest place.
+fn landmarks_by_join(wanted: [Zones], earliest: [F64], latest: [F64]) -> List<List<Int>> {
+  var nearby = List.filled(latest.size, List<Int>())
+  for landmark, zones in wanted {
+    for zone in zones.stretches {
+      first = latest.partition_point(place => place < zone.start)
+      for index in first..earliest.partition_point(place => place <= zone.end) {
+        if nearby[index].last() != landmark { nearby[index].push(landmark) }
+      }
+    }
+  }
+
+  nearby
 }
 
 // Finds the widest overlap that needs no more pages, and returns the latest joins that have it.
@@ -159,8 +178,8 @@ fn Walker.widen(self, latest: Joins, detours: Detours) -> Joins {
 // Puts each join as late as it can be, or returns none if the route needs more of them.
 fn Walker.latest(self, overlap: F64, detours: Detours) -> Joins? {
   var places = List<F64>(), join = overlap / 2.0
-  for index in 0..detours.steps.size {
-    next = detours.zones(index).clear_before(try @latest_after(join, overlap))
+  for avoided in detours {
+    next = avoided.clear_before(try @latest_after(join, overlap))
     if next <= join { return none }
     places.push(next)
     join = next
@@ -180,7 +199,7 @@ fn Walker.settle(self, latest: Joins, detours: Detours, targets: [F64]) -> Joins
     // The latest place is known to work, so it wins if rounding makes the two limits cross.
     high = min(latest.places[index], join)
     low = min(@earliest_before(join, latest.overlap), high)
-    join = detours.zones(index).nearest_clear(target, low, high)
+    join = detours[index].nearest_clear(target, low, high)
     places[index] = join
   }
 

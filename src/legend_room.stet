@@ -37,7 +37,7 @@ pub fn make_room_for_legends(job: Job, joins: Joins) -> Joins {
 // Splits each page that has no clear corner in two, but only if both halves then have one. It also
 // returns how many pages still have none.
 fn split_pages(job: Job, joins: Joins) -> (Joins, Int) {
-  zones = Zones.new(job, 1.0)
+  zones = Zones.new(job)
   crowded = joins.stretches(job.route.length()).filter(stretch => not has_legend(job, stretch))
   splits = crowded.filter_map(stretch => split_for_legends(job, zones, stretch, joins.overlap))
   places = (joins.places + splits).sorted_by(join => join)

@@ -1,40 +1,55 @@
 // The stretches of a route that are too close to a landmark for a join.
 import ./geometry { Bounds, Point, onto_axis }
 import ./job { Job }
+import ./options { Landmark }
 import ./route { Route, Stretch }
 
 // The stretches are in order, and don't touch. Their own ends count as clear.
-pub type Zones { stretches: List<Stretch> }
+pub type Zones { pub readonly stretches: List<Stretch> }
 
 pub fn Zones.empty() -> Zones { Zones { stretches: [] } }
 
-// Finds where the route is within `fraction` of some landmark's clearance. A route that passes a
-// landmark twice gets a zone each time.
-pub fn Zones.new(job: Job, fraction: F64) -> Zones {
-  var found = List<Stretch>()
-  for landmark in job.options.landmarks {
-    // The tolerance keeps a join at the zone's very end clear, in spite of rounding.
-    radius = landmark.clearance * fraction + job.tolerance()
-    var around = List<Stretch>()
-    for index in job.segments.near(Bounds.at(landmark.at).padded(radius)) {
-      if part_within(job.route, index, landmark.at, radius) is some(part) { add(edit around, part) }
-    }
-
-    found.append(around)
-  }
-
-  var stretches = List<Stretch>()
-  for stretch in found.sorted_by(zone => zone.start) { add(edit stretches, stretch) }
-  Zones { stretches }
+// Finds where the route is within some landmark's clearance.
+pub fn Zones.new(job: Job) -> Zones {
+  found = job.options.landmarks.flat_map(landmark => Zones.of(job, landmark, 1.0).stretches)
+  var zones = Zones.empty()
+  for stretch in found.sorted_by(zone => zone.start) { zones.add(stretch) }
+  zones
 }
 
-// Adds a stretch that starts no sooner than the last, and merges the two if they touch.
-fn add(edit stretches: List<Stretch>, stretch: Stretch) {
-  if edit stretches.last() is some(last) and stretch.start <= last.end {
-    last.end = max(last.end, stretch.end)
-  } else {
-    stretches.push(stretch)
+// Finds where the route is within `fraction` of one landmark's clearance. A route that passes it
+// twice gets a zone each time.
+pub fn Zones.of(job: Job, landmark: Landmark, fraction: F64) -> Zones {
+  // The tolerance keeps a join at the zone's very end clear, in spite of rounding.
+  radius = landmark.clearance * fraction + job.tolerance()
+  var zones = Zones.empty()
+  for index in job.segments.near(Bounds.at(landmark.at).padded(radius)) {
+    if part_within(job.route, index, landmark.at, radius) is some(part) { zones.add(part) }
   }
+
+  zones
+}
+
+// Adds a stretch, and merges it with any that it touches.
+pub fn Zones.add(edit self, stretch: Stretch) {
+  (first, after) = @indexes_touching(stretch)
+  if first == after {
+    @stretches.insert(first, stretch)
+  } else {
+    start = min(stretch.start, @stretches[first].start)
+    @stretches[first] = Stretch { start, end: max(stretch.end, @stretches[after - 1].end) }
+    @stretches.remove_range(first + 1, after)
+  }
+}
+
+pub fn Zones.touching(self, stretch: Stretch) -> [Stretch] {
+  (first, after) = @indexes_touching(stretch)
+  @stretches[first..after]
+}
+
+fn Zones.indexes_touching(self, stretch: Stretch) -> (Int, Int) {
+  first = @stretches.partition_point(zone => zone.end < stretch.start)
+  (first, @stretches.partition_point(zone => zone.start <= stretch.end))
 }
 
 // Returns the part of the segment ending at point `index` that's inside a circle.
@@ -53,6 +68,13 @@ pub fn Zones.is_clear(self, distance: F64) -> Bool { @around(distance) is none }
 
 // Returns the last clear place that's not after `distance`.
 pub fn Zones.clear_before(self, distance: F64) -> F64 { @around(distance)?.start else distance }
+
+// Returns the last place that's not after `distance`, and is clear of `other` as well.
+pub fn Zones.clear_of_both_before(self, other: Zones, distance: F64) -> F64 {
+  var place = @clear_before(distance)
+  while other.around(place) is some(zone) { place = @clear_before(zone.start) }
+  place
+}
 
 // Returns the clear place from `low` to `high` that's nearest to `target`. `high` must be clear.
 pub fn Zones.nearest_clear(self, target: F64, low: F64, high: F64) -> F64 {
