@@ -168,6 +168,12 @@ test "a join that can't get clear goes part of the way, and says so" {
   expect pages[0].next?.too_close_to == [1] and pages[1].previous?.too_close_to == [1]
 }
 
+test "a join moves off a landmark even if it can't have a quarter of the clearance" {
+  // It can move by 150 either way.
+  [join] = joins_of(plan_past(1600.0, [(800.0, 601.0)])) else panic("not one join")
+  expect (join - 800.0).abs() >= 75.0
+}
+
 test "one hopeless join doesn't stop another from getting clear" {
   pages = plan_past(2750.0, [(925.0, 400.0), (1825.0, 10.0)])
   expect pages.filter_map(sheet => sheet.next).map(mark => mark.too_close_to) == [[0], []]
