@@ -46,7 +46,12 @@ test "a join is near a landmark only if leaving costs a page or other clearance"
     here = model.place_at(path, mark.distance)
     for there in other_places(path, options, pages[index], pages[index + 1]) {
       if options.landmarks.any(spot => share_of(spot, there) < share_of(spot, here)) { continue }
-      for near in mark.too_close_to { expect share_of(options.landmarks[near], there) < 1.0 }
+      for spot in mark.too_close_to.map(near => options.landmarks[near]) {
+        expect share_of(spot, there) < 1.0
+
+        // Clearance comes in steps, but the join has at least half of what it could have.
+        expect share_of(spot, there) <= max(2.0 * share_of(spot, here), 1.0 / 64.0)
+      }
     }
   }
 }
