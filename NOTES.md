@@ -25,9 +25,9 @@
 - All joins have the same overlap, so one awkward landmark or legend can narrow every one of them.
 - A page is centered on its stretch at the first rotation that holds it, unless the legend needs more.
 - A landmark's clearance is a straight-line distance, and counts each time that the route passes it.
-- A join that can't have a landmark's whole clearance gets a quarter, a half or three quarters of it
-  if it can. Every join is offered a quarter of each landmark's before any is offered more. Where two
-  compete for the same step, the earlier join wins, and then the landmark that's listed first.
+- A landmark's clearance is offered in steps: 1/64, 1/32, 1/16, 1/8, and then each quarter. Every join
+  is offered a step from every landmark before any is offered more. Where two compete for the same
+  step, the earlier join wins, and then the landmark that's listed first.
 - A legend touches the page's edges. The corners are tried in the order bottom right, bottom left,
   top right, top left. Of a landmark it avoids the point and the margin, and not the whole clearance.
 - A legend's margin has square corners, and stops at the page's edges. Touching it counts as inside.

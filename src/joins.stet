@@ -11,8 +11,8 @@ import ./zones { Zones }
 // This finds the overlap to a billionth of the first page's stretch.
 const halvings = 30
 
-// A join that can't have a landmark's whole clearance gets as many quarters of it as it can.
-const clearance_steps = 4
+// A join that can't have a landmark's whole clearance gets the largest of these parts that it can.
+const clearance_steps = [1.0 / 64.0, 1.0 / 32.0, 1.0 / 16.0, 0.125, 0.25, 0.5, 0.75, 1.0]
 
 // There's one more page than there are joins, and each join has the same overlap.
 pub data Joins { places: List<F64>, overlap: F64 }
@@ -116,8 +116,7 @@ pub fn Walker.avoid_landmarks(self, job: Job, fewest: Joins, even: Joins) -> Joi
   // Every join gets a little clearance before any gets more, since one that's right on top of a
   // landmark does the most harm.
   var latest = copy fewest, detours = List.filled(fewest.places.size, Zones.empty())
-  for step in 1..=clearance_steps {
-    fraction = F64(step) / F64(clearance_steps)
+  for fraction in clearance_steps {
     wanted = job.options.landmarks.map(landmark => Zones.of(job, landmark, fraction))
     @add_detours(edit latest, edit detours, wanted)
   }
