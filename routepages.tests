@@ -162,6 +162,12 @@ test "a join isn't too close to a landmark that asks for no clearance" {
   expect joins_of(pages) == [950.0] and pages[0].next?.too_close_to == []
 }
 
+test "a join can be exactly a landmark's clearance away" {
+  // The join can be from 650 to 950, and only 750 is 100 from every post.
+  pages = plan_past(1600.0, [(650.0, 100.0), (850.0, 100.0), (950.0, 100.0)])
+  expect joins_of(pages) == [750.0] and pages[0].next?.too_close_to == []
+}
+
 test "a join that can't get clear goes part of the way, and says so" {
   pages = plan_past(1600.0, [(0.0, 1.0), (801.0, 199.0)])
   expect joins_of(pages) == [651.75]
