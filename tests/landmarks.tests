@@ -1,7 +1,7 @@
 // Tries joins that can't be clear of every landmark.
 import random
 
-import routepages { Landmark, Options, Page, Point, plan }
+import routepages { Dimensions, Landmark, Options, Page, Point, plan }
 
 import ./model
 import ./samples { Request, Shape, sample }
@@ -54,4 +54,36 @@ test "a join is near a landmark only if leaving costs a page or other clearance"
       }
     }
   }
+}
+
+// Whether joins at whole numbers, at most `stride` apart, can pass the posts on a straight path.
+fn can_pass(posts: [(Int, Int)], from: Int, to: Int, stride: Int, page_count: Int) -> Bool {
+  var join = from
+  for _ in 1..page_count {
+    join += stride
+    while posts.any(((at, clearance)) => (join - at).abs() < clearance) { join -= 1 }
+  }
+
+  join + stride >= to
+}
+
+// Whole numbers make ties, which `can_pass` judges with no rounding.
+test "joins that can only just be clear are, in any units" (seed: u64) {
+  var rng = random.new(seed)
+  (length, half_overlap) = (9 + rng.below(20), rng.below(3))
+  posts = List.filled_by(rng.below(12), _ => (rng.below(length), rng.below(3)))
+  unit = each(1.0, 0.1, 0.7)
+  options = Options {
+    scale: unit,
+    page: Dimensions { width: 8.0, height: 8.0 },
+    overlap: F64(2 * half_overlap) * unit,
+    landmarks: posts.map(((at, clearance)) => {
+      Landmark { at: Point { x: F64(at) * unit, y: 0.0 }, clearance: F64(clearance) * unit }
+    }),
+  }
+
+  pages = plan([Point.zero(), Point { x: F64(length) * unit, y: 0.0 }], options)
+  is_clear = pages.filter_map(page => page.next).all(mark => mark.too_close_to.is_empty())
+  stride = 8 - 2 * half_overlap
+  expect is_clear == can_pass(posts, half_overlap, length - half_overlap, stride, pages.size)
 }
