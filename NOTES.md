@@ -25,6 +25,7 @@
 - All joins have the same overlap, so one awkward landmark or legend can narrow every one of them.
 - A page is centered on its stretch at the first rotation that holds it, unless the legend needs more.
 - A landmark's clearance is a straight-line distance, and counts each time that the route passes it.
+  A join that's exactly that far away, to within rounding, is clear.
 - A landmark's clearance is offered in steps: 1/64, 1/32, 1/16, 1/8, and then each quarter. Every join
   is offered a step from every landmark before any is offered more. Where two compete for the same
   step, the earlier join wins, and then the landmark that's listed first.

@@ -1,11 +1,12 @@
 // The finished pages.
 import ./frame { Frame }
-import ./geometry { Point, direction_of, distance_between, onto_axis }
+import ./geometry { Point, direction_of, onto_axis }
 import ./job { Job }
 import ./joins { Joins }
 import ./legend { Legend }
 import ./placement { is_as_asked, is_fair_legend, place }
 import ./route { Stretch }
+import ./zones { is_too_close }
 
 pub data Page {
   // Pages count from 1, in travel order.
@@ -64,7 +65,7 @@ fn mark_for(job: Job, frame: Frame, distance: F64, page: Int) -> Mark {
   heading = onto_axis(job.route.heading_at(distance), direction_of(frame.rotation))
   var too_close_to = List<Int>()
   for index, landmark in job.options.landmarks {
-    if distance_between(ground, landmark.at) < landmark.clearance { too_close_to.push(index) }
+    if is_too_close(job, ground, landmark) { too_close_to.push(index) }
   }
 
   Mark { page, distance, at: frame.to_paper(ground), heading, too_close_to }

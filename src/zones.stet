@@ -1,8 +1,13 @@
 // The stretches of a route that are too close to a landmark for a join.
-import ./geometry { Bounds, Point, onto_axis }
+import ./geometry { Bounds, Point, distance_between, onto_axis }
 import ./job { Job }
 import ./options { Landmark }
 import ./route { Route, Stretch }
+
+// Whether a place lacks a landmark's clearance by more than rounding.
+pub fn is_too_close(job: Job, spot: Point, landmark: Landmark) -> Bool {
+  distance_between(spot, landmark.at) < landmark.clearance - job.tolerance()
+}
 
 // The stretches are in order, and don't touch. Their own ends count as clear.
 pub type Zones { pub readonly stretches: List<Stretch> }
@@ -20,8 +25,9 @@ pub fn Zones.new(job: Job) -> Zones {
 // Finds where the route is within `fraction` of one landmark's clearance. A route that passes it
 // twice gets a zone each time.
 pub fn Zones.of(job: Job, landmark: Landmark, fraction: F64) -> Zones {
-  // The tolerance keeps a join at the zone's very end clear, in spite of rounding.
-  radius = landmark.clearance * fraction + job.tolerance()
+  // This is between the clearance and what `is_too_close` allows. So in spite of rounding, a place
+  // that has exactly the clearance is outside the zone, and the zone's own ends aren't too close.
+  radius = landmark.clearance * fraction - job.tolerance() / 2.0
   var zones = Zones.empty()
   for index in job.segments.near(Bounds.at(landmark.at).padded(radius)) {
     if part_within(job.route, index, landmark.at, radius) is some(part) { zones.add(part) }
