@@ -250,6 +250,14 @@ test "it keeps off a later part of the path that crosses the page" {
   expect plan(path, with_legend)[0].legend?.corner == :bottom_left
 }
 
+test "it keeps off a path that runs along the page's very edge" {
+  // The path is as long as the page, so no slide can take it out from under this legend.
+  column = Options { ..usual, margin: 0.0, legend: Dimensions { width: 30.0, height: 80.0 } }
+  y = each(0.0, 0.1, 4000000.3)
+  expect plan([point(0.0, y), point(1200.0, y)], Options { ..column, overlap: 1200.0 })[0].legend
+    is none
+}
+
 test "a page slides or turns to make room" {
   tall = Options { ..usual, legend: Dimensions { width: 30.0, height: 40.0 } }
   slid = plan(east(1000.0), tall)[0]
