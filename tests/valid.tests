@@ -36,6 +36,23 @@ test "a path is planned at any size, as far out as NOTES.md allows" (shape: Shap
   expect plan(path, options) succeeds
 }
 
+// With no margin, rounding puts the path a little inside the page's edge or a little outside it.
+test "with no margin, a legend touches none of its page's stretch" (shape: Shape, seed: u64) {
+  var rng = random.new(seed +% 1)
+  origin = Point { x: rng.float(), y: rng.float() }
+  Request { path, options } = moved(sample(shape, seed), 1.0 + rng.float(), origin)
+  far_corner = Point { x: options.page.width, y: options.page.height }
+  column = Dimensions { ..options.page, width: options.page.width / 4.0 }
+  for page in plan(path, Options { ..options, margin: 0.0, legend: each(options.legend, column) }) {
+    legend = page.legend else continue
+    far = legend.at + Point { x: legend.size.width, y: legend.size.height }
+    for spot in model.piece_of(path, page.start, page.end) {
+      paper = page.frame.to_paper(spot).max(Point.zero()).min(far_corner)
+      expect not (legend.at.x <= paper.x <= far.x and legend.at.y <= paper.y <= far.y)
+    }
+  }
+}
+
 test "a page that's almost all margin is planned" (shape: Shape, seed: u64) {
   Request { path, options } = sample(shape, seed)
   var rng = random.new(seed +% 1)
