@@ -31,7 +31,8 @@
   step, the earlier join wins, and then the landmark that's listed first.
 - A legend touches the page's edges. The corners are tried in the order bottom right, bottom left,
   top right, top left. Of a landmark it avoids the point and the margin, and not the whole clearance.
-- A legend's margin has square corners, and stops at the page's edges. Touching it counts as inside.
+- A legend's margin has square corners, and stops at the page's edges. Touching it, to within
+  rounding, counts as inside.
 - Overlap that wasn't asked for is given up for legends a quarter at a time. All of it goes if that
   lets more of the pages be split.
 - A page isn't split for its legend if the new join would be too close to a landmark.

@@ -55,8 +55,10 @@ fn misses_landmarks(job: Job, frame: Frame, box: Bounds) -> Bool {
   )
 }
 
-// `box` is on the paper.
-fn is_clear(job: Job, frame: Frame, box: Bounds, spots: [Point]) -> Bool {
+// `needed` is on the paper.
+fn is_clear(job: Job, frame: Frame, needed: Bounds, spots: [Point]) -> Bool {
+  // Rounding can put a line that runs along the page's edge just outside it.
+  box = needed.padded(job.tolerance() / frame.scale)
   if spots.any(spot => box.meets(Bounds.at(frame.to_paper(spot)))) { return false }
   on_ground = Bounds.at(frame.to_ground(box.low))
     .including(frame.to_ground(box.high))
