@@ -1,0 +1,36 @@
+// Plans loop trails that leave little room for the legend, so that every turn and slide is tried.
+// Each try should cost about the same however finely the trail is sampled.
+import math { tau }
+
+import routepages { Dimensions, Options, Point }
+
+fn loop_trail(point_count: Size) -> List<Point> {
+  List.filled_by(point_count, index => {
+    angle = tau * F64(index) / F64(point_count)
+    Point { x: angle.cos(), y: angle.sin() } * 1900.0
+  })
+}
+
+fn seconds_to_plan(trail: [Point]) -> F64 {
+  options = Options {
+    scale: 25.0,
+    page: Dimensions { width: 277.0, height: 190.0 },
+    margin: 15.0,
+    overlap: 500.0,
+    rotations: routepages.rotations_within(90.0, step: 3.0),
+    legend: Dimensions { width: 130.0, height: 90.0 },
+  }
+
+  started = Clock.monotonic()
+  _ = routepages.plan(trail, options)
+  (Clock.monotonic() - started).float_seconds()
+}
+
+fn main() -> u8 {
+  coarse = seconds_to_plan(loop_trail(100))
+  fine = seconds_to_plan(loop_trail(100_000))
+  Console.print("{coarse.to_fixed(2)} s with 100 points, {fine.to_fixed(2)} s with 100,000")
+
+  // The times are compared, and not limited, so that a slow machine passes too.
+  if fine <= 100.0 * coarse { 0 } else { 1 }
+}
