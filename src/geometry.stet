@@ -52,9 +52,39 @@ pub fn Bounds.meets(self, other: Bounds) -> Bool {
     and (@low.y <= other.high.y and other.low.y <= @high.y)
 }
 
+pub fn Bounds.corners(self) -> [Point; 4] {
+  [@low, point(@high.x, @low.y), @high, point(@low.x, @high.y)]
+}
+
 pub fn Bounds.center(self) -> Point { (@low + @high) / 2.0 }
 
 pub fn Bounds.span(self) -> Point { @high - @low }
 
 // Whether the box is no wider than `room.x` and no taller than `room.y`.
 pub fn Bounds.fits(self, room: Point) -> Bool { @span().x <= room.x and @span().y <= room.y }
+
+// A box at any angle. `turned` is measured along `axis` and across it, and `upright` is around
+// that.
+pub type TurnedBox { axis: Point, turned: Bounds, upright: Bounds }
+
+// Returns a box that holds everything within `padding` of the spots, and of the places between
+// them.
+pub fn TurnedBox.around(spots: [Point], axis: Point, padding: F64) -> TurnedBox {
+  require not spots.is_empty()
+
+  var turned = Bounds.at(onto_axis(spots[0], axis)), upright = Bounds.at(spots[0])
+  for spot in spots[1..] {
+    turned = turned.including(onto_axis(spot, axis))
+    upright = upright.including(spot)
+  }
+
+  TurnedBox { axis, turned: turned.padded(padding), upright: upright.padded(padding) }
+}
+
+// Two boxes meet unless there's a gap between them along a side of one or the other.
+pub fn TurnedBox.meets(self, other: Bounds) -> Bool {
+  if not @upright.meets(other) { return false }
+  var seen = Bounds.at(onto_axis(other.low, @axis))
+  for corner in other.corners() { seen = seen.including(onto_axis(corner, @axis)) }
+  @turned.meets(seen)
+}

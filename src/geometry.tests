@@ -22,3 +22,13 @@ test "boxes meet if they touch" {
   side = direction_of(each(0.0, 90.0, 180.0, 270.0))
   expect box.meets(Bounds.at(side)) and not box.meets(Bounds.at(side * 1.1))
 }
+
+test "a turned box meets just the boxes that reach it" (x: i8, y: i8, width: u8, height: u8) {
+  // This holds the places whose x and y add up to at most 100.5, ignoring their signs.
+  tips = [point(100.5, 0.0), point(0.0, 100.5), point(-100.5, 0.0), point(0.0, -100.5)]
+  diamond = TurnedBox.around(tips, direction_of(each(45.0, 135.0, -45.0)), 0.0)
+  low = point(F64(x), F64(y))
+  box = Bounds { low, high: low + point(F64(width), F64(height)) }
+  nearest = Point.zero().max(box.low).min(box.high).abs()
+  expect diamond.meets(box) == (nearest.x + nearest.y <= 100.5)
+}

@@ -1,6 +1,8 @@
 // Finds a corner of a page where a legend hides nothing.
+import arrays
+
 import ./frame { Frame }
-import ./geometry { Bounds, Dimensions, Point, distance_between, point }
+import ./geometry { Bounds, Dimensions, Point, TurnedBox, distance_between, point }
 import ./job { Job }
 import ./options { Options }
 
@@ -59,15 +61,18 @@ fn misses_landmarks(job: Job, frame: Frame, box: Bounds) -> Bool {
 fn is_clear(job: Job, frame: Frame, needed: Bounds, spots: [Point]) -> Bool {
   // Rounding can put a line that runs along the page's edge just outside it.
   box = needed.padded(job.tolerance() / frame.scale)
-  if spots.any(spot => box.meets(Bounds.at(frame.to_paper(spot)))) { return false }
-  on_ground = Bounds.at(frame.to_ground(box.low))
-    .including(frame.to_ground(box.high))
-    .including(frame.to_ground(point(box.low.x, box.high.y)))
-    .including(frame.to_ground(point(box.high.x, box.low.y)))
+  axis = frame.axis()
+  if spots.any(spot => box.meets(Bounds.at(frame.to_paper_along(axis, spot)))) { return false }
 
+  // An upright box around a turned legend could hold thousands of segments that miss the legend.
+  corners = arrays.map(box.corners(), corner => frame.to_ground(corner))
   points = job.route.points
-  not job.segments.near(on_ground).any(index => {
-    crosses(box, frame.to_paper(points[index - 1]), frame.to_paper(points[index]))
+  not job.segments.near(TurnedBox.around(corners, axis, job.tolerance())).any(index => {
+    crosses(
+      box,
+      frame.to_paper_along(axis, points[index - 1]),
+      frame.to_paper_along(axis, points[index]),
+    )
   })
 }
 

@@ -1,5 +1,5 @@
 // Finds the segments of a route that are near a place, without looking at the rest.
-import ./geometry { Bounds }
+import ./geometry { Bounds, TurnedBox }
 import ./route { Route }
 
 // Segments that follow each other are close together, so a tree over runs of them needs no sorting.
@@ -26,17 +26,17 @@ pub fn SegmentTree.new(route: Route) -> SegmentTree {
 
 // Yields each segment whose box meets `area`, in travel order, as the index of the point it ends
 // at.
-pub fn SegmentTree.near(self, area: Bounds) -> Search {
+pub fn SegmentTree.near(self, area: TurnedBox) -> Search {
   Search { levels: @levels, area, pending: [(@levels.size - 1, 0)] }
 }
 
-pub type Search { levels: [List<Bounds>], area: Bounds, pending: List<(Int, Int)> }
+pub type Search { levels: [List<Bounds>], area: TurnedBox, pending: List<(Int, Int)> }
 
 pub Search is Iterator {
   fn next(edit self) -> Int? {
     while @pending.pop() is some((level, at)) {
       box = @levels[level].get(at) else continue
-      if not box.meets(@area) { continue }
+      if not @area.meets(box) { continue }
       if level == 0 { return at + 1 }
       @pending.extend([(level - 1, 2 * at + 1), (level - 1, 2 * at)])
     }

@@ -1,4 +1,4 @@
-import ./geometry { point }
+import ./geometry { direction_of, point }
 
 test "it finds just what a plain scan does" (rest: List<(i8, i8)>, x: i8, y: i8, reach: u8) {
   route = Route.new([point(0.0, 0.0)] + rest.map(pair => point(F64(pair.0), F64(pair.1))))
@@ -9,5 +9,6 @@ test "it finds just what a plain scan does" (rest: List<(i8, i8)>, x: i8, y: i8,
     if box.meets(area) { expected.push(index) }
   }
 
-  expect SegmentTree.new(route).near(area).list() == expected
+  upright = TurnedBox.around([area.center()], direction_of(0.0), F64(reach))
+  expect SegmentTree.new(route).near(upright).list() == expected
 }

@@ -1,5 +1,5 @@
 // The stretches of a route that are too close to a landmark for a join.
-import ./geometry { Bounds, Point, distance_between, onto_axis }
+import ./geometry { Point, TurnedBox, distance_between, onto_axis, point }
 import ./job { Job }
 import ./options { Landmark }
 import ./route { Route, Stretch }
@@ -29,7 +29,7 @@ pub fn Zones.of(job: Job, landmark: Landmark, fraction: F64) -> Zones {
   // that has exactly the clearance is outside the zone, and the zone's own ends aren't too close.
   radius = landmark.clearance * fraction - job.tolerance() / 2.0
   var zones = Zones.empty()
-  for index in job.segments.near(Bounds.at(landmark.at).padded(radius)) {
+  for index in job.segments.near(TurnedBox.around([landmark.at], point(1.0, 0.0), radius)) {
     if part_within(job.route, index, landmark.at, radius) is some(part) { zones.add(part) }
   }
 
