@@ -331,6 +331,20 @@ test "the split keeps clear of landmarks, or isn't made" {
   expect plan(ring, Options { ..with_legend, landmarks: halfway }).size == 1
 }
 
+test "a small landmark doesn't stop a split beside it" {
+  // Any join between 400 and 600 leaves both pages room for the legend.
+  column = Options { ..usual, legend: Dimensions { width: 35.0, height: 80.0 } }
+  landmarks: List<Landmark> = [Landmark { at: point(500.0, 0.0), clearance: 1.0 }]
+  pages = plan(east(1000.0), Options { ..column, landmarks })
+  expect pages.size == 2 and pages.all(sheet => sheet.legend is not none)
+  expect pages[0].next?.too_close_to == []
+}
+
+test "a page is split in more than two if that's what it takes" {
+  // Half of a closed ring fills the page, and the other half then runs through its corners.
+  expect plan(ring + [ring[0]], with_legend).all(sheet => sheet.legend is not none)
+}
+
 test "a page that splitting wouldn't help gets no legend" {
   whole_page = Options { ..usual, legend: usual.page }
   expect plan(each(copy ring, east(0.0)), whole_page).map(sheet => sheet.legend) == [none]
