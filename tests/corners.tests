@@ -31,21 +31,21 @@ pub fn has_corner(path: [Point], options: Options, start: F64, end: F64) -> Bool
   false
 }
 
-// Whether a join that's clear of the landmarks can give a stretch two pages that each have a
-// corner.
+// Whether joins that are clear of the landmarks can cut a stretch into any number of pages that
+// each have a corner. It tries them at each eighth.
 pub fn can_split(path: [Point], options: Options, start: F64, end: F64) -> Bool {
+  // These are the places where a page can start, with a corner on every page before it.
+  var starts: List<F64> = [start]
   for eighths in 1..8 {
-    second_start = start + (end - start - options.overlap) * F64(eighths) / 8.0
-    first_end = second_start + options.overlap
-    join = model.place_at(path, (second_start + first_end) / 2.0)
-    if second_start < start + 1e-3 or model.is_crowded(options, join) { continue }
-    if has_corner(path, options, start, first_end)
-        and has_corner(path, options, second_start, end) {
-      return true
+    next = start + (end - start - options.overlap) * F64(eighths) / 8.0
+    join = model.place_at(path, next + options.overlap / 2.0)
+    if next < start + 1e-3 or model.is_crowded(options, join) { continue }
+    if starts.any(from => has_corner(path, options, from, next + options.overlap)) {
+      starts.push(next)
     }
   }
 
-  false
+  starts.any(from => has_corner(path, options, from, end))
 }
 
 // Returns places for the bottom left corner of an upright page that holds `piece`.

@@ -87,3 +87,22 @@ test "joins that can only just be clear are, in any units" (seed: u64) {
   stride = 8 - 2 * half_overlap
   expect is_clear == can_pass(posts, half_overlap, length - half_overlap, stride, pages.size)
 }
+
+test "a page is split for its legend if any place that would do is clear" (seed: u64) {
+  // The legend leaves 650.5 for the path, so the join has to be from 350 to 650.
+  var rng = random.new(seed)
+  posts = List.filled_by(rng.below(30), _ => (rng.below(1000), rng.below(80)))
+  options = Options {
+    scale: 1.0,
+    page: Dimensions { width: 1020.0, height: 600.0 },
+    margin: 10.0,
+    legend: Dimensions { width: 349.5, height: 600.0 },
+    landmarks: posts.map(((at, clearance)) => {
+      Landmark { at: Point { x: F64(at), y: 0.0 }, clearance: F64(clearance) }
+    }),
+  }
+
+  pages = plan([Point.zero(), Point { x: 1000.0, y: 0.0 }], options)
+  expected = if can_pass(posts, from: 0, to: 1000, stride: 650, page_count: 2) { 2 } else { 0 }
+  expect pages.count(page => page.legend is not none) == expected
+}
