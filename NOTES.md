@@ -4,11 +4,12 @@
 - **May a page be added to keep a join off a point of interest?** The spec asks for few pages and
   moves the joins afterward, so none is added. A join that can't get clear says so.
 - **What if the path leaves no corner clear?** The spec wants one for each legend, so that
-  wins over few pages, and the page is split in two. If that doesn't help, the page stays whole and
-  gets no legend, since hiding the line seemed worse.
+  wins over few pages, and the page is split into as few parts as it takes. If that doesn't help, the
+  page stays whole and gets no legend, since hiding the line seemed worse.
 - **How hard should a corner be looked for?** A page is tried centered, and slid half or all of the
-  way along each axis, at each rotation. It's split only in two, at an eighth of the way between its
-  joins or a multiple of that. So a corner that needs some other slide or a third page is missed.
+  way along each axis, at each rotation. It's split only at eighths of the way between its joins, or
+  beside a landmark that's in the way of one. So a corner that needs some other slide or split is
+  missed. Its own joins aren't moved, though that could save a split.
 
 ## Rules that must always hold
 1. No part of my route is missing: all of it is on some page, with the full margin around it.
@@ -34,8 +35,8 @@
 - A legend's margin has square corners, and stops at the page's edges. Touching it, to within
   rounding, counts as inside.
 - Overlap that wasn't asked for is given up for legends a quarter at a time. All of it goes if that
-  lets more of the pages be split.
-- A page isn't split for its legend if the new join would be too close to a landmark.
+  lets more of the pages be split, or into fewer parts.
+- A page isn't split for its legend if a new join would have to be too close to a landmark.
 - A path with one point, or with no length, gets one page. Repeated points are ignored.
 - A page has to hold a millionth more than the overlap, unless it's the last.
 - `beyond_precision` refuses a path whose length or coordinates are over about 30 million times the

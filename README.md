@@ -56,7 +56,7 @@ demo/main.stet draws a whole trail guide as SVG. Build it with `stet build demo/
 | `previous`, `next` | The continuation marks. Each has the other `page`, its `distance` along the path, its place `at` on paper, and the `heading` of travel. `too_close_to` lists any landmarks that it couldn't be moved clear of. |
 | `legend` | Its `corner`, its bottom left `at` on paper, and its `size`. It's none if none of the steps below cleared a corner. |
 
-Each page is first extended as far as it can go, which fixes the number of pages. The room left over widens all the overlaps equally, and then the joins move off the landmarks. A page with no clear corner slides or turns, then the overlaps narrow toward what you asked for, and as a last resort the page is split in two.
+Each page is first extended as far as it can go, which fixes the number of pages. The room left over widens all the overlaps equally, and then the joins move off the landmarks. A page with no clear corner slides or turns, then the overlaps narrow toward what you asked for, and as a last resort the page is split.
 
 A trail of a million points, with 181 rotations and 2,000 landmarks, takes about 4 seconds and 160 MB.
 

@@ -326,9 +326,11 @@ test "the split keeps clear of landmarks, or isn't made" {
   beside: List<Landmark> = [Landmark { at: point(400.0, 0.0), clearance: 50.0 }]
   expect joins_of(plan(east(800.0), Options { ..column, landmarks: beside })) == [312.5]
 
-  // Only a split halfway round leaves the ring two corners.
-  halfway: List<Landmark> = [Landmark { at: point(1000.0, 300.0), clearance: 50.0 }]
-  expect plan(ring, Options { ..with_legend, landmarks: halfway }).size == 1
+  // Only a split about halfway round leaves the ring two corners.
+  halfway = Landmark { at: point(1000.0, 300.0), clearance: 50.0 }
+  expect joins_of(plan(ring, Options { ..with_legend, landmarks: [halfway] })) == [1250.0]
+  all_round = Landmark { ..halfway, clearance: 1000.0 }
+  expect plan(ring, Options { ..with_legend, landmarks: [all_round] }).size == 1
 }
 
 test "a small landmark doesn't stop a split beside it" {
@@ -342,7 +344,8 @@ test "a small landmark doesn't stop a split beside it" {
 
 test "a page is split in more than two if that's what it takes" {
   // Half of a closed ring fills the page, and the other half then runs through its corners.
-  expect plan(ring + [ring[0]], with_legend).all(sheet => sheet.legend is not none)
+  pages = plan(ring + [ring[0]], with_legend)
+  expect pages.size == 3 and pages.all(sheet => sheet.legend is not none)
 }
 
 test "a page that splitting wouldn't help gets no legend" {

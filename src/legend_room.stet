@@ -27,35 +27,62 @@ pub fn make_room_for_legends(job: Job, joins: Joins) -> Joins {
   }
 
   (split, left) = split_pages(job, best)
-  if left == 0 or best.overlap == job.options.overlap { return split }
+  is_cheapest = left == 0 and split.places.size == best.places.size + count
+  if is_cheapest or best.overlap == job.options.overlap { return split }
 
-  // Both halves of a page have to hold the overlap, so a wide one can be all that stops a split.
+  // Every part of a page has to hold the overlap, so a wide one can stop a split or add to its
+  // parts.
   (narrow_split, narrow_left) = split_pages(job, Joins { ..joins, overlap: job.options.overlap })
-  if narrow_left < left { narrow_split } else { split }
+  if (narrow_left, narrow_split.places.size) < (left, split.places.size) {
+    narrow_split
+  } else {
+    split
+  }
 }
 
-// Splits each page that has no clear corner in two, but only if both halves then have one. It also
+// Splits each page that has no clear corner, but only if all of its parts then have one. It also
 // returns how many pages still have none.
 fn split_pages(job: Job, joins: Joins) -> (Joins, Int) {
   zones = Zones.new(job)
   crowded = joins.stretches(job.route.length()).filter(stretch => not has_legend(job, stretch))
   splits = crowded.filter_map(stretch => split_for_legends(job, zones, stretch, joins.overlap))
-  places = (joins.places + splits).sorted_by(join => join)
+  places = (joins.places + splits.join([])).sorted_by(join => join)
   (Joins { places, overlap: joins.overlap }, crowded.size - splits.size)
 }
 
-// Returns a join that's clear of the landmarks, and leaves a corner on the pages to both sides.
-fn split_for_legends(job: Job, zones: Zones, stretch: Stretch, overlap: F64) -> F64? {
-  between_joins = stretch.end - stretch.start - overlap
-  if between_joins <= job.tolerance() { return none }
-  for fraction in split_fractions {
-    start = stretch.start + between_joins * fraction
-    join = start + overlap / 2.0
-    halves = [Stretch { ..stretch, end: start + overlap }, Stretch { ..stretch, start }]
-    if zones.is_clear(join) and halves.all(half => has_legend(job, half)) { return join }
+// Returns the fewest of the possible joins that leave a corner on every part of a stretch. The
+// search is breadth first, and `queue` has the ways to reach a join with a corner on each page
+// before it.
+fn split_for_legends(job: Job, zones: Zones, stretch: Stretch, overlap: F64) -> List<F64>? {
+  var unreached = possible_joins(job, zones, stretch, overlap), queue = Deque<List<F64>>()
+  queue.push_back([])
+  while queue.pop_front() is some(passed) {
+    start = passed.last().map(join => join - overlap / 2.0) else stretch.start
+    for join in copy unreached {
+      next_start = join - overlap / 2.0
+      if next_start <= start + job.grain { continue }
+      if not has_legend(job, Stretch { start, end: next_start + overlap }) { continue }
+      if has_legend(job, Stretch { ..stretch, start: next_start }) { return passed + [join] }
+      unreached.retain(other => other != join)
+      queue.push_back(passed + [join])
+    }
   }
 
   none
+}
+
+// Returns the places where a stretch may be split, with the most wanted first. One that's too close
+// to a landmark gives way to the nearest clear place on each side of it.
+fn possible_joins(job: Job, zones: Zones, stretch: Stretch, overlap: F64) -> List<F64> {
+  (first, last) = (stretch.start + overlap / 2.0, stretch.end - overlap / 2.0)
+  wanted = split_fractions.map(fraction => first + (last - first) * fraction)
+  var joins = wanted.filter(join => zones.is_clear(join))
+  for zone in wanted.filter_map(join => zones.around(join)) {
+    joins.push_unique(zone.start)
+    joins.push_unique(zone.end)
+  }
+
+  joins.filter(join => first + job.grain < join < last - job.grain)
 }
 
 fn count_without_legend(job: Job, joins: Joins) -> Int {

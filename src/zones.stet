@@ -90,7 +90,8 @@ pub fn Zones.nearest_clear(self, target: F64, low: F64, high: F64) -> F64 {
   if zone.start >= low and is_start_nearer { zone.start } else { min(zone.end, high) }
 }
 
-fn Zones.around(self, distance: F64) -> Stretch? {
+// Returns the zone that a place is in.
+pub fn Zones.around(self, distance: F64) -> Stretch? {
   zone = try @stretches.get(@stretches.partition_point(passed => passed.end <= distance))
   if zone.start < distance { zone } else { none }
 }

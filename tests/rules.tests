@@ -179,7 +179,8 @@ test "a page is added only for a legend, and never for a landmark" (shape: Shape
   fewest = plan(path, Options { ..options, landmarks: [], legend: none }).size
   expect plan(path, Options { ..options, legend: none }).size == fewest
   pages = plan(path, options)
-  expect 0 <= 2 * (pages.size - fewest) <= pages.count(page => page.legend is not none)
+  added = pages.size - fewest
+  expect added == 0 or 0 < added < pages.count(page => page.legend is not none)
 }
 
 test "a page has no legend only if no turn or slide clears a corner" (shape: Shape, seed: u64) {
@@ -189,7 +190,7 @@ test "a page has no legend only if no turn or slide clears a corner" (shape: Sha
   }
 }
 
-test "a page is split only if it has no corner, and both halves do" (shape: Shape, seed: u64) {
+test "a page is split only if it has no corner, and its parts do" (shape: Shape, seed: u64) {
   Request { path, options } = sample(shape, seed)
   needed = plan(path, Options { ..options, legend: none }).filter_map(page => page.next?.distance)
   pages = plan(path, options)
