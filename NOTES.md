@@ -10,6 +10,11 @@
   way along each axis, at each rotation. It's split only at eighths of the way between its joins, or
   beside a landmark that's in the way of one. So a corner that needs some other slide or split is
   missed. Its own joins aren't moved, though that could save a split.
+- **Should a page be turned only to widen its overlap?** It is now. With turns of up to 45 degrees, a
+  line due east that two upright pages would hold can get two at 31 degrees. The alternative is to
+  widen only as far as the more wanted rotations allow.
+- **Should a point of interest beside the path be kept on a page?** It isn't now, and a page may even
+  slide off one to clear a corner.
 
 ## Rules that must always hold
 1. No part of my route is missing: all of it is on some page, with the full margin around it.
@@ -30,6 +35,7 @@
 - A landmark's clearance is offered in steps: 1/64, 1/32, 1/16, 1/8, and then each quarter. Every join
   is offered a step from every landmark before any is offered more. Where two compete for the same
   step, the earlier join wins, and then the landmark that's listed first.
+- Joins aren't moved again once a page is split for its legend, even if one could then get clear.
 - A legend touches the page's edges. The corners are tried in the order bottom right, bottom left,
   top right, top left. Of a landmark it avoids the point and the margin, and not the whole clearance.
 - A legend's margin has square corners, and stops at the page's edges. Touching it, to within

@@ -43,7 +43,7 @@ demo/main.stet draws a whole trail guide as SVG. Build it with `stet build demo/
 | `rotations` | The turns allowed, in degrees counterclockwise, with the most wanted first. The default is `[0.0]`. `routepages.rotations_within(45.0)` allows each whole degree up to 45 either way. |
 | `landmarks` | Points of interest, each with the ground distance that joins should keep from it. |
 | `legend` | The legend's size, on paper. |
-| `max_pages` | A limit on the pages. There's none by default, so set one for input that you don't trust. |
+| `max_pages` | A limit on the pages. There's none by default, so set one for input that you don't trust. Limit its points, rotations and landmarks too, since they set the time that it takes. |
 
 `plan` fails with a `Problem` if an input is invalid, if a page can't hold more than the overlap, or if it needs more than `max_pages`.
 
@@ -58,7 +58,7 @@ demo/main.stet draws a whole trail guide as SVG. Build it with `stet build demo/
 
 Each page is first extended as far as it can go, which fixes the number of pages. The room left over widens all the overlaps equally, and then the joins move off the landmarks. A page with no clear corner slides or turns, then the overlaps narrow toward what you asked for, and as a last resort the page is split.
 
-A trail of a million points, with 181 rotations and 2,000 landmarks, takes about 4 seconds and 160 MB.
+A trail of a million points, with 181 rotations and 2,000 landmarks, takes about 4 seconds and 160 MB. It takes longer if many pages are short of a corner, or if the route passes the same landmarks many times.
 
 ## How sure it is
 **Proved,** for every plan that's returned:
@@ -83,11 +83,11 @@ It isn't proved that the search always gets past the audit, since the prover can
 **Only tested,** mostly on random paths against a plain model:
 - A valid request gets a plan, and doesn't panic or run forever. That's tried at sizes from 1e-140 to 1e140, at the limit of precision, and with exact ties. An overlap is refused only where no page can hold it.
 - Distances along the path, which `overlap` is measured in, and that `to_paper` puts a place where a map would. The audit and the proofs take both as given.
-- Where a mark is drawn, which way it points, and what it's `too_close_to`.
+- That a mark is in the middle of what its pages share, where it's drawn, which way it points, and what it's `too_close_to`.
 - With no legend, the pages are as few as possible, given that each shows one unbroken stretch.
-- The overlaps are equal and as wide as they can be, and the pages share the slack that's left.
-- If the joins can all be clear of the landmarks on those pages, they are.
-- A legend is in its corner, and keeps the margin from all of the path that crosses its page.
+- The overlaps are equal. With no landmark or legend in the way, they're as wide as they can be, and the pages share the slack that's left.
+- If the joins can all be clear of the landmarks on the fewest pages, they are. Otherwise a join stays near a landmark only if leaving it would cost a page or some other clearance.
+- A legend is in its corner, and keeps the margin from all of the path that crosses its page or runs along its edge.
 - A page is split, or has no legend, only if none of the turns and slides that are tried clears a corner. No more pages lack one than would if they were split at the overlap that you asked for.
 
 The claims are at the top of `plan`. The proof of coverage is in src/coverage.stet, which rests on src/convexity.stet and src/rounding.stet. None of those three is compiled into your program.

@@ -68,7 +68,8 @@ pub fn plan(path: [Point], options: Options) -> List<Page> fails Problem {
 }
 
 // Returns 0, step, -step and so on, out to `limit` degrees each way. As `rotations`, that keeps
-// each page as upright as it can be. A limit of 90 gives a page every shape that it can cover.
+// each page as upright as its stretch allows, once the overlaps have been widened. A limit of 90
+// gives a page every shape that it can cover.
 pub fn rotations_within(limit: F64, step: F64 = 1.0) -> List<F64> {
   require 0.0 <= limit <= 180.0, step > 0.0
 
