@@ -1,6 +1,4 @@
 // Finds a corner of a page where a legend hides nothing.
-import arrays
-
 import ./frame { Frame }
 import ./geometry { Bounds, Dimensions, Point, TurnedBox, distance_between, point }
 import ./job { Job }
@@ -65,7 +63,7 @@ fn is_clear(job: Job, frame: Frame, needed: Bounds, spots: [Point]) -> Bool {
   if spots.any(spot => box.meets(Bounds.at(frame.to_paper_along(axis, spot)))) { return false }
 
   // An upright box around a turned legend could hold thousands of segments that miss the legend.
-  corners = arrays.map(box.corners(), corner => frame.to_ground(corner))
+  corners = box.corners().map(corner => frame.to_ground(corner))
   points = job.route.points
   not job.segments.near(TurnedBox.around(corners, axis, job.tolerance())).any(index => {
     crosses(
