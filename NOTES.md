@@ -1,20 +1,9 @@
 # Notes
 
 ## Open questions
-- **May a page be added to keep a join off a point of interest?** The spec asks for few pages and
-  moves the joins afterward, so none is added. A join that can't get clear says so.
-- **What if the path leaves no corner clear?** The spec wants one for each legend, so that
-  wins over few pages, and the page is split into as few parts as it takes. If that doesn't help, the
-  page stays whole and gets no legend, since hiding the line seemed worse.
-- **How hard should a corner be looked for?** A page is tried centered, and slid half or all of the
-  way along each axis, at each rotation. It's split only at eighths of the way between its joins, or
-  beside a landmark that's in the way of one. So a corner that needs some other slide or split is
-  missed. Its own joins aren't moved, though that could save a split.
-- **Should a page be turned only to widen its overlap?** It is now. With turns of up to 45 degrees, a
-  line due east that two upright pages would hold can get two at 31 degrees. The alternative is to
-  widen only as far as the more wanted rotations allow.
-- **Should a point of interest beside the path be kept on a page?** It isn't now, and a page may even
-  slide off one to clear a corner.
+- **Should the overlaps narrow before a page turns for its legend?** Legends keep their steps, so a page
+  turns first. That's read as turning to clear a corner, which rule 8 allows, though less overlap
+  would sometimes have cleared one with no turn.
 
 ## Rules that must always hold
 1. No part of my route is missing: all of it is on some page, with the full margin around it.
@@ -24,8 +13,24 @@
 5. I don't print more pages than the route needs, except to make room for a legend.
 6. If the joins can all stay clear of my points of interest without an extra page, they do.
 7. A legend never hides the route, its margin or a point of interest.
+8. No page takes a rotation that I want less just to get more overlap than I asked for.
+9. With no legend, keeping to the rotations that I want most never costs me a page, and never leaves
+   a join too close to a landmark when all of the joins could have been clear.
 
 ## Other rules that a user would notice
+- These come in order, and none is given up for a later one: the fewest pages, the joins' clearance,
+  the rotations, and the width of the overlaps. So a page turns even for a step of a clearance.
+- The least wanted rotation that any page takes is as early in the list as it can be. Within that,
+  page 1 takes the most wanted that it can, then page 2, and so on.
+- Legends come afterward, and a page may take any allowed rotation to clear a corner. If no landmark
+  is in a join's way and every page has a clear corner, neither changes any page's rotation.
+- No page is added to get a join off a landmark. The mark says what it's too close to.
+- A legend is worth as many extra pages as it takes. If splitting doesn't help, the page stays whole
+  and has no legend.
+- A corner is missed if it needs a slide or a split other than those that are tried. A page's own
+  joins aren't moved to clear one.
+- A landmark beside the path isn't promised a place on a page.
+- A route that passes the same landmarks many times may be slow to plan.
 - A page shows one unbroken stretch. A route that comes back the same way gets those pages again.
 - A join is the middle of the stretch that two pages share. Frames often show more than that stretch.
 - All joins have the same overlap, so one awkward landmark or legend can narrow every one of them.
