@@ -2,10 +2,12 @@
 //
 // A join is the middle of the stretch that two pages share, as a distance along the route. Every
 // step here rests on one fact: a page that starts later never has to end sooner.
+import ./geometry { Point }
 import ./job { Job }
 import ./options { Problem }
 import ./reach { Gauge }
 import ./route { Route, Stretch }
+import ./turns { Turns }
 import ./zones { Zones }
 
 // This finds the overlap to a billionth of the first page's stretch.
@@ -69,12 +71,13 @@ fn sum_rounded_up(start: F64, length: F64) -> F64 {
 // For each join, the zones that it keeps out of.
 type Detours = List<Zones>
 
-// Walks a route a page at a time, in either direction.
-pub type Walker { route: Route, backward: Route, gauge: Gauge }
+// Walks a route a page at a time, in either direction. `all_turns` has every allowed rotation.
+pub type Walker { route: Route, backward: Route, gauge: Gauge, all_turns: Turns }
 
 pub fn Walker.new(job: Job) -> Walker {
-  gauge = Gauge.new(job.room, job.options.rotations, job.grain)
-  Walker { route: job.route, backward: job.route.reversed(), gauge }
+  gauge = Gauge.new(job.room, job.grain)
+  all_turns = Turns.among(job.options.rotations)
+  Walker { route: job.route, backward: job.route.reversed(), gauge, all_turns }
 }
 
 // Extends each page as far as it can go, which takes the fewest pages.
@@ -82,7 +85,8 @@ pub fn Walker.extend(self, overlap: F64, max_pages: Int?) -> Joins fails Problem
   var places = List<F64>(), join = overlap / 2.0
   loop {
     if max_pages is some(limit) and places.size >= limit { fail :too_many_pages(limit) }
-    next = @latest_after(join, overlap) else return Joins { places, overlap }
+    axes = @all_turns.axes_of(places.size)
+    next = @latest_after(axes, join, overlap) else return Joins { places, overlap }
 
     // A page that holds just the overlap may still creep forward by rounding, almost without end.
     if next - join <= overlap * 1e-6 { fail :overlap_too_long(join - overlap / 2.0) }
@@ -94,17 +98,17 @@ pub fn Walker.extend(self, overlap: F64, max_pages: Int?) -> Joins fails Problem
 // Shares out what `extend` left unused on the last page, so that every join gets the same overlap.
 pub fn Walker.even_out(self, fewest: Joins) -> Joins {
   detours = List.filled(fewest.places.size, Zones.empty())
-  latest = @widen(fewest, detours)
+  latest = @widen(fewest, @all_turns, detours)
 
   // Some slack can remain, where a slightly wider overlap would push a whole loop of the path off
   // its page. Each page takes its part of that.
-  earliest = @earliest(latest, detours)
+  earliest = @earliest(latest, @all_turns, detours)
   targets = List.filled_by(earliest.size, index => {
     share = F64(index + 1) / F64(earliest.size + 1)
     latest.places[index] - (latest.places[index] - earliest[index]) * share
   })
 
-  @settle(latest, detours, targets)
+  @settle(latest, @all_turns, detours, targets)
 }
 
 // Moves the `even` joins away from the landmarks. The overlap narrows as far as that takes, but not
@@ -121,19 +125,20 @@ pub fn Walker.avoid_landmarks(self, job: Job, fewest: Joins, even: Joins) -> Joi
     @add_detours(edit latest, edit detours, wanted)
   }
 
-  @settle(@widen(latest, detours), detours, even.places)
+  @settle(@widen(latest, @all_turns, detours), @all_turns, detours, even.places)
 }
 
 // `wanted` has the zones of each landmark. This keeps each join out of each landmark's in turn,
 // unless the route would then need another page or lose clearance that it has. `latest` stays the
 // latest joins that keep to `detours`.
 fn Walker.add_detours(self, edit latest: Joins, edit detours: Detours, wanted: [Zones]) {
-  earliest = @earliest(latest, detours)
+  earliest = @earliest(latest, @all_turns, detours)
   nearby = landmarks_by_join(wanted, earliest, latest.places)
   var join = latest.overlap / 2.0
   for index, low in earliest {
     high = latest.places[index]
-    limit = (@latest_after(join, latest.overlap) else high).clamp(low, high)
+    axes = @all_turns.axes_of(index)
+    limit = (@latest_after(axes, join, latest.overlap) else high).clamp(low, high)
     edit avoided = detours[index]
     for landmark in nearby[index] {
       if avoided.clear_of_both_before(wanted[landmark], limit) < low { continue }
@@ -163,41 +168,42 @@ fn landmarks_by_join(wanted: [Zones], earliest: [F64], latest: [F64]) -> List<Li
 }
 
 // Finds the widest overlap that needs no more pages, and returns the latest joins that have it.
-fn Walker.widen(self, latest: Joins, detours: Detours) -> Joins {
+fn Walker.widen(self, latest: Joins, turns: Turns, detours: Detours) -> Joins {
   if latest.places.is_empty() { return latest }
-  var best = latest, too_wide = @gauge.reach(@route, 0.0)
+  var best = latest, too_wide = @gauge.reach(turns.axes_of(0), @route, 0.0)
   for _ in 0..halvings {
     overlap = (best.overlap + too_wide) / 2.0
-    if @latest(overlap, detours) is some(wider) { best = wider } else { too_wide = overlap }
+    if @latest(overlap, turns, detours) is some(wider) { best = wider } else { too_wide = overlap }
   }
 
   best
 }
 
 // Puts each join as late as it can be, or returns none if the route needs more of them.
-fn Walker.latest(self, overlap: F64, detours: Detours) -> Joins? {
+fn Walker.latest(self, overlap: F64, turns: Turns, detours: Detours) -> Joins? {
   var places = List<F64>(), join = overlap / 2.0
-  for avoided in detours {
-    next = avoided.clear_before(try @latest_after(join, overlap))
+  for index, avoided in detours {
+    next = avoided.clear_before(try @latest_after(turns.axes_of(index), join, overlap))
     if next <= join { return none }
     places.push(next)
     join = next
   }
 
-  if @latest_after(join, overlap) is none { Joins { places, overlap } } else { none }
+  reaches_end = @latest_after(turns.axes_of(places.size), join, overlap) is none
+  if reaches_end { Joins { places, overlap } } else { none }
 }
 
-fn Walker.earliest(self, latest: Joins, detours: Detours) -> List<F64> {
-  @settle(latest, detours, List.filled(latest.places.size, 0.0)).places
+fn Walker.earliest(self, latest: Joins, turns: Turns, detours: Detours) -> List<F64> {
+  @settle(latest, turns, detours, List.filled(latest.places.size, 0.0)).places
 }
 
 // Puts each join as near its target as the pages allow, working back from the end of the route.
-fn Walker.settle(self, latest: Joins, detours: Detours, targets: [F64]) -> Joins {
+fn Walker.settle(self, latest: Joins, turns: Turns, detours: Detours, targets: [F64]) -> Joins {
   var places = copy latest.places, join = @route.length() - latest.overlap / 2.0
   for index, target in reverse targets {
     // The latest place is known to work, so it wins if rounding makes the two limits cross.
     high = min(latest.places[index], join)
-    low = min(@earliest_before(join, latest.overlap), high)
+    low = min(@earliest_before(turns.axes_of(index + 1), join, latest.overlap), high)
     join = detours[index].nearest_clear(target, low, high)
     places[index] = join
   }
@@ -207,12 +213,12 @@ fn Walker.settle(self, latest: Joins, detours: Detours, targets: [F64]) -> Joins
 
 // Returns the latest place for the join after this one, or none if one page reaches the end. The
 // first page acts as if it followed a join at half the overlap.
-fn Walker.latest_after(self, join: F64, overlap: F64) -> F64? {
-  end = @gauge.reach(@route, join - overlap / 2.0)
+fn Walker.latest_after(self, axes: [Point], join: F64, overlap: F64) -> F64? {
+  end = @gauge.reach(axes, @route, join - overlap / 2.0)
   if end == @route.length() { none } else { end - overlap / 2.0 }
 }
 
-fn Walker.earliest_before(self, join: F64, overlap: F64) -> F64 {
+fn Walker.earliest_before(self, axes: [Point], join: F64, overlap: F64) -> F64 {
   length = @route.length()
-  length - @gauge.reach(@backward, length - (join + overlap / 2.0)) + overlap / 2.0
+  length - @gauge.reach(axes, @backward, length - (join + overlap / 2.0)) + overlap / 2.0
 }

@@ -2,33 +2,27 @@
 //
 // A line has its full margin on a page just when it's inside the page less that margin, which is
 // called the room. So a stretch fits if its box, measured along the page's axes, fits the room.
-import random
-
-import ./geometry { Bounds, Point, direction_of, onto_axis, point }
+import ./geometry { Bounds, Point, onto_axis, point }
 import ./route { Route }
 
 // How many of a stretch's points are tried before all of them are.
 const sample_count = 16
 
-// The room on a page in ground units, and the directions that the page's x axis may take.
-pub type Gauge { room: Point, axes: List<Point>, grain: F64 }
+// The room on a page in ground units.
+pub type Gauge { room: Point, grain: F64 }
 
 // `grain` is the most that rounding can be off by. A stretch may exceed the room by that much, so
 // that an exact fit doesn't cost a page.
-pub fn Gauge.new(room: Point, rotations: [F64], grain: F64) -> Gauge {
-  // In a sorted list each rotation tends to beat the last, and so needs a full scan. In a shuffled
-  // one only about log n of them do.
-  var axes = rotations.map(direction_of), rng = random.new(1)
-  rng.shuffle(edit axes)
-  Gauge { room: room + point(grain, grain), axes, grain }
+pub fn Gauge.new(room: Point, grain: F64) -> Gauge {
+  Gauge { room: room + point(grain, grain), grain }
 }
 
-// Returns the end of the longest stretch from `start` that fits on a page at some rotation.
-pub fn Gauge.reach(self, route: Route, start: F64) -> F64 {
+// Returns the end of the longest stretch from `start` that fits on a page along one of `axes`.
+pub fn Gauge.reach(self, axes: [Point], route: Route, start: F64) -> F64 {
   origin = route.point_at(start)
   first = route.index_after(start)
   var best = start, last = first, tip = origin
-  for axis in @axes {
+  for axis in axes {
     if not @might_hold(axis, origin, route.points[first..last], tip) { continue }
     end = @reach_along(axis, route, start)
     if end >= route.length() - @grain { return route.length() }

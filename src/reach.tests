@@ -1,18 +1,22 @@
+import random
+import ./geometry { direction_of }
 import ./route { Stretch }
 
-fn gauge(rotations: [F64]) -> Gauge { Gauge.new(point(40.0, 30.0), rotations, 0.0) }
+fn reach_at(rotations: [F64], route: Route, start: F64) -> F64 {
+  Gauge.new(point(40.0, 30.0), 0.0).reach(rotations.map(direction_of), route, start)
+}
 
 test "a straight line gets a side, or the diagonal if the page can turn to it" {
   north = Route.new([point(0.0, 0.0), point(0.0, 128.0)])
-  expect gauge([0.0]).reach(north, 8.0) == 38.0
-  expect gauge([0.0, 90.0]).reach(north, 8.0) == 48.0
-  expect gauge([0.0, 90.0, 40.0.atan2(30.0).to_degrees()]).reach(north, 8.0).is_near(58.0, 1e-9)
-  expect gauge([0.0]).reach(north, 100.0) == 128.0
+  expect reach_at([0.0], north, 8.0) == 38.0
+  expect reach_at([0.0, 90.0], north, 8.0) == 48.0
+  expect reach_at([0.0, 90.0, 40.0.atan2(30.0).to_degrees()], north, 8.0).is_near(58.0, 1e-9)
+  expect reach_at([0.0], north, 100.0) == 128.0
 }
 
 test "a line that doubles back can use the room behind its start" {
   route = Route.new([point(0.0, 0.0), point(10.0, 0.0), point(-118.0, 0.0)])
-  expect gauge([0.0]).reach(route, 0.0) == 50.0
+  expect reach_at([0.0], route, 0.0) == 50.0
 }
 
 fn fits_plainly(points: [Point], degrees: F64) -> Bool {
@@ -31,7 +35,7 @@ test "the stretch fits, and a longer one fits at no rotation" (seed: u64, turns:
   route = Route.new(path)
   rotations = turns.map(turn => F64(turn))
   start = rng.float() * 50.0
-  end = gauge(rotations).reach(route, start)
+  end = reach_at(rotations, route, start)
   shorter = route.points_of(Stretch { start, end: end - 1e-6 })
   longer = route.points_of(Stretch { start, end: end + 1e-6 })
   expect rotations.any(degrees => fits_plainly(shorter, degrees))
