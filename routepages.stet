@@ -58,8 +58,8 @@ pub fn plan(path: [Point], options: Options) -> List<Page> fails Problem {
   job = Job.new(path, options)
   walker = Walker.new(job)
   fewest = walker.extend(options.overlap, options.max_pages)
-  even = walker.even_out(fewest)
-  clear = walker.avoid_landmarks(job, fewest, even)
+  even = walker.even_out(walker.turn_pages(job, fewest))
+  clear = walker.avoid_landmarks(job, fewest, even.joins)
   pages = pages_for(job, make_room_for_legends(job, clear))
   if options.max_pages is some(limit) and pages.size > limit { fail :too_many_pages(limit) }
   if not passes_audit(job, pages) { panic("the planned pages failed their audit") }
@@ -68,8 +68,7 @@ pub fn plan(path: [Point], options: Options) -> List<Page> fails Problem {
 }
 
 // Returns 0, step, -step and so on, out to `limit` degrees each way. As `rotations`, that keeps
-// each page as upright as its stretch allows, once the overlaps have been widened. A limit of 90
-// gives a page every shape that it can cover.
+// the pages as upright as they can be. A limit of 90 gives a page every shape that it can cover.
 pub fn rotations_within(limit: F64, step: F64 = 1.0) -> List<F64> {
   require 0.0 <= limit <= 180.0, step > 0.0
 

@@ -2,9 +2,10 @@
 //
 // A join is the middle of the stretch that two pages share, as a distance along the route. Every
 // step here rests on one fact: a page that starts later never has to end sooner.
-import ./geometry { Point }
+import ./geometry { Point, direction_of }
 import ./job { Job }
 import ./options { Problem }
+import ./placement { first_rotation }
 import ./reach { Gauge }
 import ./route { Route, Stretch }
 import ./turns { Turns }
@@ -71,6 +72,11 @@ fn sum_rounded_up(start: F64, length: F64) -> F64 {
 // For each join, the zones that it keeps out of.
 type Detours = List<Zones>
 
+fn Joins.no_detours(self) -> Detours { List.filled(@places.size, Zones.empty()) }
+
+// Joins, with the turns that their pages keep to.
+pub data Layout { joins: Joins, turns: Turns }
+
 // Walks a route a page at a time, in either direction. `all_turns` has every allowed rotation.
 pub type Walker { route: Route, backward: Route, gauge: Gauge, all_turns: Turns }
 
@@ -95,20 +101,26 @@ pub fn Walker.extend(self, overlap: F64, max_pages: Int?) -> Joins fails Problem
   }
 }
 
-// Shares out what `extend` left unused on the last page, so that every join gets the same overlap.
-pub fn Walker.even_out(self, fewest: Joins) -> Joins {
-  detours = List.filled(fewest.places.size, Zones.empty())
-  latest = @widen(fewest, @all_turns, detours)
+// Gives the pages the most wanted rotations that need no more of them.
+pub fn Walker.turn_pages(self, job: Job, fewest: Joins) -> Layout {
+  @choose_turns(job, fewest, fewest.no_detours())
+}
+
+// Shares out the room that the pages have left, so that every join gets the same overlap.
+pub fn Walker.even_out(self, layout: Layout) -> Layout {
+  Layout { joins, turns } = layout
+  detours = joins.no_detours()
+  latest = @widen(joins, turns, detours)
 
   // Some slack can remain, where a slightly wider overlap would push a whole loop of the path off
   // its page. Each page takes its part of that.
-  earliest = @earliest(latest, @all_turns, detours)
+  earliest = @earliest(latest, turns, detours)
   targets = List.filled_by(earliest.size, index => {
     share = F64(index + 1) / F64(earliest.size + 1)
     latest.places[index] - (latest.places[index] - earliest[index]) * share
   })
 
-  @settle(latest, @all_turns, detours, targets)
+  Layout { joins: @settle(latest, turns, detours, targets), turns }
 }
 
 // Moves the `even` joins away from the landmarks. The overlap narrows as far as that takes, but not
@@ -165,6 +177,52 @@ fn landmarks_by_join(wanted: [Zones], earliest: [F64], latest: [F64]) -> List<Li
   }
 
   nearby
+}
+
+// Gives each page in turn the most wanted rotation that lets the rest finish the route, with none
+// less wanted than some page has to have. `latest` has the latest joins at any rotation, and the
+// result has the latest at those that were chosen.
+//
+// `place` finds the same rotations again. If a finished page fit at a more wanted one, it would
+// have been given that one here.
+fn Walker.choose_turns(self, job: Job, latest: Joins, detours: Detours) -> Layout {
+  Layout { joins, turns } = @drop_least_wanted(job.options.rotations, latest, detours)
+  if turns is :any_of([_]) { return Layout { joins, turns } }
+
+  overlap = joins.overlap
+  var places = List<F64>(), rotations = List<F64>(), join = overlap / 2.0
+  for index, low in @earliest(joins, turns, detours) {
+    // The page has to get as far as `low`. That was measured from the other end of the route, so
+    // rounding could put it before the last join, or beyond the page's reach.
+    needed = Stretch { start: join - overlap / 2.0, end: max(low, join) + overlap / 2.0 }
+    rotation = first_rotation(job, needed)
+    high = joins.places[index]
+    limit = (@latest_after([direction_of(rotation)], join, overlap) else high).clamp(low, high)
+    join = detours[index].clear_before(limit)
+    places.push(join)
+    rotations.push(rotation)
+  }
+
+  rotations.push(first_rotation(job, Stretch { start: join - overlap / 2.0, end: @route.length() }))
+  Layout { joins: Joins { places, overlap }, turns: :one_each(rotations.map(direction_of)) }
+}
+
+// Cuts as many rotations off the end of the list as the pages can do without, and returns the
+// latest joins at those that are left.
+fn Walker.drop_least_wanted(self, rotations: [F64], latest: Joins, detours: Detours) -> Layout {
+  var best = Layout { joins: latest, turns: @all_turns }, too_few = 0, enough = rotations.size
+  while enough - too_few > 1 {
+    count = (too_few + enough) / 2
+    turns = Turns.among(rotations[..count])
+    if @latest(latest.overlap, turns, detours) is some(joins) {
+      best = Layout { joins, turns }
+      enough = count
+    } else {
+      too_few = count
+    }
+  }
+
+  best
 }
 
 // Finds the widest overlap that needs no more pages, and returns the latest joins that have it.

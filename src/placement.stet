@@ -39,6 +39,13 @@ pub fn place(job: Job, stretch: Stretch) -> (Frame, Legend?) {
   (frame_for(job, first, Point.zero()), none)
 }
 
+// Returns the most wanted rotation that holds a stretch.
+pub fn first_rotation(job: Job, stretch: Stretch) -> F64 {
+  points = job.route.points_of(stretch)
+  job.options.rotations.first_where(rotation => fit_at(job, points, rotation) is not none)
+    else panic("a stretch that was measured to fit has no rotation")
+}
+
 fn fit_at(job: Job, points: [Point], rotation: F64) -> Fit? {
   claim if result is some(fit) { identical(fit.rotation, rotation) }
 

@@ -1,5 +1,5 @@
 // Slow, plain geometry that shares no code with the package.
-import routepages { Frame, Options, Point }
+import routepages { Frame, Options, Page, Point }
 
 pub fn length_of(path: [Point]) -> F64 {
   var length = 0.0
@@ -90,22 +90,27 @@ pub fn reach(path: [Point], options: Options, start: F64, slack: F64) -> F64 {
   low
 }
 
-// Whether this many pages can cover the path with this overlap.
-pub fn can_cover(path: [Point], options: Options, count: Int, overlap: F64, slack: F64) -> Bool {
+// Returns options for each page that allow just the rotation that it took.
+pub fn as_turned(pages: [Page], options: Options) -> List<Options> {
+  pages.map(page => Options { ..options, rotations: [page.frame.rotation] })
+}
+
+// Whether these pages can cover the path, each with its own options.
+pub fn can_cover(path: [Point], pages: [Options], slack: F64) -> Bool {
   var start = 0.0
-  for _ in 0..count {
+  for options in pages {
     end = reach(path, options, start, slack)
     if end == length_of(path) { return true }
-    start = max(end - overlap, start)
+    start = max(end - options.overlap, start)
   }
 
   false
 }
 
-// Returns the joins that it takes if each page goes as far as it can, up to `count` of them.
-pub fn latest_joins(path: [Point], options: Options, count: Int, slack: F64) -> List<F64> {
+// Returns the joins between these pages, if each goes as far as its own options let it.
+pub fn latest_joins(path: [Point], pages: [Options], slack: F64) -> List<F64> {
   var joins = List<F64>(), start = 0.0
-  for _ in 0..count {
+  for options in pages[..pages.size - 1] {
     start = reach(path, options, start, slack) - options.overlap
     joins.push(start + options.overlap / 2.0)
   }

@@ -43,7 +43,7 @@ test "each page moves on, and shares the overlap with the last" (shape: Shape, s
 test "with no legend, one page fewer wouldn't be enough" (shape: Shape, seed: u64) {
   Request { path, options } = sample(shape, seed)
   count = plan(path, Options { ..options, legend: none }).size
-  expect not model.can_cover(path, options, count - 1, options.overlap, slack: 0.0)
+  expect not model.can_cover(path, List.filled(count - 1, options), slack: 0.0)
 }
 
 test "a mark names the page that really has the path beyond it" (shape: Shape, seed: u64) {
@@ -83,12 +83,12 @@ test "the overlaps are equal" (shape: Shape, seed: u64) {
   }
 }
 
-test "if nothing is in the way, no wider overlap works" (shape: Shape, seed: u64) {
+test "if nothing is in the way, the rotations allow no wider overlap" (shape: Shape, seed: u64) {
   Request { path, options } = sample(shape, seed)
   pages = plan(path, Options { ..options, landmarks: [], legend: none })
   if pages.size == 1 { return }
-  wider = pages[0].end - pages[1].start + 1e-3
-  expect not model.can_cover(path, options, pages.size, wider, slack: 0.0)
+  wider = Options { ..options, overlap: pages[0].end - pages[1].start + 1e-3 }
+  expect not model.can_cover(path, model.as_turned(pages, wider), slack: 0.0)
 }
 
 test "each join takes its share of the slack, if the next page allows" (shape: Shape, seed: u64) {
@@ -97,11 +97,12 @@ test "each join takes its share of the slack, if the next page allows" (shape: S
   if pages.size == 1 { return }
   widened = Options { ..options, overlap: pages[0].end - pages[1].start }
   (count, half) = (pages.size - 1, widened.overlap / 2.0)
+  turned = model.as_turned(pages, widened)
 
   // Rounding can decide whether a page holds a whole loop, so this is tried with more or less room.
   aims = [-1e-6, 1e-6].flat_map(slack => [-1e-6, 1e-6].map(other_slack => {
-    latest = model.latest_joins(path, widened, count, slack)
-    from_end = model.latest_joins(path.reversed(), widened, count, other_slack).reversed()
+    latest = model.latest_joins(path, turned, slack)
+    from_end = model.latest_joins(path.reversed(), turned.reversed(), other_slack).reversed()
     List.filled_by(count, index => {
       earliest = model.length_of(path) - from_end[index]
       (latest[index] * F64(count - index) + earliest * F64(index + 1)) / F64(pages.size)
@@ -110,8 +111,13 @@ test "each join takes its share of the slack, if the next page allows" (shape: S
 
   for index, mark in pages.filter_map(page => page.next) {
     expect aims.any(aim => aim[index] <= mark.distance + 1e-2)
-    is_held_by_next =
-      not model.fits(path, options, mark.distance - half - 1e-2, pages[index + 1].end, -1e-6)
+    is_held_by_next = not model.fits(
+      path,
+      turned[index + 1],
+      mark.distance - half - 1e-2,
+      pages[index + 1].end,
+      -1e-6,
+    )
     expect is_held_by_next or aims.any(aim => aim[index] >= mark.distance - 1e-2)
   }
 }
