@@ -124,20 +124,28 @@ pub fn Walker.even_out(self, layout: Layout) -> Layout {
 }
 
 // Moves the `even` joins away from the landmarks. The overlap narrows as far as that takes, but not
-// below that of `fewest`.
-pub fn Walker.avoid_landmarks(self, job: Job, fewest: Joins, even: Joins) -> Joins {
+// below that of `fewest`, and the pages may take any rotation that it needs.
+pub fn Walker.avoid_landmarks(self, job: Job, fewest: Joins, even: Layout) -> Joins {
   whole = Zones.new(job)
-  if even.places.all(place => whole.is_clear(place)) { return even }
+  if even.joins.places.all(place => whole.is_clear(place)) { return even.joins }
 
   // Every join gets a little clearance before any gets more, since one that's right on top of a
   // landmark does the most harm.
-  var latest = copy fewest, detours = List.filled(fewest.places.size, Zones.empty())
+  var latest = copy fewest, detours = fewest.no_detours()
   for fraction in clearance_steps {
     wanted = job.options.landmarks.map(landmark => Zones.of(job, landmark, fraction))
     @add_detours(edit latest, edit detours, wanted)
   }
 
-  @settle(@widen(latest, @all_turns, detours), @all_turns, detours, even.places)
+  // Pages that are turned another way have other slack to share.
+  clear = @choose_turns(job, latest, detours)
+  targets = if clear.turns == even.turns {
+    even.joins.places
+  } else {
+    @even_out(clear).joins.places
+  }
+
+  @settle(@widen(clear.joins, clear.turns, detours), clear.turns, detours, targets)
 }
 
 // `wanted` has the zones of each landmark. This keeps each join out of each landmark's in turn,

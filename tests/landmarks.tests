@@ -4,20 +4,7 @@ import random
 import routepages { Dimensions, Landmark, Options, Page, Point, plan }
 
 import ./model
-import ./samples { Request, Shape, sample }
-
-// Returns a request with many landmarks, a few of which ask for more clearance than a page can
-// give.
-fn crowded_sample(shape: Shape, seed: u64) -> Request {
-  Request { path, options } = sample(shape, seed)
-  var rng = random.new(seed +% 1)
-  landmarks = List.filled_by(30, _ => {
-    at = model.place_at(path, rng.float() * model.length_of(path))
-    Landmark { at, clearance: rng.float() * if rng.below(10) == 0 { 600.0 } else { 20.0 } }
-  })
-
-  Request { path, options: Options { ..options, landmarks, legend: none } }
-}
+import ./samples { Request, Shape, crowded_sample }
 
 // Returns some of the places that the join between two pages could have, with no other join moving.
 fn other_places(path: [Point], options: Options, earlier: Page, later: Page) -> List<Point> {

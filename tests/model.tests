@@ -118,11 +118,11 @@ pub fn latest_joins(path: [Point], pages: [Options], slack: F64) -> List<F64> {
   joins
 }
 
-// Whether this many pages can cover the path with every join clear of the landmarks. It backs away
-// from a landmark in small steps, so it can miss a way that only just works.
-pub fn can_keep_clear(path: [Point], options: Options, count: Int) -> Bool {
+// Whether these pages can cover the path, each ending at a join that's clear of its own landmarks.
+// It backs away from a landmark in small steps, so it can miss a way that only just works.
+pub fn can_keep_clear(path: [Point], pages: [Options]) -> Bool {
   var start = 0.0
-  for _ in 0..count {
+  for options in pages {
     end = reach(path, options, start, -1e-3)
     if end == length_of(path) { return true }
     var join = end - options.overlap / 2.0

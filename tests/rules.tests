@@ -135,7 +135,7 @@ test "joins are clear of landmarks if they all can be, or else say so" (shape: S
   }
 
   fewest = plan(path, Options { ..options, legend: none }).size
-  if model.can_keep_clear(path, options, fewest) {
+  if model.can_keep_clear(path, List.filled(fewest, options)) {
     expect marks.all(mark => mark.too_close_to.is_empty())
   }
 }

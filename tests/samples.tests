@@ -3,6 +3,8 @@ import random
 
 import routepages { Dimensions, Landmark, Options, Point }
 
+import ./model
+
 // A grid's segments run along the page's edges and fill it exactly, which is where rounding hurts.
 pub type Shape = trail | switchbacks | grid | scribble
 
@@ -40,6 +42,19 @@ pub fn sample(shape: Shape, seed: u64) -> Request {
     path,
     options: if rng.below(2) == 0 { options } else { on_other_paper(options, edit rng) },
   }
+}
+
+// Returns a request with many landmarks, a few of which ask for more clearance than a page can
+// give.
+pub fn crowded_sample(shape: Shape, seed: u64) -> Request {
+  Request { path, options } = sample(shape, seed)
+  var rng = random.new(seed +% 1)
+  landmarks = List.filled_by(30, _ => {
+    at = model.place_at(path, rng.float() * model.length_of(path))
+    Landmark { at, clearance: rng.float() * if rng.below(10) == 0 { 600.0 } else { 20.0 } }
+  })
+
+  Request { path, options: Options { ..options, landmarks, legend: none } }
 }
 
 // Changes the scale, the page's shape and the margin, which may become 0.
