@@ -59,7 +59,7 @@ pub fn plan(path: [Point], options: Options) -> List<Page> fails Problem {
   walker = Walker.new(job)
   fewest = walker.extend(options.overlap, options.max_pages)
   even = walker.even_out(walker.turn_pages(job, fewest))
-  clear = walker.avoid_landmarks(job, fewest, even)
+  clear = walker.avoid_landmarks(job, fewest, even).without_idle_pages(job)
   pages = pages_for(job, make_room_for_legends(job, clear))
   if options.max_pages is some(limit) and pages.size > limit { fail :too_many_pages(limit) }
   if not passes_audit(job, pages) { panic("the planned pages failed their audit") }

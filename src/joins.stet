@@ -69,6 +69,18 @@ fn sum_rounded_up(start: F64, length: F64) -> F64 {
   end
 }
 
+// Leaves out any page that shows nothing but overlap. A route can get one if it needs another page
+// by no more than rounding, and two joins then move to the same side of a landmark.
+pub fn Joins.without_idle_pages(self, job: Job) -> Joins {
+  (first, last) = (@overlap / 2.0, job.route.length() - @overlap / 2.0)
+  var places = List<F64>()
+  for place in @places {
+    if (places.last() else first) + job.grain < place < last - job.grain { places.push(place) }
+  }
+
+  Joins { places, overlap: @overlap }
+}
+
 // For each join, the zones that it keeps out of.
 type Detours = List<Zones>
 
