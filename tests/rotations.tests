@@ -68,6 +68,15 @@ test "pages don't turn to win back the overlap that a landmark took" {
   expect pages.all(page => page.legend?.corner == :bottom_right)
 }
 
+test "pages that turned for a landmark share the slack that they then have" {
+  // The town holds the overlap to 750, so the second join can be from 8,950 to 9,050. It stays
+  // where these rotations would put it with no town.
+  town = Landmark { at: Point { x: 0.0, y: 2900.0 }, clearance: 2900.0 }
+  pages = plan(line_to(0.0, 12575.0), Options { ..upright_first, landmarks: [town] })
+  expect pages.map(page => page.frame.rotation) == [90.0, 0.0, 0.0]
+  expect joins_of(pages) == [(5800.0, true), (8975.0, true)]
+}
+
 // Returns every way that the pages could have better rotations, as options for each page. Either
 // none takes the least wanted one, or some page improves while those before it stay as they are.
 fn better_choices(pages: [Page], options: Options) -> List<List<Options>> {
