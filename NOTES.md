@@ -49,6 +49,7 @@
   lets more of the pages be split, or into fewer parts.
 - A page isn't split for its legend if a new join would have to be too close to a landmark.
 - A path with one point, or with no length, gets one page. Repeated points are ignored.
+- A page that would move on by no more than rounding is left out.
 - A page has to hold a millionth more than the overlap, unless it's the last.
 - `beyond_precision` refuses a path whose length or coordinates are over about 30 million times the
   page's shorter side inside its margins, and sizes outside 1e-150 to 1e150.

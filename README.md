@@ -1,5 +1,5 @@
 # routepages
-A Stet package that covers a long winding line, such as a trail or a pipeline, with few fixed-size pages at one scale. It turns each page to follow the line, marks where the next one continues, and finds a clear corner for the legend. It returns the geometry, and you do the drawing.
+A Stet package that covers a long winding line, such as a trail or a pipeline, with few fixed-size pages at one scale. It turns pages to follow the line where it has to, marks where the next one continues, and finds a clear corner for the legend. It returns the geometry, and you do the drawing.
 
 Add it with `stet add DIR local/routepages`, where DIR is this folder.
 
@@ -41,7 +41,7 @@ demo/main.stet draws a whole trail guide as SVG. Build it with `stet build demo/
 | `margin` | The least space between the line and the page's edge or the legend, on paper. |
 | `overlap` | The least length of path that a page shares with the next, on the ground. |
 | `rotations` | The turns allowed, in degrees counterclockwise, with the most wanted first. The default is `[0.0]`. `routepages.rotations_within(45.0)` allows each whole degree up to 45 either way. |
-| `landmarks` | Points of interest, each with the ground distance that joins should keep from it. |
+| `landmarks` | Points of interest, each with the ground distance that joins should keep from it. One that's beside the path isn't promised a place on a page. |
 | `legend` | The legend's size, on paper. |
 | `max_pages` | A limit on the pages. There's none by default, so set one for input that you don't trust. Limit its points, rotations and landmarks too, since they set the time that it takes. |
 
@@ -56,9 +56,17 @@ demo/main.stet draws a whole trail guide as SVG. Build it with `stet build demo/
 | `previous`, `next` | The continuation marks. Each has the other `page`, its `distance` along the path, its place `at` on paper, and the `heading` of travel. `too_close_to` lists any landmarks that it couldn't be moved clear of. |
 | `legend` | Its `corner`, its bottom left `at` on paper, and its `size`. It's none if none of the steps below cleared a corner. |
 
-Each page is first extended as far as it can go, which fixes the number of pages. The room left over widens all the overlaps equally, and then the joins move off the landmarks. A page with no clear corner slides or turns, then the overlaps narrow toward what you asked for, and as a last resort the page is split.
+These come in order, and none is given up for a later one:
+1. **The fewest pages,** at the overlap that you asked for.
+2. **The joins' clearance** from the landmarks, with every allowed rotation to draw on.
+3. **The rotations.** The least wanted one that any page takes is as early in your list as it can be. Within that, page 1 takes the most wanted that it can, then page 2, and so on.
+4. **The overlaps,** which are equal, and as wide as those rotations allow. No page turns just to widen them.
 
-A trail of a million points, with 181 rotations and 2,000 landmarks, takes about 4 seconds and 160 MB. It takes longer if many pages are short of a corner, or if the route passes the same landmarks many times.
+Legends come afterward. A page with no clear corner slides, or takes any allowed rotation. Then the overlaps narrow toward what you asked for, and as a last resort the page is split into as many parts as it takes. If that doesn't help, it stays whole and has no legend.
+
+At each rotation, a page is tried centered, and slid half or all of the way along either axis or both. It's split only at eighths of the way between its joins, or beside a landmark that's in the way of one of those. A corner that needs another slide or split is missed.
+
+A trail of a million points, with 181 rotations and 2,000 landmarks, takes about 3 seconds and 160 MB. It takes longer if many pages are short of a corner, or if the route passes the same landmarks many times.
 
 ## How sure it is
 **Proved,** for every plan that's returned:
@@ -85,7 +93,8 @@ It isn't proved that the search always gets past the audit, since the prover can
 - Distances along the path, which `overlap` is measured in, and that `to_paper` puts a place where a map would. The audit and the proofs take both as given.
 - That a mark is in the middle of what its pages share, where it's drawn, which way it points, and what it's `too_close_to`.
 - With no legend, the pages are as few as possible, given that each shows one unbroken stretch.
-- The overlaps are equal. With no landmark or legend in the way, they're as wide as they can be, and the pages share the slack that's left.
+- With no legend, better rotations would cost a page or some clearance, and the order of your list costs neither. Landmarks and a legend that aren't in the way turn no page.
+- The overlaps are equal. With no legend in the way, they're as wide as the pages' rotations and the joins' clearance allow. With no landmark in the way either, the pages share the slack that's left.
 - If the joins can all be clear of the landmarks on the fewest pages, they are. Otherwise a join stays near a landmark only if leaving it would cost a page or some other clearance.
 - A legend is in its corner, and keeps the margin from all of the path that crosses its page or runs along its edge.
 - A page is split, or has no legend, only if none of the turns and slides that are tried clears a corner. No more pages lack one than would if they were split at the overlap that you asked for.
