@@ -1,21 +1,24 @@
 # Notes
 
 ## Open questions
-- **Should the overlaps narrow before a page turns for its legend?** Legends keep their steps, so a page
-  turns first. That's read as turning to clear a corner, which rule 8 allows, though less overlap
-  would sometimes have cleared one with no turn.
+None.
 
 ## Rules that must always hold
+A *line* is the main route, or a side trail that has pages of its own.
 1. No part of my route is missing: all of it is on some page, with the full margin around it.
 2. Every page has the size and exactly the scale that I asked for, and a rotation that I allowed.
-3. Each page shares at least the length of path that I asked for with the next.
-4. Pages are numbered in travel order, and a continuation mark names the page that really follows.
-5. I don't print more pages than the route needs, except to make room for a legend.
+3. Each page shares at least the length of path that I asked for with the next on its line.
+4. Each line's pages are numbered in travel order, and a continuation mark names the page that really
+   follows on that line.
+5. I don't print more pages than a line needs, except to make room for a legend.
 6. If the joins can all stay clear of my points of interest without an extra page, they do.
-7. A legend never hides the route, its margin or a point of interest.
+7. A legend never hides the route, a side trail, their margins or a point of interest.
 8. No page takes a rotation that I want less just to get more overlap than I asked for.
 9. With no legend, keeping to the rotations that I want most never costs me a page, and never leaves
    a join too close to a landmark when all of the joins could have been clear.
+10. All of every side trail is on the page that carries it, or on its own pages, with the full margin
+    and at the same scale.
+11. A junction mark names a page that really shows that junction.
 
 ## Other rules that a user would notice
 - These come in order, and none is given up for a later one: the fewest pages, the joins' clearance,
@@ -24,6 +27,7 @@
   page 1 takes the most wanted that it can, then page 2, and so on.
 - Legends come afterward, and a page may take any allowed rotation to clear a corner. If no landmark
   is in a join's way and every page has a clear corner, neither changes any page's rotation.
+- A page turns for its legend before the overlaps narrow.
 - No page is added to get a join off a landmark. The mark says what it's too close to.
 - A legend is worth as many extra pages as it takes. If splitting doesn't help, the page stays whole
   and has no legend.
@@ -34,7 +38,8 @@
 - A page shows one unbroken stretch. A route that comes back the same way gets those pages again.
 - A join is the middle of the stretch that two pages share. Frames often show more than that stretch.
 - All joins have the same overlap, so one awkward landmark or legend can narrow every one of them.
-- A page is centered on its stretch at the first rotation that holds it, unless the legend needs more.
+- A page takes the first rotation that holds its stretch, and is centered on that and the side trails
+  that it carries, unless the legend needs more.
 - A landmark's clearance is a straight-line distance, and counts each time that the route passes it.
   A join that's exactly that far away, to within rounding, is clear.
 - A landmark's clearance is offered in steps: 1/64, 1/32, 1/16, 1/8, and then each quarter. Every join
@@ -51,5 +56,13 @@
 - A path with one point, or with no length, gets one page. Repeated points are ignored.
 - A page that would move on by no more than rounding is left out.
 - A page has to hold a millionth more than the overlap, unless it's the last.
-- `beyond_precision` refuses a path whose length or coordinates are over about 30 million times the
-  page's shorter side inside its margins, and sizes outside 1e-150 to 1e150.
+- `beyond_precision` refuses a path or a bridged side trail whose length or coordinates are over about
+  30 million times the page's shorter side inside its margins, and sizes outside 1e-150 to 1e150.
+- A side trail leaves at the earliest of the nearest places to its first point, and rejoins likewise
+  by its last, even if that's before it left. A gap beyond rounding is bridged.
+- Side trails change the main route's stretches and rotations only by being in a legend's way.
+- Side trails take their turns in order of leaving, and none gives up its page to let more be carried.
+- Junctions that are within rounding of each other have the same distance, so my list's order decides.
+  One that's within rounding of a join, or of a page's `start` or `end`, is on it.
+- A page that has no legend can still carry a side trail, and gets one if moving clears a corner.
+- A side trail that's carried is never refused for the overlap.
