@@ -52,6 +52,11 @@ pub fn Bounds.meets(self, other: Bounds) -> Bool {
     and (@low.y <= other.high.y and other.low.y <= @high.y)
 }
 
+// This is 0 for a place inside the box.
+pub fn Bounds.distance_to(self, spot: Point) -> F64 {
+  distance_between(spot, spot.max(@low).min(@high))
+}
+
 pub fn Bounds.corners(self) -> [Point; 4] {
   [@low, point(@high.x, @low.y), @high, point(@low.x, @high.y)]
 }

@@ -52,6 +52,11 @@ pub fn Job.new(path: [Point], options: Options) -> Job fails Problem {
 // Returns the most that the finished pages may be off by, in ground units.
 pub fn Job.tolerance(self) -> F64 { @grain * 8.0 }
 
+// Returns the same for a measurement from a place that may be far beyond the route.
+pub fn Job.tolerance_from(self, spot: Point) -> F64 {
+  @tolerance() * max(spot.max_abs_component() / @extent, 1.0)
+}
+
 // Whether `extent` bounds all that it should, and the tolerance is a tiny part of the page.
 pub spec fn Job.measures(self, path: [Point]) -> Bool {
   (every spot in path { spot.x.abs() <= @extent and spot.y.abs() <= @extent })

@@ -1,5 +1,5 @@
 // Finds the segments of a route that are near a place, without looking at the rest.
-import ./geometry { Bounds, TurnedBox }
+import ./geometry { Bounds, Point, TurnedBox }
 import ./route { Route }
 
 // Segments that follow each other are close together, so a tree over runs of them needs no sorting.
@@ -28,6 +28,32 @@ pub fn SegmentTree.new(route: Route) -> SegmentTree {
 // at.
 pub fn SegmentTree.near(self, area: TurnedBox) -> Search {
   Search { levels: @levels, area, pending: [(@levels.size - 1, 0)] }
+}
+
+// Returns the first segment that's within `slack` of being the nearest to a place, or none if there
+// are no segments. `gap_to` gives the distance from that place to a segment.
+pub fn SegmentTree.nearest(self, spot: Point, slack: F64, gap_to: fn(Int) -> F64) -> Int? {
+  var least = F64.infinity(), found = List<(Int, F64)>()
+  var pending: List<(Int, Int)> = [(@levels.size - 1, 0)]
+  while pending.pop() is some((level, at)) {
+    box = @levels[level].get(at) else continue
+    if box.distance_to(spot) > least + slack { continue }
+    if level == 0 {
+      gap = gap_to(at + 1)
+      least = min(least, gap)
+      found.push((at + 1, gap))
+      continue
+    }
+
+    // Searching the nearer half first usually rules out the other.
+    below = @levels[level - 1]
+    is_later_nearer = below.get(2 * at + 1) is some(later)
+      and later.distance_to(spot) < below[2 * at].distance_to(spot)
+    (first, second) = if is_later_nearer { (2 * at + 1, 2 * at) } else { (2 * at, 2 * at + 1) }
+    pending.extend([(level - 1, second), (level - 1, first)])
+  }
+
+  found.filter(((_, gap)) => gap <= least + slack).map(((index, _)) => index).min()
 }
 
 pub type Search { levels: [List<Bounds>], area: TurnedBox, pending: List<(Int, Int)> }

@@ -1,0 +1,30 @@
+// Finds where a side trail meets the main route.
+import ./geometry { Point, distance_between }
+import ./job { Job }
+import ./route { Route }
+
+// A place on the main route, as its distance from the start and as a point on the ground.
+pub data Junction { distance: F64, at: Point }
+
+// Returns the place on the route that's nearest to `spot`. Of those that are equally near, to
+// within rounding, it's the earliest.
+pub fn junction_for(main: Job, spot: Point) -> Junction {
+  nearest = main.segments.nearest(spot, main.tolerance_from(spot), index => {
+    distance_between(nearest_on_segment(main.route, index, spot).at, spot)
+  })
+
+  index = nearest else return Junction { distance: 0.0, at: main.route.points[0] }
+  nearest_on_segment(main.route, index, spot)
+}
+
+// The segment is the one that ends at point `index`.
+fn nearest_on_segment(route: Route, index: Int, spot: Point) -> Junction {
+  (from, to) = (route.points[index - 1], route.points[index])
+  heading = route.heading_to(index)
+  along = max(heading.dot(spot - from), 0.0)
+  if along >= distance_between(from, to) {
+    Junction { distance: route.distances[index], at: to }
+  } else {
+    Junction { distance: route.distances[index - 1] + along, at: from + heading * along }
+  }
+}
