@@ -10,6 +10,7 @@ import ./src/job { Job }
 import ./src/joins { Walker }
 import ./src/legend
 import ./src/legend_room { make_room_for_legends }
+import ./src/network { Network }
 import ./src/options as request
 import ./src/page { is_in_sequence, pages_for }
 import ./src/placement { is_as_asked, is_fair_legend }
@@ -18,6 +19,7 @@ pub type Point = geometry.Point
 pub type Dimensions = geometry.Dimensions
 pub type Options = request.Options
 pub type Landmark = request.Landmark
+pub type SideTrail = request.SideTrail
 pub type Problem = request.Problem
 pub type Frame = frames.Frame
 pub type Page = page.Page
@@ -41,7 +43,9 @@ pub fn plan(path: [Point], options: Options) -> List<Page> fails Problem {
 
   // An invalid request is refused, and a valid one is never called invalid.
   claim if request.is_valid(path, options) {
-    if fails problem { request.is_limit(problem) }
+    if fails problem {
+      request.is_limit(problem) or request.is_about_bridged_trail(problem, options)
+    }
   } else {
     fails
   }
@@ -55,7 +59,8 @@ pub fn plan(path: [Point], options: Options) -> List<Page> fails Problem {
 
   claim if succeeds and has_ordinary_units(options) { shows_all(result, path, options) }
 
-  job = Job.new(path, options)
+  network = Network.new(path, options)
+  job = network.main
   walker = Walker.new(job)
   fewest = walker.extend(options.overlap, options.max_pages)
   even = walker.even_out(walker.turn_pages(job, fewest))

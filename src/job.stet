@@ -1,4 +1,4 @@
-// A request that has been checked, with what every later step needs to know about it.
+// One line of a request that has been checked, with what every later step needs to know about it.
 import ./geometry { Point }
 import ./options { Options, Problem, check_input, is_valid, room_of }
 import ./route { Route }
@@ -10,7 +10,8 @@ const relative_grain = 4e-15
 pub type Job {
   pub readonly route: Route,
   pub readonly segments: SegmentTree,
-  pub readonly options: Options,
+  // All of a request's lines share these.
+  pub readonly options: Frozen<Options>,
   // The page less its margins, in ground units.
   pub readonly room: Point,
   // The largest of the route's length, its coordinates and the page's sides, in ground units.
@@ -20,13 +21,26 @@ pub type Job {
 }
 
 pub fn Job.new(path: [Point], options: Options) -> Job fails Problem {
-  claim if succeeds { identical(result.options, options) }
+  claim if succeeds { identical(result.options.value, options) }
   claim if is_valid(path, options) { succeeds or fails :beyond_precision } else { fails }
   claim if succeeds { result.route.follows(path) and result.measures(path) }
 
   check_input(path, options)
+  measure(path, Frozen.of(options))
+}
+
+// Returns a job for another line of the same request.
+pub fn Job.for_line(self, path: [Point]) -> Job fails Problem { measure(path, @options) }
+
+fn measure(path: [Point], options: Frozen<Options>) -> Job fails Problem {
+  require not path.is_empty()
+
+  claim if succeeds { identical(result.options, options) }
+  claim succeeds or fails :beyond_precision
+  claim if succeeds { result.route.follows(path) and result.measures(path) }
+
   route = Route.new(path)
-  room = room_of(options)
+  room = room_of(options.value)
   var largest = max(route.length(), max(options.page.width, options.page.height) * options.scale)
   spec least = largest
   for index, spot in path {

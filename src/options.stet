@@ -19,6 +19,15 @@ pub data Options {
   legend: Dimensions? = none,
   // Set this if the input isn't trusted, since two points can ask for millions of pages.
   max_pages: Int? = none,
+  side_trails: List<SideTrail> = [],
+}
+
+// A spur or an alternative. It leaves the main route at the place that's nearest to its first
+// point, and any gap is bridged by a straight line, so one point is enough for a hut.
+pub data SideTrail {
+  points: List<Point>,
+  // Whether it goes on from its last point to the nearest place on the main route.
+  rejoins: Bool = false,
 }
 
 // A point of interest, which needn't be on the path.
@@ -45,6 +54,11 @@ pub type Problem =
   | overlap_too_long(F64)
   // This has `max_pages`.
   | too_many_pages(Int)
+  // These three have the side trail's index.
+  | bad_side_trail(Int)
+  | side_trail_without_length(Int)
+  // The side trail's own page that starts at this distance can't hold more than the overlap.
+  | side_trail_overlap_too_long(Int, F64)
 
 pub Problem is Shown {
   fn text(self) -> Text {
@@ -61,6 +75,10 @@ pub Problem is Shown {
       :beyond_precision => "floats can't place a page of this size accurately on this path"
       :overlap_too_long(start) => "the page that starts at {start} holds no more than the overlap"
       :too_many_pages(limit) => "the path needs more pages than max_pages, which is {limit}"
+      :bad_side_trail(index) => "side trail {index} must have at least one point, all finite"
+      :side_trail_without_length(index) => "side trail {index} is only a point on the main route"
+      :side_trail_overlap_too_long(index, start) =>
+        "the page of side trail {index} that starts at {start} holds no more than the overlap"
     }
   }
 }
@@ -97,6 +115,12 @@ pub fn check_input(path: [Point], options: Options) fails Problem {
       fail :bad_legend
     }
   }
+
+  for index, trail in options.side_trails {
+    if trail.points.is_empty() or not trail.points.all(spot => spot.is_finite()) {
+      fail :bad_side_trail(index)
+    }
+  }
 }
 
 fn is_positive(number: F64) -> Bool { number.is_finite() and number > 0.0 }
@@ -114,6 +138,9 @@ pub spec fn is_valid(path: [Point], options: Options) -> Bool {
     and (every landmark in options.landmarks {
       landmark.at.is_finite() and 0.0 <= landmark.clearance < infinity
     })
+    and (every trail in options.side_trails {
+      trail.points.size >= 1 and every spot in trail.points { spot.is_finite() }
+    })
     and if options.legend is some(size) {
       0.0 < size.width <= width and 0.0 < size.height <= height
     }
@@ -122,4 +149,13 @@ pub spec fn is_valid(path: [Point], options: Options) -> Bool {
 // Whether a problem is with what a valid request would take, and not with one of its inputs.
 pub spec fn is_limit(problem: Problem) -> Bool {
   problem is :beyond_precision | :overlap_too_long(_) | :too_many_pages(_)
+}
+
+// Whether a problem is one that a side trail can only be seen to have once it's bridged.
+pub spec fn is_about_bridged_trail(problem: Problem, options: Options) -> Bool {
+  match problem {
+    :side_trail_without_length(index) | :side_trail_overlap_too_long(index, _) =>
+      0 <= index < options.side_trails.size
+    else => false
+  }
 }

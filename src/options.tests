@@ -37,6 +37,12 @@ test "a bad landmark is named" {
   expect check_input(line, Options { ..usual, landmarks: [good, bad] }) fails :bad_landmark(1)
 }
 
+test "a bad side trail is named" {
+  points: List<Point> = each([], line + [point(F64.nan(), 0.0)], [point(0.0, F64.infinity())])
+  side_trails: List<SideTrail> = [SideTrail { points: line }, SideTrail { points }]
+  expect check_input(line, Options { ..usual, side_trails }) fails :bad_side_trail(1)
+}
+
 test "a legend has to fit on the page" {
   expect check_input(line, Options { ..usual, legend: usual.page }) succeeds
   bad = each(0.0, 31.0, F64.nan())
@@ -47,4 +53,11 @@ test "a legend has to fit on the page" {
 test "a problem's message says which input is at fault" {
   expect "{Problem.bad_point(3)}" == "point 3 of the path isn't finite"
   expect "{Problem.too_many_pages(20)}" == "the path needs more pages than max_pages, which is 20"
+  problem = each(
+    Problem.bad_side_trail(4),
+    Problem.side_trail_without_length(4),
+    Problem.side_trail_overlap_too_long(4, 0.0),
+  )
+
+  expect "{problem}".contains("side trail 4 ")
 }

@@ -1,0 +1,77 @@
+// The main route with its side trails joined to it.
+import ./geometry { Point, distance_between }
+import ./job { Job }
+import ./junction { Junction, junction_for }
+import ./options { Options, Problem, SideTrail }
+
+// A side trail that has been joined to the main route.
+pub data Branch {
+  // The side trail's points, with the far end of each bridge.
+  path: List<Point>,
+  job: Job,
+  leaves: Junction,
+  rejoins: Junction?,
+}
+
+pub type Network {
+  pub readonly main: Job,
+  // These have the same indexes as the request's side trails.
+  pub readonly branches: List<Branch>,
+  // Those indexes in order of leaving, which is how the side trails take their turns.
+  pub readonly order: List<Int>,
+}
+
+pub fn Network.new(path: [Point], options: Options) -> Network fails Problem {
+  main = Job.new(path, options)
+  var branches = List<Branch>()
+  for index, trail in options.side_trails {
+    branch = branch_for(main, trail)
+    if branch.job.route.length() == 0.0 { fail :side_trail_without_length(index) }
+    branches.push(branch)
+  }
+
+  merge_ties(edit branches, main.tolerance())
+  order = List
+    .filled_by(branches.size, index => index)
+    .sorted_by(index => branches[index].leaves.distance)
+  Network { main, branches, order }
+}
+
+fn branch_for(main: Job, trail: SideTrail) -> Branch fails Problem {
+  (first, last) = (trail.points[0], trail.points[trail.points.size - 1])
+  leaves = junction_for(main, first)
+  rejoins = if trail.rejoins { some(junction_for(main, last)) } else { none }
+  var path = List<Point>()
+  if needs_bridge(main, leaves, first) { path.push(leaves.at) }
+  path.extend(trail.points)
+  if rejoins is some(end) and needs_bridge(main, end, last) { path.push(end.at) }
+  job = main.for_line(path)
+  Branch { path, job, leaves, rejoins }
+}
+
+fn needs_bridge(main: Job, junction: Junction, spot: Point) -> Bool {
+  distance_between(junction.at, spot) > main.tolerance()
+}
+
+// Gives one distance to junctions that only rounding keeps apart, so that it can't decide their
+// order.
+fn merge_ties(edit branches: List<Branch>, tolerance: F64) {
+  found = branches.map(branch => branch.leaves.distance)
+    + branches.filter_map(branch => branch.rejoins?.distance)
+  var distinct = List<F64>()
+  for distance in found.sorted_by(distance => distance) {
+    if distinct.last() is some(last) and distance - last <= tolerance { continue }
+    distinct.push(distance)
+  }
+
+  for edit branch in branches {
+    branch.leaves = moved_back(branch.leaves, distinct)
+    branch.rejoins = branch.rejoins.map(junction => moved_back(junction, distinct))
+  }
+}
+
+// Gives a junction the last of `distances` that isn't beyond its own.
+fn moved_back(junction: Junction, distances: [F64]) -> Junction {
+  after = distances.partition_point(distance => distance <= junction.distance)
+  Junction { ..junction, distance: distances[after - 1] }
+}
