@@ -65,7 +65,7 @@ pub fn plan(path: [Point], options: Options) -> List<Page> fails Problem {
   fewest = walker.extend(options.overlap, options.max_pages)
   even = walker.even_out(walker.turn_pages(job, fewest))
   clear = walker.avoid_landmarks(job, fewest, even).without_idle_pages(job)
-  pages = pages_for(job, make_room_for_legends(job, clear))
+  pages = pages_for(network, job, make_room_for_legends(network, job, clear))
   if options.max_pages is some(limit) and pages.size > limit { fail :too_many_pages(limit) }
   if not passes_audit(job, pages) { panic("the planned pages failed their audit") }
   proof if has_ordinary_units(options) { coverage.audited_pages_show_all(job, path, pages) }

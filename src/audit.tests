@@ -1,5 +1,6 @@
 import ./geometry { Dimensions, point }
 import ./joins { Joins }
+import ./network { Network }
 import ./options { Options }
 import ./page { pages_for }
 
@@ -7,8 +8,8 @@ import ./page { pages_for }
 fn sample() -> (Job, List<Page>) {
   size = Dimensions { width: 120.0, height: 80.0 }
   path = [point(0.0, 0.0), point(100.0, 0.0), point(100.0, 45.0), point(145.0, 45.0)]
-  job = Job.new(path, Options { scale: 1.0, page: size, margin: 10.0, overlap: 10.0 })
-  (job, pages_for(job, Joins { places: [95.0], overlap: 10.0 }))
+  network = Network.new(path, Options { scale: 1.0, page: size, margin: 10.0, overlap: 10.0 })
+  (network.main, pages_for(network, network.main, Joins { places: [95.0], overlap: 10.0 }))
 }
 
 test "good pages pass" {
@@ -43,8 +44,9 @@ test "nor does a margin that's cut on any side" {
 test "nor does a page that holds both ends of its stretch, but not a bend between them" {
   size = Dimensions { width: 120.0, height: 80.0 }
   path = [point(0.0, 0.0), point(50.0, each(60.0, -60.0)), point(100.0, 0.0)]
-  job = Job.new(path, Options { scale: 1.0, page: size, margin: 10.0 })
-  var pages = pages_for(job, Joins { places: [], overlap: 0.0 })
+  network = Network.new(path, Options { scale: 1.0, page: size, margin: 10.0 })
+  job = network.main
+  var pages = pages_for(network, job, Joins { places: [], overlap: 0.0 })
   expect passes_audit(job, pages)
   pages[0].frame.center.y = 0.0
   expect not passes_audit(job, pages)

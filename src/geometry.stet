@@ -37,6 +37,14 @@ pub data Bounds { low: Point, high: Point }
 
 pub fn Bounds.at(spot: Point) -> Bounds { Bounds { low: spot, high: spot } }
 
+pub fn Bounds.around(spots: [Point]) -> Bounds {
+  require not spots.is_empty()
+
+  var box = Bounds.at(spots[0])
+  for spot in spots[1..] { box = box.including(spot) }
+  box
+}
+
 pub fn Bounds.including(self, spot: Point) -> Bounds {
   Bounds { low: @low.min(spot), high: @high.max(spot) }
 }

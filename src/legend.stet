@@ -2,6 +2,7 @@
 import ./frame { Frame }
 import ./geometry { Bounds, Dimensions, Point, TurnedBox, distance_between, point }
 import ./job { Job }
+import ./network { Network }
 import ./options { Options }
 
 // They're tried in this order, so that the legend is in the same place on most pages.
@@ -20,9 +21,15 @@ pub data Legend {
 }
 
 // Returns a legend in a corner that's a margin away from the landmarks and `spots`, and from all of
-// the route that crosses the page, even what belongs to other pages. `spots` are tried first, so
-// it's quickest if they include the landmarks on the page.
-pub fn clear_legend(job: Job, frame: Frame, size: Dimensions, spots: [Point]) -> Legend? {
+// the route and the side trails that cross the page, even what belongs to other pages. `spots` are
+// tried first, so it's quickest if they include the landmarks on the page.
+pub fn clear_legend(
+  network: Network,
+  job: Job,
+  frame: Frame,
+  size: Dimensions,
+  spots: [Point],
+) -> Legend? {
   claim if result is some(legend) {
     identical(legend.size, size) and hides_no_landmark(legend, frame, job.options)
   }
@@ -30,7 +37,7 @@ pub fn clear_legend(job: Job, frame: Frame, size: Dimensions, spots: [Point]) ->
   for corner in Corner.all {
     legend = legend_in(corner, frame.size, size)
     box = legend.with_margin(job.options.margin, frame.size)
-    if is_clear(job, frame, box, spots) and misses_landmarks(job, frame, box) { return legend }
+    if is_clear(network, frame, box, spots) and misses_landmarks(job, frame, box) { return legend }
   }
 
   none
@@ -56,21 +63,16 @@ fn misses_landmarks(job: Job, frame: Frame, box: Bounds) -> Bool {
 }
 
 // `needed` is on the paper.
-fn is_clear(job: Job, frame: Frame, needed: Bounds, spots: [Point]) -> Bool {
+fn is_clear(network: Network, frame: Frame, needed: Bounds, spots: [Point]) -> Bool {
   // Rounding can put a line that runs along the page's edge just outside it.
-  box = needed.padded(job.tolerance() / frame.scale)
+  box = needed.padded(network.tolerance / frame.scale)
   axis = frame.axis()
   if spots.any(spot => box.meets(Bounds.at(frame.to_paper_along(axis, spot)))) { return false }
 
   // An upright box around a turned legend could hold thousands of segments that miss the legend.
   corners = box.corners().map(corner => frame.to_ground(corner))
-  points = job.route.points
-  not job.segments.near(TurnedBox.around(corners, axis, job.tolerance())).any(index => {
-    crosses(
-      box,
-      frame.to_paper_along(axis, points[index - 1]),
-      frame.to_paper_along(axis, points[index]),
-    )
+  not network.any_segment(TurnedBox.around(corners, axis, network.tolerance), (from, to) => {
+    crosses(box, frame.to_paper_along(axis, from), frame.to_paper_along(axis, to))
   })
 }
 

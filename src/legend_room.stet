@@ -1,6 +1,7 @@
 // Shortens the pages that have no clear corner for the legend.
 import ./job { Job }
 import ./joins { Joins }
+import ./network { Network }
 import ./placement { place }
 import ./route { Stretch }
 import ./zones { Zones }
@@ -12,27 +13,28 @@ const surplus_fractions = [0.75, 0.5, 0.25, 0.0]
 const split_fractions = [0.5, 0.375, 0.625, 0.25, 0.75, 0.125, 0.875]
 
 // First gives up overlap that wasn't asked for, which costs nothing, and then splits pages.
-pub fn make_room_for_legends(job: Job, joins: Joins) -> Joins {
+pub fn make_room_for_legends(network: Network, job: Job, joins: Joins) -> Joins {
   if job.options.legend is none { return joins }
-  var best = copy joins, count = count_without_legend(job, joins)
+  var best = copy joins, count = count_without_legend(network, job, joins)
   surplus = joins.overlap - job.options.overlap
   for fraction in surplus_fractions {
     if count == 0 { return best }
     narrower = Joins { ..joins, overlap: job.options.overlap + surplus * fraction }
-    narrower_count = count_without_legend(job, narrower)
+    narrower_count = count_without_legend(network, job, narrower)
     if narrower_count < count {
       best = narrower
       count = narrower_count
     }
   }
 
-  (split, left) = split_pages(job, best)
+  (split, left) = split_pages(network, job, best)
   is_cheapest = left == 0 and split.places.size == best.places.size + count
   if is_cheapest or best.overlap == job.options.overlap { return split }
 
   // Every part of a page has to hold the overlap, so a wide one can stop a split or add to its
   // parts.
-  (narrow_split, narrow_left) = split_pages(job, Joins { ..joins, overlap: job.options.overlap })
+  (narrow_split, narrow_left) =
+    split_pages(network, job, Joins { ..joins, overlap: job.options.overlap })
   if (narrow_left, narrow_split.places.size) < (left, split.places.size) {
     narrow_split
   } else {
@@ -42,10 +44,12 @@ pub fn make_room_for_legends(job: Job, joins: Joins) -> Joins {
 
 // Splits each page that has no clear corner, but only if all of its parts then have one. It also
 // returns how many pages still have none.
-fn split_pages(job: Job, joins: Joins) -> (Joins, Int) {
+fn split_pages(network: Network, job: Job, joins: Joins) -> (Joins, Int) {
   zones = Zones.new(job)
-  crowded = joins.stretches(job.route.length()).filter(stretch => not has_legend(job, stretch))
-  splits = crowded.filter_map(stretch => split_for_legends(job, zones, stretch, joins.overlap))
+  crowded =
+    joins.stretches(job.route.length()).filter(stretch => not has_legend(network, job, stretch))
+  splits =
+    crowded.filter_map(stretch => split_for_legends(network, job, zones, stretch, joins.overlap))
   places = (joins.places + splits.join([])).sorted_by(join => join)
   (Joins { places, overlap: joins.overlap }, crowded.size - splits.size)
 }
@@ -53,7 +57,13 @@ fn split_pages(job: Job, joins: Joins) -> (Joins, Int) {
 // Returns the fewest of the possible joins that leave a corner on every part of a stretch. The
 // search is breadth first, and `queue` has the ways to reach a join with a corner on each page
 // before it.
-fn split_for_legends(job: Job, zones: Zones, stretch: Stretch, overlap: F64) -> List<F64>? {
+fn split_for_legends(
+  network: Network,
+  job: Job,
+  zones: Zones,
+  stretch: Stretch,
+  overlap: F64,
+) -> List<F64>? {
   var unreached = possible_joins(job, zones, stretch, overlap), queue = Deque<List<F64>>()
   queue.push_back([])
   while queue.pop_front() is some(passed) {
@@ -61,8 +71,11 @@ fn split_for_legends(job: Job, zones: Zones, stretch: Stretch, overlap: F64) -> 
     for join in copy unreached {
       next_start = join - overlap / 2.0
       if next_start <= start + job.grain { continue }
-      if not has_legend(job, Stretch { start, end: next_start + overlap }) { continue }
-      if has_legend(job, Stretch { ..stretch, start: next_start }) { return passed + [join] }
+      if not has_legend(network, job, Stretch { start, end: next_start + overlap }) { continue }
+      if has_legend(network, job, Stretch { ..stretch, start: next_start }) {
+        return passed + [join]
+      }
+
       unreached.retain(other => other != join)
       queue.push_back(passed + [join])
     }
@@ -85,8 +98,10 @@ fn possible_joins(job: Job, zones: Zones, stretch: Stretch, overlap: F64) -> Lis
   joins.filter(join => first + job.grain < join < last - job.grain)
 }
 
-fn count_without_legend(job: Job, joins: Joins) -> Int {
-  joins.stretches(job.route.length()).count(stretch => not has_legend(job, stretch))
+fn count_without_legend(network: Network, job: Job, joins: Joins) -> Int {
+  joins.stretches(job.route.length()).count(stretch => not has_legend(network, job, stretch))
 }
 
-fn has_legend(job: Job, stretch: Stretch) -> Bool { place(job, stretch).1 is not none }
+fn has_legend(network: Network, job: Job, stretch: Stretch) -> Bool {
+  place(network, job, stretch).1 is not none
+}

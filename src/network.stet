@@ -1,8 +1,9 @@
 // The main route with its side trails joined to it.
-import ./geometry { Point, distance_between }
+import ./geometry { Bounds, Point, TurnedBox, distance_between }
 import ./job { Job }
 import ./junction { Junction, junction_for }
 import ./options { Options, Problem, SideTrail }
+import ./segments { SegmentTree }
 
 // A side trail that has been joined to the main route.
 pub data Branch {
@@ -19,6 +20,10 @@ pub type Network {
   pub readonly branches: List<Branch>,
   // Those indexes in order of leaving, which is how the side trails take their turns.
   pub readonly order: List<Int>,
+  // The largest of the lines' tolerances.
+  pub readonly tolerance: F64,
+  // Has a box around each side trail. They're in order of leaving, which keeps neighbors together.
+  boxes: SegmentTree,
 }
 
 pub fn Network.new(path: [Point], options: Options) -> Network fails Problem {
@@ -34,7 +39,22 @@ pub fn Network.new(path: [Point], options: Options) -> Network fails Problem {
   order = List
     .filled_by(branches.size, index => index)
     .sorted_by(index => branches[index].leaves.distance)
-  Network { main, branches, order }
+  var tolerance = main.tolerance()
+  for branch in branches { tolerance = max(tolerance, branch.job.tolerance()) }
+  boxes = SegmentTree.over(order.map(index => Bounds.around(branches[index].path)))
+  Network { main, branches, order, tolerance, boxes }
+}
+
+// Whether any segment near `area`, of the main route or a side trail, passes a test of its two
+// ends.
+pub fn Network.any_segment(self, area: TurnedBox, passes: fn(Point, Point) -> Bool) -> Bool {
+  any_segment_of(@main, area, passes)
+    or @boxes.near(area).any(turn => any_segment_of(@branches[@order[turn - 1]].job, area, passes))
+}
+
+fn any_segment_of(job: Job, area: TurnedBox, passes: fn(Point, Point) -> Bool) -> Bool {
+  points = job.route.points
+  job.segments.near(area).any(index => passes(points[index - 1], points[index]))
 }
 
 fn branch_for(main: Job, trail: SideTrail) -> Branch fails Problem {

@@ -4,6 +4,7 @@ import ./geometry { Point, direction_of, onto_axis }
 import ./job { Job }
 import ./joins { Joins }
 import ./legend { Legend }
+import ./network { Network }
 import ./placement { is_as_asked, is_fair_legend, place }
 import ./route { Stretch }
 import ./zones { is_too_close }
@@ -37,7 +38,7 @@ pub data Mark {
   too_close_to: List<Int>,
 }
 
-pub fn pages_for(job: Job, joins: Joins) -> List<Page> {
+pub fn pages_for(network: Network, job: Job, joins: Joins) -> List<Page> {
   claim is_in_sequence(result)
   claim every sheet in result { is_as_asked(sheet.frame, job.options) }
   claim every sheet in result { is_fair_legend(sheet.legend, sheet.frame, job.options) }
@@ -47,7 +48,7 @@ pub fn pages_for(job: Job, joins: Joins) -> List<Page> {
     invariant pages.size == index
     invariant every at, sheet in pages { has_marks(sheet, at, joins.places) }
 
-    (frame, legend) = place(job, stretch)
+    (frame, legend) = place(network, job, stretch)
     number = index + 1
     previous = joins.places.get(index - 1).map(join => mark_for(job, frame, join, number - 1))
     next = joins.places.get(index).map(join => mark_for(job, frame, join, number + 1))

@@ -3,6 +3,7 @@ import ./frame { Frame }
 import ./geometry { Bounds, Point, direction_of, distance_between, onto_axis, point }
 import ./job { Job }
 import ./legend { Legend, clear_legend, hides_no_landmark }
+import ./network { Network }
 import ./options { Options }
 import ./route { Stretch }
 
@@ -19,7 +20,7 @@ data Fit { rotation: F64, center: Point, play: Point }
 
 // Centers a page on a stretch, at the first rotation that holds it. If that leaves no corner for
 // the legend, it tries sliding the page, and then the other rotations.
-pub fn place(job: Job, stretch: Stretch) -> (Frame, Legend?) {
+pub fn place(network: Network, job: Job, stretch: Stretch) -> (Frame, Legend?) {
   claim is_as_asked(result.0, job.options)
   claim is_fair_legend(result.1, result.0, job.options)
 
@@ -31,7 +32,7 @@ pub fn place(job: Job, stretch: Stretch) -> (Frame, Legend?) {
     for fit in fits {
       for slide in slides {
         frame = frame_for(job, fit, slide)
-        if clear_legend(job, frame, size, spots) is some(legend) { return (frame, legend) }
+        if clear_legend(network, job, frame, size, spots) is some(legend) { return (frame, legend) }
       }
     }
   }

@@ -8,8 +8,13 @@ pub type SegmentTree { levels: List<List<Bounds>> } where levels.size >= 1
 
 pub fn SegmentTree.new(route: Route) -> SegmentTree {
   points = route.points
-  var levels = List<List<Bounds>>()
-  var boxes = List.filled_by(points.size - 1, at => Bounds.at(points[at]).including(points[at + 1]))
+  boxes = List.filled_by(points.size - 1, at => Bounds.at(points[at]).including(points[at + 1]))
+  SegmentTree.over(boxes)
+}
+
+// Any boxes can take the place of the segments, and are counted from 1 as those are.
+pub fn SegmentTree.over(take leaves: List<Bounds>) -> SegmentTree {
+  var levels = List<List<Bounds>>(), boxes = leaves
   while boxes.size > 1 {
     decreases boxes.size
 
