@@ -2,17 +2,16 @@
 
 pub module
 
-import ./src/audit { is_gapless, passes_audit }
+import ./src/audit { guide_passes_audit, is_gapless, pages_of, passes_audit }
 import ./src/coverage { has_ordinary_units, shows_all }
 import ./src/frame as frames
 import ./src/geometry
+import ./src/guide { plan_guide }
 import ./src/job { Job }
-import ./src/joins { Walker }
 import ./src/legend
-import ./src/legend_room { make_room_for_legends }
 import ./src/network { Network }
 import ./src/options as request
-import ./src/page { is_in_sequence, pages_for }
+import ./src/page { is_in_sequence }
 import ./src/placement { is_as_asked, is_fair_legend }
 
 pub type Point = geometry.Point
@@ -27,10 +26,16 @@ pub type Mark = page.Mark
 pub type Legend = legend.Legend
 pub type Corner = legend.Corner
 
-// Returns the pages that cover a path, in travel order. The path runs straight from each point to
-// the next, on a flat plane.
+// Returns the pages that cover a path, in travel order, and then any that its side trails need. The
+// path runs straight from each point to the next, on a flat plane.
 pub fn plan(path: [Point], options: Options) -> List<Page> fails Problem {
-  claim if succeeds { is_in_sequence(result) }
+  claim if succeeds { is_in_sequence(result, 0) }
+  claim if succeeds {
+    every sheet in result {
+      if sheet.side_trail is some(index) { 0 <= index < options.side_trails.size }
+    }
+  }
+
   claim if succeeds {
     every sheet in result { is_as_asked(sheet.frame, options) }
   }
@@ -52,23 +57,22 @@ pub fn plan(path: [Point], options: Options) -> List<Page> fails Problem {
 
   // These hold because every plan is audited before it's returned. That the search always gets past
   // the audit is only tested.
-  claim if succeeds { passes_audit(Job.new(path, options), result) }
+  claim if succeeds { passes_audit(Job.new(path, options), pages_of(result, none)) }
   claim if succeeds {
-    is_gapless(result, Job.new(path, options).route.length(), options.overlap)
+    is_gapless(pages_of(result, none), Job.new(path, options).route.length(), options.overlap)
   }
 
-  claim if succeeds and has_ordinary_units(options) { shows_all(result, path, options) }
+  claim if succeeds and has_ordinary_units(options) {
+    shows_all(pages_of(result, none), path, options)
+  }
 
   network = Network.new(path, options)
-  job = network.main
-  walker = Walker.new(job)
-  fewest = walker.extend(options.overlap, options.max_pages)
-  even = walker.even_out(walker.turn_pages(job, fewest))
-  clear = walker.avoid_landmarks(job, fewest, even).without_idle_pages(job)
-  pages = pages_for(network, job, make_room_for_legends(network, job, clear))
-  if options.max_pages is some(limit) and pages.size > limit { fail :too_many_pages(limit) }
-  if not passes_audit(job, pages) { panic("the planned pages failed their audit") }
-  proof if has_ordinary_units(options) { coverage.audited_pages_show_all(job, path, pages) }
+  pages = plan_guide(network)
+  if not guide_passes_audit(network, pages) { panic("the planned pages failed their audit") }
+  proof if has_ordinary_units(options) {
+    coverage.audited_pages_show_all(network.main, path, pages_of(pages, none))
+  }
+
   pages
 }
 

@@ -3,9 +3,24 @@
 import ./frame { Frame }
 import ./geometry { Point }
 import ./job { Job }
+import ./network { Network }
 import ./page { Page }
 import ./route { Stretch }
 
+pub fn guide_passes_audit(network: Network, pages: [Page]) -> Bool {
+  for index, branch in network.branches {
+    if not passes_audit(branch.job, pages_of(pages, index)) { return false }
+  }
+
+  passes_audit(network.main, pages_of(pages, none))
+}
+
+// Returns a side trail's own pages, or with none, the main route's.
+pub fn pages_of(pages: [Page], side_trail: Int?) -> List<Page> {
+  pages.filter(sheet => sheet.side_trail == side_trail)
+}
+
+// Checks the pages of one line.
 pub fn passes_audit(job: Job, pages: [Page]) -> Bool {
   claim if result { is_audited(job, pages) }
 

@@ -98,11 +98,16 @@ pub fn Walker.new(job: Job) -> Walker {
   Walker { route: job.route, backward: job.route.reversed(), gauge, all_turns }
 }
 
-// Extends each page as far as it can go, which takes the fewest pages.
-pub fn Walker.extend(self, overlap: F64, max_pages: Int?) -> Joins fails Problem {
+// Extends each page as far as it can go, which takes the fewest pages. `pages_before` are those of
+// other lines, which count toward the limit.
+pub fn Walker.extend(self, overlap: F64, max_pages: Int?, pages_before: Size) -> Joins
+    fails Problem {
   var places = List<F64>(), join = overlap / 2.0
   loop {
-    if max_pages is some(limit) and places.size >= limit { fail :too_many_pages(limit) }
+    if max_pages is some(limit) and pages_before + places.size >= limit {
+      fail :too_many_pages(limit)
+    }
+
     axes = @all_turns.axes_of(places.size)
     next = @latest_after(axes, join, overlap) else return Joins { places, overlap }
 

@@ -10,15 +10,17 @@ import ./route { Stretch }
 import ./zones { is_too_close }
 
 pub data Page {
-  // Pages count from 1, in travel order.
+  // Pages count from 1, in travel order. The main route's come first, and then each side trail's.
   number: Int,
+  // The index of the side trail that the page belongs to, or none if it's a main page.
+  side_trail: Int? = none,
   frame: Frame,
-  // The page shows the path between these distances from its start, with the full margin.
+  // The page shows its line between these distances from that line's start, with the full margin.
   start: F64,
   end: F64,
-  // "Continued from", which the first page lacks.
+  // "Continued from", which a line's first page lacks.
   previous: Mark?,
-  // "Continues on", which the last page lacks.
+  // "Continues on", which a line's last page lacks.
   next: Mark?,
   // This is none if no legend was asked for, or if no clear corner was found on this page.
   legend: Legend?,
@@ -28,7 +30,7 @@ pub data Page {
 pub data Mark {
   // The number of the other page.
   page: Int,
-  // From the start of the path, in ground units.
+  // From the start of the path, or from a side trail's leaving junction, in ground units.
   distance: F64,
   // On this page's paper.
   at: Point,
@@ -38,22 +40,29 @@ pub data Mark {
   too_close_to: List<Int>,
 }
 
-pub fn pages_for(network: Network, job: Job, joins: Joins) -> List<Page> {
-  claim is_in_sequence(result)
+pub fn pages_for(
+  network: Network,
+  job: Job,
+  joins: Joins,
+  side_trail: Int? = none,
+  pages_before: Size = 0,
+) -> List<Page> {
+  claim is_in_sequence(result, pages_before)
+  claim every sheet in result { sheet.side_trail == side_trail }
   claim every sheet in result { is_as_asked(sheet.frame, job.options) }
   claim every sheet in result { is_fair_legend(sheet.legend, sheet.frame, job.options) }
 
   var pages = List<Page>()
   for index, stretch in joins.stretches(job.route.length()) {
     invariant pages.size == index
-    invariant every at, sheet in pages { has_marks(sheet, at, joins.places) }
+    invariant every at, sheet in pages { has_marks(sheet, at, joins.places, pages_before) }
 
     (frame, legend) = place(network, job, stretch)
-    number = index + 1
+    number = pages_before + index + 1
     previous = joins.places.get(index - 1).map(join => mark_for(job, frame, join, number - 1))
     next = joins.places.get(index).map(join => mark_for(job, frame, join, number + 1))
     Stretch { start, end } = stretch
-    pages.push(Page { number, frame, start, end, previous, next, legend })
+    pages.push(Page { number, side_trail, frame, start, end, previous, next, legend })
   }
 
   pages
@@ -72,15 +81,19 @@ fn mark_for(job: Job, frame: Frame, distance: F64, page: Int) -> Mark {
   Mark { page, distance, at: frame.to_paper(ground), heading, too_close_to }
 }
 
-// Whether the pages are numbered from 1, each marks the same join as the next and they name each
-// other there, and no mark leads off either end.
-pub spec fn is_in_sequence(pages: [Page]) -> Bool {
-  (every index, sheet in pages { sheet.number == index + 1 })
-    and (every index in 1..pages.size { are_linked(pages[index - 1], pages[index]) })
+// Whether the pages are numbered in order, each marks the same join as the next of its line and
+// they name each other there, and no mark leads off either end of a line.
+pub spec fn is_in_sequence(pages: [Page], pages_before: Int) -> Bool {
+  (every index, sheet in pages { sheet.number == pages_before + index + 1 })
+    and (every index in 1..pages.size { are_rightly_linked(pages[index - 1], pages[index]) })
     and (pages.size >= 1 and pages[0].previous is none and pages[pages.size - 1].next is none)
 }
 
-spec fn are_linked(earlier: Page, later: Page) -> Bool {
+spec fn are_rightly_linked(earlier: Page, later: Page) -> Bool {
+  if earlier.side_trail != later.side_trail {
+    return earlier.next is none and later.previous is none
+  }
+
   onward = earlier.next else return false
   back = later.previous else return false
   onward.page == later.number
@@ -89,10 +102,10 @@ spec fn are_linked(earlier: Page, later: Page) -> Bool {
 }
 
 // Whether the page at `index` has its number, and marks for the joins on either side of it.
-spec fn has_marks(sheet: Page, index: Int, places: [F64]) -> Bool {
-  sheet.number == index + 1
-    and is_mark_for(sheet.previous, places.get(index - 1), index)
-    and is_mark_for(sheet.next, places.get(index), index + 2)
+spec fn has_marks(sheet: Page, index: Int, places: [F64], pages_before: Int) -> Bool {
+  sheet.number == pages_before + index + 1
+    and is_mark_for(sheet.previous, places.get(index - 1), pages_before + index)
+    and is_mark_for(sheet.next, places.get(index), pages_before + index + 2)
 }
 
 spec fn is_mark_for(slot: Mark?, join: F64?, page: Int) -> Bool {
