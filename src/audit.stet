@@ -8,11 +8,33 @@ import ./page { Page }
 import ./route { Stretch }
 
 pub fn guide_passes_audit(network: Network, pages: [Page]) -> Bool {
-  for index, branch in network.branches {
-    if not passes_audit(branch.job, pages_of(pages, index)) { return false }
+  for index in 0..network.branches.size {
+    if not side_trail_passes_audit(network, pages, index) { return false }
   }
 
   passes_audit(network.main, pages_of(pages, none))
+}
+
+fn side_trail_passes_audit(network: Network, pages: [Page], side_trail: Int) -> Bool {
+  job = network.branches[side_trail].job
+  carrier = pages.first_where(sheet => sheet.carries.has(side_trail))
+    else return passes_audit(job, pages_of(pages, side_trail))
+
+  // The page was placed with the main route's rounding.
+  passes_audit(job.as_coarse_as(network.main), [only_page(job, carrier.frame)])
+}
+
+// Returns a page that says it shows the whole of a line.
+fn only_page(job: Job, frame: Frame) -> Page {
+  Page {
+    number: 1,
+    frame,
+    start: 0.0,
+    end: job.route.length(),
+    previous: none,
+    next: none,
+    legend: none,
+  }
 }
 
 // Returns a side trail's own pages, or with none, the main route's.

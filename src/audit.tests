@@ -1,7 +1,8 @@
 import ./geometry { Dimensions, point }
+import ./guide { plan_guide }
 import ./joins { Joins }
 import ./network { Network }
-import ./options { Options }
+import ./options { Options, SideTrail }
 import ./page { pages_for }
 
 // The first page runs from 0 to 100, with no room to spare, and the second from 90 to 190.
@@ -50,4 +51,29 @@ test "nor does a page that holds both ends of its stretch, but not a bend betwee
   expect passes_audit(job, pages)
   pages[0].frame.center.y = 0.0
   expect not passes_audit(job, pages)
+}
+
+// There are two main pages. The first carries side trail 0, and 1 has the third and fourth pages.
+fn sample_guide() -> (Network, List<Page>) {
+  side_trails = [point(10.0, 60.0), point(180.0, -100.0)].map(hut => SideTrail { points: [hut] })
+  size = Dimensions { width: 120.0, height: 80.0 }
+  options = Options { scale: 1.0, page: size, margin: 10.0, side_trails }
+  network = Network.new([point(0.0, 0.0), point(200.0, 0.0)], options)
+  (network, plan_guide(network))
+}
+
+test "a guide passes, but not with any of its pages missing" {
+  (network, pages) = sample_guide()
+  expect guide_passes_audit(network, pages)
+  number = each(1..=4)
+  expect not guide_passes_audit(network, pages.filter(sheet => sheet.number != number))
+}
+
+test "nor if a side trail loses its margin, or no page carries it" {
+  (network, good) = sample_guide()
+  var pages = copy good
+  (index, shift) = each((0, -0.001), (3, 0.001))
+  pages[index].frame.center.y += shift
+  expect not guide_passes_audit(network, pages)
+  expect not guide_passes_audit(network, good.map(sheet => Page { ..sheet, carries: [] }))
 }

@@ -1,4 +1,5 @@
 // Puts the main route and its side trails into one run of pages.
+import ./carrying { carry_side_trails }
 import ./job { Job }
 import ./joins { Walker }
 import ./legend_room { make_room_for_legends }
@@ -8,7 +9,8 @@ import ./page { Page, pages_for }
 
 pub fn plan_guide(network: Network) -> List<Page> fails Problem {
   var pages = plan_line(network, network.main, none, 0)
-  for index in network.order {
+  left_over = carry_side_trails(network, edit pages)
+  for index in left_over {
     job = network.branches[index].job
     own = plan_line(network, job, index, pages.size) catch :overlap_too_long(start) {
       fail :side_trail_overlap_too_long(index, start)

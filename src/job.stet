@@ -63,6 +63,15 @@ fn measure(path: [Point], options: Frozen<Options>) -> Job fails Problem {
   job
 }
 
+// Returns this job with the rounding of `other`, if that's coarser.
+pub fn Job.as_coarse_as(self, other: Job) -> Job {
+  if other.extent > @extent {
+    Job { ..self, extent: other.extent, grain: other.grain }
+  } else {
+    self
+  }
+}
+
 // Returns the most that the finished pages may be off by, in ground units.
 pub fn Job.tolerance(self) -> F64 { @grain * 8.0 }
 

@@ -3,6 +3,7 @@ import ./frame { Frame }
 import ./geometry { Point, direction_of, onto_axis }
 import ./job { Job }
 import ./joins { Joins }
+import ./junction { Junction }
 import ./legend { Legend }
 import ./network { Network }
 import ./placement { is_as_asked, is_fair_legend, place }
@@ -24,6 +25,8 @@ pub data Page {
   next: Mark?,
   // This is none if no legend was asked for, or if no clear corner was found on this page.
   legend: Legend?,
+  // The indexes of the side trails that this main page shows all of, in order of leaving.
+  carries: List<Int> = [],
 }
 
 // Where the reader changes pages. Both pages mark the same place, in the middle of what they share.
@@ -66,6 +69,29 @@ pub fn pages_for(
   }
 
   pages
+}
+
+// The page keeps its stretch, so its continuation marks stay at the same places on the ground.
+internal fn Page.move_to(edit self, job: Job, frame: Frame, legend: Legend?) {
+  @frame = frame
+  @legend = legend
+  if edit @previous is some(mark) { mark.at = frame.to_paper(job.route.point_at(mark.distance)) }
+  if edit @next is some(mark) { mark.at = frame.to_paper(job.route.point_at(mark.distance)) }
+}
+
+// Returns the index of the main page between whose joins a junction lies, or of the later page if
+// it's on a join.
+pub fn home_of(main: Job, pages: [Page], junction: Junction) -> Int {
+  pages.partition_point(
+    sheet => sheet.next is some(join) and join.distance <= junction.distance + main.tolerance()
+  )
+}
+
+// Returns the indexes of the main pages whose stretch includes a junction, even at one of its ends.
+pub fn pages_including(main: Job, pages: [Page], junction: Junction) -> List<Int> {
+  first = pages.partition_point(sheet => sheet.end < junction.distance - main.tolerance())
+  after = pages.partition_point(sheet => sheet.start <= junction.distance + main.tolerance())
+  List.filled_by(after - first, offset => first + offset)
 }
 
 fn mark_for(job: Job, frame: Frame, distance: F64, page: Int) -> Mark {

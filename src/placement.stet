@@ -15,8 +15,8 @@ fn all_slides() -> List<Point> {
   steps.flat_map(x => steps.map(y => point(x, y))).sorted_by(slide => slide.length_squared())
 }
 
-// A page's center when its stretch is in the middle, and how far it can slide along its own axes.
-data Fit { rotation: F64, center: Point, play: Point }
+// What a page holds at one rotation. The box is measured from `origin`, along the page's own axes.
+pub data Fit { rotation: F64, origin: Point, box: Bounds }
 
 // Centers a page on a stretch, at the first rotation that holds it. If that leaves no corner for
 // the legend, it tries sliding the page, and then the other rotations.
@@ -26,9 +26,14 @@ pub fn place(network: Network, job: Job, stretch: Stretch) -> (Frame, Legend?) {
 
   points = job.route.points_of(stretch)
   fits = job.options.rotations.filter_map(rotation => fit_at(job, points, rotation))
+  place_among(network, job, fits)
+}
+
+// Does the same for what has already been measured, with the most wanted rotation first.
+pub fn place_among(network: Network, job: Job, fits: [Fit]) -> (Frame, Legend?) {
   first = fits.first() else panic("a stretch that was measured to fit has no frame")
   if job.options.legend is some(size) {
-    spots = spots_near(job, points[0])
+    spots = spots_near(job, first.origin)
     for fit in fits {
       for slide in slides {
         frame = frame_for(job, fit, slide)
@@ -47,24 +52,29 @@ pub fn first_rotation(job: Job, stretch: Stretch) -> F64 {
     else panic("a stretch that was measured to fit has no rotation")
 }
 
-fn fit_at(job: Job, points: [Point], rotation: F64) -> Fit? {
+pub fn fit_at(job: Job, points: [Point], rotation: F64) -> Fit? {
   claim if result is some(fit) { identical(fit.rotation, rotation) }
 
-  axis = direction_of(rotation)
-  origin = points[0]
+  Fit { rotation, origin: points[0], box: Bounds.at(Point.zero()) }.including(job, points)
+}
+
+// Returns none if the page can't hold these points as well.
+pub fn Fit.including(self, job: Job, points: [Point]) -> Fit? {
+  axis = direction_of(@rotation)
   room = job.room + point(job.tolerance(), job.tolerance())
-  var box = Bounds.at(Point.zero())
+  var box = @box
   for spot in points {
-    box = box.including(onto_axis(spot - origin, axis))
+    box = box.including(onto_axis(spot - @origin, axis))
     if not box.fits(room) { return none }
   }
 
-  play = (job.room - box.span()).max(Point.zero()) / 2.0
-  Fit { rotation, center: origin + box.center().rotate(axis), play }
+  Fit { ..self, box }
 }
 
 fn frame_for(job: Job, fit: Fit, slide: Point) -> Frame {
-  center = fit.center + (fit.play * slide).rotate(direction_of(fit.rotation))
+  axis = direction_of(fit.rotation)
+  play = (job.room - fit.box.span()).max(Point.zero()) / 2.0
+  center = fit.origin + fit.box.center().rotate(axis) + (play * slide).rotate(axis)
   Frame { center, rotation: fit.rotation, size: job.options.page, scale: job.options.scale }
 }
 

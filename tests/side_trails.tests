@@ -92,3 +92,96 @@ test "a side trail whose own pages can't hold the overlap is named" {
   )
   expect guide(trails, Options { ..usual, overlap: 7000.0 }) fails :overlap_too_long(_)
 }
+
+fn loads(pages: [Page]) -> List<List<Int>> { pages.map(page => page.carries) }
+
+test "a main page moves to carry a side trail, and its continuation mark moves on the paper" {
+  pages = guide([hut(1000.0, 3000.0)])
+  expect loads(pages) == [[0], []] and center_of(pages[0]) == point(3087.5, 1500.0)
+  expect pages[0].next.map(mark => rounded(mark.at)) == point(195.0, 35.0)
+  expect pages[1] == guide([])[1]
+}
+
+const rivals: List<SideTrail> = [spur(2000.0, -3000.0), spur(1000.0, 3000.0)]
+
+test "the side trail that leaves first gets the room, or else the one that's listed first" {
+  pages = guide(rivals)
+  expect loads(pages) == [[1], [], []]
+  expect pages[2].side_trail == 0 and center_of(pages[2]) == point(2000.0, -1500.0)
+  expect pages[1].next is none and pages[2].previous is none
+  expect loads(guide([hut(1000.0, -3000.0), hut(1000.0, 3000.0)])) == [[0], [], []]
+}
+
+test "a page carries as many as fit, exactly, and is centered on them all" {
+  pages = guide([hut(2000.0, 3000.0), hut(1500.0, -1000.0), hut(2500.0, -1000.001)])
+  expect loads(pages) == [[1, 0], [], []] and center_of(pages[0]) == point(3087.5, 1000.0)
+}
+
+const in_overlap: List<SideTrail> = [hut(5000.0, 3000.0), hut(5500.0, -3000.0)]
+
+test "the home is tried first, and then another page that has the junction" {
+  pages = guide(in_overlap)
+  expect loads(pages) == [[1], [0]] and center_of(pages[0]) == point(3087.5, -1500.0)
+}
+
+test "the other pages are tried in order" {
+  // The three pages start at 0, 1412.5 and 2825, and the last is the home of 6000.
+  trails = [hut(6000.0, 3000.0), hut(6000.0, -3000.0)]
+  expect loads(guide(trails, Options { ..usual, overlap: 4000.0 })) == [[1], [], [0]]
+}
+
+test "a junction that's on a join has the later page as its home" {
+  unit = F64(each(1..40)) / 10.0
+  options = Options { ..usual, scale: 25.0 * unit, overlap: 500.0 * unit }
+  expect loads(guide([hut(4500.0 * unit, 100.0)], options, 9000.0 * unit)) == [[], [0]]
+  expect loads(guide([hut(4499.999 * unit, 100.0)], options, 9000.0 * unit)) == [[0], []]
+}
+
+fn bypass(from: F64, to: F64) -> SideTrail {
+  SideTrail {
+    points: [point(from, 0.0), point(from, 1000.0), point(to, 1000.0), point(to, 0.0)],
+    rejoins: true,
+  }
+}
+
+test "a side trail that rejoins is carried only by a page that has both of its junctions" {
+  pages = guide([bypass(2000.0, 7000.0)])
+  expect loads(pages) == [[], [], []] and center_of(pages[2]) == point(4500.0, 500.0)
+  expect loads(guide([each(bypass(3000.0, 7000.0), bypass(7000.0, 3000.0))])) == [[], [0]]
+}
+
+const out_and_back: List<Point> = east(9000.0) + [point(0.0, 0.0)]
+
+test "on a route that comes back the same way, a side trail is carried on the way out" {
+  pages = plan(out_and_back, Options { ..usual, side_trails: [hut(1000.0, 500.0)] })
+  expect loads(pages) == [[0], [], []] and center_of(pages[0]) == point(3087.5, 250.0)
+}
+
+const with_turn = Options { ..usual, rotations: [0.0, 90.0] }
+
+test "a main page doesn't turn to carry a side trail" {
+  pages = guide([hut(1000.0, 5000.0)], with_turn, 3000.0)
+  expect loads(pages) == [[], []] and pages.map(page => page.frame.rotation) == [0.0, 90.0]
+  expect stretches(pages) == [(0.0, 3000.0), (0.0, 5000.0)]
+}
+
+test "a page that carries a side trail slides for its legend" {
+  // The legend takes 1000 of the room's height.
+  strip = Options { ..usual, legend: Dimensions { width: 277.0, height: 40.0 } }
+  pages = guide([hut(1000.0, 2500.0)], strip, 3000.0)
+  expect loads(pages) == [[0]] and center_of(pages[0]) == point(1500.0, 1625.0)
+  expect pages[0].legend?.corner == :top_right
+}
+
+test "a page that would lose its legend doesn't carry it, but one that has none does" {
+  strip = Options { ..usual, legend: Dimensions { width: 277.0, height: 40.0 } }
+  pages = guide([hut(1000.0, 3500.0)], strip, 3000.0)
+  expect pages[0].carries == [] and pages[0].legend is not none
+  expect loads(guide([hut(1000.0, 3500.0)], Options { ..usual, legend: usual.page }, 3000.0))
+    == [[0]]
+}
+
+test "a side trail that's carried needs neither a page nor room for the overlap" {
+  options = Options { ..usual, overlap: 7000.0, max_pages: 1 }
+  expect loads(guide([hut(1000.0, 3000.0)], options, 3000.0)) == [[0]]
+}

@@ -1,0 +1,59 @@
+// Puts side trails on the main pages that have room for them.
+import ./job { Job }
+import ./network { Branch, Network }
+import ./page { Page, home_of, pages_including }
+import ./placement { Fit, fit_at, place_among }
+import ./route { Stretch }
+
+// Offers each side trail in turn to the main route's `pages`, and returns those that none can
+// carry.
+pub fn carry_side_trails(network: Network, edit pages: List<Page>) -> List<Int> {
+  var fits = Map<Int, Fit>(), left_over = List<Int>()
+  for side_trail in network.order {
+    if not carry(network, side_trail, edit pages, edit fits) { left_over.push(side_trail) }
+  }
+
+  left_over
+}
+
+// Gives a side trail to the first page that can carry it, or returns false. `fits` has all that a
+// page holds, by the page's index, so that none of it is measured twice.
+fn carry(
+  network: Network,
+  side_trail: Int,
+  edit pages: List<Page>,
+  edit fits: Map<Int, Fit>,
+) -> Bool {
+  main = network.main
+  branch = network.branches[side_trail]
+  for at in candidates_for(main, pages, branch) {
+    held = fits.get_or_insert_by(at, () => fit_of_stretch(main, pages[at]))
+    fit = held.including(main, branch.job.route.points) else continue
+    (frame, legend) = place_among(network, main, [fit])
+    if legend is none and pages[at].legend is not none { continue }
+    fits[at] = fit
+    pages[at].move_to(main, frame, legend)
+    pages[at].carries.push(side_trail)
+    return true
+  }
+
+  false
+}
+
+// Returns the indexes of the pages whose stretch includes each of a side trail's junctions, in the
+// order that they're tried.
+fn candidates_for(main: Job, pages: [Page], branch: Branch) -> List<Int> {
+  var candidates = pages_including(main, pages, branch.leaves)
+  if branch.rejoins is some(junction) {
+    with_rejoining = pages_including(main, pages, junction)
+    candidates.retain(at => with_rejoining.has(at))
+  }
+
+  home = home_of(main, pages, branch.leaves)
+  candidates.sorted_by(at => at != home)
+}
+
+fn fit_of_stretch(main: Job, sheet: Page) -> Fit {
+  points = main.route.points_of(Stretch { start: sheet.start, end: sheet.end })
+  fit_at(main, points, sheet.frame.rotation) else panic("a page doesn't hold its stretch")
+}
