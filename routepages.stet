@@ -23,6 +23,8 @@ pub type Problem = request.Problem
 pub type Frame = frames.Frame
 pub type Page = page.Page
 pub type Mark = page.Mark
+pub type JunctionMark = page.JunctionMark
+pub type JunctionKind = page.JunctionKind
 pub type Legend = legend.Legend
 pub type Corner = legend.Corner
 

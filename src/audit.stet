@@ -4,7 +4,7 @@ import ./frame { Frame }
 import ./geometry { Point }
 import ./job { Job }
 import ./network { Network }
-import ./page { Page }
+import ./page { JunctionMark, Page }
 import ./route { Stretch }
 
 pub fn guide_passes_audit(network: Network, pages: [Page]) -> Bool {
@@ -13,6 +13,19 @@ pub fn guide_passes_audit(network: Network, pages: [Page]) -> Bool {
   }
 
   passes_audit(network.main, pages_of(pages, none))
+    and pages.all(
+      sheet => sheet.junctions.all(mark => leads_to_junction(network.main, pages, mark))
+    )
+}
+
+// Whether the page that a mark names has the junction inside its margin. A side trail may start a
+// rounding error away from its junction, so this allows for more than one line's tolerance.
+fn leads_to_junction(main: Job, pages: [Page], mark: JunctionMark) -> Bool {
+  named = pages.get(mark.page - 1) else return false
+  paper = named.frame.to_paper(main.route.point_at(mark.distance))
+  size = main.options.page
+  margin = main.options.margin - min(size.width, size.height) * 1e-4
+  margin <= paper.x <= size.width - margin and margin <= paper.y <= size.height - margin
 }
 
 fn side_trail_passes_audit(network: Network, pages: [Page], side_trail: Int) -> Bool {

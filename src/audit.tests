@@ -77,3 +77,10 @@ test "nor if a side trail loses its margin, or no page carries it" {
   expect not guide_passes_audit(network, pages)
   expect not guide_passes_audit(network, good.map(sheet => Page { ..sheet, carries: [] }))
 }
+
+test "nor if a junction mark names a page that doesn't show its junction" {
+  (network, good) = sample_guide()
+  var pages = copy good
+  pages[each(1, 2)].junctions[0].page = each(0, 1, 4, 5)
+  expect not guide_passes_audit(network, pages)
+}

@@ -2,6 +2,7 @@
 import ./carrying { carry_side_trails }
 import ./job { Job }
 import ./joins { Walker }
+import ./junction_marks { marks_by_page }
 import ./legend_room { make_room_for_legends }
 import ./network { Network }
 import ./options { Problem }
@@ -19,6 +20,8 @@ pub fn plan_guide(network: Network) -> List<Page> fails Problem {
     pages.append(own)
   }
 
+  marks = marks_by_page(network, pages)
+  for at in 0..pages.size { pages[at].junctions = marks[at] }
   pages
 }
 

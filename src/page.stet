@@ -27,6 +27,8 @@ pub data Page {
   legend: Legend?,
   // The indexes of the side trails that this main page shows all of, in order of leaving.
   carries: List<Int> = [],
+  // In order of distance, then of side trail, with leaving before rejoining.
+  junctions: List<JunctionMark> = [],
 }
 
 // Where the reader changes pages. Both pages mark the same place, in the middle of what they share.
@@ -41,6 +43,24 @@ pub data Mark {
   heading: Point,
   // The indexes of the landmarks whose clearance the join couldn't be moved out of.
   too_close_to: List<Int>,
+}
+
+pub type JunctionKind = leaves | rejoins
+
+// Where a side trail meets the main route.
+pub data JunctionMark {
+  // The side trail's index.
+  side_trail: Int,
+  kind: JunctionKind,
+  // On a main page, the number of the page that has the side trail here, which may be this one. On
+  // a side trail's own page, it's the junction's home on the main route.
+  page: Int,
+  // From the start of the main route, in ground units.
+  distance: F64,
+  // On this page's paper.
+  at: Point,
+  // The side trail's direction of travel on this page's paper, as a unit vector.
+  heading: Point,
 }
 
 pub fn pages_for(

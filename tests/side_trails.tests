@@ -185,3 +185,80 @@ test "a side trail that's carried needs neither a page nor room for the overlap"
   options = Options { ..usual, overlap: 7000.0, max_pages: 1 }
   expect loads(guide([hut(1000.0, 3000.0)], options, 3000.0)) == [[0]]
 }
+
+// Describes each of a page's junction marks.
+fn marks_on(page: Page) -> List<Text> {
+  page.junctions.map(mark => {
+    "{mark.side_trail} {mark.kind.name} at {mark.distance.round_to(4)}: "
+      + "{pair_for(mark.at)} heading {pair_for(mark.heading)}, page {mark.page}"
+  })
+}
+
+// Adding 0 turns -0 into 0.
+fn pair_for(spot: Point) -> Text { "({rounded(spot).x + 0.0}, {rounded(spot).y + 0.0})" }
+
+fn pages_named(pages: [Page]) -> List<List<Int>> {
+  pages.map(page => page.junctions.map(mark => mark.page))
+}
+
+test "the mark for a side trail that's carried names the page that carries it" {
+  pages = guide([hut(1000.0, 3000.0)])
+  expect marks_on(pages[0]) == ["0 leaves at 1000: (55, 35) heading (0, 1), page 1"]
+  expect pages[1].junctions == []
+}
+
+test "a side trail's own page and its junction's home name each other" {
+  pages = guide(rivals)
+  expect marks_on(pages[0]) == [
+    "1 leaves at 1000: (55, 35) heading (0, 1), page 1",
+    "0 leaves at 2000: (95, 35) heading (0, -1), page 3",
+  ]
+  expect marks_on(pages[2]) == ["0 leaves at 2000: (138.5, 155) heading (0, -1), page 1"]
+  expect pages_named(guide([hut(4499.999, 5000.0)])) == [[3], [3], [1], []]
+  expect pages_named(guide([hut(4500.0, 5000.0)])) == [[3], [3], [2], []]
+}
+
+test "every main page marks the junctions in its stretch, and no others" {
+  expect pages_named(guide(in_overlap)) == [[2, 1], [2, 1]]
+  pages = plan(out_and_back, Options { ..usual, side_trails: [hut(1000.0, 500.0)] })
+  expect pages_named(pages) == [[1], [], []] and pages[0].junctions[0].distance == 1000.0
+}
+
+test "a stretch includes its ends" {
+  [first, second] = guide([]) else panic("not two pages")
+  places = [0.0, second.start - 0.001, second.start, first.end, first.end + 0.001, 9000.0]
+  expect pages_named(guide(places.map(x => hut(x, 100.0)))) == [[1, 1, 1, 2], [1, 2, 2, 2]]
+}
+
+test "only a side trail's first page marks where it leaves, and only its last where it rejoins" {
+  expect pages_named(guide(long_spurs)) == [[3], [5], [1], [], [2], []]
+  detour = SideTrail { points: [point(1000.0, 1000.0), point(8000.0, 1000.0)], rejoins: true }
+  expect pages_named(guide([detour])) == [[3], [4], [1], [2]]
+}
+
+test "a side trail with one page of its own has both marks on it" {
+  pages = guide([bypass(2000.0, 7000.0)])
+  expect marks_on(pages[0]) == ["0 leaves at 2000: (95, 95) heading (0, 1), page 3"]
+  expect marks_on(pages[1]) == ["0 rejoins at 7000: (182, 95) heading (0, -1), page 3"]
+  expect marks_on(pages[2]) == [
+    "0 leaves at 2000: (38.5, 75) heading (0, 1), page 1",
+    "0 rejoins at 7000: (238.5, 75) heading (0, -1), page 2",
+  ]
+}
+
+test "a junction mark turns with its page" {
+  pages = guide([hut(1000.0, 5000.0)], with_turn, 3000.0)
+  expect marks_on(pages[1]) == ["0 leaves at 1000: (38.5, 95) heading (1, 0), page 1"]
+}
+
+test "marks are in order of distance, then index, then leaving before rejoining" {
+  there_and_back = SideTrail { ..hut(2000.0, -500.0), rejoins: true }
+  marks = guide([there_and_back, bypass(2000.0, 1000.0), hut(1000.0, 100.0)])[0].junctions
+  expect marks.map(mark => "{mark.side_trail} {mark.kind.name}")
+    == ["1 rejoins", "2 leaves", "0 leaves", "0 rejoins", "1 leaves"]
+}
+
+test "a main route that's only a point can have side trails" {
+  pages = guide([hut(0.0, 3000.0), hut(0.0, -3000.0)], usual, 0.0)
+  expect loads(pages) == [[0], []] and pages_named(pages) == [[1, 2], [1]]
+}
