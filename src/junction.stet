@@ -9,12 +9,21 @@ pub data Junction { distance: F64, at: Point }
 // Returns the place on the route that's nearest to `spot`. Of those that are equally near, to
 // within rounding, it's the earliest.
 pub fn junction_for(main: Job, spot: Point) -> Junction {
+  points = main.route.points
   nearest = main.segments.nearest(spot, main.tolerance_from(spot), index => {
     distance_between(nearest_on_segment(main.route, index, spot).at, spot)
   })
 
-  index = nearest else return Junction { distance: 0.0, at: main.route.points[0] }
-  nearest_on_segment(main.route, index, spot)
+  first = nearest else return Junction { distance: 0.0, at: points[0] }
+
+  // A point a little before the nearest place can be as near to within rounding. That's no tie, so
+  // this goes on for as long as the route gets nearer.
+  for index in first..points.size {
+    junction = nearest_on_segment(main.route, index, spot)
+    if junction.at != points[index] { return junction }
+  }
+
+  Junction { distance: main.route.length(), at: points[points.size - 1] }
 }
 
 // The segment is the one that ends at point `index`.

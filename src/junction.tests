@@ -35,6 +35,11 @@ test "the way back has it if that's nearer by more than rounding" {
   expect junction_for(job, point(10.0, 5.0)).distance.is_near(170.0, 1e-6)
 }
 
+test "an extra point on a straight route doesn't move a junction" {
+  job = job_for([point(0.0, 4e6), point(999.98, 4e6), point(999.99, 4e6), point(9000.0, 4e6)])
+  expect junction_for(job, point(1000.0, 4e6 + 3000.0)).distance.is_near(1000.0, 1e-9)
+}
+
 // Small whole numbers make ties.
 type Small = Int where -4 <= it <= 4
 
