@@ -8,21 +8,27 @@ const positions = [0.0, 0.25, 0.5, 0.75, 1.0]
 
 // Whether some page that holds a stretch has a corner for the legend, with a little to spare.
 pub fn has_corner(path: [Point], options: Options, start: F64, end: F64) -> Bool {
+  has_corner_beside(model.piece_of(path, start, end), path, options)
+}
+
+// The same, for a page that holds any points.
+pub fn has_corner_beside(held: [Point], path: [Point], options: Options) -> Bool {
   size = options.legend else return false
+  trails = options.side_trails.map(trail => model.bridged(path, trail)) + [copy path]
   page = Point { x: options.page.width, y: options.page.height } * options.scale
   margin = Point { x: options.margin, y: options.margin } * options.scale
   needed = (Point { x: size.width, y: size.height } * options.scale + margin).min(page)
   for rotation in options.rotations {
     // The ground is turned so that the page is upright.
     back = Point { x: rotation.to_radians().cos(), y: -rotation.to_radians().sin() }
-    line = path.map(spot => (spot - path[0]).rotate(back))
+    lines = trails.map(line => line.map(spot => (spot - path[0]).rotate(back)))
     spots = options.landmarks.map(landmark => (landmark.at - path[0]).rotate(back))
-    piece = model.piece_of(path, start, end).map(spot => (spot - path[0]).rotate(back))
+    piece = held.map(spot => (spot - path[0]).rotate(back))
     for origin in origins_for(piece, page, margin) {
       for x in [0.0, page.x - needed.x] {
         for y in [0.0, page.y - needed.y] {
           low = origin + Point { x, y }
-          if is_empty(low, low + needed, line, spots) { return true }
+          if lines.all(line => is_empty(low, low + needed, line, spots)) { return true }
         }
       }
     }

@@ -1,5 +1,5 @@
 // Slow, plain geometry that shares no code with the package.
-import routepages { Frame, Options, Page, Point }
+import routepages { Frame, Options, Page, Point, SideTrail }
 
 pub fn length_of(path: [Point]) -> F64 {
   var length = 0.0
@@ -70,7 +70,10 @@ fn extent(piece: [Point], degrees: F64) -> F64 {
 
 // Whether one page can hold a stretch. A negative `slack` asks for room to spare.
 pub fn fits(path: [Point], options: Options, start: F64, end: F64, slack: F64) -> Bool {
-  piece = piece_of(path, start, end)
+  holds(piece_of(path, start, end), options, slack)
+}
+
+pub fn holds(piece: [Point], options: Options, slack: F64) -> Bool {
   width = (options.page.width - 2.0 * options.margin) * options.scale + slack
   height = (options.page.height - 2.0 * options.margin) * options.scale + slack
   options.rotations.any(
@@ -139,4 +142,43 @@ pub fn can_keep_clear(path: [Point], pages: [Options]) -> Bool {
 
 pub fn is_crowded(options: Options, spot: Point) -> Bool {
   options.landmarks.any(landmark => (spot - landmark.at).length() < landmark.clearance + 1e-3)
+}
+
+// Returns the distance along the path of the earliest of the places that are nearest to `spot`.
+pub fn nearest_to(path: [Point], spot: Point) -> F64 {
+  var least = (spot - path[0]).length(), nearest = 0.0, passed = 0.0
+  for index in 1..path.size {
+    (step, offset) = (path[index] - path[index - 1], spot - path[index - 1])
+    if step.length() == 0.0 { continue }
+    fraction = (step.dot(offset) / step.length_squared()).clamp(0.0, 1.0)
+    gap = (offset - step * fraction).length()
+
+    // A segment that starts at the best place so far can only do as well or better.
+    if gap < least - 1e-7 or nearest == passed {
+      least = gap
+      nearest = passed + step.length() * fraction
+    }
+
+    passed += step.length()
+  }
+
+  nearest
+}
+
+// Returns the distances along the path where a side trail leaves, and then rejoins if it does.
+pub fn junctions_of(path: [Point], trail: SideTrail) -> List<F64> {
+  var junctions: List<F64> = [nearest_to(path, trail.points[0])]
+  if trail.rejoins {
+    junctions.push(nearest_to(path, trail.points[trail.points.size - 1]))
+  }
+
+  junctions
+}
+
+pub fn bridged(path: [Point], trail: SideTrail) -> List<Point> {
+  ends = junctions_of(path, trail).map(distance => place_at(path, distance))
+  var line = copy trail.points
+  if (ends[0] - line[0]).length() > 1e-7 { line.insert(0, ends[0]) }
+  if trail.rejoins and (ends[1] - line[line.size - 1]).length() > 1e-7 { line.push(ends[1]) }
+  line
 }

@@ -1,7 +1,7 @@
 // Random requests, for the tests of the package's rules.
 import random
 
-import routepages { Dimensions, Landmark, Options, Point }
+import routepages { Dimensions, Landmark, Options, Point, SideTrail }
 
 import ./model
 
@@ -55,6 +55,22 @@ pub fn crowded_sample(shape: Shape, seed: u64) -> Request {
   })
 
   Request { path, options: Options { ..options, landmarks, legend: none } }
+}
+
+// Returns a request with huts, spurs and alternatives, which start on the route or beside it.
+pub fn branching_sample(shape: Shape, seed: u64) -> Request {
+  Request { path, options } = sample(shape, seed)
+  var rng = random.new(seed +% 2), side_trails = List<SideTrail>()
+  for _ in 0..=rng.below(6) {
+    other = sample(shape, u64(rng.below(1_000_000))).path
+    start = path[rng.below(path.size)]
+    wandering = other.map(spot => spot - other[0] + start)
+    points = wandering[rng.below(min(other.size, 2))..].first_items([1, 2, 4, 20][rng.below(4)])
+    trail = SideTrail { points, rejoins: rng.below(3) == 0 }
+    if model.length_of(model.bridged(path, trail)) > 0.0 { side_trails.push(trail) }
+  }
+
+  Request { path, options: Options { ..options, side_trails } }
 }
 
 // Changes the scale, the page's shape and the margin, which may become 0.
