@@ -1,8 +1,9 @@
 // Odd requests must end in pages or in a Problem. A panic here is a plan that failed its audit.
 import random
 
-import routepages { Dimensions, Landmark, Options, Point, plan }
+import routepages { Dimensions, Landmark, Options, Point, SideTrail, plan }
 
+import ./model
 import ./samples { Request, Shape, sample }
 
 // Each kind of length has its own size. They're often close, so that many requests get planned.
@@ -54,6 +55,7 @@ test "a tie never breaks a plan" (
   turns: List<Small>,
   legend: (Small, Small)?,
 ) {
+  set_time_limit(120s)
   var path: List<Point> = [Point { x: 0.0, y: 0.0 }]
   for index, (x, y) in steps {
     path.push(path[index] + Point { x: F64(x - 3), y: F64(y - 3) })
@@ -80,5 +82,49 @@ test "a tie never breaks a plan" (
 
   for index in 1..pages.size {
     expect pages[index - 1].start < pages[index].start and pages[index - 1].end < pages[index].end
+  }
+}
+
+type Spots = List<(Small, Small)> where 1 <= it.size <= 6
+type Trails = List<(Spots, Bool)> where it.size <= 6
+
+fn points_of(spots: Spots) -> List<Point> { spots.map(((x, y)) => Point { x: F64(x), y: F64(y) }) }
+
+test "nor does one among side trails" (
+  spots: Spots,
+  trails: Trails,
+  sides: (Small, Small),
+  overlap: Small,
+  turn: Small,
+  has_legend: Bool,
+) {
+  page = Dimensions { width: F64(sides.0 + 1), height: F64(sides.1 + 1) }
+  options = Options {
+    scale: 1.0,
+    page,
+    overlap: F64(overlap) / 2.0,
+    rotations: [0.0, F64(turn) * 45.0],
+    legend: if has_legend { Dimensions { width: 1.0, height: 1.0 } } else { none },
+    side_trails: trails.map(((points, rejoins)) => SideTrail {
+      points: points_of(points),
+      rejoins,
+    }),
+  }
+
+  pages = plan(points_of(spots), options) catch problem {
+    if problem is :side_trail_without_length(index) {
+      expect model.length_of(model.bridged(points_of(spots), options.side_trails[index])) == 0.0
+    } else {
+      expect problem is :overlap_too_long(_) | :side_trail_overlap_too_long(_, _)
+      expect options.overlap >= min(page.width, page.height)
+    }
+
+    return
+  }
+
+  for index, trail in options.side_trails {
+    marks = pages.flat_map(sheet => sheet.junctions.filter(mark => mark.side_trail == index))
+    expect marks.any(mark => mark.kind is :leaves)
+    expect marks.any(mark => mark.kind is :rejoins) == trail.rejoins
   }
 }

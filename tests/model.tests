@@ -182,3 +182,10 @@ pub fn bridged(path: [Point], trail: SideTrail) -> List<Point> {
   if trail.rejoins and (ends[1] - line[line.size - 1]).length() > 1e-7 { line.push(ends[1]) }
   line
 }
+
+// Whether a side trail has a gap so small that this model can't tell if it's only rounding.
+pub fn has_doubtful_gap(path: [Point], trail: SideTrail) -> Bool {
+  [trail.points[0], trail.points[trail.points.size - 1]].any(end => {
+    1e-12 < (place_at(path, nearest_to(path, end)) - end).length() < 1e-6
+  })
+}

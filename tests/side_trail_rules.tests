@@ -1,5 +1,5 @@
 // Tries the rules for side trails on random requests, against the plain model.
-import routepages { Options, Page, Point, plan }
+import routepages { JunctionKind, Options, Page, Point, plan }
 
 import ./corners
 import ./model
@@ -95,7 +95,7 @@ test "with no legend, each line is planned as it would be alone" (shape: Shape, 
     expect own.size == alone.size
 
     // The model's bridges are rounded differently.
-    if line != trail.points { continue }
+    if line != trail.points or model.has_doubtful_gap(path, trail) { continue }
     expect own.map(page => (page.start, page.end, page.frame))
       == alone.map(page => (page.start, page.end, page.frame))
   }
@@ -179,6 +179,63 @@ test "a legend keeps the margin from every trail, and none is lost" (shape: Shap
       }
 
       expect (paper - paper.max(legend.at).min(far)).length() > options.margin
+    }
+  }
+}
+
+test "each page marks its junctions, in order, and names the right pages" (
+  shape: Shape,
+  seed: u64,
+) {
+  Request { path, options } = branching_sample(shape, seed)
+  pages = plan(path, options)
+  for index, trail in options.side_trails {
+    showing = pages.filter(page => page.side_trail == index or page.carries.has(index))
+    for end, distance in model.junctions_of(path, trail) {
+      target = showing[if end == 0 { 0 } else { showing.size - 1 }].number
+      for page in pages {
+        named = page.junctions
+          .filter(mark => mark.side_trail == index and mark.kind == JunctionKind.all[end])
+          .map(mark => mark.page)
+        if page.side_trail is none {
+          expected: List<Int> = if includes(page, distance) { [target] } else { [] }
+          expect named == expected or (is_at_edge(page, distance) and named == [target])
+        } else if page.number == target {
+          expect named is [home] and homes_of(pages, distance).has(home)
+        } else {
+          expect named == []
+        }
+      }
+    }
+  }
+
+  for page in pages {
+    expect page.junctions
+      == page.junctions.sorted_by(mark => (mark.distance, mark.side_trail, mark.kind is :rejoins))
+  }
+}
+
+test "a junction mark is at its junction, and names a page that shows it" (
+  shape: Shape,
+  seed: u64,
+) {
+  Request { path, options } = branching_sample(shape, seed)
+  pages = plan(path, options)
+  for page in pages {
+    for mark in page.junctions {
+      trail = options.side_trails[mark.side_trail]
+      expect mark.distance.is_near(model.junctions_of(path, trail)[Int(mark.kind)], 1e-6)
+      junction = model.place_at(path, mark.distance)
+      expect (page.frame.to_ground(mark.at) - junction).length() < 1e-6
+      expect has_margin(page, [junction], options)
+        and has_margin(pages[mark.page - 1], [junction], options)
+
+      if model.has_doubtful_gap(path, trail) { continue }
+      line = model.bridged(path, trail)
+      along = if mark.kind is :leaves { 0.0 } else { model.length_of(line) }
+      step = page.frame.to_ground(mark.at + mark.heading) - page.frame.to_ground(mark.at)
+      expect model.headings_at(line, along)
+        .any(heading => (step / options.scale - heading).length() < 1e-6)
     }
   }
 }

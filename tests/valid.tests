@@ -2,16 +2,20 @@
 // valid requests where rounding hurts most, and accept no refusal without its reason.
 import random
 
-import routepages { Dimensions, Landmark, Options, Point, plan }
+import routepages { Dimensions, Landmark, Options, Point, SideTrail, plan }
 
 import ./model
-import ./samples { Request, Shape, sample }
+import ./samples { Request, Shape, branching_sample, sample }
 
 // Returns the same request with its ground units scaled, and the path moved.
 fn moved(request: Request, unit: F64, origin: Point) -> Request {
   Request { path, options } = request
   landmarks = options.landmarks.map(spot => {
     Landmark { at: (spot.at - path[0]) * unit + origin, clearance: spot.clearance * unit }
+  })
+
+  side_trails = options.side_trails.map(trail => {
+    SideTrail { ..trail, points: trail.points.map(spot => (spot - path[0]) * unit + origin) }
   })
 
   Request {
@@ -21,6 +25,7 @@ fn moved(request: Request, unit: F64, origin: Point) -> Request {
       scale: options.scale * unit,
       overlap: options.overlap * unit,
       landmarks,
+      side_trails,
     },
   }
 }
@@ -32,7 +37,8 @@ test "a path is planned at any size, as far out as NOTES.md allows" (shape: Shap
   // A sample's room is at least 50, so this is up to 30 million times that.
   far = [0.0, 1e5, 1e8, 1.5e9][rng.below(4)]
   origin = Point { x: far, y: far * (2.0 * rng.float() - 1.0) } * unit
-  Request { path, options } = moved(sample(shape, seed), unit, origin)
+  Request { path, options } =
+    moved(each(sample(shape, seed), branching_sample(shape, seed)), unit, origin)
   expect plan(path, options) succeeds
 }
 
@@ -93,4 +99,15 @@ test "an overlap is refused only if no page can hold it somewhere" (shape: Shape
     expect not model.fits(path, options, start, start + overlap * 1.00001, slack: -1e-6)
     return
   }
+}
+
+test "a page carries an exact fit, though its route has far coarser rounding" (seed: u64) {
+  var rng = random.new(seed)
+  rotation = rng.float() * 360.0
+  axis = Point { x: rotation.to_radians().cos(), y: rotation.to_radians().sin() }
+  path = [axis * -1000.0, Point.zero()]
+  side_trails: List<SideTrail> = [SideTrail { points: [axis.perpendicular() * 2.0] }]
+  page = Dimensions { width: 4.0, height: 2.0 }
+  pages = plan(path, Options { scale: 1.0, page, rotations: [rotation], side_trails })
+  expect pages.size == 250 and pages[249].carries == [0]
 }
