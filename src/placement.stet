@@ -58,8 +58,9 @@ pub fn fit_at(job: Job, points: [Point], rotation: F64) -> Fit? {
   Fit { rotation, origin: points[0], box: Bounds.at(Point.zero()) }.including(job, points)
 }
 
-// Returns none if the page can't hold these points as well.
-pub fn Fit.including(self, job: Job, points: [Point]) -> Fit? {
+// Returns none if the page can't hold these points as well. On a finely sampled route, the search
+// for a corner spends most of its time here.
+pub simd fn Fit.including(self, job: Job, points: [Point]) -> Fit? {
   axis = direction_of(@rotation)
   room = job.room + point(job.tolerance(), job.tolerance())
   var box = @box
