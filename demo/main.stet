@@ -1,7 +1,7 @@
 // Plans a trail guide, and prints it as an SVG picture: a key map, and then each page.
 import markup
 
-import routepages { Dimensions, Frame, Landmark, Options, Page, Point }
+import routepages { Dimensions, Frame, Landmark, Options, Page, Point, SideTrail }
 
 // The trail is in meters, and the paper is in millimeters.
 const paper = Dimensions { width: 180.0, height: 120.0 }
@@ -18,6 +18,22 @@ fn winding_trail() -> List<Point> {
   })
 }
 
+// Returns a spur and an alternative. They meet the trail, so they have no bridges to draw.
+fn side_trails_of(trail: [Point]) -> List<SideTrail> {
+  summit = trail[100] + Point { x: -500.0, y: 700.0 }
+  [
+    SideTrail { points: curve(trail[100], summit, bulge: 0.2) },
+    SideTrail { points: curve(trail[190], trail[490], bulge: 0.3), rejoins: true },
+  ]
+}
+
+fn curve(from: Point, to: Point, bulge: F64) -> List<Point> {
+  List.filled_by(41, index => {
+    t = F64(index) / 40.0
+    from.mix(to, t) + (to - from).perpendicular() * (bulge * 4.0 * t * (1.0 - t))
+  })
+}
+
 fn main() {
   trail = winding_trail()
   huts = [60, 150, 235, 330, 440, 530].map(index => Landmark { at: trail[index], clearance: 400.0 })
@@ -29,17 +45,18 @@ fn main() {
     rotations: routepages.rotations_within(45.0, step: 5.0),
     landmarks: huts,
     legend: Dimensions { width: 45.0, height: 25.0 },
+    side_trails: side_trails_of(trail),
   }
 
   pages = routepages.plan(trail, options)
-  sheets = pages.map(page => draw_page(page, trail, huts))
+  sheets = pages.map(page => draw_page(page, trail, options))
   width = key_map_size.width + 2.0 * gutter
   height = slot_of(pages.size).y + paper.height + gutter
   picture: Html = """
     <svg xmlns="http://www.w3.org/2000/svg" viewBox="0 0 {width} {height}"
       font-family="sans-serif" font-size="6" text-anchor="middle">
     <rect width="{width}" height="{height}" fill="gainsboro"/>
-    {draw_key_map(pages, trail, huts)}
+    {draw_key_map(pages, trail, options)}
     {sheets}
     </svg>
     """
@@ -47,13 +64,20 @@ fn main() {
   Console.print(picture.text())
 }
 
-fn draw_page(page: Page, trail: [Point], huts: [Landmark]) -> Html {
-  var parts = draw_ground(page.frame, trail, huts)
+fn draw_page(page: Page, trail: [Point], options: Options) -> Html {
+  var parts = draw_ground(page.frame, trail, options)
   for (label, slot) in [("from", page.previous), ("to", page.next)] {
     mark = slot else continue
     across = mark.heading.perpendicular() * 4.0
     parts.push(draw_line([mark.at - across, mark.at + across], paper, "navy"))
     parts.push(draw_label(mark.at + across * 2.0, paper, "{label} {mark.page}"))
+  }
+
+  for mark in page.junctions {
+    // The label goes across the main route from the side trail.
+    outward = if mark.kind is :leaves { mark.heading } else { -mark.heading }
+    parts.push(draw_arrow(mark.at + outward * 4.0, mark.heading))
+    parts.push(draw_label(mark.at - outward * 6.0, paper, "{mark.kind.name}: {mark.page}"))
   }
 
   if page.legend is some(legend) {
@@ -70,7 +94,7 @@ fn draw_page(page: Page, trail: [Point], huts: [Landmark]) -> Html {
   draw_sheet(slot_of(page.number), paper, parts)
 }
 
-fn draw_key_map(pages: [Page], trail: [Point], huts: [Landmark]) -> Html {
+fn draw_key_map(pages: [Page], trail: [Point], options: Options) -> Html {
   map = Frame {
     center: Point { x: 9800.0, y: 0.0 },
     rotation: 0.0,
@@ -78,7 +102,7 @@ fn draw_key_map(pages: [Page], trail: [Point], huts: [Landmark]) -> Html {
     scale: 45.0,
   }
 
-  var parts = draw_ground(map, trail, huts)
+  var parts = draw_ground(map, trail, options)
   for page in pages {
     outline = page.frame.corners().map(corner => map.to_paper(corner))
     parts.push(draw_line(outline + [outline[0]], map.size, "navy"))
@@ -88,11 +112,17 @@ fn draw_key_map(pages: [Page], trail: [Point], huts: [Landmark]) -> Html {
   draw_sheet(Point { x: gutter, y: gutter }, map.size, parts)
 }
 
-fn draw_ground(frame: Frame, trail: [Point], huts: [Landmark]) -> List<Html> {
+fn draw_ground(frame: Frame, trail: [Point], options: Options) -> List<Html> {
   var parts: List<Html> = [
     draw_line(trail.map(spot => frame.to_paper(spot)), frame.size, "crimson"),
   ]
-  for hut in huts {
+  for side_trail in options.side_trails {
+    parts.push(
+      draw_line(side_trail.points.map(spot => frame.to_paper(spot)), frame.size, "darkorange")
+    )
+  }
+
+  for hut in options.landmarks {
     at = frame.to_paper(hut.at)
     parts.push("<circle cx='{at.x}' cy='{frame.size.height - at.y}' r='2' fill='green'/>")
   }
@@ -120,6 +150,11 @@ fn draw_sheet(at: Point, size: Dimensions, parts: List<Html>) -> Html {
 fn draw_line(points: [Point], sheet: Dimensions, color: Str) -> Html {
   pairs = points.map(at => "{at.x.to_fixed(1)},{(sheet.height - at.y).to_fixed(1)}")
   "<polyline points='{pairs.join(" ")}' fill='none' stroke='{color}' stroke-width='0.7'/>"
+}
+
+fn draw_arrow(at: Point, heading: Point) -> Html {
+  (ahead, across) = (heading * 1.5, heading.perpendicular() * 2.0)
+  draw_line([at - ahead - across, at + ahead, at - ahead + across], paper, "purple")
 }
 
 fn draw_label(at: Point, sheet: Dimensions, label: Str) -> Html {
