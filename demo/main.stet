@@ -96,7 +96,7 @@ fn draw_page(page: Page, trail: [Point], options: Options) -> Html {
 
 fn draw_key_map(pages: [Page], trail: [Point], options: Options) -> Html {
   map = Frame {
-    center: Point { x: 9800.0, y: 0.0 },
+    center: Point { x: 9800.0, y: 1500.0 },
     rotation: 0.0,
     size: key_map_size,
     scale: 45.0,
