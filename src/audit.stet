@@ -8,6 +8,9 @@ import ./page { JunctionMark, Page }
 import ./route { Stretch }
 
 pub fn guide_passes_audit(network: Network, pages: [Page]) -> Bool {
+  claim if result { passes_audit(network.main, pages_of(pages, none)) }
+  claim if result { is_audited(network.main, pages_of(pages, none)) }
+
   for index in 0..network.branches.size {
     if not side_trail_passes_audit(network, pages, index) { return false }
   }

@@ -1,15 +1,27 @@
 // Puts side trails on the main pages that have room for them.
 import ./job { Job }
-import ./network { Branch, Network }
-import ./page { Page, home_of, pages_including }
-import ./placement { Fit, fit_at, place_among }
+import ./network { Branch, Network, has_no_repeats }
+import ./options { Options }
+import ./page { Page, are_well_made, home_of, pages_including, same_links_keep_sequence }
+import ./placement { Fit, fit_at, is_allowed, is_as_asked, place_among }
 import ./route { Stretch }
 
 // Offers each side trail in turn to the main route's `pages`, and returns those that none can
 // carry.
 pub fn carry_side_trails(network: Network, edit pages: List<Page>) -> List<Int> {
+  proved require are_well_made(pages, network.main.options, 0)
+
+  claim are_well_made(pages, network.main.options, 0) and pages.size == old pages.size
+  claim every at, sheet in pages { sheet.side_trail == (old pages)[at].side_trail }
+  claim if has_no_repeats(network.order) { has_no_repeats(result) }
+
   var fits = Map<Int, Fit>(), left_over = List<Int>()
-  for side_trail in network.order {
+  for turn, side_trail in network.order {
+    invariant every index in left_over { network.order[..turn].has(index) }
+    invariant if has_no_repeats(network.order) { has_no_repeats(left_over) }
+    invariant are_well_made(pages, network.main.options, 0)
+    invariant are_allowed(fits, network.main.options)
+
     if not carry(network, side_trail, edit pages, edit fits) { left_over.push(side_trail) }
   }
 
@@ -24,16 +36,29 @@ fn carry(
   edit pages: List<Page>,
   edit fits: Map<Int, Fit>,
 ) -> Bool {
+  spec options = network.main.options.value
+  proved require are_well_made(pages, options, 0) and are_allowed(fits, options)
+
+  claim are_well_made(pages, options, 0) and are_allowed(fits, options)
+  claim pages.size == old pages.size
+  claim every at, sheet in pages { sheet.side_trail == (old pages)[at].side_trail }
+
   main = network.main
   branch = network.branches[side_trail]
   for at in candidates_for(main, pages, branch) {
+    invariant identical(pages, old pages) and are_allowed(fits, options)
+
     held = fits.get_or_insert_by(at, () => fit_of_stretch(main, pages[at]))
     fit = held.including(main, branch.job.route.points) else continue
     (frame, legend) = place_among(network, main, [fit])
     if legend is none and pages[at].legend is not none { continue }
+    prove is_allowed(fit.rotation, options)
+    prove is_as_asked(frame, options)
+    spec before = pages
     fits[at] = fit
     pages[at].move_to(main, frame, legend)
     pages[at].carries.push(side_trail)
+    proof same_links_keep_sequence(before, pages)
     return true
   }
 
@@ -54,6 +79,12 @@ fn candidates_for(main: Job, pages: [Page], branch: Branch) -> List<Int> {
 }
 
 fn fit_of_stretch(main: Job, sheet: Page) -> Fit {
+  claim identical(result.rotation, sheet.frame.rotation)
+
   points = main.route.points_of(Stretch { start: sheet.start, end: sheet.end })
   fit_at(main, points, sheet.frame.rotation) else panic("a page doesn't hold its stretch")
+}
+
+spec fn are_allowed(fits: Map<Int, Fit>, options: Options) -> Bool {
+  every _, fit in fits { is_allowed(fit.rotation, options) }
 }

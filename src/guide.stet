@@ -5,13 +5,26 @@ import ./joins { Walker }
 import ./junction_marks { marks_by_page }
 import ./legend_room { make_room_for_legends }
 import ./network { Network }
-import ./options { Problem }
-import ./page { Page, pages_for }
+import ./options { Problem, is_about_bridged_trail, is_limit }
+import ./page { Page, are_well_made, pages_for }
 
 pub fn plan_guide(network: Network) -> List<Page> fails Problem {
+  spec options = network.main.options.value
+  proved require network.is_for(options)
+
+  claim if succeeds { are_well_made(result, options, 0) }
+  claim if succeeds and options.max_pages is some(limit) { result.size <= limit }
+  claim if fails problem {
+    is_limit(problem) or is_about_bridged_trail(problem, options)
+  }
+
   var pages = plan_line(network, network.main, none, 0)
   left_over = carry_side_trails(network, edit pages)
-  for index in left_over {
+  for turn, index in left_over {
+    invariant pages.size >= 1 and pages[pages.size - 1].side_trail == left_over.get(turn - 1)
+    invariant are_well_made(pages, options, 0)
+    invariant if options.max_pages is some(limit) { pages.size <= limit }
+
     job = network.branches[index].job
     own = plan_line(network, job, index, pages.size) catch :overlap_too_long(start) {
       fail :side_trail_overlap_too_long(index, start)
@@ -21,13 +34,28 @@ pub fn plan_guide(network: Network) -> List<Page> fails Problem {
   }
 
   marks = marks_by_page(network, pages)
-  for at in 0..pages.size { pages[at].junctions = marks[at] }
+  for at in 0..pages.size {
+    invariant are_well_made(pages, options, 0)
+
+    pages[at].junctions = marks[at]
+  }
+
   pages
 }
 
 // Plans the pages of the main route, or the ones that a side trail has to itself.
 fn plan_line(network: Network, job: Job, side_trail: Int?, pages_before: Size) -> List<Page>
     fails Problem {
+  proved require if side_trail is some(index) { 0 <= index < job.options.side_trails.size }
+
+  claim if succeeds { are_well_made(result, job.options, pages_before) }
+  claim if succeeds {
+    every sheet in result { sheet.side_trail == side_trail }
+  }
+
+  claim if succeeds and job.options.max_pages is some(limit) { pages_before + result.size <= limit }
+  claim if fails problem { is_limit(problem) }
+
   walker = Walker.new(job)
   fewest = walker.extend(job.options.overlap, job.options.max_pages, pages_before)
   even = walker.even_out(walker.turn_pages(job, fewest))

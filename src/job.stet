@@ -33,7 +33,7 @@ pub fn Job.new(path: [Point], options: Options) -> Job fails Problem {
 pub fn Job.for_line(self, path: [Point]) -> Job fails Problem { measure(path, @options) }
 
 fn measure(path: [Point], options: Frozen<Options>) -> Job fails Problem {
-  require not path.is_empty()
+  require not path.is_empty(), path.all(spot => spot.is_finite())
 
   claim if succeeds { identical(result.options, options) }
   claim succeeds or fails :beyond_precision

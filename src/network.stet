@@ -2,7 +2,7 @@
 import ./geometry { Bounds, Point, TurnedBox, distance_between }
 import ./job { Job }
 import ./junction { Junction, junction_for }
-import ./options { Options, Problem, SideTrail }
+import ./options { Options, Problem, SideTrail, is_about_bridged_trail, is_limit, is_valid }
 import ./segments { SegmentTree }
 
 // A side trail that has been joined to the main route.
@@ -27,6 +27,20 @@ pub type Network {
 }
 
 pub fn Network.new(path: [Point], options: Options) -> Network fails Problem {
+  claim if succeeds { identical(result.main, Job.new(path, options)) }
+  claim if succeeds { result.is_for(options) }
+  claim if succeeds {
+    result.main.route.follows(path) and result.main.measures(path)
+  }
+
+  claim if is_valid(path, options) {
+    if fails problem {
+      is_limit(problem) or is_about_bridged_trail(problem, options)
+    }
+  } else {
+    fails
+  }
+
   main = Job.new(path, options)
   var branches = List<Branch>()
   for index, trail in options.side_trails {
@@ -94,4 +108,19 @@ fn merge_ties(edit branches: List<Branch>, tolerance: F64) {
 fn moved_back(junction: Junction, distances: [F64]) -> Junction {
   after = distances.partition_point(distance => distance <= junction.distance)
   Junction { ..junction, distance: distances[after - 1] }
+}
+
+// Whether the network has a branch for each side trail, none takes two turns, and all of its lines
+// have these options.
+pub spec fn Network.is_for(self, options: Options) -> Bool {
+  identical(@main.options.value, options)
+    and @branches.size == options.side_trails.size
+    and has_no_repeats(@order)
+    and every branch in @branches { identical(branch.job.options.value, options) }
+}
+
+pub spec fn has_no_repeats(indexes: [Int]) -> Bool {
+  every later in 0..indexes.size {
+    every earlier in 0..later { indexes[earlier] != indexes[later] }
+  }
 }

@@ -6,6 +6,7 @@ import ./joins { Joins }
 import ./junction { Junction }
 import ./legend { Legend }
 import ./network { Network }
+import ./options { Options }
 import ./placement { is_as_asked, is_fair_legend, place }
 import ./route { Stretch }
 import ./zones { is_too_close }
@@ -127,6 +128,18 @@ fn mark_for(job: Job, frame: Frame, distance: F64, page: Int) -> Mark {
   Mark { page, distance, at: frame.to_paper(ground), heading, too_close_to }
 }
 
+// Whether the pages are in sequence, and each has a frame, a legend and a line that the request
+// allows.
+pub spec fn are_well_made(pages: [Page], options: Options, pages_before: Int) -> Bool {
+  is_in_sequence(pages, pages_before) and every sheet in pages { is_well_made(sheet, options) }
+}
+
+spec fn is_well_made(sheet: Page, options: Options) -> Bool {
+  is_as_asked(sheet.frame, options)
+    and is_fair_legend(sheet.legend, sheet.frame, options)
+    and if sheet.side_trail is some(index) { 0 <= index < options.side_trails.size }
+}
+
 // Whether the pages are numbered in order, each marks the same join as the next of its line and
 // they name each other there, and no mark leads off either end of a line.
 pub spec fn is_in_sequence(pages: [Page], pages_before: Int) -> Bool {
@@ -157,4 +170,23 @@ spec fn has_marks(sheet: Page, index: Int, places: [F64], pages_before: Int) -> 
 spec fn is_mark_for(slot: Mark?, join: F64?, page: Int) -> Bool {
   distance = join else return slot is none
   slot is some(mark) and mark.page == page and identical(mark.distance, distance)
+}
+
+spec fn has_same_links(sheet: Page, other: Page) -> Bool {
+  sheet.number == other.number
+    and sheet.side_trail == other.side_trail
+    and is_same_link(sheet.previous, other.previous)
+    and is_same_link(sheet.next, other.next)
+}
+
+spec fn is_same_link(slot: Mark?, other: Mark?) -> Bool {
+  mark = other else return slot is none
+  is_mark_for(slot, mark.distance, mark.page)
+}
+
+pub proof fn same_links_keep_sequence(before: [Page], after: [Page]) {
+  require is_in_sequence(before, 0), after.size == before.size
+  require every at, sheet in after { has_same_links(sheet, before[at]) }
+
+  claim is_in_sequence(after, 0)
 }

@@ -31,6 +31,12 @@ pub fn place(network: Network, job: Job, stretch: Stretch) -> (Frame, Legend?) {
 
 // Does the same for what has already been measured, with the most wanted rotation first.
 pub fn place_among(network: Network, job: Job, fits: [Fit]) -> (Frame, Legend?) {
+  claim if every fit in fits { is_allowed(fit.rotation, job.options) } {
+    is_as_asked(result.0, job.options)
+  }
+
+  claim is_fair_legend(result.1, result.0, job.options)
+
   first = fits.first() else panic("a stretch that was measured to fit has no frame")
   if job.options.legend is some(size) {
     spots = spots_near(job, first.origin)
@@ -91,7 +97,11 @@ fn spots_near(job: Job, on_page: Point) -> List<Point> {
 pub spec fn is_as_asked(frame: Frame, options: Options) -> Bool {
   identical(frame.scale, options.scale)
     and identical(frame.size, options.page)
-    and any rotation in options.rotations { identical(frame.rotation, rotation) }
+    and is_allowed(frame.rotation, options)
+}
+
+pub spec fn is_allowed(rotation: F64, options: Options) -> Bool {
+  any allowed in options.rotations { identical(rotation, allowed) }
 }
 
 // Whether a legend, if there is one, has the size that was asked for and keeps off the landmarks.
