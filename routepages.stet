@@ -2,8 +2,10 @@
 
 pub module
 
-import ./src/audit { guide_passes_audit, is_gapless, pages_of, passes_audit }
-import ./src/coverage { has_ordinary_units, shows_all }
+import ./src/audit {
+  guide_passes_audit, is_gapless, marks_lead_to_junctions, pages_of, passes_audit,
+}
+import ./src/coverage { has_ordinary_units, shows_all, shows_side_trails }
 import ./src/frame as frames
 import ./src/geometry
 import ./src/guide { plan_guide }
@@ -68,11 +70,20 @@ pub fn plan(path: [Point], options: Options) -> List<Page> fails Problem {
     shows_all(pages_of(result, none), path, options)
   }
 
+  claim if succeeds and has_ordinary_units(options) {
+    shows_side_trails(result, Network.new(path, options), options)
+  }
+
+  claim if succeeds {
+    marks_lead_to_junctions(result, Job.new(path, options).route, options)
+  }
+
   network = Network.new(path, options)
   pages = plan_guide(network)
   if not guide_passes_audit(network, pages) { panic("the planned pages failed their audit") }
   proof if has_ordinary_units(options) {
     coverage.audited_pages_show_all(network.main, path, pages_of(pages, none))
+    coverage.audited_side_trails_are_shown(network, path, options, pages)
   }
 
   pages

@@ -4,12 +4,20 @@ import ./frame { Frame }
 import ./geometry { Point }
 import ./job { Job }
 import ./network { Network }
+import ./options { Options }
 import ./page { JunctionMark, Page }
-import ./route { Stretch }
+import ./route { Route, Stretch }
 
 pub fn guide_passes_audit(network: Network, pages: [Page]) -> Bool {
   claim if result { passes_audit(network.main, pages_of(pages, none)) }
   claim if result { is_audited(network.main, pages_of(pages, none)) }
+  claim if result {
+    every index in 0..network.branches.size { is_side_trail_audited(network, pages, index) }
+  }
+
+  claim if result {
+    marks_lead_to_junctions(pages, network.main.route, network.main.options)
+  }
 
   for index in 0..network.branches.size {
     if not side_trail_passes_audit(network, pages, index) { return false }
@@ -32,6 +40,8 @@ fn leads_to_junction(main: Job, pages: [Page], mark: JunctionMark) -> Bool {
 }
 
 fn side_trail_passes_audit(network: Network, pages: [Page], side_trail: Int) -> Bool {
+  claim if result { is_side_trail_audited(network, pages, side_trail) }
+
   job = network.branches[side_trail].job
   carrier = pages.first_where(sheet => sheet.carries.has(side_trail))
     else return passes_audit(job, pages_of(pages, side_trail))
@@ -41,7 +51,7 @@ fn side_trail_passes_audit(network: Network, pages: [Page], side_trail: Int) -> 
 }
 
 // Returns a page that says it shows the whole of a line.
-fn only_page(job: Job, frame: Frame) -> Page {
+pub fn only_page(job: Job, frame: Frame) -> Page {
   Page {
     number: 1,
     frame,
@@ -105,6 +115,13 @@ pub fn is_inside(job: Job, paper: Point) -> Bool {
   margin <= paper.x <= size.width - margin and margin <= paper.y <= size.height - margin
 }
 
+pub spec fn is_side_trail_audited(network: Network, pages: [Page], side_trail: Int) -> Bool {
+  branch = network.branches.get(side_trail) else return false
+  carrier = pages.first_where(sheet => sheet.carries.has(side_trail))
+    else return is_audited(branch.job, pages_of(pages, side_trail))
+  is_audited(branch.job.as_coarse_as(network.main), [only_page(branch.job, carrier.frame)])
+}
+
 pub spec fn is_audited(job: Job, pages: [Page]) -> Bool {
   is_gapless(pages, job.route.length(), job.options.overlap)
     and every sheet in pages { is_sound(job, sheet.frame) and holds_bends(job, sheet) }
@@ -125,4 +142,22 @@ pub spec fn holds_bends(job: Job, sheet: Page) -> Bool {
     and every index in job.route.index_after(sheet.start)..job.route.index_after(sheet.end) {
       is_inside(job, sheet.frame.to_paper(job.route.points[index]))
     }
+}
+
+// Whether each junction mark names a page that has that place on the main route, with its margin.
+pub spec fn marks_lead_to_junctions(pages: [Page], main: Route, options: Options) -> Bool {
+  every sheet in pages {
+    every mark in sheet.junctions {
+      1 <= mark.page <= pages.size
+        and has_margin(pages[mark.page - 1].frame, main.point_at(mark.distance), options)
+    }
+  }
+}
+
+// Rounding may take up to a ten-thousandth of the page's shorter side.
+pub spec fn has_margin(frame: Frame, spot: Point, options: Options) -> Bool {
+  paper = frame.to_paper(spot)
+  margin = options.margin - min(options.page.width, options.page.height) * 1e-4
+  margin <= paper.x <= options.page.width - margin
+    and margin <= paper.y <= options.page.height - margin
 }

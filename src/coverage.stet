@@ -1,9 +1,14 @@
-// Proves that pages which pass the audit show every place on the caller's path, with its margin.
-import ./audit { holds_bends, is_audited, is_gapless, is_inside, is_sound }
+// Proves that pages which pass the audit show every place on the caller's path and side trails,
+// with its margin.
+import ./audit {
+  has_margin, holds_bends, is_audited, is_gapless, is_inside, is_side_trail_audited, is_sound,
+  only_page, pages_of,
+}
 import ./convexity { Paper, Place, Segment, between, is_within }
 import ./frame { Frame }
 import ./geometry { Point, distance_between, point }
 import ./job { Job }
+import ./network { Network, runs_through }
 import ./options { Options, is_valid, room_of }
 import ./page { Page }
 import ./placement { is_as_asked }
@@ -22,16 +27,23 @@ pub spec fn shows_all(pages: [Page], path: [Point], options: Options) -> Bool {
   }
 }
 
-spec fn is_shown(pages: [Page], spot: Point, options: Options) -> Bool {
-  any sheet in pages { has_margin(sheet.frame, spot, options) }
+// Whether all of each side trail, with its bridges, is on its own pages or on a page that carries
+// it.
+pub spec fn shows_side_trails(pages: [Page], network: Network, options: Options) -> Bool {
+  network.branches.size == options.side_trails.size and every index, branch in network.branches {
+    runs_through(branch.path, options.side_trails[index].points)
+      and shows_side_trail(pages, index, branch.path, options)
+  }
 }
 
-// Rounding may take up to a ten-thousandth of the page's shorter side.
-spec fn has_margin(frame: Frame, spot: Point, options: Options) -> Bool {
-  paper = frame.to_paper(spot)
-  margin = options.margin - min(options.page.width, options.page.height) * 1e-4
-  margin <= paper.x <= options.page.width - margin
-    and margin <= paper.y <= options.page.height - margin
+spec fn shows_side_trail(pages: [Page], index: Int, line: [Point], options: Options) -> Bool {
+  shows_all(pages_of(pages, index), line, options) or any sheet in pages {
+    sheet.carries.has(index) and shows_all([sheet], line, options)
+  }
+}
+
+spec fn is_shown(pages: [Page], spot: Point, options: Options) -> Bool {
+  any sheet in pages { has_margin(sheet.frame, spot, options) }
 }
 
 // The prover can't follow rounding for the largest and smallest sizes that are planned.
@@ -60,6 +72,57 @@ pub proof fn audited_pages_show_all(job: Job, path: [Point], pages: [Page]) {
       step_is_shown(job, pages, path[max(index - 1, 0)], path[index], fraction)
     }
   }
+}
+
+pub proof fn audited_side_trails_are_shown(
+  network: Network,
+  path: [Point],
+  options: Options,
+  pages: [Page],
+) {
+  require is_valid(path, options), has_ordinary_units(options)
+  require network.is_for(options), network.main.measures(path)
+  require every sheet in pages { is_as_asked(sheet.frame, options) }
+  require every index in 0..network.branches.size { is_side_trail_audited(network, pages, index) }
+
+  claim shows_side_trails(pages, network, options)
+
+  prove every index in 0..network.branches.size {
+    shows_side_trail(pages, index, network.branches[index].path, options)
+  } by {
+    side_trail_is_shown(network, path, options, pages, index)
+  }
+}
+
+// A page that carries a side trail counts as that trail's only page.
+proof fn side_trail_is_shown(
+  network: Network,
+  path: [Point],
+  options: Options,
+  pages: [Page],
+  index: Int,
+) {
+  require is_valid(path, options), has_ordinary_units(options)
+  require network.is_for(options), network.main.measures(path)
+  require every sheet in pages { is_as_asked(sheet.frame, options) }
+  require 0 <= index < network.branches.size, is_side_trail_audited(network, pages, index)
+
+  claim shows_side_trail(pages, index, network.branches[index].path, options)
+
+  branch = network.branches[index]
+  if pages.first_where(sheet => sheet.carries.has(index)) is some(carrier) {
+    whole = only_page(branch.job, carrier.frame)
+    audited_pages_show_all(branch.job.as_coarse_as(network.main), branch.path, [whole])
+    same_frame_shows_same(whole, carrier, branch.path, options)
+  } else {
+    audited_pages_show_all(branch.job, branch.path, pages_of(pages, index))
+  }
+}
+
+proof fn same_frame_shows_same(sheet: Page, other: Page, line: [Point], options: Options) {
+  require identical(sheet.frame, other.frame), shows_all([sheet], line, options)
+
+  claim shows_all([other], line, options)
 }
 
 spec fn paper_of(job: Job) -> Paper {

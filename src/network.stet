@@ -44,6 +44,9 @@ pub fn Network.new(path: [Point], options: Options) -> Network fails Problem {
   main = Job.new(path, options)
   var branches = List<Branch>()
   for index, trail in options.side_trails {
+    invariant branches.size == index
+    invariant every at, done in branches { done.is_for(options.side_trails[at], options) }
+
     branch = branch_for(main, trail)
     if branch.job.route.length() == 0.0 { fail :side_trail_without_length(index) }
     branches.push(branch)
@@ -72,6 +75,9 @@ fn any_segment_of(job: Job, area: TurnedBox, passes: fn(Point, Point) -> Bool) -
 }
 
 fn branch_for(main: Job, trail: SideTrail) -> Branch fails Problem {
+  claim if succeeds { result.is_for(trail, main.options) }
+  claim succeeds or fails :beyond_precision
+
   (first, last) = (trail.points[0], trail.points[trail.points.size - 1])
   leaves = junction_for(main, first)
   rejoins = if trail.rejoins { some(junction_for(main, last)) } else { none }
@@ -90,6 +96,12 @@ fn needs_bridge(main: Job, junction: Junction, spot: Point) -> Bool {
 // Gives one distance to junctions that only rounding keeps apart, so that it can't decide their
 // order.
 fn merge_ties(edit branches: List<Branch>, tolerance: F64) {
+  claim branches.size == old branches.size
+  claim every index, branch in branches {
+    identical(branch.path, (old branches)[index].path)
+      and identical(branch.job, (old branches)[index].job)
+  }
+
   found = branches.map(branch => branch.leaves.distance)
     + branches.filter_map(branch => branch.rejoins?.distance)
   var distinct = List<F64>()
@@ -116,7 +128,25 @@ pub spec fn Network.is_for(self, options: Options) -> Bool {
   identical(@main.options.value, options)
     and @branches.size == options.side_trails.size
     and has_no_repeats(@order)
-    and every branch in @branches { identical(branch.job.options.value, options) }
+    and every index, branch in @branches { branch.is_for(options.side_trails[index], options) }
+}
+
+pub spec fn Branch.is_for(self, trail: SideTrail, options: Options) -> Bool {
+  identical(@job.options.value, options)
+    and runs_through(@path, trail.points)
+    and (@path.size >= 1 and every spot in @path { spot.is_finite() })
+    and @job.route.follows(@path)
+    and @job.measures(@path)
+}
+
+// Whether a line has all of a side trail's points in a row, after at most one bridge.
+pub spec fn runs_through(line: [Point], points: [Point]) -> Bool {
+  has_run_at(line, 0, points) or has_run_at(line, 1, points)
+}
+
+spec fn has_run_at(line: [Point], start: Int, points: [Point]) -> Bool {
+  0 <= start <= line.size - points.size
+    and every at, spot in points { identical(line[start + at], spot) }
 }
 
 pub spec fn has_no_repeats(indexes: [Int]) -> Bool {
