@@ -198,8 +198,6 @@ proof fn step_is_shown(job: Job, pages: [Page], from: Point, to: Point, fraction
       )
       bend_is_shown(job, pages, at, Place { spot, fraction })
     } else {
-      stand_in_is_near(points[at + 1], distances[at], to, job.extent)
-
       // The caller's place is as good as one on the route's own segment.
       convexity.has_places_of_twin(segment_to(job, at + 1), from, to, fraction)
       segment_is_shown(job, pages, at + 1, Place { spot, fraction })

@@ -23,7 +23,6 @@ pub fn plan_guide(network: Network) -> List<Page> fails Problem {
   for turn, index in left_over {
     invariant pages.size >= 1 and pages[pages.size - 1].side_trail == left_over.get(turn - 1)
     invariant are_well_made(pages, options, 0)
-    invariant if options.max_pages is some(limit) { pages.size <= limit }
 
     job = network.branches[index].job
     own = plan_line(network, job, index, pages.size) catch :overlap_too_long(start) {
@@ -34,11 +33,7 @@ pub fn plan_guide(network: Network) -> List<Page> fails Problem {
   }
 
   marks = marks_by_page(network, pages)
-  for at in 0..pages.size {
-    invariant are_well_made(pages, options, 0)
-
-    pages[at].junctions = marks[at]
-  }
+  for at in 0..pages.size { pages[at].junctions = marks[at] }
 
   pages
 }

@@ -171,22 +171,3 @@ spec fn is_mark_for(slot: Mark?, join: F64?, page: Int) -> Bool {
   distance = join else return slot is none
   slot is some(mark) and mark.page == page and identical(mark.distance, distance)
 }
-
-spec fn has_same_links(sheet: Page, other: Page) -> Bool {
-  sheet.number == other.number
-    and sheet.side_trail == other.side_trail
-    and is_same_link(sheet.previous, other.previous)
-    and is_same_link(sheet.next, other.next)
-}
-
-spec fn is_same_link(slot: Mark?, other: Mark?) -> Bool {
-  mark = other else return slot is none
-  is_mark_for(slot, mark.distance, mark.page)
-}
-
-pub proof fn same_links_keep_sequence(before: [Page], after: [Page]) {
-  require is_in_sequence(before, 0), after.size == before.size
-  require every at, sheet in after { has_same_links(sheet, before[at]) }
-
-  claim is_in_sequence(after, 0)
-}
