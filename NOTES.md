@@ -63,6 +63,7 @@ A *line* is the main route, or a side trail that has pages of its own.
 - Side trails change the main route's stretches and rotations only by being in a legend's way.
 - Side trails take their turns in order of leaving, and none gives up its page to let more be carried.
 - Junctions that are within rounding of each other have the same distance, so my list's order decides.
-  One that's within rounding of a join, or of a page's `start` or `end`, is on it.
+  One that's within rounding of a join, or of a page's `start` or `end`, is on it. Those are the
+  numbers that are returned, which can be off a round one by about a billionth of a page's stretch.
 - A page that has no legend can still carry a side trail, and gets one if moving clears a corner.
 - A side trail that's carried is never refused for the overlap.

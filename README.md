@@ -1,10 +1,10 @@
 # routepages
-A Stet package that covers a long winding line, such as a trail or a pipeline, with few fixed-size pages at one scale. It turns pages to follow the line where it has to, marks where the next one continues, and finds a clear corner for the legend. It returns the geometry, and you do the drawing.
+A Stet package that covers a long winding line, such as a trail or a pipeline, with few fixed-size pages at one scale. It turns pages to follow the line where it has to, marks where the next one continues, and finds a clear corner for the legend. Side trails go in the same guide. It returns the geometry, and you do the drawing.
 
 Add it with `stet add DIR local/routepages`, where DIR is this folder.
 
 ```stet
-import local/routepages { Dimensions, Landmark, Options, Point }
+import local/routepages { Dimensions, Landmark, Options, Point, SideTrail }
 
 fn main() {
   // In meters, on a flat plane with y up. Project latitudes and longitudes first.
@@ -17,11 +17,16 @@ fn main() {
     rotations: [0.0, 90.0],
     landmarks: [Landmark { at: Point { x: 5400.0, y: 600.0 }, clearance: 300.0 }],
     legend: Dimensions { width: 60.0, height: 35.0 },
+    side_trails: [SideTrail { points: [Point { x: 1000.0, y: 2500.0 }] }],  // A hut.
   }
 
   for page in routepages.plan(trail, options) {
     Console.print("Page {page.number} is turned {page.frame.rotation} degrees")
     if page.legend is some(legend) { Console.print("  legend at the {legend.corner.name}") }
+    for mark in page.junctions {
+      Console.print("  side trail {mark.side_trail} {mark.kind.name}: see page {mark.page}")
+    }
+
     if page.next is some(mark) {
       Console.print("  continues on {mark.page} at {mark.at.x.round()}, {mark.at.y.round()} mm")
     }
@@ -29,7 +34,7 @@ fn main() {
 }
 ```
 
-demo/main.stet draws a whole trail guide as SVG. Build it with `stet build demo/main.stet -o tmp/demo`, and run `tmp/demo > tmp/guide.svg`.
+demo/main.stet draws a whole trail guide as SVG, with a spur and an alternative. Build it with `stet build demo/main.stet -o tmp/demo`, and run `tmp/demo > tmp/guide.svg`.
 
 ## What you give it
 *Ground* units are the path's own, and *paper* units are the page's. Only `scale` and `page` are required.
@@ -43,18 +48,22 @@ demo/main.stet draws a whole trail guide as SVG. Build it with `stet build demo/
 | `rotations` | The turns allowed, in degrees counterclockwise, with the most wanted first. The default is `[0.0]`. `routepages.rotations_within(45.0)` allows each whole degree up to 45 either way. |
 | `landmarks` | Points of interest, each with the ground distance that joins should keep from it. One that's beside the path isn't promised a place on a page. |
 | `legend` | The legend's size, on paper. |
-| `max_pages` | A limit on the pages. There's none by default, so set one for input that you don't trust. Limit its points, rotations and landmarks too, since they set the time that it takes. |
+| `side_trails` | Spurs and alternatives. Each has its `points`, and says whether it `rejoins` the main route, which by default it doesn't. |
+| `max_pages` | A limit on the pages, including those of side trails. There's none by default, so set one for input that you don't trust. Limit its points, rotations, landmarks and side trails too, since they set the time that it takes. |
 
-`plan` fails with a `Problem` if an input is invalid, if a page can't hold more than the overlap, or if it needs more than `max_pages`.
+`plan` fails with a `Problem` if an input is invalid, if a page can't hold more than the overlap, or if it needs more than `max_pages`. A side trail's problems have its index: `bad_side_trail` if it has no points or one that isn't finite, `side_trail_without_length` if it has no length once it's bridged, and `side_trail_overlap_too_long`.
 
 ## What you get
 | A `Page`'s field | Meaning |
 |-|-|
-| `number` | From 1, in travel order. |
+| `number` | From 1, in travel order. The main route's pages come first, and then each side trail's own. |
+| `side_trail` | The index of the side trail that it belongs to, or none for a main page. |
 | `frame` | Its `center`, `rotation`, `size` and `scale`. `to_paper`, `to_ground` and `corners` convert. Paper coordinates start at the bottom left, with y up. |
-| `start`, `end` | The stretch that it shows with the full margin, as distances along the path. |
-| `previous`, `next` | The continuation marks. Each has the other `page`, its `distance` along the path, its place `at` on paper, and the `heading` of travel. `too_close_to` lists any landmarks that it couldn't be moved clear of. |
+| `start`, `end` | The stretch that it shows with the full margin, as distances along the path. A side trail's are from its leaving junction. |
+| `previous`, `next` | The continuation marks, which only link pages of the same route or side trail. Each has the other `page`, its `distance` along the path, its place `at` on paper, and the `heading` of travel. `too_close_to` lists any landmarks that it couldn't be moved clear of. |
 | `legend` | Its `corner`, its bottom left `at` on paper, and its `size`. It's none if none of the steps below cleared a corner. |
+| `carries` | The indexes of the side trails that this main page shows all of, in order of leaving. |
+| `junctions` | The junction marks. Each has its `side_trail`'s index, its `kind` (`:leaves` or `:rejoins`), the `page` to turn to, its `distance` along the main route, its place `at` on paper, and the side trail's `heading` there. They're in order of distance, then index, then leaving before rejoining. |
 
 These come in order, and none is given up for a later one:
 1. **The fewest pages,** at the overlap that you asked for.
@@ -66,27 +75,40 @@ Legends come afterward. A page with no clear corner slides, or takes any allowed
 
 At each rotation, a page is tried centered, and slid half or all of the way along either axis or both. It's split only at eighths of the way between its joins, or beside a landmark that's in the way of one of those. A corner that needs another slide or split is missed.
 
-A trail of a million points, with 181 rotations and 2,000 landmarks, takes about 3 seconds and 160 MB. It takes longer if many pages are short of a corner, or if the route passes the same landmarks many times.
+## Side trails
+A side trail leaves at the place on the main route that's nearest to its first point, and rejoins at the place nearest to its last. Of places that are equally near, it takes the earliest. Any gap is bridged by a straight line that's part of the side trail, so one point is enough for a hut. To draw a bridge, get its junction from a mark, as `page.frame.to_ground(mark.at)`. A junction's *home* is the main page between whose joins it lies, or the later page if it's on a join.
+
+The main route is planned first. Side trails then take their turns in order of leaving, with ties in your list's order.
+- **A main page carries one** if its stretch includes each of that trail's junctions, and it has room for the whole trail beside its stretch and those that it already carries. The home of the leaving junction is tried first, and then the others in order. The page keeps its rotation and stretch, and is centered on all that it holds unless its legend needs a slide. A page that would lose its legend doesn't carry the trail.
+- **Otherwise it gets pages of its own,** planned as a route is, with the same options. They carry no others.
+
+A main page marks every junction from its `start` to its `end`. The mark names the page that carries the side trail, or else that trail's first page where it leaves and its last where it rejoins. That first or last page has a mark that names the junction's home. Legends on every page keep the margin from the main route and all of the side trails.
+
+## Speed
+A trail of a million points, with 181 rotations and 2,000 landmarks, takes 3 to 7 seconds, depending on the machine, and 160 MB. With 500 side trails along it, of half a million points in all, it takes about a quarter longer and 240 MB.
+
+It takes longer if many pages are short of a corner, or if the route passes the same landmarks many times. For instance, 500 side trails of 8 km that all leave from one place fill each other's corners, and take over two minutes.
 
 ## How sure it is
 **Proved,** for every plan that's returned:
-- The pages are numbered 1, 2, 3 and so on. Each has a mark that names the next, which has one at the same distance that names it back. No mark leads off either end.
+- The pages are numbered 1, 2, 3 and so on. If the next belongs to the same route or side trail, a page has a mark that names it, and it has one at the same distance that names that page back. There are no other continuation marks. That each trail's pages are together is only tested.
 - Every frame has exactly the scale and the size that you gave, and one of your rotations.
 - A legend has the size that you gave, and keeps the margin from every landmark on its page. Keeping it off the path is only tested, and so is whether a page gets one.
 - There are no more than `max_pages`.
 
-It's also proved that an invalid request is refused, and that a valid one can only be refused as `beyond_precision`, `overlap_too_long` or `too_many_pages`. Whether it deserves one of those is only tested.
+It's also proved that an invalid request is refused, and that a valid one can only be refused as `beyond_precision`, `overlap_too_long` or `too_many_pages`, or for the length or the overlap of one of its side trails. Whether it deserves one of those is only tested.
 
 **Checked on every call,** by an audit that panics if it fails:
-- The pages run in travel order from the path's start to its end, and each shares at least `overlap` with the next.
-- Each page holds the ends and the bends of its stretch with the full margin, to within rounding. That's never more than a millionth of the page's shorter side, and usually far less.
+- The main pages run in travel order from the path's start to its end, and each shares at least `overlap` with the next. So do the pages of each side trail that isn't carried.
+- Each page holds the ends and the bends of its stretch, and of the side trails that it carries, with the full margin, to within rounding. That's never more than a millionth of the page's shorter side, and usually far less.
+- Each junction mark names a page that has that place on the main route inside its margin, to within a ten-thousandth of the page's shorter side.
 
 **Proved about that audit:**
 - No plan is returned without passing it.
-- Passing it means that every place on the path that you gave, at any fraction of any segment, is on some page with its margin. That's about the floats that `to_paper` really returns. It allows a ten-thousandth of the page's shorter side for rounding, and needs a scale and page sides from 1e-12 to 1e12. Other sizes are audited in the same way, but only tested.
+- Passing it means that every place on the path that you gave, at any fraction of any segment, is on some main page with its margin. The same goes for each side trail and its bridges, on its own pages or on the page that carries it. That's about the floats that `to_paper` really returns. It allows a ten-thousandth of the page's shorter side for rounding, and needs a scale and page sides from 1e-12 to 1e12. Other sizes are audited in the same way, but only tested.
 - Turning joins into stretches can't open a gap or round away any of their overlap, if the joins are finite.
 
-It isn't proved that the search always gets past the audit, since the prover can't follow sines and cosines. So a bug there could panic, but couldn't return pages that miss part of the path.
+It isn't proved that the search always gets past the audit, since the prover can't follow sines and cosines. So a bug there could panic, but couldn't return pages that miss part of the path or of a side trail.
 
 **Only tested,** mostly on random paths against a plain model:
 - A valid request gets a plan, and doesn't panic or run forever. That's tried at sizes from 1e-140 to 1e140, at the limit of precision, and with exact ties. An overlap is refused only where no page can hold it.
@@ -96,7 +118,10 @@ It isn't proved that the search always gets past the audit, since the prover can
 - With no legend, better rotations would cost a page or some clearance, and the order of your list costs neither. Landmarks and a legend that aren't in the way turn no page.
 - The overlaps are equal. With no legend in the way, they're as wide as the pages' rotations and the joins' clearance allow. With no landmark in the way either, the pages share the slack that's left.
 - If the joins can all be clear of the landmarks on the fewest pages, they are. Otherwise a join stays near a landmark only if leaving it would cost a page or some other clearance.
-- A legend is in its corner, and keeps the margin from all of the path that crosses its page or runs along its edge.
+- A legend is in its corner, and keeps the margin from all of the path and the side trails that cross its page or run along its edge.
 - A page is split, or has no legend, only if none of the turns and slides that are tried clears a corner. No more pages lack one than would if they were split at the overlap that you asked for.
+- Where a side trail's junctions and bridges are, which page carries it, and that the page is centered and keeps its legend.
+- Which pages have junction marks, their order, places and headings, and which of the pages that show a junction is named.
+- With no legend, the main route has the same stretches and rotations as it would alone, and a side trail's own pages are those that it would get alone.
 
 The claims are at the top of `plan`. The proof of coverage is in src/coverage.stet, which rests on src/convexity.stet and src/rounding.stet. None of those three is compiled into your program.
