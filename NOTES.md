@@ -1,7 +1,10 @@
 # Notes
 
 ## Open questions
-None.
+- Should reading forward turn a page to a rotation that I didn't allow? The ticket turns every backward
+  page, but rule 2 must always hold and the ticket doesn't name it. So a page stays backward unless
+  the rotation that's half a turn away is in my list. With the default of `[0.0]` no page turns, and
+  with `rotations_within(90.0)` only those at 90 and -90 can.
 
 ## Rules that must always hold
 A *line* is the main route, or a side trail that has pages of its own.
@@ -19,6 +22,8 @@ A *line* is the main route, or a side trail that has pages of its own.
 10. All of every side trail is on the page that carries it, or on its own pages, with the full margin
     and at the same scale.
 11. A junction mark names a page that really shows that junction.
+12. Reading forward never changes how many pages there are, or the ground that any of them shows.
+13. Reading forward never costs a page its legend.
 
 ## Other rules that a user would notice
 - These come in order, and none is given up for a later one: the fewest pages, the joins' clearance,
@@ -67,3 +72,9 @@ A *line* is the main route, or a side trail that has pages of its own.
   numbers that are returned, which can be off a round one by about a billionth of a page's stretch.
 - A page that has no legend can still carry a side trail, and gets one if moving clears a corner.
 - A side trail that's carried is never refused for the overlap.
+- Reading forward comes last, after the legends and the carrying. The lines above on rotations are
+  about the guide before that, so a page may then turn to a rotation that I want less.
+- A backward page takes the first rotation in my list that's half a turn from its own, to within
+  rounding, and has it as I wrote it. So 90 may become -90 or 270.
+- A backward page stays as it is if its only clear corner is so close a call that the rounding of the
+  turn would lose it.
