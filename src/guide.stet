@@ -1,5 +1,6 @@
 // Puts the main route and its side trails into one run of pages.
 import ./carrying { carry_side_trails }
+import ./forward { turn_forward }
 import ./job { Job }
 import ./joins { Walker }
 import ./junction_marks { marks_by_page }
@@ -32,6 +33,7 @@ pub fn plan_guide(network: Network) -> List<Page> fails Problem {
     pages.append(own)
   }
 
+  if network.main.options.read_forward { turn_forward(network, edit pages) }
   marks = marks_by_page(network, pages)
   for at in 0..pages.size { pages[at].junctions = marks[at] }
 

@@ -20,6 +20,9 @@ pub data Options {
   // Set this if the input isn't trusted, since two points can ask for millions of pages.
   max_pages: Int? = none,
   side_trails: List<SideTrail> = [],
+  // Whether to turn each page that reads right to left, or down the page, half a turn. A page only
+  // turns if `rotations` has the one that it needs.
+  read_forward: Bool = false,
 }
 
 // A spur or an alternative. It leaves the main route at the place that's nearest to its first

@@ -96,8 +96,13 @@ pub fn pages_for(
 internal fn Page.move_to(edit self, job: Job, frame: Frame, legend: Legend?) {
   @frame = frame
   @legend = legend
-  if edit @previous is some(mark) { mark.at = frame.to_paper(job.route.point_at(mark.distance)) }
-  if edit @next is some(mark) { mark.at = frame.to_paper(job.route.point_at(mark.distance)) }
+  if edit @previous is some(mark) { mark.move_to(job, frame) }
+  if edit @next is some(mark) { mark.move_to(job, frame) }
+}
+
+fn Mark.move_to(edit self, job: Job, frame: Frame) {
+  @at = frame.to_paper(job.route.point_at(@distance))
+  @heading = onto_axis(job.route.heading_at(@distance), frame.axis())
 }
 
 // Returns the index of the main page between whose joins a junction lies, or of the later page if

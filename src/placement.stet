@@ -87,7 +87,7 @@ fn frame_for(job: Job, fit: Fit, slide: Point) -> Frame {
 
 // Returns the landmarks that could share a page with a place on the route. It adds the place
 // itself, since a route that's only one point has no segment to keep the legend off it.
-fn spots_near(job: Job, on_page: Point) -> List<Point> {
+pub fn spots_near(job: Job, on_page: Point) -> List<Point> {
   diagonal = job.options.page.width.hypot(job.options.page.height) * job.options.scale
   spots = job.options.landmarks.map(landmark => landmark.at) + [on_page]
   spots.filter(spot => distance_between(spot, on_page) <= diagonal)

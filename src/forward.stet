@@ -1,0 +1,49 @@
+// Turns the pages that read backward half a turn, which shows the same ground the other way up.
+import ./frame { Frame }
+import ./geometry { direction_of, onto_axis }
+import ./job { Job }
+import ./legend { clear_legend }
+import ./network { Network }
+import ./page { Page }
+import ./placement { spots_near }
+
+// Rounding can leave the axes of 0.1 and 180.1 degrees this far from opposite. That moves no place
+// on a page by as much as its job's grain.
+const axis_rounding = 4e-15
+
+// The pages mustn't have their junction marks yet.
+pub fn turn_forward(network: Network, edit pages: List<Page>) {
+  for edit sheet in pages {
+    job = if sheet.side_trail is some(index) { network.branches[index].job } else { network.main }
+    if is_backward(network, job, sheet) { turn_around(network, job, edit sheet) }
+  }
+}
+
+fn is_backward(network: Network, job: Job, sheet: Page) -> Bool {
+  // A side trail's junctions were found with the main route's rounding.
+  rounding = max(job.tolerance(), network.main.tolerance())
+  (from, to) = (job.route.point_at(sheet.start), job.route.point_at(sheet.end))
+  travel = onto_axis(to - from, sheet.frame.axis())
+  progress = if travel.x.abs() >= travel.y.abs() - rounding { travel.x } else { travel.y }
+  progress < -rounding
+}
+
+// Leaves the page as it is if the rotation that it needs isn't allowed.
+fn turn_around(network: Network, job: Job, edit sheet: Page) {
+  rotation = job.options.rotations.first_where(other => is_half_turn(sheet.frame.rotation, other))
+    else return
+  frame = Frame { ..sheet.frame, rotation }
+  var legend = sheet.legend
+  if sheet.legend is some(before) {
+    // The corner that was clear is now the opposite one, so only rounding can leave none.
+    spots = spots_near(job, job.route.point_at(sheet.start))
+    legend = clear_legend(network, job, frame, before.size, spots)
+    if legend is none { return }
+  }
+
+  sheet.move_to(job, frame, legend)
+}
+
+fn is_half_turn(from: F64, to: F64) -> Bool {
+  (direction_of(from) + direction_of(to)).length() <= axis_rounding
+}
