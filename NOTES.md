@@ -76,5 +76,7 @@ A *line* is the main route, or a side trail that has pages of its own.
   about the guide before that, so a page may then turn to a rotation that I want less.
 - A backward page takes the first rotation in my list that's half a turn from its own, to within
   rounding, and has it as I wrote it. So 90 may become -90 or 270.
+- On a line of several pages, the rounding that can't make a page backward is a billionth of the
+  line's length, up to a millionth of the page's shorter side. On a line of one page it's far less.
 - A backward page stays as it is if its only clear corner is so close a call that the rounding of the
   turn would lose it.

@@ -20,12 +20,22 @@ pub fn turn_forward(network: Network, edit pages: List<Page>) {
 }
 
 fn is_backward(network: Network, job: Job, sheet: Page) -> Bool {
-  // A side trail's junctions were found with the main route's rounding.
-  rounding = max(job.tolerance(), network.main.tolerance())
+  rounding = rounding_of_ends(network, job, sheet)
   (from, to) = (job.route.point_at(sheet.start), job.route.point_at(sheet.end))
   travel = onto_axis(to - from, sheet.frame.axis())
   progress = if travel.x.abs() >= travel.y.abs() - rounding { travel.x } else { travel.y }
   progress < -rounding
+}
+
+// Returns how far rounding may have moved the ends of a page's stretch, in ground units.
+fn rounding_of_ends(network: Network, job: Job, sheet: Page) -> F64 {
+  // A side trail's junctions were found with the main route's rounding.
+  tolerance = max(job.tolerance(), network.main.tolerance())
+  if sheet.previous is none and sheet.next is none { return tolerance }
+
+  // Joins are only found to about a billionth of a page each, and that adds up along the line, as
+  // does the rounding of its distances.
+  max(tolerance, min(job.route.length() * 1e-9, min(job.room.x, job.room.y) * 1e-6))
 }
 
 // Leaves the page as it is if the rotation that it needs isn't allowed.

@@ -140,3 +140,33 @@ test "a half turn counts though rounding leaves it inexact" {
     }
   }
 }
+
+test "a difference that's only rounding doesn't count, but a slightly larger one does" {
+  (gap, rotation) = each((1e-11, 0.0), (1e-8, 180.0))
+  almost_loop = [origin, point(0.0, 1000.0), point(-gap, 0.0)]
+  almost_tie = [origin, point(1000.0, -1000.0 - gap)]
+  expect rotations(plan(each(almost_loop[..], almost_tie[..]), usual)) == [rotation]
+}
+
+test "a side trail's loop isn't backward, though its route has far coarser rounding" {
+  points: List<Point> = [point(0.0, 1e-9), point(0.0, 5000.0), origin]
+  options = Options { ..usual, side_trails: [SideTrail { points }] }
+  pages = plan([point(-1e5, 0.0), point(100.0, 0.0)], options)
+  own = pages.filter(page => page.side_trail == 0)
+  expect rotations(own) == [90.0]
+}
+
+test "the middle page of a route that comes back the same way isn't backward" {
+  // Over this many points, rounding makes the way back measure a little different.
+  step = point(0.41, 0.041) * each(1.0, -1.0)
+  way_out = List.filled_by(20_000, index => step * F64(index))
+  pages = plan(way_out + way_out.reversed(), usual)
+  expect pages.size == 3 and pages[1].frame.rotation == 0.0
+}
+
+test "a tie is still a tie where the search has left a join a little short" {
+  // Page 1 ends 4,000 to the left and 4,000 up, less a billionth or so across.
+  options = Options { ..usual, page: Dimensions { width: 190.0, height: 190.0 } }
+  pages = plan([origin, point(0.0, 4000.0), point(-6000.0, 4000.0)], options)
+  expect pages[0].end.round_to(2) == 8000.0 and pages[0].frame.rotation == 180.0
+}
