@@ -1,5 +1,5 @@
 // A slow, plain search for a legend's corner, which shares no code with the package.
-import routepages { Options, Point }
+import routepages { Corner, Frame, Options, Point }
 
 import ./model
 
@@ -35,6 +35,26 @@ pub fn has_corner_beside(held: [Point], path: [Point], options: Options) -> Bool
   }
 
   false
+}
+
+// Whether a finished page has room for the legend in a corner, with `spare` more on the ground.
+pub fn is_clear(frame: Frame, corner: Corner, path: [Point], options: Options, spare: F64) -> Bool {
+  size = options.legend else return false
+  page = Point { x: options.page.width, y: options.page.height } * options.scale
+  reach = Point { x: size.width + options.margin, y: size.height + options.margin } * options.scale
+  needed = reach.min(page)
+  low = Point {
+    x: if corner.name.ends_with("right") { page.x - needed.x } else { 0.0 },
+    y: if corner.name.starts_with("top") { page.y - needed.y } else { 0.0 },
+  }
+
+  padding = Point { x: spare, y: spare }
+  spots = options.landmarks.map(landmark => frame.to_paper(landmark.at) * options.scale)
+  trails = options.side_trails.map(trail => model.bridged(path, trail)) + [copy path]
+  trails.all(trail => {
+    line = trail.map(spot => frame.to_paper(spot) * options.scale)
+    is_empty(low - padding, low + needed + padding, line, spots)
+  })
 }
 
 // Whether joins that are clear of the landmarks can cut a stretch into any number of pages that

@@ -170,3 +170,36 @@ test "a tie is still a tie where the search has left a join a little short" {
   pages = plan([origin, point(0.0, 4000.0), point(-6000.0, 4000.0)], options)
   expect pages[0].end.round_to(2) == 8000.0 and pages[0].frame.rotation == 180.0
 }
+
+test "no legend is lost, however close a call its only corner is" {
+  // The legend is as wide as the page. One landmark blocks the top, and this finds how near the
+  // other can come to the bottom before the page has to slide.
+  rotation = F64(each(1..40)) * 2.1
+  axis = point(rotation.to_radians().cos(), rotation.to_radians().sin())
+  path = [axis * 1000.0, axis * -1000.0]
+  var options = Options {
+    ..off,
+    rotations: [rotation, rotation + 180.0],
+    legend: Dimensions { width: 277.0, height: 35.0 },
+  }
+
+  var clear = -1000.0, blocked = -1200.0
+  for _ in 0..60 {
+    middle = (clear + blocked) / 2.0
+    options.landmarks = [point(0.0, 2000.0), point(700.0, middle)].map(spot => Landmark {
+      at: spot.rotate(axis),
+      clearance: 0.0,
+    })
+
+    before = plan(path, options)[0]
+    after = plan(path, Options { ..options, read_forward: true })[0]
+    expect after.legend?.size == before.legend?.size
+    if before.legend is not none and before.frame.center.length() < 1e-6 {
+      clear = middle
+    } else {
+      blocked = middle
+    }
+  }
+
+  expect clear.is_near(-1125.0, 1e-6)
+}

@@ -189,3 +189,14 @@ pub fn has_doubtful_gap(path: [Point], trail: SideTrail) -> Bool {
     1e-12 < (place_at(path, nearest_to(path, end)) - end).length() < 1e-6
   })
 }
+
+// Whether a page reads backward along its line, if differences up to `rounding` don't count.
+pub fn is_backward(page: Page, line: [Point], rounding: F64) -> Bool {
+  from = page.frame.to_paper(place_at(line, page.start)) * page.frame.scale
+  to = page.frame.to_paper(place_at(line, page.end)) * page.frame.scale
+  if (to.x - from.x).abs() + rounding >= (to.y - from.y).abs() {
+    to.x < from.x - rounding
+  } else {
+    to.y < from.y - rounding
+  }
+}

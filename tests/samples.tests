@@ -73,6 +73,18 @@ pub fn branching_sample(shape: Shape, seed: u64) -> Request {
   Request { path, options: Options { ..options, side_trails } }
 }
 
+// Returns a request that reads forward, and allows the half turns of most of its rotations.
+pub fn forward_sample(shape: Shape, seed: u64) -> Request {
+  Request { path, options } = branching_sample(shape, seed)
+  var rng = random.new(seed +% 3), rotations = copy options.rotations
+  for rotation in options.rotations {
+    if rng.below(4) == 0 { continue }
+    rotations.insert(rng.below(rotations.size + 1), rotation + [180.0, -180.0][rng.below(2)])
+  }
+
+  Request { path, options: Options { ..options, rotations, read_forward: true } }
+}
+
 // Changes the scale, the page's shape and the margin, which may become 0.
 fn on_other_paper(options: Options, edit rng: random.Rng) -> Options {
   scale = [0.3, 1.0, 7.0][rng.below(3)]

@@ -5,7 +5,7 @@ import random
 import routepages { Dimensions, Landmark, Options, Point, SideTrail, plan }
 
 import ./model
-import ./samples { Request, Shape, branching_sample, sample }
+import ./samples { Request, Shape, branching_sample, forward_sample, sample }
 
 // Returns the same request with its ground units scaled, and the path moved.
 fn moved(request: Request, unit: F64, origin: Point) -> Request {
@@ -37,9 +37,19 @@ test "a path is planned at any size, as far out as NOTES.md allows" (shape: Shap
   // A sample's room is at least 50, so this is up to 30 million times that.
   far = [0.0, 1e5, 1e8, 1.5e9][rng.below(4)]
   origin = Point { x: far, y: far * (2.0 * rng.float() - 1.0) } * unit
-  Request { path, options } =
-    moved(each(sample(shape, seed), branching_sample(shape, seed)), unit, origin)
+  request = each(sample(shape, seed), branching_sample(shape, seed), forward_sample(shape, seed))
+  Request { path, options } = moved(request, unit, origin)
   expect plan(path, options) succeeds
+}
+
+test "the same pages turn to read forward at any size" (shape: Shape, seed: u64, power: i8) {
+  request = forward_sample(shape, seed)
+
+  // A power of two changes no rounding.
+  (usual, resized) =
+    (moved(request, 1.0, Point.zero()), moved(request, 8.0.powi(Int(power)), Point.zero()))
+  expect plan(resized.path, resized.options).map(page => page.frame.rotation)
+    == plan(usual.path, usual.options).map(page => page.frame.rotation)
 }
 
 // With no margin, rounding puts the path a little inside the page's edge or a little outside it.
