@@ -78,5 +78,5 @@ A *line* is the main route, or a side trail that has pages of its own.
   rounding, and has it as I wrote it. So 90 may become -90 or 270.
 - On a line of several pages, the rounding that can't make a page backward is a billionth of the
   line's length, up to a millionth of the page's shorter side. On a line of one page it's far less.
-- A backward page stays as it is if its only clear corner is so close a call that the rounding of the
-  turn would lose it.
+- If rounding leaves a turned page no clear corner, its legend covers the ground that it did before.
+  Should even that bring a landmark within its margin, the page stays backward.

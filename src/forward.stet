@@ -2,7 +2,7 @@
 import ./frame { Frame }
 import ./geometry { direction_of, onto_axis }
 import ./job { Job }
-import ./legend { clear_legend }
+import ./legend { clear_legend, opposite_legend }
 import ./network { Network }
 import ./page { Page }
 import ./placement { spots_near }
@@ -38,16 +38,18 @@ fn rounding_of_ends(network: Network, job: Job, sheet: Page) -> F64 {
   max(tolerance, min(job.route.length() * 1e-9, min(job.room.x, job.room.y) * 1e-6))
 }
 
-// Leaves the page as it is if the rotation that it needs isn't allowed.
+// Leaves the page as it is if the rotation that it needs isn't allowed, or would cost its legend.
 fn turn_around(network: Network, job: Job, edit sheet: Page) {
   rotation = job.options.rotations.first_where(other => is_half_turn(sheet.frame.rotation, other))
     else return
   frame = Frame { ..sheet.frame, rotation }
   var legend = sheet.legend
   if sheet.legend is some(before) {
-    // The corner that was clear is now the opposite one, so only rounding can leave none.
+    // A corner has to be clear by more than rounding. If it only just was, the search can miss it
+    // after the turn, but it's still safe to use.
     spots = spots_near(job, job.route.point_at(sheet.start))
     legend = clear_legend(network, job, frame, before.size, spots)
+      else opposite_legend(job, frame, before)
     if legend is none { return }
   }
 

@@ -43,6 +43,18 @@ pub fn clear_legend(
   none
 }
 
+// Returns a legend that covers the same ground once its page is turned half a turn to `frame`, or
+// none if rounding then puts a landmark within its margin.
+pub fn opposite_legend(job: Job, frame: Frame, before: Legend) -> Legend? {
+  corner = Corner.all.first_where(other => {
+    other.is_right != before.corner.is_right and other.is_top != before.corner.is_top
+  }) else panic("a corner has no opposite")
+
+  legend = legend_in(corner, frame.size, before.size)
+  box = legend.with_margin(job.options.margin, frame.size)
+  if misses_landmarks(job, frame, box) { legend } else { none }
+}
+
 fn legend_in(corner: Corner, page: Dimensions, size: Dimensions) -> Legend {
   x = if corner.is_right { page.width - size.width } else { 0.0 }
   y = if corner.is_top { page.height - size.height } else { 0.0 }

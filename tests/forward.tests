@@ -171,7 +171,7 @@ test "a tie is still a tie where the search has left a join a little short" {
   expect pages[0].end.round_to(2) == 8000.0 and pages[0].frame.rotation == 180.0
 }
 
-test "no legend is lost, however close a call its only corner is" {
+test "a page turns and keeps its legend, however close a call its only corner is" {
   // The legend is as wide as the page. One landmark blocks the top, and this finds how near the
   // other can come to the bottom before the page has to slide.
   rotation = F64(each(1..40)) * 2.1
@@ -193,8 +193,10 @@ test "no legend is lost, however close a call its only corner is" {
 
     before = plan(path, options)[0]
     after = plan(path, Options { ..options, read_forward: true })[0]
-    expect after.legend?.size == before.legend?.size
+    expect after.frame.rotation == rotation + 180.0 and after.legend?.size == before.legend?.size
     if before.legend is not none and before.frame.center.length() < 1e-6 {
+      // At this width, the two top corners are the same place.
+      expect after.legend?.at == point(0.0, 155.0)
       clear = middle
     } else {
       blocked = middle
