@@ -4,7 +4,7 @@ import ./geometry { direction_of, onto_axis }
 import ./job { Job }
 import ./legend { clear_legend, opposite_legend }
 import ./network { Network }
-import ./page { Page }
+import ./page { Mark, Page, are_well_made, is_well_made }
 import ./placement { spots_near }
 
 // Rounding can leave the axes of 0.1 and 180.1 degrees this far from opposite. That moves no place
@@ -13,6 +13,12 @@ const axis_rounding = 4e-15
 
 // The pages mustn't have their junction marks yet.
 pub fn turn_forward(network: Network, edit pages: List<Page>) {
+  spec options = network.main.options.value
+  proved require network.is_for(options) and are_well_made(pages, options, 0)
+
+  claim pages.size == old pages.size and are_well_made(pages, options, 0)
+  claim every at, sheet in pages { is_at_most_turned((old pages)[at], sheet) }
+
   for edit sheet in pages {
     job = if sheet.side_trail is some(index) { network.branches[index].job } else { network.main }
     if is_backward(network, job, sheet) { turn_around(network, job, edit sheet) }
@@ -40,6 +46,10 @@ fn rounding_of_ends(network: Network, job: Job, sheet: Page) -> F64 {
 
 // Leaves the page as it is if the rotation that it needs isn't allowed, or would cost its legend.
 fn turn_around(network: Network, job: Job, edit sheet: Page) {
+  proved require is_well_made(sheet, job.options)
+
+  claim is_well_made(sheet, job.options) and is_at_most_turned(old sheet, sheet)
+
   rotation = job.options.rotations.first_where(other => is_half_turn(sheet.frame.rotation, other))
     else return
   frame = Frame { ..sheet.frame, rotation }
@@ -48,8 +58,8 @@ fn turn_around(network: Network, job: Job, edit sheet: Page) {
     // A corner has to be clear by more than rounding. If it only just was, the search can miss it
     // after the turn, but it's still safe to use.
     spots = spots_near(job, job.route.point_at(sheet.start))
-    legend = clear_legend(network, job, frame, before.size, spots)
-      else opposite_legend(job, frame, before)
+    legend =
+      clear_legend(network, job, frame, before.size, spots) else opposite_legend(job, frame, before)
     if legend is none { return }
   }
 
@@ -58,4 +68,22 @@ fn turn_around(network: Network, job: Job, edit sheet: Page) {
 
 fn is_half_turn(from: F64, to: F64) -> Bool {
   (direction_of(from) + direction_of(to)).length() <= axis_rounding
+}
+
+// Whether a page is as it was, or is turned half a turn about its center, with a legend if it had
+// one. Its marks may be elsewhere on the paper.
+spec fn is_at_most_turned(before: Page, after: Page) -> Bool {
+  (from, to) = (before.frame.rotation, after.frame.rotation)
+  (identical(from, to) or (direction_of(from) + direction_of(to)).length() <= 4e-15)
+    and identical(after.frame, Frame { ..before.frame, rotation: to })
+    and (after.legend is none) == (before.legend is none)
+    and (after.number == before.number and after.side_trail == before.side_trail)
+    and (identical(after.start, before.start) and identical(after.end, before.end))
+    and after.carries == before.carries
+    and (is_same_join(before.previous, after.previous) and is_same_join(before.next, after.next))
+}
+
+spec fn is_same_join(before: Mark?, after: Mark?) -> Bool {
+  mark = before else return after is none
+  after is some(moved) and moved.page == mark.page and identical(moved.distance, mark.distance)
 }

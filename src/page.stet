@@ -139,7 +139,7 @@ pub spec fn are_well_made(pages: [Page], options: Options, pages_before: Int) ->
   is_in_sequence(pages, pages_before) and every sheet in pages { is_well_made(sheet, options) }
 }
 
-spec fn is_well_made(sheet: Page, options: Options) -> Bool {
+pub spec fn is_well_made(sheet: Page, options: Options) -> Bool {
   is_as_asked(sheet.frame, options)
     and is_fair_legend(sheet.legend, sheet.frame, options)
     and if sheet.side_trail is some(index) { 0 <= index < options.side_trails.size }
