@@ -7,6 +7,7 @@ import routepages { Dimensions, Frame, Landmark, Options, Page, Point, SideTrail
 const paper = Dimensions { width: 180.0, height: 120.0 }
 const gutter = 10.0
 const columns = 3
+const font_size = 6.0
 const key_map_size = Dimensions { width: 560.0, height: 230.0 }
 
 fn winding_trail() -> List<Point> {
@@ -54,7 +55,7 @@ fn main() {
   height = slot_of(pages.size).y + paper.height + gutter
   picture: Html = """
     <svg xmlns="http://www.w3.org/2000/svg" viewBox="0 0 {width} {height}"
-      font-family="sans-serif" font-size="6" text-anchor="middle">
+      font-family="sans-serif" font-size="{font_size}" text-anchor="middle">
     <rect width="{width}" height="{height}" fill="gainsboro"/>
     {draw_key_map(pages, trail, options)}
     {sheets}
@@ -157,6 +158,10 @@ fn draw_arrow(at: Point, heading: Point) -> Html {
   draw_line([at - ahead - across, at + ahead, at - ahead + across], paper, "purple")
 }
 
-fn draw_label(at: Point, sheet: Dimensions, label: Str) -> Html {
+// Centers a label as near to `wanted` as it can be without running off the sheet. The viewer picks
+// the font, so this allows for a wide one.
+fn draw_label(wanted: Point, sheet: Dimensions, label: Str) -> Html {
+  half = Point { x: 0.6 * F64(label.char_count()), y: 1.2 } * font_size / 2.0
+  at = wanted.max(half).min(Point { x: sheet.width, y: sheet.height } - half)
   "<text x='{at.x}' y='{sheet.height - at.y}' dy='2'>{label}</text>"
 }
