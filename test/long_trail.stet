@@ -1,5 +1,5 @@
-// Plans a 4,000 km trail of a million points, with every option in use, alone and with 500 side
-// trails.
+// Plans a 4,000 km trail of a million points, with every option in use, alone, with 500 side
+// trails, and with those from its far end, reading forward.
 import math { tau }
 import random
 
@@ -63,7 +63,14 @@ fn main() -> u8 {
   if pages.size > 705 or pages.any(page => page.legend is none) { return 1 }
 
   // The times are compared, and not limited, so that a slow machine passes too.
-  (_, together) =
-    timed_plan(trail, Options { ..options, side_trails: side_trails_of(trail, edit rng) })
-  if together <= 10.0 * alone { 0 } else { 1 }
+  branching = Options { ..options, side_trails: side_trails_of(trail, edit rng) }
+  (_, together) = timed_plan(trail, branching)
+  if together > 10.0 * alone { return 1 }
+
+  // This way the trail runs west, so most of its pages have to turn.
+  rotations = routepages.rotations_within(180.0)
+  (forward, turning) =
+    timed_plan(trail.reversed(), Options { ..branching, rotations, read_forward: true })
+  turned = forward.count(page => page.side_trail is none and page.frame.rotation.abs() > 90.0)
+  if turned > pages.size / 2 and turning <= 10.0 * alone { 0 } else { 1 }
 }
