@@ -49,6 +49,7 @@ demo/main.stet draws a whole trail guide as SVG, with a spur and an alternative.
 | `landmarks` | Points of interest, each with the ground distance that joins should keep from it. One that's beside the path isn't promised a place on a page. |
 | `legend` | The legend's size, on paper. |
 | `side_trails` | Spurs and alternatives. Each has its `points`, and says whether it `rejoins` the main route, which by default it doesn't. |
+| `read_forward` | Whether to turn the pages that read backward half a turn. It's off by default, and a page only turns if `rotations` has the one that it needs. |
 | `max_pages` | A limit on the pages, including those of side trails. There's none by default, so set one for input that you don't trust. Limit its points, rotations, landmarks and side trails too, since they set the time that it takes. |
 
 `plan` fails with a `Problem` if an input is invalid, if a page can't hold more than the overlap, or if it needs more than `max_pages`. A side trail's problems have its index: `bad_side_trail` if it has no points or one that isn't finite, `side_trail_without_length` if it has no length once it's bridged, and `side_trail_overlap_too_long`.
@@ -84,8 +85,17 @@ The main route is planned first. Side trails then take their turns in order of l
 
 A main page marks every junction from its `start` to its `end`. The mark names the page that carries the side trail, or else that trail's first page where it leaves and its last where it rejoins. That first or last page has a mark that names the junction's home. Legends on every page keep the margin from the main route and all of the side trails.
 
+## Reading forward
+A strip map should read from left to right, or up the page. With `read_forward: true`, the guide is planned as above, and then each backward page is turned half a turn about its center.
+
+**Allow the half turns too,** as in `rotations: [0.0, 90.0, -90.0, 180.0]` or `rotations_within(180.0)`. A page never takes a rotation that you didn't allow, so it stays backward if your list doesn't have the opposite of its own. With the default list, no page turns.
+
+A page goes by the two ends of its stretch, on paper. If they're at least as far apart across the page as up and down it, it's *backward* when the stretch ends to the left of where it starts. Otherwise it's backward when the stretch ends below where it starts. Differences within rounding don't count, so a loop isn't backward. A side trail's own page goes by its stretch of that trail, and what a page carries plays no part.
+
+A turned page shows the same ground, and keeps its number, its stretch and what it carries. Its marks stay at the same places on the ground and name the same pages, with their places and headings on the turned paper. Its legend takes the first clear corner of the turned page, which doesn't slide again. Other pages don't change, and nor do the refusals.
+
 ## Speed
-A trail of a million points, with 181 rotations and 2,000 landmarks, takes 3 to 7 seconds, depending on the machine, and 160 MB. With 500 side trails along it, of half a million points in all, it takes about a quarter longer and 240 MB.
+A trail of a million points, with 181 rotations and 2,000 landmarks, takes 3 to 7 seconds, depending on the machine, and 160 MB. With 500 side trails along it, of half a million points in all, it takes about a quarter longer and 240 MB. Reading forward adds no time that can be measured, but listing twice as many rotations for it adds about half.
 
 It takes longer if many pages are short of a corner, or if the route passes the same landmarks many times. For instance, 500 side trails of 8 km that all leave from one place fill each other's corners, and take over two minutes.
 
@@ -97,6 +107,8 @@ It takes longer if many pages are short of a corner, or if the route passes the 
 - There are no more than `max_pages`.
 
 It's also proved that an invalid request is refused, and that a valid one can only be refused as `beyond_precision`, `overlap_too_long` or `too_many_pages`, or for the length or the overlap of one of its side trails. Whether it deserves one of those is only tested.
+
+The step that turns pages to read forward is proved to keep their count, and each one's number, stretch, center, size, scale and what it carries. A page keeps its rotation or takes one that points the opposite way, to within rounding. It has a legend if it had one, and its continuation marks name the same pages at the same distances. That the option changes no other step is only tested. The proofs above and the audit below cover the pages as they're turned.
 
 **Checked on every call,** by an audit that panics if it fails:
 - The main pages run in travel order from the path's start to its end, and each shares at least `overlap` with the next. So do the pages of each side trail that isn't carried.
@@ -123,5 +135,6 @@ It isn't proved that the search always gets past the audit, since the prover can
 - Where a side trail's junctions and bridges are, which page carries it, and that the page is centered and keeps its legend.
 - Which pages have junction marks, their order, places and headings, and which of the pages that show a junction is named.
 - With no legend, the main route has the same stretches and rotations as it would alone, and a side trail's own pages are those that it would get alone.
+- Which pages turn to read forward, where their marks go, and which corner their legends take. The option changes no other page and no refusal. What this list says of the order of the rotations is about a guide without it.
 
 The claims are at the top of `plan`. The proof of coverage is in src/coverage.stet, which rests on src/convexity.stet and src/rounding.stet. None of those three is compiled into your program.
