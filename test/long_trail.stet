@@ -1,12 +1,12 @@
-// Plans a 4,000 km trail of a million points, with every option in use, alone, with 500 side
-// trails, and with those from its far end, reading forward.
+// Plans a 4,000 km trail of a million points, with landmarks and a legend, alone and with 500 side
+// trails.
 import math { tau }
 import random
 
 import routepages { Dimensions, Landmark, Options, Page, Point, SideTrail }
 
 // Returns points that are 4 m apart, and drift back toward a bearing.
-fn wander(start: Point, bearing: F64, count: Int, edit rng: random.Rng) -> List<Point> {
+pub fn wander(start: Point, bearing: F64, count: Int, edit rng: random.Rng) -> List<Point> {
   var trail: List<Point> = [start], heading = 0.0
   for index in 1..count {
     heading = heading * 0.999 + (rng.float() - 0.5) * 0.2
@@ -19,7 +19,7 @@ fn wander(start: Point, bearing: F64, count: Int, edit rng: random.Rng) -> List<
 }
 
 // Returns huts, and spurs and alternatives of up to 12 km.
-fn side_trails_of(trail: [Point], edit rng: random.Rng) -> List<SideTrail> {
+pub fn side_trails_of(trail: [Point], edit rng: random.Rng) -> List<SideTrail> {
   List.filled_by(500, index => {
     (start, bearing, count) = (trail[rng.below(trail.size)], rng.float() * tau, 2 + rng.below(3000))
     points = wander(start, bearing, count, edit rng)
@@ -31,8 +31,20 @@ fn side_trails_of(trail: [Point], edit rng: random.Rng) -> List<SideTrail> {
   })
 }
 
+pub fn options_for(trail: [Point]) -> Options {
+  Options {
+    scale: 25.0,
+    page: Dimensions { width: 277.0, height: 190.0 },
+    margin: 15.0,
+    overlap: 500.0,
+    rotations: routepages.rotations_within(90.0),
+    landmarks: List.filled_by(2000, index => Landmark { at: trail[index * 500], clearance: 300.0 }),
+    legend: Dimensions { width: 60.0, height: 35.0 },
+  }
+}
+
 // Returns the pages, and the seconds that they took.
-fn timed_plan(trail: [Point], options: Options) -> (List<Page>, F64) {
+pub fn timed_plan(trail: [Point], options: Options) -> (List<Page>, F64) {
   started = Clock.monotonic()
   pages = routepages.plan(trail, options)
   taken = Clock.monotonic() - started
@@ -47,30 +59,14 @@ fn timed_plan(trail: [Point], options: Options) -> (List<Page>, F64) {
 fn main() -> u8 {
   var rng = random.new(7)
   trail = wander(Point { x: 5e5, y: 4e6 }, 0.0, 1_000_000, edit rng)
-  options = Options {
-    scale: 25.0,
-    page: Dimensions { width: 277.0, height: 190.0 },
-    margin: 15.0,
-    overlap: 500.0,
-    rotations: routepages.rotations_within(90.0),
-    landmarks: List.filled_by(2000, index => Landmark { at: trail[index * 500], clearance: 300.0 }),
-    legend: Dimensions { width: 60.0, height: 35.0 },
-  }
-
+  options = options_for(trail)
   (pages, alone) = timed_plan(trail, options)
 
   // A page is at least 6,175 m long inside its margins, so even a straight trail takes only 705.
   if pages.size > 705 or pages.any(page => page.legend is none) { return 1 }
 
   // The times are compared, and not limited, so that a slow machine passes too.
-  branching = Options { ..options, side_trails: side_trails_of(trail, edit rng) }
-  (_, together) = timed_plan(trail, branching)
-  if together > 10.0 * alone { return 1 }
-
-  // This way the trail runs west, so most of its pages have to turn.
-  rotations = routepages.rotations_within(180.0)
-  (forward, turning) =
-    timed_plan(trail.reversed(), Options { ..branching, rotations, read_forward: true })
-  turned = forward.count(page => page.side_trail is none and page.frame.rotation.abs() > 90.0)
-  if turned > pages.size / 2 and turning <= 10.0 * alone { 0 } else { 1 }
+  (_, together) =
+    timed_plan(trail, Options { ..options, side_trails: side_trails_of(trail, edit rng) })
+  if together <= 10.0 * alone { 0 } else { 1 }
 }
