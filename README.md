@@ -100,31 +100,33 @@ A trail of a million points, with 181 rotations and 2,000 landmarks, takes 3 to 
 It takes longer if many pages are short of a corner, or if the route passes the same landmarks many times. For instance, 500 side trails of 8 km that all leave from one place fill each other's corners, and take over two minutes.
 
 ## How sure it is
+The proofs and the audit take the measuring on trust: distances along the path, the direction that a rotation gives, and that `to_paper` puts a place where a map would. Those are only tested.
+
 **Proved,** for every plan that's returned:
-- The pages are numbered 1, 2, 3 and so on. If the next belongs to the same route or side trail, a page has a mark that names it, and it has one at the same distance that names that page back. There are no other continuation marks. That each trail's pages are together is only tested.
+- The pages are numbered 1, 2, 3 and so on, and there are no more than `max_pages`.
+- Two pages in a row of the same route or side trail have continuation marks that name each other, at the same distance along it. There are no other continuation marks. That the main pages come first, and each trail's are together, is only tested.
 - Every frame has exactly the scale and the size that you gave, and one of your rotations.
 - A legend has the size that you gave, and keeps the margin from every landmark on its page. Keeping it off the path is only tested, and so is whether a page gets one.
-- There are no more than `max_pages`.
 
-It's also proved that an invalid request is refused, and that a valid one can only be refused as `beyond_precision`, `overlap_too_long` or `too_many_pages`, or for the length or the overlap of one of its side trails. Whether it deserves one of those is only tested.
+**Proved about refusals:** an invalid request is always refused. A valid one can only be refused as `beyond_precision`, `overlap_too_long`, `too_many_pages`, `side_trail_without_length` or `side_trail_overlap_too_long`. That the reason given is true is only tested.
 
-The step that turns pages to read forward is proved to keep their count, and each one's number, stretch, center, size, scale and what it carries. A page keeps its rotation or takes one that points the opposite way, to within rounding. It has a legend if it had one, and its continuation marks name the same pages at the same distances. That the option changes no other step is only tested. The proofs above and the audit below cover the pages as they're turned.
+**Proved about reading forward:** the step that turns pages adds and removes none. Each page keeps its rotation, or turns half a turn about its center, to within rounding. It keeps its number, stretch, size and scale, what it carries, and the pages and distances in its continuation marks. It has a legend if it had one. That the backward pages do turn is only tested, as is that the option changes nothing else. The other proofs and the audit cover turned pages too.
 
 **Checked on every call,** by an audit that panics if it fails:
 - The main pages run in travel order from the path's start to its end, and each shares at least `overlap` with the next. So do the pages of each side trail that isn't carried.
 - Each page holds the ends and the bends of its stretch, and of the side trails that it carries, with the full margin, to within rounding. That's never more than a millionth of the page's shorter side, and usually far less.
-- Each junction mark names a page that has that place on the main route inside its margin, to within a ten-thousandth of the page's shorter side.
+- Each junction mark names a page that shows the junction with its margin, to within a ten-thousandth of the page's shorter side. That it's the right page to turn to is only tested.
 
-**Proved about that audit:**
-- No plan is returned without passing it.
-- Passing it means that every place on the path that you gave, at any fraction of any segment, is on some main page with its margin. The same goes for each side trail and its bridges, on its own pages or on the page that carries it. That's about the floats that `to_paper` really returns. It allows a ten-thousandth of the page's shorter side for rounding, and needs a scale and page sides from 1e-12 to 1e12. Other sizes are audited in the same way, but only tested.
-- Turning joins into stretches can't open a gap or round away any of their overlap, if the joins are finite.
+**Proved about that audit:** a plan that passes it misses nothing between the bends either.
+- Every place on your path is on some main page, with its margin.
+- Every place on a side trail, from the first point that you gave to the last, is on its own pages or the page that carries it, with its margin. So is any bridge that was added, but that the bridges reach the main route is only tested.
 
-It isn't proved that the search always gets past the audit, since the prover can't follow sines and cosines. So a bug there could panic, but couldn't return pages that miss part of the path or of a side trail.
+That proof allows a ten-thousandth of the page's shorter side for rounding, and needs a scale and page sides from 1e-12 to 1e12. Other sizes get the same audit, without the proof.
+
+It isn't proved that the search always gets past the audit, since the prover can't follow sines and cosines. So a bug there could panic, but couldn't return pages that miss part of the path or of a side trail that you gave.
 
 **Only tested,** mostly on random paths against a plain model:
 - A valid request gets a plan, and doesn't panic or run forever. That's tried at sizes from 1e-140 to 1e140, at the limit of precision, and with exact ties. An overlap is refused only where no page can hold it.
-- Distances along the path, which `overlap` is measured in, and that `to_paper` puts a place where a map would. The audit and the proofs take both as given.
 - That a mark is in the middle of what its pages share, where it's drawn, which way it points, and what it's `too_close_to`.
 - With no legend, the pages are as few as possible, given that each shows one unbroken stretch.
 - With no legend, better rotations would cost a page or some clearance, and the order of your list costs neither. Landmarks and a legend that aren't in the way turn no page.
@@ -137,4 +139,4 @@ It isn't proved that the search always gets past the audit, since the prover can
 - With no legend, the main route has the same stretches and rotations as it would alone, and a side trail's own pages are those that it would get alone.
 - Which pages turn to read forward, where their marks go, and which corner their legends take. The option changes no other page and no refusal. What this list says of the order of the rotations is about a guide without it.
 
-The claims are at the top of `plan`. The proof of coverage is in src/coverage.stet, which rests on src/convexity.stet and src/rounding.stet. None of those three is compiled into your program.
+The claims are at the top of `plan`, and those on reading forward are in src/forward.stet. The proof of coverage is in src/coverage.stet, which rests on src/convexity.stet and src/rounding.stet. None of those three is compiled into your program.
