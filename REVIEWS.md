@@ -36,3 +36,53 @@ I used a caller and a separate model in Python, and committed neither.
 - **Edges:** one point, a legend as large as the page, the largest and smallest floats, and a `max_pages` of 0 or less.
 - **Sizes:** a million points (7 s), 20,000 landmarks, 200 side trails, 100 laps, and long pauses in a GPS track. All took seconds.
 - The ticket's seven cases, the places of the demo's labels, and the README's example in a new project. All were right.
+
+## 2027-01-08, at 222de63
+A second review of the same code, which looked at what legends do to the other rules, and at time. It found two more bugs. The one above still stands. The cases have the same defaults as those above.
+
+### Bug 1: pages that were split for a legend turn just to keep overlap that nobody asked for
+**Input.** The route through (0, 0), (6000, -6000), (10000, -6000), (10000, -12000) and (6000, -11000), with the rotations 0 and then 90, and a legend of 60 by 35.
+
+**What it did.** It gave four pages that share 2,445.6 at each join, and turned the last two to 90.
+
+| Page | Stretch | Rotation | Its stretch at the same joins, with an overlap of 500 |
+|-|-|-|-|
+| 1 | 0 to 5,656.9 | 0 | 0 to 4,684.0 |
+| 2 | 3,211.2 to 10,930.9 | 0 | 4,184.0 to 9,958.1 |
+| 3 | 8,485.3 to 16,769.7 | 90 | 9,458.1 to 15,796.8 |
+| 4 | 14,324.0 to 22,608.4 | 90 | 15,296.8 to 22,608.4 |
+
+**The right answer** is four upright pages. Each stretch in the last column fits at 0 with a legend, and with `rotations: [0.0]` the package itself gives four upright pages that all have one. Rule 8 in NOTES.md must always hold: no page takes a rotation that I want less just to get more overlap than I asked for. A page may turn to clear a corner, but these don't turn for that. With the extra overlap their stretches are 4,284 and 4,161 tall, and an upright page holds 4,000.
+
+Of 100,000 random routes of up to seven points, 169 had such a page: 18 with this legend, and 151 with one of 80 by 60. So did 3 of 400 winding trails of 30 km, with the larger legend and `rotations_within(45.0, step: 5.0)`.
+
+### Bug 2: a long line with landmarks all along it takes minutes
+**Input.** A pipeline from (0, 0) to (2000000, 0), with a scale of 1, an overlap of 20 and a legend of 60 by 35. It has a landmark for each weld, at (0, 0), (12, 0), (24, 0) and so on, each with a clearance of 2.
+
+**What it did.** It took 127 s, or 55 s with no legend. Doubling the length takes about four times as long.
+
+| Length | Landmarks | Pages | Time |
+|-|-|-|-|
+| 125 km | 10,417 | 551 | 0.5 s |
+| 500 km | 41,667 | 2,203 | 8 s |
+| 1,000 km | 83,334 | 4,406 | 30 s |
+| 2,000 km | 166,667 | 8,811 | 127 s |
+| 2,000 km | none | 8,811 | 0.04 s |
+
+**The right answer** is the same plan in seconds, since sixteen lengths of 125 km would take 9 s in all. SPEC.md names pipeline surveys, and neither of the README's slow cases applies: every page has a corner, and each landmark is passed once. It does take a large job. A million-point trail at 1:1,250, with 20,000 landmarks and 11,216 pages, took 57 s.
+
+### For the owner to decide
+Each of these follows README.md or NOTES.md, but could hurt a user.
+1. **A title strip can double the pages, where a tenth more would do.** From (0, 0) to (100000, 50000) takes 18 pages, and 36 with a legend of 277 by 40. With the joins moved, 20 pages all have that legend, by the same slides.
+2. **After a split, a join stays near a landmark that it could leave for free.** Take the route through (0, 0), (-1000, -4000), (-7000, -5000) and (-7000, -1000), with a legend of 60 by 35 and a landmark at (-900, -3700) of clearance 500. The first join is at 3,685.2, which is 125 from it. At 3,300 it's clear, with the same three pages, overlap and legends. NOTES.md says that joins aren't moved after a split, but its rule 6 has no such exception.
+3. **A legend can slide landmarks off the page.** From (0, 0) to (6000, 0), the one page shows landmarks at (200, ±2000) and (5800, ±2000). With a legend of 60 by 35 it slides north, and the southern two are on no page.
+4. **Overlap that nobody asked for can cost a side trail a page.** From (0, 0) to (9000, 0), a hut at (-500, 300) gets a third page. Page 1 has no room for it only because it shares 3,350 with page 2.
+5. **A bridge can be a long trail that doesn't exist.** From (0, 0) to (20000, 0), take an alternative through (2000, 0), (2000, 9000), (15000, 9000) and (15000, 0). A hut 100 m from it, at (8000, 9100), gets three pages of a straight line from the main route. Likewise a spur that's listed from its far end, through (3000, 2000), (2000, 1500) and (1000, 0), is marked as leaving at 3,000, and has no mark at 1,000.
+6. **One step back in a GPS track can turn a continuation arrow around.** Through (0, 0), (4500.5, 0), (4499.5, 0) and (9000, 0), page 1's mark heads (-1, 0), away from page 2.
+
+### What I tried
+I used a caller and a separate model in Python, and committed neither.
+- **50,000 random requests, all with a legend,** up to a strip along a whole edge, on five shapes of page, most with landmarks or side trails. I checked each page's slide, rotation and corner, which page carries each side trail, and the continuation marks. None panicked, and no legend hid anything. The model chose another corner or slide in 48, all at ties that rounding decides.
+- **Times** for 16 large jobs, including noisy GPS tracks, spikes, 20,000 huts, 3,601 rotations, clearances of 20 km and 146,000 pages. Each took under a minute.
+- **Reading forward** with steps from 0.05 to 7.2 degrees that divide 180. No page stayed backward.
+- **"No data" coordinates,** such as -3.4e38, in side trails and landmarks, and the frames and refusals from a project that adds the package. All were right.
