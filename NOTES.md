@@ -1,11 +1,5 @@
 # Notes
 
-## Open questions
-- Should reading forward turn a page to a rotation that I didn't allow? The ticket turns every backward
-  page, but rule 2 must always hold and the ticket doesn't name it. So a page stays backward unless
-  the rotation that's half a turn away is in my list. With the default of `[0.0]` no page turns, and
-  with `rotations_within(90.0)` only those at 90 and -90 can.
-
 ## Rules that must always hold
 A *line* is the main route, or a side trail that has pages of its own.
 1. No part of my route is missing: all of it is on some page, with the full margin around it.
@@ -75,7 +69,8 @@ A *line* is the main route, or a side trail that has pages of its own.
 - Reading forward comes last, after the legends and the carrying. The lines above on rotations are
   about the guide before that, so a page may then turn to a rotation that I want less.
 - A backward page takes the first rotation in my list that's half a turn from its own, to within
-  rounding, and has it as I wrote it. So 90 may become -90 or 270.
+  rounding, and has it as I wrote it. So 90 may become -90 or 270. If I listed none, it stays
+  backward.
 - On a line of several pages, the rounding that can't make a page backward is a billionth of the
   line's length, up to a millionth of the page's shorter side. On a line of one page it's far less.
 - If rounding leaves a turned page no clear corner, its legend covers the ground that it did before.
