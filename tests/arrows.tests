@@ -1,0 +1,66 @@
+// Tries which way the continuation marks and the junction marks point.
+import routepages { Dimensions, Options, Page, Point, SideTrail, plan }
+
+// The room inside the margins is 6175 by 4000 on the ground, so a heading looks 100 each way.
+const usual = Options {
+  scale: 25.0,
+  page: Dimensions { width: 277.0, height: 190.0 },
+  margin: 15.0,
+  overlap: 500.0,
+}
+
+fn point(x: F64, y: F64) -> Point { Point { x, y } }
+
+fn rounded(spot: Point) -> Point { spot.map(part => part.round_to(4)) }
+
+fn plan_with(points: [Point], rejoins: Bool = false) -> List<Page> {
+  options = Options { ..usual, side_trails: [SideTrail { points, rejoins }] }
+  plan([point(0.0, 0.0), point(9000.0, 0.0)], options)
+}
+
+fn junction_headings(pages: [Page]) -> List<Point> {
+  pages[0].junctions.map(mark => rounded(mark.heading))
+}
+
+// Returns the distance and the heading of each continuation mark.
+fn continuations(pages: [Page]) -> List<(F64, Point)> {
+  marks = pages.filter_map(page => page.next) + pages.filter_map(page => page.previous)
+  marks.map(mark => (mark.distance.round_to(2), rounded(mark.heading)))
+}
+
+test "a small gap doesn't turn a spur's arrow around" {
+  pages = plan_with([point(1000.0, -0.01), point(1000.0, 3000.0)])
+  expect junction_headings(pages) == [point(0.0, 1.0)]
+  expect pages.size == 2 and rounded(pages[0].junctions[0].at) == point(55.0, 35.0002)
+}
+
+test "nor either arrow of an alternative" {
+  points = [point(2000.0, -3.0), point(2000.0, 1000.0), point(2500.0, 1000.0), point(2500.0, -3.0)]
+  pages = plan_with(points, rejoins: true)
+  expect junction_headings(pages) == [point(0.0, 1.0), point(0.0, -1.0)]
+  expect pages.size == 2
+  expect pages[0].junctions.map(mark => rounded(mark.at))
+    == [point(95.0, 75.06), point(115.0, 75.06)]
+}
+
+test "a step back doesn't turn a continuation arrow around" {
+  path = [point(0.0, 0.0), point(4500.5, 0.0), point(4499.5, 0.0), point(9000.0, 0.0)]
+  onward = List.filled(2, (4501.0, point(1.0, 0.0)))
+  expect continuations(plan(path, usual)) == onward
+
+  turned = plan(path.reversed(), Options { ..usual, rotations: [0.0, 180.0], read_forward: true })
+  expect turned.map(page => page.frame.rotation) == [180.0, 180.0]
+  expect continuations(turned) == onward
+}
+
+test "an arrow looks past a bend, but stops at the end of its line" {
+  bent = plan_with([point(1000.0, 0.0), point(1000.0, 50.0), point(2000.0, 50.0)])
+  expect junction_headings(bent) == [point(0.7071, 0.7071)]
+  short = plan_with([point(1000.0, 0.0), point(1000.0, 40.0), point(1030.0, 40.0)])
+  expect junction_headings(short) == [point(0.6, 0.8)]
+}
+
+test "where a side trail comes straight back, its arrows follow their own segments" {
+  pages = plan_with([point(1000.0, 0.0), point(1000.0, 20.0), point(1000.0, 0.0)], rejoins: true)
+  expect junction_headings(pages) == [point(0.0, 1.0), point(0.0, -1.0)]
+}
