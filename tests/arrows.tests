@@ -1,4 +1,6 @@
 // Tries which way the continuation marks and the junction marks point.
+import random
+
 import routepages { Dimensions, Options, Page, Point, SideTrail, plan }
 
 // The room inside the margins is 6175 by 4000 on the ground, so a heading looks 100 each way.
@@ -63,4 +65,25 @@ test "an arrow looks past a bend, but stops at the end of its line" {
 test "where a side trail comes straight back, its arrows follow their own segments" {
   pages = plan_with([point(1000.0, 0.0), point(1000.0, 20.0), point(1000.0, 0.0)], rejoins: true)
   expect junction_headings(pages) == [point(0.0, 1.0), point(0.0, -1.0)]
+}
+
+// Returns a straight track with a point every 2, each of which is off by up to 3 along either axis.
+fn shaky(from: Point, heading: Point, count: Size, edit rng: random.Rng) -> List<Point> {
+  List.filled_by(count, index => {
+    from + heading * F64(2 * index) + point(rng.float() - 0.5, rng.float() - 0.5) * 6.0
+  })
+}
+
+test "noise in a track swings no arrow far" (seed: u64, is_carried: Bool) {
+  var rng = random.new(seed)
+  (east, north) = (point(1.0, 0.0), point(0.0, 1.0))
+  path = shaky(Point.zero(), east, 4500, edit rng)
+  points = shaky(east * rng.float() * 9000.0, north, if is_carried { 500 } else { 3000 }, edit rng)
+  for page in plan(path, Options { ..usual, side_trails: [SideTrail { points }] }) {
+    expect page.junctions.all(mark => mark.heading.dot(north) > 0.9)
+    for slot in [page.previous, page.next] {
+      mark = slot else continue
+      expect mark.heading.dot(if page.side_trail is none { east } else { north }) > 0.9
+    }
+  }
 }

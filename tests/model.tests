@@ -18,8 +18,20 @@ pub fn place_at(path: [Point], distance: F64) -> Point {
   path[path.size - 1]
 }
 
+// Whether an arrow at `distance` shows the way that its line runs, over a fortieth of the room's
+// shorter side each way. If that gets nowhere, it has to follow a segment that it's on.
+pub fn is_right_heading(line: [Point], options: Options, distance: F64, heading: Point) -> Bool {
+  shorter = min(options.page.width, options.page.height) - 2.0 * options.margin
+  each_way = shorter * options.scale / 40.0
+  run = place_at(line, distance + each_way) - place_at(line, max(distance - each_way, 0.0))
+  is_along_run = run.length() > 1e-9 and (heading * run.length() - run).length() < 1e-7
+  is_along_segment = headings_at(line, distance).any(own => (heading - own).length() < 1e-6)
+  heading.length().is_near(1.0, 1e-9)
+    and (is_along_run or (run.length() < 1e-5 and is_along_segment))
+}
+
 // Returns the direction of each segment that a place is on, or within rounding of.
-pub fn headings_at(path: [Point], distance: F64) -> List<Point> {
+fn headings_at(path: [Point], distance: F64) -> List<Point> {
   var headings = List<Point>(), start = 0.0
   for index in 1..path.size {
     step = path[index] - path[index - 1]
@@ -32,6 +44,11 @@ pub fn headings_at(path: [Point], distance: F64) -> List<Point> {
   }
 
   headings
+}
+
+pub fn heading_on_ground(frame: Frame, heading: Point) -> Point {
+  turn = frame.rotation.to_radians()
+  heading.rotate(Point { x: turn.cos(), y: turn.sin() })
 }
 
 // Returns the ends of a stretch, and the bends between them.

@@ -68,9 +68,8 @@ test "a mark points along the path, however its page is turned" (shape: Shape, s
   for page in plan(path, options) {
     for slot in [page.previous, page.next] {
       mark = slot else continue
-      step = page.frame.to_ground(mark.at + mark.heading) - page.frame.to_ground(mark.at)
-      expect model.headings_at(path, mark.distance)
-        .any(heading => (step / options.scale - heading).length() < 1e-6)
+      heading = model.heading_on_ground(page.frame, mark.heading)
+      expect model.is_right_heading(path, options, mark.distance, heading)
     }
   }
 }

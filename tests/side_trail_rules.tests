@@ -76,6 +76,8 @@ test "pages are numbered line by line, and linked only within a line" (shape: Sh
       mark = slot else continue
       expect mark.page == neighbor + 1
       expect (page.frame.to_ground(mark.at) - model.place_at(line, mark.distance)).length() < 1e-6
+      heading = model.heading_on_ground(page.frame, mark.heading)
+      expect model.is_right_heading(line, options, mark.distance, heading)
     }
   }
 }
@@ -233,9 +235,8 @@ test "a junction mark is at its junction, and names a page that shows it" (
       if model.has_doubtful_gap(path, trail) { continue }
       line = model.bridged(path, trail)
       along = if mark.kind is :leaves { 0.0 } else { model.length_of(line) }
-      step = page.frame.to_ground(mark.at + mark.heading) - page.frame.to_ground(mark.at)
-      expect model.headings_at(line, along)
-        .any(heading => (step / options.scale - heading).length() < 1e-6)
+      heading = model.heading_on_ground(page.frame, mark.heading)
+      expect model.is_right_heading(line, options, along, heading)
     }
   }
 }
