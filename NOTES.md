@@ -18,6 +18,8 @@ A *line* is the main route, or a side trail that has pages of its own.
 11. A junction mark names a page that really shows that junction.
 12. Reading forward never changes how many pages there are, or the ground that any of them shows.
 13. Reading forward never costs a page its legend.
+14. Every arrow shows the way that its line runs around the mark, over a fortieth of the page's
+    shorter side inside its margins each way.
 
 ## Other rules that a user would notice
 - These come in order, and none is given up for a later one: the fewest pages, the joins' clearance,

@@ -66,6 +66,8 @@ demo/main.stet draws a whole trail guide as SVG, with a spur and an alternative.
 | `carries` | The indexes of the side trails that this main page shows all of, in order of leaving. |
 | `junctions` | The junction marks. Each has its `side_trail`'s index, its `kind` (`:leaves` or `:rejoins`), the `page` to turn to, its `distance` along the main route, its place `at` on paper, and the side trail's `heading` there. They're in order of distance, then index, then leaving before rejoining. |
 
+Both kinds of mark get their `heading` by one rule. Take a fortieth of the page's shorter side inside its margins, as a length on the ground, which is 100 m in the example. A mark heads from the place that far before it along its line to the place that far after it, stopping at the line's ends. A junction mark's line is its side trail, with any bridges. If those two places are the same, to within rounding, the mark heads along its own segment. So a small gap at a junction, or a short step back in a GPS track, doesn't turn an arrow around. A longer gap or step back can still turn it.
+
 These come in order, and none is given up for a later one:
 1. **The fewest pages,** at the overlap that you asked for.
 2. **The joins' clearance** from the landmarks, with every allowed rotation to draw on.

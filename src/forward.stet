@@ -38,10 +38,7 @@ fn rounding_of_ends(network: Network, job: Job, sheet: Page) -> F64 {
   // A side trail's junctions were found with the main route's rounding.
   tolerance = max(job.tolerance(), network.main.tolerance())
   if sheet.previous is none and sheet.next is none { return tolerance }
-
-  // Joins are only found to about a billionth of a page each, and that adds up along the line, as
-  // does the rounding of its distances.
-  max(tolerance, min(job.route.length() * 1e-9, min(job.room.x, job.room.y) * 1e-6))
+  max(tolerance, job.join_rounding())
 }
 
 // Leaves the page as it is if the rotation that it needs isn't allowed, or would cost its legend.

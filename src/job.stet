@@ -1,5 +1,5 @@
 // One line of a request that has been checked, with what every later step needs to know about it.
-import ./geometry { Point }
+import ./geometry { Point, distance_between }
 import ./options { Options, Problem, check_input, is_valid, room_of }
 import ./route { Route }
 import ./segments { SegmentTree }
@@ -78,6 +78,21 @@ pub fn Job.tolerance(self) -> F64 { @grain * 8.0 }
 // Returns the same for a measurement from a place that may be far beyond the route.
 pub fn Job.tolerance_from(self, spot: Point) -> F64 {
   @tolerance() * max(spot.max_abs_component() / @extent, 1.0)
+}
+
+// Returns how far rounding may have moved a join. Each is only found to about a billionth of a
+// page, and that adds up along the line, as does the rounding of its distances.
+pub fn Job.join_rounding(self) -> F64 {
+  max(@tolerance(), min(@route.length() * 1e-9, min(@room.x, @room.y) * 1e-6))
+}
+
+// Returns the way that the line runs around a mark, as a unit vector. If it gets no further than
+// `rounding` there, that's the way of the mark's own segment.
+pub fn Job.heading_around(self, distance: F64, rounding: F64) -> Point {
+  each_way = min(@room.x, @room.y) / 40.0
+  (from, to) = (@route.point_at(distance - each_way), @route.point_at(distance + each_way))
+  gap = distance_between(from, to)
+  if gap > rounding { (to - from) / gap } else { @route.heading_at(distance) }
 }
 
 // Whether `extent` bounds all that it should, and the tolerance is a tiny part of the page.

@@ -57,10 +57,13 @@ fn ends_in_order(network: Network) -> List<TrailEnd> {
 }
 
 fn mark_for(network: Network, end: TrailEnd, sheet: Page, named: Page) -> JunctionMark {
-  route = network.branches[end.side_trail].job.route
+  job = network.branches[end.side_trail].job
+
+  // A side trail's junctions were found with the main route's rounding.
+  rounding = max(job.tolerance(), network.main.tolerance())
   heading = match end.kind {
-    :leaves => route.heading_at(0.0)
-    :rejoins => route.heading_at(route.length())
+    :leaves => job.heading_around(0.0, rounding)
+    :rejoins => job.heading_around(job.route.length(), rounding)
   }
 
   JunctionMark {

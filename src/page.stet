@@ -1,6 +1,6 @@
 // The finished pages.
 import ./frame { Frame }
-import ./geometry { Point, direction_of, onto_axis }
+import ./geometry { Point, onto_axis }
 import ./job { Job }
 import ./joins { Joins }
 import ./junction { Junction }
@@ -40,7 +40,7 @@ pub data Mark {
   distance: F64,
   // On this page's paper.
   at: Point,
-  // The direction of travel on this page's paper, as a unit vector.
+  // The way that the line runs around the mark, as a unit vector on this page's paper.
   heading: Point,
   // The indexes of the landmarks whose clearance the join couldn't be moved out of.
   too_close_to: List<Int>,
@@ -60,7 +60,7 @@ pub data JunctionMark {
   distance: F64,
   // On this page's paper.
   at: Point,
-  // The side trail's direction of travel on this page's paper, as a unit vector.
+  // The way that the side trail runs near the junction, as a unit vector on this page's paper.
   heading: Point,
 }
 
@@ -102,7 +102,11 @@ internal fn Page.move_to(edit self, job: Job, frame: Frame, legend: Legend?) {
 
 fn Mark.move_to(edit self, job: Job, frame: Frame) {
   @at = frame.to_paper(job.route.point_at(@distance))
-  @heading = onto_axis(job.route.heading_at(@distance), frame.axis())
+  @heading = heading_of_join(job, frame, @distance)
+}
+
+fn heading_of_join(job: Job, frame: Frame, distance: F64) -> Point {
+  onto_axis(job.heading_around(distance, job.join_rounding()), frame.axis())
 }
 
 // Returns the index of the main page between whose joins a junction lies, or of the later page if
@@ -124,7 +128,7 @@ fn mark_for(job: Job, frame: Frame, distance: F64, page: Int) -> Mark {
   claim result.page == page and identical(result.distance, distance)
 
   ground = job.route.point_at(distance)
-  heading = onto_axis(job.route.heading_at(distance), direction_of(frame.rotation))
+  heading = heading_of_join(job, frame, distance)
   var too_close_to = List<Int>()
   for index, landmark in job.options.landmarks {
     if is_too_close(job, ground, landmark) { too_close_to.push(index) }

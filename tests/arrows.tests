@@ -67,6 +67,18 @@ test "where a side trail comes straight back, its arrows follow their own segmen
   expect junction_headings(pages) == [point(0.0, 1.0), point(0.0, -1.0)]
 }
 
+test "rounding doesn't aim an arrow whose line comes back to the same place" {
+  pages = plan_with([point(1000.0, 0.0), point(1000.0, 20.0), point(1000.0 + 1e-12, 0.0)])
+  expect junction_headings(pages) == [point(0.0, 1.0)]
+
+  // The join is at the spike's tip, to within rounding.
+  foot = point(4500.0, 0.0)
+  spike = [point(0.0, 0.0), foot, point(4500.0, 100.0), foot, point(9000.0, 0.0)]
+  for (distance, heading) in continuations(plan(spike, usual)) {
+    expect distance == 4600.0 and heading.abs() == point(0.0, 1.0)
+  }
+}
+
 // Returns a straight track with a point every 2, each of which is off by up to 3 along either axis.
 fn shaky(from: Point, heading: Point, count: Size, edit rng: random.Rng) -> List<Point> {
   List.filled_by(count, index => {
