@@ -1,0 +1,45 @@
+// Worked examples of lines that have a page split for its legend.
+import routepages { Dimensions, Landmark, Options, Page, Point, plan }
+
+// The room inside the margins is 6175 by 4000 on the ground.
+const usual = Options {
+  scale: 25.0,
+  page: Dimensions { width: 277.0, height: 190.0 },
+  margin: 15.0,
+  overlap: 500.0,
+  legend: Dimensions { width: 60.0, height: 35.0 },
+}
+
+// The coordinates are in thousands.
+fn through(spots: [(Int, Int)]) -> List<Point> {
+  spots.map(((x, y)) => Point { x: F64(x), y: F64(y) } * 1000.0)
+}
+
+fn landmark(x: F64, y: F64, clearance: F64) -> Landmark {
+  Landmark { at: Point { x, y }, clearance }
+}
+
+// Whether there are this many pages, each with a legend, whose overlaps are equal and at least 500.
+fn is_sound(pages: [Page], count: Int) -> Bool {
+  overlaps = List.filled_by(pages.size - 1, at => pages[at].end - pages[at + 1].start)
+  pages.size == count
+    and pages.all(page => page.legend is not none)
+    and overlaps.all(overlap => overlap >= 500.0 and overlap.is_near(overlaps[0], 1e-6))
+}
+
+fn are_clear(pages: [Page]) -> Bool {
+  pages.filter_map(page => page.next).all(mark => mark.too_close_to.is_empty())
+}
+
+const zigzag: List<Point> = through([(0, 0), (-1, 4), (-6, 3), (-2, 6), (0, 6), (-5, 7)])
+
+test "a page goes if its neighbors have legends and share the overlap" {
+  pages = plan(zigzag, usual)
+  expect is_sound(pages, 2)
+  expect plan(zigzag, Options { ..usual, max_pages: 2 }) == pages
+}
+
+test "it stays if the new join would be too close to a landmark" {
+  pages = plan(zigzag, Options { ..usual, landmarks: [landmark(-5200.0, 3600.0, 900.0)] })
+  expect is_sound(pages, 3) and are_clear(pages)
+}
