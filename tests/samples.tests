@@ -85,6 +85,31 @@ pub fn forward_sample(shape: Shape, seed: u64) -> Request {
   Request { path, options: Options { ..options, rotations, read_forward: true } }
 }
 
+// Returns a line of a few long legs, with a legend so large that a page is often split for it. The
+// line may be a side trail, from a main route that's only one point.
+pub fn cramped_sample(seed: u64) -> Request {
+  var rng = random.new(seed)
+  line = List.filled_by(4 + rng.below(4), _ => Point { x: rng.float(), y: rng.float() } * 9000.0)
+  landmarks = List.filled_by(rng.below(5), _ => {
+    at = model.place_at(line, rng.float() * model.length_of(line))
+    Landmark { at, clearance: rng.float() * 1500.0 }
+  })
+
+  options = Options {
+    scale: 25.0,
+    page: Dimensions { width: 277.0, height: 190.0 },
+    margin: 15.0,
+    overlap: F64(rng.below(3) * 500),
+    rotations: [0.0, 90.0, 45.0].first_items(1 + rng.below(3)),
+    landmarks,
+    legend: Dimensions { width: 80.0 + rng.float() * 60.0, height: 60.0 + rng.float() * 35.0 },
+  }
+
+  if rng.below(3) > 0 { return Request { path: line, options } }
+  side_trails: List<SideTrail> = [SideTrail { points: line }]
+  Request { path: [line[0]], options: Options { ..options, side_trails } }
+}
+
 // Changes the scale, the page's shape and the margin, which may become 0.
 fn on_other_paper(options: Options, edit rng: random.Rng) -> Options {
   scale = [0.3, 1.0, 7.0][rng.below(3)]
