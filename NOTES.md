@@ -20,6 +20,9 @@ A *line* is the main route, or a side trail that has pages of its own.
 13. Reading forward never costs a page its legend.
 14. Every arrow shows the way that its line runs around the mark, over a fortieth of the page's
     shorter side inside its margins each way.
+15. Splitting a page for its legend never leaves a page that the rules under "After a split" in
+    README.md would remove.
+16. None of those rules costs a page its legend, or any of the overlap that I asked for.
 
 ## Other rules that a user would notice
 - These come in order, and none is given up for a later one: the fewest pages, the joins' clearance,
@@ -54,6 +57,10 @@ A *line* is the main route, or a side trail that has pages of its own.
 - Overlap that wasn't asked for is given up for legends a quarter at a time. All of it goes if that
   lets more of the pages be split, or into fewer parts.
 - A page isn't split for its legend if a new join would have to be too close to a landmark.
+- When a page goes, its neighbors join as near the middle of what they shared as they can, unless
+  another eighth of it, or a place beside a landmark, gives them more wanted rotations.
+- After a split, the overlaps narrow by quarters too, or to the least that the neighbors of a spare
+  page share. What neighbors shared before that still counts.
 - A path with one point, or with no length, gets one page. Repeated points are ignored.
 - A page that would move on by no more than rounding is left out.
 - A page has to hold a millionth more than the overlap, unless it's the last.

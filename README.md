@@ -78,6 +78,12 @@ Legends come afterward. A page with no clear corner slides, or takes any allowed
 
 At each rotation, a page is tried centered, and slid half or all of the way along either axis or both. It's split only at eighths of the way between its joins, or beside a landmark that's in the way of one of those. A corner that needs another slide or split is missed.
 
+## After a split
+A split gives a line room that its joins were planned without. So in a line that has a split page, whether it's the main route or a side trail:
+1. **A page goes** if its two neighbors have legends and share the overlap that you asked for, unless the new join would be too close to a landmark.
+
+None of this is done if it would cost a page its legend. The line's overlaps stay equal, and narrow where they must, but never below what you asked for. A split that's no longer needed is undone. `max_pages` counts the pages that are left.
+
 ## Side trails
 A side trail leaves at the place on the main route that's nearest to its first point, and rejoins at the place nearest to its last. Of places that are equally near, it takes the earliest. Any gap is bridged by a straight line that's part of the side trail, so one point is enough for a hut. To draw a bridge, get its junction from a mark, as `page.frame.to_ground(mark.at)`. A junction's *home* is the main page between whose joins it lies, or the later page if it's on a join.
 

@@ -17,6 +17,9 @@ const halvings = 30
 // A join that can't have a landmark's whole clearance gets the largest of these parts that it can.
 const clearance_steps = [1.0 / 64.0, 1.0 / 32.0, 1.0 / 16.0, 0.125, 0.25, 0.5, 0.75, 1.0]
 
+// How much of the evened overlap's surplus to keep, in the order that they're tried.
+const surplus_fractions = [0.75, 0.5, 0.25, 0.0]
+
 // There's one more page than there are joins, and each join has the same overlap.
 pub data Joins { places: List<F64>, overlap: F64 }
 
@@ -49,6 +52,20 @@ pub fn Joins.stretches(self, length: F64) -> List<Stretch> {
 
   stretches.push(Stretch { start, end: length })
   stretches
+}
+
+// Returns one of those stretches, for joins that are in order. A line's first page has no join to
+// come `from`, and its last has none to go `to`.
+pub fn stretch_between(from: F64?, to: F64?, overlap: F64, length: F64) -> Stretch {
+  start = from.map(join => max(join - overlap / 2.0, 0.0)) else 0.0
+  end = to.map(join => sum_rounded_up(max(join - overlap / 2.0, start), overlap)) else length
+  Stretch { start, end }
+}
+
+// Returns the overlaps that the joins may narrow to, down to the one that was asked for.
+pub fn Joins.narrower_overlaps(self, job: Job) -> List<F64> {
+  surplus = @overlap - job.options.overlap
+  surplus_fractions.map(fraction => job.options.overlap + surplus * fraction)
 }
 
 spec fn Joins.is_finite(self) -> Bool {

@@ -4,22 +4,25 @@ import ./joins { Joins }
 import ./network { Network }
 import ./placement { place }
 import ./route { Stretch }
+import ./tidying { tidy }
 import ./zones { Zones }
-
-// How much of the evened overlap's surplus to keep, in the order that they're tried.
-const surplus_fractions = [0.75, 0.5, 0.25, 0.0]
 
 // How far between its two joins a page may be split, in the order that they're tried.
 const split_fractions = [0.5, 0.375, 0.625, 0.25, 0.75, 0.125, 0.875]
 
-// First gives up overlap that wasn't asked for, which costs nothing, and then splits pages.
 pub fn make_room_for_legends(network: Network, job: Job, joins: Joins) -> Joins {
   if job.options.legend is none { return joins }
+  shorter = shorten_pages(network, job, joins)
+  is_split = shorter.places.size > joins.places.size
+  if is_split { tidy(network, job, joins, shorter) } else { shorter }
+}
+
+// First gives up overlap that wasn't asked for, which costs nothing, and then splits pages.
+fn shorten_pages(network: Network, job: Job, joins: Joins) -> Joins {
   var best = copy joins, count = count_without_legend(network, job, joins)
-  surplus = joins.overlap - job.options.overlap
-  for fraction in surplus_fractions {
+  for overlap in joins.narrower_overlaps(job) {
     if count == 0 { return best }
-    narrower = Joins { ..joins, overlap: job.options.overlap + surplus * fraction }
+    narrower = Joins { ..joins, overlap }
     narrower_count = count_without_legend(network, job, narrower)
     if narrower_count < count {
       best = narrower

@@ -24,9 +24,7 @@ pub fn place(network: Network, job: Job, stretch: Stretch) -> (Frame, Legend?) {
   claim is_as_asked(result.0, job.options)
   claim is_fair_legend(result.1, result.0, job.options)
 
-  points = job.route.points_of(stretch)
-  fits = job.options.rotations.filter_map(rotation => fit_at(job, points, rotation))
-  place_among(network, job, fits)
+  place_among(network, job, fits_of(job, stretch))
 }
 
 // Does the same for what has already been measured, with the most wanted rotation first.
@@ -49,6 +47,12 @@ pub fn place_among(network: Network, job: Job, fits: [Fit]) -> (Frame, Legend?) 
   }
 
   (frame_for(job, first, Point.zero()), none)
+}
+
+// Measures a stretch at each rotation that holds it, with the most wanted first.
+pub fn fits_of(job: Job, stretch: Stretch) -> List<Fit> {
+  points = job.route.points_of(stretch)
+  job.options.rotations.filter_map(rotation => fit_at(job, points, rotation))
 }
 
 // Returns the most wanted rotation that holds a stretch.

@@ -75,6 +75,9 @@ pub fn Zones.is_clear(self, distance: F64) -> Bool { @around(distance) is none }
 // Returns the last clear place that's not after `distance`.
 pub fn Zones.clear_before(self, distance: F64) -> F64 { @around(distance)?.start else distance }
 
+// Returns the first clear place that's not before `distance`.
+pub fn Zones.clear_after(self, distance: F64) -> F64 { @around(distance)?.end else distance }
+
 // Returns the last place that's not after `distance`, and is clear of `other` as well.
 pub fn Zones.clear_of_both_before(self, other: Zones, distance: F64) -> F64 {
   var place = @clear_before(distance)

@@ -197,10 +197,18 @@ test "a page has no legend only if no turn or slide clears a corner" (shape: Sha
 
 test "a page is split only if it has no corner, and its parts do" (shape: Shape, seed: u64) {
   Request { path, options } = sample(shape, seed)
-  needed = plan(path, Options { ..options, legend: none }).filter_map(page => page.next?.distance)
+  bare = plan(path, Options { ..options, legend: none })
+  needed = bare.filter_map(page => page.next?.distance)
   pages = plan(path, options)
   joins = pages.filter_map(page => page.next?.distance)
-  expect needed.all(join => joins.has(join))
+  for index, join in needed {
+    // A join can go along with a part of a split page.
+    expect joins.has(join)
+      or bare[index..index + 2].any(
+        page => not corners.has_corner(path, options, page.start, page.end)
+      )
+  }
+
   for index, join in joins {
     if needed.has(join) { continue }
     (first, second) = (pages[index], pages[index + 1])

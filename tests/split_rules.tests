@@ -52,21 +52,25 @@ fn Line.is_crowded(self, join: F64) -> Bool {
   model.is_crowded(@options, model.place_at(@points, join))
 }
 
+// Whether a page's neighbors have legends, and could join at a clear place in what they share.
+fn Line.could_drop(self, page: Int) -> Bool {
+  (before, after) = (@pages[page - 1], @pages[page + 1])
+  (first, last) = (after.start + @options.overlap / 2.0, before.end - @options.overlap / 2.0)
+  if before.legend is none or after.legend is none or first > last { return false }
+  var joins = @joins(), legends = @legends()
+  joins.remove(page)
+  legends.remove(page)
+  for eighths in 0..=8 {
+    joins[page - 1] = first + (last - first) * F64(eighths) / 8.0
+    if not @is_crowded(joins[page - 1]) and @could_have(joins, legends) { return true }
+  }
+
+  false
+}
+
 test "a page whose neighbors share the overlap stays only for a legend or a landmark" (seed: u64) {
   for line in split_lines(seed) {
-    half = line.options.overlap / 2.0
-    for page in 1..line.pages.size - 1 {
-      (before, after) = (line.pages[page - 1], line.pages[page + 1])
-      (first, last) = (after.start + half, before.end - half)
-      if before.legend is none or after.legend is none or first > last { continue }
-      var joins = line.joins(), legends = line.legends()
-      joins.remove(page)
-      legends.remove(page)
-      for eighths in 0..=8 {
-        joins[page - 1] = first + (last - first) * F64(eighths) / 8.0
-        expect line.is_crowded(joins[page - 1]) or not line.could_have(joins, legends)
-      }
-    }
+    for page in 1..line.pages.size - 1 { expect not line.could_drop(page) }
   }
 }
 

@@ -1,0 +1,132 @@
+// A line's joins while they're revised. It takes no change that would cost a page its legend, or
+// any of the overlap that was asked for.
+import ./job { Job }
+import ./joins { Joins, stretch_between }
+import ./network { Network }
+import ./placement { fits_of, place_among }
+import ./route { Stretch }
+
+// Puts `places` where `count` joins were, from the one at `index` on.
+pub data Change { index: Int, count: Int, places: List<F64> }
+
+// How a page would be laid. `rank` is the index of its rotation, so lower is more wanted.
+pub data Outcome { rank: Int, has_legend: Bool }
+
+pub type Draft {
+  network: read Network,
+  pub readonly job: read Job,
+  pub readonly joins: Joins,
+  // The overlaps that the joins may narrow to, widest first.
+  steps: List<F64>,
+  // These are by the bits of a stretch's ends. The search for a corner is too slow to repeat.
+  outcomes: Map<(u64, u64), Outcome?> = Map(),
+  // A place on each page that has kept the overlaps from narrowing.
+  obstacles: List<F64> = [],
+}
+
+pub fn Draft.new(network: Network, job: Job, take joins: Joins, steps: [F64]) -> Draft {
+  require steps.all(step => step >= job.options.overlap)
+
+  Draft { network, job, joins, steps: steps.sorted_by(step => -step) }
+}
+
+// Returns the overlap that the joins have, and then each narrower one that they may take.
+pub fn Draft.overlaps(self) -> List<F64> {
+  [@joins.overlap] + @steps.filter(step => step < @joins.overlap)
+}
+
+// Makes the change that needs the most wanted rotations, of those that can be made, or returns
+// false. The first wins a tie.
+pub fn Draft.make_best(edit self, changes: [Change]) -> Bool {
+  ranked = changes.map(change => (@worst_rank(change, @job.options.overlap), change))
+  ranked.sorted_by(((rank, _)) => rank else Int.max_value()).any(((_, change)) => @make(change))
+}
+
+// Makes a change at the widest overlap that allows it, or returns false.
+pub fn Draft.make(edit self, change: Change) -> Bool {
+  @overlaps().any(overlap => @make_at(change, overlap))
+}
+
+fn Draft.make_at(edit self, change: Change, overlap: F64) -> Bool {
+  if @worst_rank(change, overlap) is none or not @can_others_narrow(change, overlap) {
+    return false
+  }
+
+  @joins.places.replace_range(change.index, change.index + change.count, change.places)
+  @joins.overlap = overlap
+  true
+}
+
+// Returns the worst rank among a change's pages, or none if one can't be laid or would lose its
+// legend. If there would be fewer pages, each of those needs a legend.
+fn Draft.worst_rank(edit self, change: Change, overlap: F64) -> Int? {
+  var from = @joins.places.get(change.index - 1), worst = 0
+  for offset in 0..=change.places.size {
+    to = change.places.get(offset) else @joins.places.get(change.index + change.count)
+    if not @moves_on(from, to, overlap) { return none }
+    outcome = try @outcome_between(from, to, overlap)
+    needs_legend = change.places.size < change.count or @has_legend(change.index + offset)
+    if needs_legend and not outcome.has_legend { return none }
+    worst = max(worst, outcome.rank)
+    from = to
+  }
+
+  worst
+}
+
+// Whether a page between two joins would show more than overlap.
+fn Draft.moves_on(self, from: F64?, to: F64?, overlap: F64) -> Bool {
+  (first, last) = (overlap / 2.0, @job.route.length() - overlap / 2.0)
+  (from else first) + @job.grain < (to else last)
+}
+
+// A shorter stretch has other slides, so even the pages that a change leaves alone can lose a
+// corner.
+fn Draft.can_others_narrow(edit self, change: Change, overlap: F64) -> Bool {
+  if overlap == @joins.overlap { return true }
+
+  // Otherwise one such page would cost each change a pass over the whole line.
+  suspects = @obstacles.map(place => @joins.places.partition_point(join => join <= place))
+  if suspects.any(page => @is_obstacle(page, change, overlap)) { return false }
+
+  for page in 0..=@joins.places.size {
+    if not @is_obstacle(page, change, overlap) { continue }
+    @obstacles.push(@joins.places.get(page - 1) else 0.0)
+    return false
+  }
+
+  true
+}
+
+fn Draft.is_obstacle(edit self, page: Int, change: Change, overlap: F64) -> Bool {
+  if change.index <= page <= change.index + change.count { return false }
+  narrowed = @outcome_of(page, overlap) else return true
+  not narrowed.has_legend and @has_legend(page)
+}
+
+// `page` counts from 0.
+pub fn Draft.has_legend(edit self, page: Int) -> Bool {
+  outcome = @outcome_of(page, @joins.overlap) else panic("a page doesn't hold its stretch")
+  outcome.has_legend
+}
+
+fn Draft.outcome_of(edit self, page: Int, overlap: F64) -> Outcome? {
+  @outcome_between(@joins.places.get(page - 1), @joins.places.get(page), overlap)
+}
+
+// Returns none if no rotation holds the page between two joins.
+fn Draft.outcome_between(edit self, from: F64?, to: F64?, overlap: F64) -> Outcome? {
+  stretch = stretch_between(from, to, overlap, @job.route.length())
+  @outcomes.get_or_insert_by(
+    (stretch.start.bits(), stretch.end.bits()),
+    () => outcome_for(@network, @job, stretch),
+  )
+}
+
+fn outcome_for(network: Network, job: Job, stretch: Stretch) -> Outcome? {
+  fits = fits_of(job, stretch)
+  if fits.is_empty() { return none }
+  (frame, legend) = place_among(network, job, fits)
+  rank = job.options.rotations.find(frame.rotation) else panic("a rotation isn't allowed")
+  Outcome { rank, has_legend: legend is not none }
+}

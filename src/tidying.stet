@@ -1,0 +1,87 @@
+// Splitting a page for its legend gives a line room that its joins were planned without. This puts
+// that room to use.
+import ./draft { Change, Draft }
+import ./job { Job }
+import ./joins { Joins }
+import ./network { Network }
+import ./zones { Zones }
+
+// `planned` are the joins from before the split.
+pub fn tidy(network: Network, job: Job, planned: Joins, split: Joins) -> Joins {
+  zones = Zones.new(job)
+  var draft = Draft.new(network, job, split, overlap_steps(job, split))
+
+  // One change can make way for another. Each takes away a page, so this ends.
+  while drop_spare_pages(edit draft, zones, split.overlap) {
+    undo_needless_splits(edit draft, planned)
+  }
+
+  draft.joins
+}
+
+// Besides the usual quarters, the overlaps may narrow to the least that a spare page's neighbors
+// share.
+fn overlap_steps(job: Job, joins: Joins) -> List<F64> {
+  var steps = joins.narrower_overlaps(job), shares = List<F64>()
+  for page in 1..joins.places.size {
+    if shared_around(job, joins.places, page, joins.overlap) is some(share) { shares.push(share) }
+  }
+
+  if shares.min_by(share => share) is some(least) { steps.push(least) }
+  steps
+}
+
+// Returns how much a page's two neighbors share, or none if that's less than was asked for.
+fn shared_around(job: Job, places: [F64], page: Int, overlap: F64) -> F64? {
+  share = overlap - (places[page] - places[page - 1])
+  if share < job.options.overlap - job.join_rounding() { return none }
+  max(share, job.options.overlap)
+}
+
+// Drops each page whose neighbors have legends and share the overlap, and says if there were any.
+// What they shared at the `widest` overlap counts, so that narrowing for one page can't keep
+// another.
+fn drop_spare_pages(edit draft: Draft, zones: Zones, widest: F64) -> Bool {
+  count = draft.joins.places.size
+  var page = 1
+  while page < draft.joins.places.size {
+    places = [draft.joins.overlap, widest].flat_map(
+      overlap => joins_instead_of(draft, zones, page, overlap)
+    )
+    changes = places.map(place => Change { index: page - 1, count: 2, places: [place] })
+    is_spare = not changes.is_empty() and draft.has_legend(page - 1) and draft.has_legend(page + 1)
+    if not (is_spare and draft.make_best(changes)) { page += 1 }
+  }
+
+  draft.joins.places.size < count
+}
+
+// Returns places where a page's neighbors might join, from the middle of what they share outward.
+// One that's too close to a landmark gives way to the nearest clear place on each side of it.
+fn joins_instead_of(draft: Draft, zones: Zones, page: Int, overlap: F64) -> List<F64> {
+  places = draft.joins.places
+  share = shared_around(draft.job, places, page, overlap) else return []
+  middle = (places[page - 1] + places[page]) / 2.0
+  var joins = List<F64>()
+  for eighths in -4..=4 {
+    join = middle + (share - draft.job.options.overlap) * F64(eighths) / 8.0
+    joins.push_unique(zones.clear_before(join))
+    joins.push_unique(zones.clear_after(join))
+  }
+
+  joins.sorted_by(join => (join - middle).abs())
+}
+
+// Drops each join that wasn't `planned`, if its two pages now have a corner as one.
+fn undo_needless_splits(edit draft: Draft, planned: Joins) {
+  var index = 0
+  while draft.joins.places.get(index) is some(join) {
+    is_planned = planned.places.get(planned.places.partition_point(place => place < join)) == join
+    if is_planned or not draft.make(Change { index, count: 1, places: [] }) {
+      index += 1
+    } else {
+      // The join before it has a new page too.
+      index = max(index - 1, 0)
+    }
+  }
+}
