@@ -43,3 +43,15 @@ test "it stays if the new join would be too close to a landmark" {
   pages = plan(zigzag, Options { ..usual, landmarks: [landmark(-5200.0, 3600.0, 900.0)] })
   expect is_sound(pages, 3) and are_clear(pages)
 }
+
+const hook: List<Point> = through([(0, 0), (-1, -4), (-7, -5), (-7, -1)])
+
+test "a join moves clear of a landmark once a split gives it the room" {
+  options = Options { ..usual, landmarks: [landmark(-900.0, -3700.0, 500.0)] }
+  pages = plan(hook, options)
+  expect is_sound(pages, 3) and are_clear(pages)
+  expect pages[0].next?.distance.round_to(1) == 3308.4
+
+  [first, _] = plan(hook, Options { ..options, legend: none }) else panic("not two pages")
+  expect first.next?.distance.round_to(1) == 3685.2 and first.next?.too_close_to == [0]
+}
