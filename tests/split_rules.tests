@@ -74,6 +74,36 @@ test "a page whose neighbors share the overlap stays only for a legend or a land
   }
 }
 
+// Returns the nearest clear place in the direction of `step`, or one that's off the line.
+fn Line.nearest_clear(self, join: F64, step: F64) -> F64 {
+  var clear = join
+  for fraction in [1.0, 1e-2, 1e-4, 1e-6] {
+    if clear != join { clear -= step * fraction * 100.0 }
+    while 0.0 < clear < model.length_of(@points) and @is_crowded(clear) { clear += step * fraction }
+  }
+
+  clear
+}
+
+test "a join stays too close only if the nearest clear places cost a page or a legend" (seed: u64) {
+  for line in split_lines(seed) {
+    for index, mark in line.pages.filter_map(page => page.next) {
+      here = model.place_at(line.points, mark.distance)
+      for at, landmark in line.options.landmarks {
+        gap = (here - landmark.at).length() - landmark.clearance
+        expect if mark.too_close_to.has(at) { gap < 1e-6 } else { gap > -1e-6 }
+      }
+
+      if mark.too_close_to.is_empty() { continue }
+      var joins = line.joins()
+      for step in [-1.0, 1.0] {
+        joins[index] = line.nearest_clear(mark.distance, step)
+        expect not line.could_have(joins, line.legends())
+      }
+    }
+  }
+}
+
 test "a join that was added or moved parts two pages that have no corner as one" (seed: u64) {
   for line in split_lines(seed) {
     bare = plan(line.points, Options { ..line.options, legend: none, side_trails: [] })
