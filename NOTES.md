@@ -20,8 +20,8 @@ A *line* is the main route, or a side trail that has pages of its own.
 13. Reading forward never costs a page its legend.
 14. Every arrow shows the way that its line runs around the mark, over a fortieth of the page's
     shorter side inside its margins each way.
-15. Splitting a page for its legend never leaves a page that the rules under "After a split" in
-    README.md would remove.
+15. Splitting a page for its legend never leaves a page or a close join that the rules under "After
+    a split" in README.md would remove.
 16. None of those rules costs a page its legend, or any of the overlap that I asked for.
 
 ## Other rules that a user would notice
@@ -49,7 +49,8 @@ A *line* is the main route, or a side trail that has pages of its own.
 - A landmark's clearance is offered in steps: 1/64, 1/32, 1/16, 1/8, and then each quarter. Every join
   is offered a step from every landmark before any is offered more. Where two compete for the same
   step, the earlier join wins, and then the landmark that's listed first.
-- Joins aren't moved again once a page is split for its legend, even if one could then get clear.
+- After a split, a join that's too close takes the side of its landmarks that needs the more wanted
+  rotations, or else the nearer. If its two pages have a corner as one, the join goes instead.
 - A legend touches the page's edges. The corners are tried in the order bottom right, bottom left,
   top right, top left. Of a landmark it avoids the point and the margin, and not the whole clearance.
 - A legend's margin has square corners, and stops at the page's edges. Touching it, to within

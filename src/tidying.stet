@@ -11,8 +11,8 @@ pub fn tidy(network: Network, job: Job, planned: Joins, split: Joins) -> Joins {
   zones = Zones.new(job)
   var draft = Draft.new(network, job, split, overlap_steps(job, split))
 
-  // One change can make way for another. Each takes away a page, so this ends.
-  while drop_spare_pages(edit draft, zones, split.overlap) {
+  // One change can make way for another. Each takes away a page or a close join, so this ends.
+  while drop_spare_pages(edit draft, zones, split.overlap) or clear_close_joins(edit draft, zones) {
     undo_needless_splits(edit draft, planned)
   }
 
@@ -70,6 +70,28 @@ fn joins_instead_of(draft: Draft, zones: Zones, page: Int, overlap: F64) -> List
   }
 
   joins.sorted_by(join => (join - middle).abs())
+}
+
+// Moves each join that's too close to a landmark clear if it can, and says if any moved.
+fn clear_close_joins(edit draft: Draft, zones: Zones) -> Bool {
+  // A join may have to wait for either neighbor, so this goes along the line and back.
+  indexes = List.filled_by(draft.joins.places.size, index => index)
+  var has_moved = false
+  for index in indexes + indexes.reversed() {
+    if clear_join(edit draft, zones, index) { has_moved = true }
+  }
+
+  has_moved
+}
+
+fn clear_join(edit draft: Draft, zones: Zones, index: Int) -> Bool {
+  join = draft.joins.places.get(index) else return false
+  zone = zones.around(join) else return false
+
+  // Splits are made beside landmarks, so the nearest clear place may have a join already.
+  if draft.make(Change { index, count: 1, places: [] }) { return true }
+  sides = [zone.start, zone.end].sorted_by(side => (side - join).abs())
+  draft.make_best(sides.map(side => Change { index, count: 1, places: [side] }))
 }
 
 // Drops each join that wasn't `planned`, if its two pages now have a corner as one.

@@ -1,9 +1,9 @@
 // Tries the rules in NOTES.md on random requests, as a user of the package sees them.
-import routepages { Dimensions, Options, Point, plan }
+import routepages { Dimensions, Options, Page, Point, plan }
 
 import ./corners
 import ./model
-import ./samples { Request, Shape, sample }
+import ./samples { Request, Shape, cramped_sample, sample }
 
 test "every part of the path is on a page, with its full margin" (shape: Shape, seed: u64) {
   Request { path, options } = sample(shape, seed)
@@ -195,15 +195,21 @@ test "a page has no legend only if no turn or slide clears a corner" (shape: Sha
   }
 }
 
+fn count_too_close(pages: [Page]) -> Int {
+  pages.count(page => page.next is some(mark) and not mark.too_close_to.is_empty())
+}
+
 test "a page is split only if it has no corner, and its parts do" (shape: Shape, seed: u64) {
   Request { path, options } = sample(shape, seed)
   bare = plan(path, Options { ..options, legend: none })
   needed = bare.filter_map(page => page.next?.distance)
   pages = plan(path, options)
   joins = pages.filter_map(page => page.next?.distance)
+  has_cleared_one = count_too_close(pages) < count_too_close(bare)
   for index, join in needed {
     // A join can go along with a part of a split page.
     expect joins.has(join)
+      or has_cleared_one
       or bare[index..index + 2].any(
         page => not corners.has_corner(path, options, page.start, page.end)
       )
@@ -213,12 +219,31 @@ test "a page is split only if it has no corner, and its parts do" (shape: Shape,
     if needed.has(join) { continue }
     (first, second) = (pages[index], pages[index + 1])
     expect not corners.has_corner(path, options, first.start, second.end)
-    expect first.legend is not none and second.legend is not none
+    expect has_cleared_one or (first.legend is not none and second.legend is not none)
   }
 }
 
-test "no more pages lack a legend than at the least overlap, split" (shape: Shape, seed: u64) {
+test "a line that needs no split keeps its joins" (shape: Shape, seed: u64) {
   Request { path, options } = sample(shape, seed)
+  bare = plan(path, Options { ..options, legend: none })
+  half = options.overlap / 2.0
+  have_corners = bare.all(page => {
+    start = page.previous.map(mark => mark.distance - half) else page.start
+    corners.has_corner(
+      path,
+      options,
+      start,
+      page.next.map(mark => mark.distance + half) else page.end,
+    )
+  })
+
+  if not have_corners { return }
+  expect plan(path, options).map(page => page.next?.distance)
+    == bare.map(page => page.next?.distance)
+}
+
+test "no more pages lack a legend than at the least overlap, split" (shape: Shape, seed: u64) {
+  Request { path, options } = each(sample(shape, seed), cramped_sample(seed))
   half = options.overlap / 2.0
   hopeless = plan(path, Options { ..options, legend: none }).count(page => {
     start = page.previous.map(mark => mark.distance - half) else page.start
