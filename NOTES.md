@@ -51,6 +51,8 @@ A *line* is the main route, or a side trail that has pages of its own.
   step, the earlier join wins, and then the landmark that's listed first.
 - After a split, a join that's too close takes the side of its landmarks that needs the more wanted
   rotations, or else the nearer. If its two pages have a corner as one, the join goes instead.
+- If it can't move alone, the clear joins behind it make way. Each goes to the farthest clear place
+  that its page reaches, or as many eighths of the way back as that page's legend needs.
 - A legend touches the page's edges. The corners are tried in the order bottom right, bottom left,
   top right, top left. Of a landmark it avoids the point and the margin, and not the whole clearance.
 - A legend's margin has square corners, and stops at the page's edges. Touching it, to within

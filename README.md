@@ -81,7 +81,7 @@ At each rotation, a page is tried centered, and slid half or all of the way alon
 ## After a split
 A split gives a line room that its joins were planned without. So in a line that has a split page, whether it's the main route or a side trail:
 1. **A page goes** if its two neighbors have legends and share the overlap that you asked for, unless the new join would be too close to a landmark.
-2. **A join that's too close moves clear** if it can take the nearest clear place on either side, at the overlap that you asked for, without costing a page or another join's clearance. Otherwise its marks still say what it's too close to.
+2. **A join that's too close moves clear** if it can take the nearest clear place on either side, at the overlap that you asked for, without costing a page or another join's clearance. Other joins may make way for it. If it can't move, its marks still say what it's too close to.
 
 None of this is done if it would cost a page its legend. The line's overlaps stay equal, and narrow where they must, but never below what you asked for. A split that's no longer needed is undone. `max_pages` counts the pages that are left.
 

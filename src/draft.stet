@@ -63,21 +63,27 @@ fn Draft.worst_rank(edit self, change: Change, overlap: F64) -> Int? {
   var from = @joins.places.get(change.index - 1), worst = 0
   for offset in 0..=change.places.size {
     to = change.places.get(offset) else @joins.places.get(change.index + change.count)
-    if not @moves_on(from, to, overlap) { return none }
-    outcome = try @outcome_between(from, to, overlap)
     needs_legend = change.places.size < change.count or @has_legend(change.index + offset)
-    if needs_legend and not outcome.has_legend { return none }
-    worst = max(worst, outcome.rank)
+    worst = max(worst, try @rank_between(from, to, overlap, needs_legend))
     from = to
   }
 
   worst
 }
 
-// Whether a page between two joins would show more than overlap.
-fn Draft.moves_on(self, from: F64?, to: F64?, overlap: F64) -> Bool {
+// Returns the rank of a new page between two joins, or none if it would show nothing but overlap,
+// not fit, or lack a legend that it needs.
+pub fn Draft.rank_between(
+  edit self,
+  from: F64?,
+  to: F64?,
+  overlap: F64,
+  needs_legend: Bool,
+) -> Int? {
   (first, last) = (overlap / 2.0, @job.route.length() - overlap / 2.0)
-  (from else first) + @job.grain < (to else last)
+  if (to else last) <= (from else first) + @job.grain { return none }
+  outcome = try @outcome_between(from, to, overlap)
+  if needs_legend and not outcome.has_legend { none } else { outcome.rank }
 }
 
 // A shorter stretch has other slides, so even the pages that a change leaves alone can lose a

@@ -57,7 +57,7 @@ fn plan_line(network: Network, job: Job, side_trail: Int?, pages_before: Size) -
   fewest = walker.extend(job.options.overlap, job.options.max_pages, pages_before)
   even = walker.even_out(walker.turn_pages(job, fewest))
   clear = walker.avoid_landmarks(job, fewest, even).without_idle_pages(job)
-  joins = make_room_for_legends(network, job, clear)
+  joins = make_room_for_legends(network, job, walker, clear)
   pages = pages_for(network, job, joins, side_trail, pages_before)
   if job.options.max_pages is some(limit) and pages_before + pages.size > limit {
     fail :too_many_pages(limit)

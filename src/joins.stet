@@ -311,6 +311,13 @@ fn Walker.settle(self, latest: Joins, turns: Turns, detours: Detours, targets: [
   Joins { places, overlap: latest.overlap }
 }
 
+// Returns the nearest place to `target` for the other join of a page that has this one.
+pub fn Walker.farthest_toward(self, join: F64, target: F64, overlap: F64) -> F64 {
+  axes = @all_turns.axes_of(0)
+  if target < join { return max(@earliest_before(axes, join, overlap), target) }
+  min(@latest_after(axes, join, overlap) else target, target)
+}
+
 // Returns the latest place for the join after this one, or none if one page reaches the end. The
 // first page acts as if it followed a join at half the overlap.
 fn Walker.latest_after(self, axes: [Point], join: F64, overlap: F64) -> F64? {

@@ -1,6 +1,6 @@
 // Shortens the pages that have no clear corner for the legend.
 import ./job { Job }
-import ./joins { Joins }
+import ./joins { Joins, Walker }
 import ./network { Network }
 import ./placement { place }
 import ./route { Stretch }
@@ -10,11 +10,11 @@ import ./zones { Zones }
 // How far between its two joins a page may be split, in the order that they're tried.
 const split_fractions = [0.5, 0.375, 0.625, 0.25, 0.75, 0.125, 0.875]
 
-pub fn make_room_for_legends(network: Network, job: Job, joins: Joins) -> Joins {
+pub fn make_room_for_legends(network: Network, job: Job, walker: Walker, joins: Joins) -> Joins {
   if job.options.legend is none { return joins }
   shorter = shorten_pages(network, job, joins)
   is_split = shorter.places.size > joins.places.size
-  if is_split { tidy(network, job, joins, shorter) } else { shorter }
+  if is_split { tidy(network, job, walker, joins, shorter) } else { shorter }
 }
 
 // First gives up overlap that wasn't asked for, which costs nothing, and then splits pages.

@@ -2,17 +2,18 @@
 // that room to use.
 import ./draft { Change, Draft }
 import ./job { Job }
-import ./joins { Joins }
+import ./joins { Joins, Walker }
 import ./network { Network }
 import ./zones { Zones }
 
 // `planned` are the joins from before the split.
-pub fn tidy(network: Network, job: Job, planned: Joins, split: Joins) -> Joins {
+pub fn tidy(network: Network, job: Job, walker: Walker, planned: Joins, split: Joins) -> Joins {
   zones = Zones.new(job)
   var draft = Draft.new(network, job, split, overlap_steps(job, split))
 
   // One change can make way for another. Each takes away a page or a close join, so this ends.
-  while drop_spare_pages(edit draft, zones, split.overlap) or clear_close_joins(edit draft, zones) {
+  while drop_spare_pages(edit draft, zones, split.overlap)
+      or clear_close_joins(edit draft, walker, zones) {
     undo_needless_splits(edit draft, planned)
   }
 
@@ -73,18 +74,18 @@ fn joins_instead_of(draft: Draft, zones: Zones, page: Int, overlap: F64) -> List
 }
 
 // Moves each join that's too close to a landmark clear if it can, and says if any moved.
-fn clear_close_joins(edit draft: Draft, zones: Zones) -> Bool {
+fn clear_close_joins(edit draft: Draft, walker: Walker, zones: Zones) -> Bool {
   // A join may have to wait for either neighbor, so this goes along the line and back.
   indexes = List.filled_by(draft.joins.places.size, index => index)
   var has_moved = false
   for index in indexes + indexes.reversed() {
-    if clear_join(edit draft, zones, index) { has_moved = true }
+    if clear_join(edit draft, walker, zones, index) { has_moved = true }
   }
 
   has_moved
 }
 
-fn clear_join(edit draft: Draft, zones: Zones, index: Int) -> Bool {
+fn clear_join(edit draft: Draft, walker: Walker, zones: Zones, index: Int) -> Bool {
   join = draft.joins.places.get(index) else return false
   zone = zones.around(join) else return false
 
@@ -92,6 +93,48 @@ fn clear_join(edit draft: Draft, zones: Zones, index: Int) -> Bool {
   if draft.make(Change { index, count: 1, places: [] }) { return true }
   sides = [zone.start, zone.end].sorted_by(side => (side - join).abs())
   draft.make_best(sides.map(side => Change { index, count: 1, places: [side] }))
+    or draft.make_best(
+      sides.filter_map(side => with_way_made(edit draft, walker, zones, index, side))
+    )
+}
+
+// Moving a join lengthens the page behind it. This returns a change in which the joins on that side
+// follow it for as long as they have to, each from one clear place to another.
+fn with_way_made(
+  edit draft: Draft,
+  walker: Walker,
+  zones: Zones,
+  index: Int,
+  place: F64,
+) -> Change? {
+  is_onward = place < draft.joins.places[index]
+  var moved: List<F64> = [place]
+  loop {
+    at = if is_onward { index + moved.size } else { index - moved.size }
+    page = if is_onward { at } else { at + 1 }
+    near = moved[moved.size - 1]
+    if can_span(edit draft, page, near, draft.joins.places.get(at), is_onward) { break }
+
+    // A join that's too close has its own turn to move.
+    far = try draft.joins.places.get(at)
+    if not zones.is_clear(far) { return none }
+    limit = walker.farthest_toward(near, far, draft.job.options.overlap)
+    stops = List.filled_by(8, eighths => {
+      stop = limit + (near - limit) * F64(eighths) / 8.0
+      if is_onward { zones.clear_before(stop) } else { zones.clear_after(stop) }
+    })
+
+    moved.push(try stops.first_where(stop => can_span(edit draft, page, near, stop, is_onward)))
+  }
+
+  if is_onward { return Change { index, count: moved.size, places: moved } }
+  Change { index: index + 1 - moved.size, count: moved.size, places: moved.reversed() }
+}
+
+// Whether a page could run between two joins, at the overlap that was asked for.
+fn can_span(edit draft: Draft, page: Int, near: F64, far: F64?, is_onward: Bool) -> Bool {
+  (from, to) = if is_onward { (some(near), far) } else { (far, some(near)) }
+  draft.rank_between(from, to, draft.job.options.overlap, draft.has_legend(page)) is not none
 }
 
 // Drops each join that wasn't `planned`, if its two pages now have a corner as one.

@@ -55,3 +55,25 @@ test "a join moves clear of a landmark once a split gives it the room" {
   [first, _] = plan(hook, Options { ..options, legend: none }) else panic("not two pages")
   expect first.next?.distance.round_to(1) == 3685.2 and first.next?.too_close_to == [0]
 }
+
+fn joins_of(pages: [Page]) -> List<F64> {
+  pages.filter_map(page => page.next?.distance.round_to(1))
+}
+
+test "the join after it makes way, and stays clear" {
+  // The split puts the joins at 17,327.5 and 22,208.6, and the first is too close.
+  path = through([(0, 0), (6, 3), (6, -1), (3, 2), (1, -4), (7, -3)])
+  landmarks: List<Landmark> = [landmark(2200.0, -500.0, 1000.0), landmark(1900.0, -1400.0, 800.0)]
+  pages = plan(path, Options { ..usual, landmarks })
+  expect is_sound(pages, 3) and are_clear(pages)
+  expect joins_of(pages) == [16576.0, 20292.4]
+}
+
+test "so does the join before it" {
+  // The split puts the joins at 6,212.4 and 12,041, and the second is too close.
+  path = through([(0, 0), (5, 0), (0, -2), (1, -7), (6, -3), (1, -3)])
+  landmarks: List<Landmark> = [landmark(0.0, -2200.0, 1000.0), landmark(300.0, -3400.0, 900.0)]
+  pages = plan(path, Options { ..usual, landmarks })
+  expect is_sound(pages, 3) and are_clear(pages)
+  expect joins_of(pages) == [6680.6, 12716.6]
+}
