@@ -77,3 +77,10 @@ test "so does the join before it" {
   expect is_sound(pages, 3) and are_clear(pages)
   expect joins_of(pages) == [6680.6, 12716.6]
 }
+
+test "split pages don't turn to keep overlap that wasn't asked for" {
+  path = through([(0, 0), (6, -6), (10, -6), (10, -12), (6, -11)])
+  pages = plan(path, Options { ..usual, rotations: [0.0, 90.0] })
+  expect is_sound(pages, 4)
+  expect pages.map(page => page.frame.rotation) == [0.0, 0.0, 0.0, 0.0]
+}
