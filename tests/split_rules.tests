@@ -104,6 +104,27 @@ test "a join stays too close only if the nearest clear places cost a page or a l
   }
 }
 
+// Whether a rotation doesn't hold a page, but would with a corner at the overlap that was asked
+// for.
+fn Line.is_kept_from(self, index: Int, rotation: F64) -> Bool {
+  turned = Options { ..@options, rotations: [rotation] }
+  (start, end) = @least_stretch(@joins(), index)
+  not model.fits(@points, turned, @pages[index].start, @pages[index].end, slack: 1e-6)
+    and corners.has_corner_beside(model.piece_of(@points, start, end), @path, turned)
+}
+
+test "a page turns for extra overlap only if giving it up would cost a legend" (seed: u64) {
+  for line in split_lines(seed) {
+    if not line.could_have(line.joins(), line.legends()) { continue }
+    for index, page in line.pages {
+      for rotation in line.options.rotations {
+        if rotation == page.frame.rotation { break }
+        expect not line.is_kept_from(index, rotation)
+      }
+    }
+  }
+}
+
 test "a join that was added or moved parts two pages that have no corner as one" (seed: u64) {
   for line in split_lines(seed) {
     bare = plan(line.points, Options { ..line.options, legend: none, side_trails: [] })
