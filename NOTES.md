@@ -1,5 +1,10 @@
 # Notes
 
+## Open questions
+- After a split, should the main route keep a close join or a turn if that lets it carry a side
+  trail? Today it doesn't: each line counts only its own pages, and side trails take their turns
+  afterward. So a moved join or a narrower overlap can send a side trail to a page of its own.
+
 ## Rules that must always hold
 A *line* is the main route, or a side trail that has pages of its own.
 1. No part of my route is missing: all of it is on some page, with the full margin around it.
@@ -20,8 +25,8 @@ A *line* is the main route, or a side trail that has pages of its own.
 13. Reading forward never costs a page its legend.
 14. Every arrow shows the way that its line runs around the mark, over a fortieth of the page's
     shorter side inside its margins each way.
-15. Splitting a page for its legend never leaves a page or a close join that the rules under "After
-    a split" in README.md would remove.
+15. Splitting a page for its legend never leaves a page, a close join or a turn that the rules under
+    "After a split" in README.md would remove.
 16. None of those rules costs a page its legend, or any of the overlap that I asked for.
 
 ## Other rules that a user would notice
@@ -31,7 +36,7 @@ A *line* is the main route, or a side trail that has pages of its own.
   page 1 takes the most wanted that it can, then page 2, and so on.
 - Legends come afterward, and a page may take any allowed rotation to clear a corner. If no landmark
   is in a join's way and every page has a clear corner, neither changes any page's rotation.
-- A page turns for its legend before the overlaps narrow.
+- A page turns for its legend before the overlaps narrow, if the more wanted rotation holds it.
 - No page is added to get a join off a landmark. The mark says what it's too close to.
 - A legend is worth as many extra pages as it takes. If splitting doesn't help, the page stays whole
   and has no legend.

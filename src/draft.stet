@@ -3,8 +3,7 @@
 import ./job { Job }
 import ./joins { Joins, stretch_between }
 import ./network { Network }
-import ./placement { fits_of, place_among }
-import ./route { Stretch }
+import ./placement { Fit, fit_at, fits_of, place_among }
 
 // Puts `places` where `count` joins were, from the one at `index` on.
 pub data Change { index: Int, count: Int, places: List<F64> }
@@ -47,10 +46,17 @@ pub fn Draft.make(edit self, change: Change) -> Bool {
   @overlaps().any(overlap => @make_at(change, overlap))
 }
 
+// Narrows the overlaps and moves no join, or returns false.
+pub fn Draft.narrow_to(edit self, overlap: F64) -> Bool {
+  require @job.options.overlap <= overlap <= @joins.overlap
+
+  if not @can_narrow(overlap, none) { return false }
+  @joins.overlap = overlap
+  true
+}
+
 fn Draft.make_at(edit self, change: Change, overlap: F64) -> Bool {
-  if @worst_rank(change, overlap) is none or not @can_others_narrow(change, overlap) {
-    return false
-  }
+  if @worst_rank(change, overlap) is none or not @can_narrow(overlap, change) { return false }
 
   @joins.places.replace_range(change.index, change.index + change.count, change.places)
   @joins.overlap = overlap
@@ -86,9 +92,9 @@ pub fn Draft.rank_between(
   if needs_legend and not outcome.has_legend { none } else { outcome.rank }
 }
 
-// A shorter stretch has other slides, so even the pages that a change leaves alone can lose a
-// corner.
-fn Draft.can_others_narrow(edit self, change: Change, overlap: F64) -> Bool {
+// A shorter stretch has other slides, so narrowing can cost any page its corner. This leaves out
+// the pages that `change` replaces.
+fn Draft.can_narrow(edit self, overlap: F64, change: Change?) -> Bool {
   if overlap == @joins.overlap { return true }
 
   // Otherwise one such page would cost each change a pass over the whole line.
@@ -104,19 +110,20 @@ fn Draft.can_others_narrow(edit self, change: Change, overlap: F64) -> Bool {
   true
 }
 
-fn Draft.is_obstacle(edit self, page: Int, change: Change, overlap: F64) -> Bool {
-  if change.index <= page <= change.index + change.count { return false }
+fn Draft.is_obstacle(edit self, page: Int, change: Change?, overlap: F64) -> Bool {
+  if change is some(made) and made.index <= page <= made.index + made.count { return false }
   narrowed = @outcome_of(page, overlap) else return true
   not narrowed.has_legend and @has_legend(page)
 }
 
 // `page` counts from 0.
-pub fn Draft.has_legend(edit self, page: Int) -> Bool {
-  outcome = @outcome_of(page, @joins.overlap) else panic("a page doesn't hold its stretch")
-  outcome.has_legend
+pub fn Draft.outcome_now(edit self, page: Int) -> Outcome {
+  @outcome_of(page, @joins.overlap) else panic("a page doesn't hold its stretch")
 }
 
-fn Draft.outcome_of(edit self, page: Int, overlap: F64) -> Outcome? {
+pub fn Draft.has_legend(edit self, page: Int) -> Bool { @outcome_now(page).has_legend }
+
+pub fn Draft.outcome_of(edit self, page: Int, overlap: F64) -> Outcome? {
   @outcome_between(@joins.places.get(page - 1), @joins.places.get(page), overlap)
 }
 
@@ -125,12 +132,24 @@ fn Draft.outcome_between(edit self, from: F64?, to: F64?, overlap: F64) -> Outco
   stretch = stretch_between(from, to, overlap, @job.route.length())
   @outcomes.get_or_insert_by(
     (stretch.start.bits(), stretch.end.bits()),
-    () => outcome_for(@network, @job, stretch),
+    () => outcome_for(@network, @job, fits_of(@job, stretch)),
   )
 }
 
-fn outcome_for(network: Network, job: Job, stretch: Stretch) -> Outcome? {
-  fits = fits_of(job, stretch)
+// Of the more wanted rotations that don't hold a page now, returns the rank of the first that would
+// hold it with a legend at the overlap that was asked for.
+pub fn Draft.rank_if_freed(edit self, page: Int) -> Int? {
+  rank = @outcome_now(page).rank
+  (from, to) = (@joins.places.get(page - 1), @joins.places.get(page))
+  route = @job.route
+  now = route.points_of(stretch_between(from, to, @joins.overlap, route.length()))
+  least = route.points_of(stretch_between(from, to, @job.options.overlap, route.length()))
+  too_tight = @job.options.rotations[..rank].filter(turn => fit_at(@job, now, turn) is none)
+  outcome = try outcome_for(@network, @job, too_tight.filter_map(turn => fit_at(@job, least, turn)))
+  if outcome.has_legend { outcome.rank } else { none }
+}
+
+fn outcome_for(network: Network, job: Job, fits: [Fit]) -> Outcome? {
   if fits.is_empty() { return none }
   (frame, legend) = place_among(network, job, fits)
   rank = job.options.rotations.find(frame.rotation) else panic("a rotation isn't allowed")

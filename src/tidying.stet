@@ -11,9 +11,11 @@ pub fn tidy(network: Network, job: Job, walker: Walker, planned: Joins, split: J
   zones = Zones.new(job)
   var draft = Draft.new(network, job, split, overlap_steps(job, split))
 
-  // One change can make way for another. Each takes away a page or a close join, so this ends.
+  // One change can make way for another. Each takes away a page, a close join or a step of overlap,
+  // so this ends.
   while drop_spare_pages(edit draft, zones, split.overlap)
-      or clear_close_joins(edit draft, walker, zones) {
+      or clear_close_joins(edit draft, walker, zones)
+      or narrow_for_rotations(edit draft) {
     undo_needless_splits(edit draft, planned)
   }
 
@@ -135,6 +137,30 @@ fn with_way_made(
 fn can_span(edit draft: Draft, page: Int, near: F64, far: F64?, is_onward: Bool) -> Bool {
   (from, to) = if is_onward { (some(near), far) } else { (far, some(near)) }
   draft.rank_between(from, to, draft.job.options.overlap, draft.has_legend(page)) is not none
+}
+
+// A page that has the rotation at `rank`, and is kept from the one at `wanted` by its overlaps.
+data Turned { page: Int, rank: Int, wanted: Int }
+
+// Narrows the overlaps as far as helps such pages, and says if they did narrow.
+fn narrow_for_rotations(edit draft: Draft) -> Bool {
+  var turned = List<Turned>()
+  for page in 0..=draft.joins.places.size {
+    wanted = draft.rank_if_freed(page) else continue
+    turned.push(Turned { page, rank: draft.outcome_now(page).rank, wanted })
+  }
+
+  gains = draft.overlaps()
+    .map(overlap => (turned.sum(page => gain_at(edit draft, page, overlap)), overlap))
+  gains
+    .sorted_by(((gain, _)) => -gain)
+    .any(((gain, overlap)) => gain > 0 and draft.narrow_to(overlap))
+}
+
+// Returns how many ranks nearer to what it wants a page would get, with a legend.
+fn gain_at(edit draft: Draft, turned: Turned, overlap: F64) -> Int {
+  outcome = draft.outcome_of(turned.page, overlap) else return 0
+  if outcome.has_legend { turned.rank - max(outcome.rank, turned.wanted) } else { 0 }
 }
 
 // Drops each join that wasn't `planned`, if its two pages now have a corner as one.

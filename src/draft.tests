@@ -1,0 +1,47 @@
+import random
+
+import /tests/samples { Request, cramped_sample }
+import ./joins { Walker }
+import ./placement { place }
+
+fn legends_of(network: Network, joins: Joins) -> List<Bool> {
+  job = network.main
+  joins.stretches(job.route.length()).map(stretch => place(network, job, stretch).1 is not none)
+}
+
+test "a draft narrows just when no page would lose its legend" (seed: u64) {
+  for offset in 0..16 {
+    Request { path, options } = cramped_sample(seed *% 16 +% u64(offset))
+    network = Network.new(path, options)
+    walker = Walker.new(network.main)
+    joins = walker.even_out(
+      walker.turn_pages(network.main, walker.extend(options.overlap, none, 0))
+    ).joins
+    var steps = joins.narrower_overlaps(network.main), rng = random.new(seed)
+    var draft = Draft.new(network, network.main, joins, steps)
+    rng.shuffle(edit steps)
+    for overlap in steps + steps {
+      if overlap > draft.joins.overlap { continue }
+      before = legends_of(network, draft.joins)
+      var keeps_all = true
+      for page, has_legend in legends_of(network, Joins { ..joins, overlap }) {
+        if before[page] and not has_legend { keeps_all = false }
+      }
+
+      expect draft.narrow_to(overlap) == keeps_all
+    }
+  }
+}
+
+test "a draft judges exactly the stretches that the pages get" (gaps: List<u8>, overlap: u8) {
+  var joins = Joins { places: [], overlap: F64(overlap) * 0.3 }, join = F64(overlap) * 0.15
+  for gap in gaps {
+    join += F64(gap) * 0.7
+    joins.places.push(join)
+  }
+
+  for page, stretch in joins.stretches(join + 100.0) {
+    (from, to) = (joins.places.get(page - 1), joins.places.get(page))
+    expect stretch_between(from, to, joins.overlap, join + 100.0) == stretch
+  }
+}
