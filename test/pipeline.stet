@@ -1,0 +1,51 @@
+// Plans a pipeline with a landmark at each weld. The time should grow in step with its length.
+import routepages { Dimensions, Landmark, Options, Page, Point }
+
+data Pipeline { path: List<Point>, options: Options }
+
+fn straight(length: Int) -> Pipeline {
+  landmarks = List.filled_by(length / 12 + 1, index => {
+    Landmark { at: Point { x: F64(12 * index), y: 0.0 }, clearance: 2.0 }
+  })
+
+  options = Options {
+    scale: 1.0,
+    page: Dimensions { width: 277.0, height: 190.0 },
+    margin: 15.0,
+    overlap: 20.0,
+    landmarks,
+    legend: Dimensions { width: 60.0, height: 35.0 },
+  }
+
+  Pipeline { path: [Point.zero(), Point { x: F64(length), y: 0.0 }], options }
+}
+
+// Returns the pages, and the seconds that they took.
+fn timed_plan(pipeline: Pipeline) -> (List<Page>, F64) {
+  started = Clock.monotonic()
+  pages = routepages.plan(pipeline.path, pipeline.options)
+  (pages, (Clock.monotonic() - started).float_seconds())
+}
+
+// Whether four times the length takes nearer four times as long than sixteen. The times are
+// compared, and not limited, so that a slow machine passes too. Each is the best of three, since
+// other scripts run beside this one.
+fn is_in_step(name: Str, short: Pipeline, long: Pipeline) -> Bool {
+  var short_time = F64.infinity(), long_time = F64.infinity()
+  for _ in 0..3 {
+    short_time = min(short_time, timed_plan(short).1)
+    long_time = min(long_time, timed_plan(long).1)
+  }
+
+  Console.print("{name}: {short_time.to_fixed(2)} s, and then {long_time.to_fixed(2)} s")
+  long_time <= 10.0 * short_time
+}
+
+fn main() -> u8 {
+  for (length, count) in [(500_000, 2203), (2_000_000, 8811)] {
+    (pages, _) = timed_plan(straight(length))
+    if pages.size != count or pages.any(page => page.legend is none) { return 1 }
+  }
+
+  if is_in_step("straight", straight(500_000), straight(2_000_000)) { 0 } else { 1 }
+}
