@@ -1,5 +1,9 @@
 // Plans a pipeline with a landmark at each weld. The time should grow in step with its length.
-import routepages { Dimensions, Landmark, Options, Page, Point }
+import random
+
+import routepages { Dimensions, Landmark, Options, Page, Point, SideTrail }
+
+import ./long_trail { wander }
 
 data Pipeline { path: List<Point>, options: Options }
 
@@ -20,6 +24,30 @@ fn straight(length: Int) -> Pipeline {
   Pipeline { path: [Point.zero(), Point { x: F64(length), y: 0.0 }], options }
 }
 
+// Each of these sends the landmarks through other steps of the plan.
+type Variety = no_legend | read_forward | split_pages | side_trails
+
+// Returns a line that winds southwest, with its landmarks in no order.
+fn winding(variety: Variety, length: Int) -> Pipeline {
+  var rng = random.new(7), options = straight(0).options
+  path = wander(Point.zero(), 4.0, length / 4, edit rng)
+  options.landmarks = path.chunks(3).map(run => Landmark { at: run[0], clearance: 5.0 })
+  rng.shuffle(edit options.landmarks)
+  match variety {
+    :no_legend => options.legend = none
+    :read_forward => {
+      options.rotations = [0.0, 180.0]
+      options.read_forward = true
+    }
+    :split_pages => options.legend = Dimensions { width: 150.0, height: 90.0 }
+    :side_trails => options.side_trails = path.chunks(250).map(run => {
+      SideTrail { points: [run[0], run[0] + Point { x: 300.0, y: -300.0 }] }
+    })
+  }
+
+  Pipeline { path, options }
+}
+
 // Returns the pages, and the seconds that they took.
 fn timed_plan(pipeline: Pipeline) -> (List<Page>, F64) {
   started = Clock.monotonic()
@@ -27,7 +55,7 @@ fn timed_plan(pipeline: Pipeline) -> (List<Page>, F64) {
   (pages, (Clock.monotonic() - started).float_seconds())
 }
 
-// Whether four times the length takes nearer four times as long than sixteen. The times are
+// Whether eight times the length takes nearer 8 times as long than 64. The times are
 // compared, and not limited, so that a slow machine passes too. Each is the best of three, since
 // other scripts run beside this one.
 fn is_in_step(name: Str, short: Pipeline, long: Pipeline) -> Bool {
@@ -38,14 +66,19 @@ fn is_in_step(name: Str, short: Pipeline, long: Pipeline) -> Bool {
   }
 
   Console.print("{name}: {short_time.to_fixed(2)} s, and then {long_time.to_fixed(2)} s")
-  long_time <= 10.0 * short_time
+  long_time <= 28.0 * short_time
 }
 
 fn main() -> u8 {
+  too_slow = Variety.all.count(variety => {
+    not is_in_step(variety.name, winding(variety, 75_000), winding(variety, 600_000))
+  })
+
+  if too_slow > 0 { return 1 }
   for (length, count) in [(500_000, 2203), (2_000_000, 8811)] {
     (pages, _) = timed_plan(straight(length))
     if pages.size != count or pages.any(page => page.legend is none) { return 1 }
   }
 
-  if is_in_step("straight", straight(500_000), straight(2_000_000)) { 0 } else { 1 }
+  if is_in_step("straight", straight(250_000), straight(2_000_000)) { 0 } else { 1 }
 }
