@@ -107,6 +107,8 @@ A turned page shows the same ground, and keeps its number, its stretch and what 
 ## Speed
 A trail of a million points, with 181 rotations and 2,000 landmarks, takes 3 to 7 seconds, depending on the machine, and 160 MB. With 500 side trails along it, of half a million points in all, it takes about a quarter longer and 240 MB. Reading forward adds no time that can be measured, but listing twice as many rotations for it adds about half.
 
+A pipeline of 2,000 km at 1:1,000, with 166,667 landmarks and 8,811 pages, takes under a second. That time grows about in step with the length.
+
 It takes longer if many pages are short of a corner, or if the route passes the same landmarks many times. For instance, 500 side trails of 8 km that all leave from one place fill each other's corners, and take over two minutes.
 
 ## How sure it is
@@ -149,4 +151,4 @@ It isn't proved that the search always gets past the audit, since the prover can
 - With no legend, the main route has the same stretches and rotations as it would alone, and a side trail's own pages are those that it would get alone.
 - Which pages turn to read forward, where their marks go, and which corner their legends take. The option changes no other page and no refusal. What this list says of the order of the rotations is about a guide without it.
 
-The claims are at the top of `plan`, and those on reading forward are in src/forward.stet. The proof of coverage is in src/coverage.stet, which rests on src/convexity.stet and src/rounding.stet. None of those three is compiled into your program.
+The claims are at the top of `plan`, and those on reading forward are in src/forward.stet. The proof of coverage is in src/coverage.stet, which rests on src/convexity.stet and src/rounding.stet. That the search for nearby landmarks misses none under a legend rests on src/enclosure.stet. None of those four is compiled into your program.

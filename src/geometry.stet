@@ -60,6 +60,12 @@ pub fn Bounds.meets(self, other: Bounds) -> Bool {
     and (@low.y <= other.high.y and other.low.y <= @high.y)
 }
 
+// Whether a place is beyond none of the sides. That holds for NaN too, which spares the proofs from
+// ruling out overflow.
+pub spec fn Bounds.encloses(self, spot: Point) -> Bool {
+  not (spot.x < @low.x or @high.x < spot.x or spot.y < @low.y or @high.y < spot.y)
+}
+
 // This is 0 for a place inside the box.
 pub fn Bounds.distance_to(self, spot: Point) -> F64 {
   distance_between(spot, spot.max(@low).min(@high))

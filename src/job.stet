@@ -1,6 +1,7 @@
 // One line of a request that has been checked, with what every later step needs to know about it.
-import ./geometry { Point, distance_between }
-import ./options { Options, Problem, check_input, is_valid, room_of }
+import ./geometry { Bounds, Point, distance_between }
+import ./landmark_index { LandmarkIndex }
+import ./options { Landmark, Options, Problem, check_input, is_valid, room_of }
 import ./route { Route }
 import ./segments { SegmentTree }
 
@@ -10,8 +11,9 @@ const relative_grain = 4e-15
 pub type Job {
   pub readonly route: Route,
   pub readonly segments: SegmentTree,
-  // All of a request's lines share these.
+  // All of a request's lines share these two.
   pub readonly options: Frozen<Options>,
+  pub readonly landmarks: Frozen<LandmarkIndex>,
   // The page less its margins, in ground units.
   pub readonly room: Point,
   // The largest of the route's length, its coordinates and the page's sides, in ground units.
@@ -19,6 +21,7 @@ pub type Job {
   // The most that rounding can move a place on the route by, in ground units.
   pub readonly grain: F64,
 }
+  claim @landmarks.has_all(@options.landmarks)
 
 pub fn Job.new(path: [Point], options: Options) -> Job fails Problem {
   claim if succeeds { identical(result.options.value, options) }
@@ -26,14 +29,20 @@ pub fn Job.new(path: [Point], options: Options) -> Job fails Problem {
   claim if succeeds { result.route.follows(path) and result.measures(path) }
 
   check_input(path, options)
-  measure(path, Frozen.of(options))
+  room = room_of(options)
+  landmarks = LandmarkIndex.new(options.landmarks, min(room.x, room.y) / 8.0)
+  measure(path, Frozen.of(options), Frozen.of(landmarks))
 }
 
 // Returns a job for another line of the same request.
-pub fn Job.for_line(self, path: [Point]) -> Job fails Problem { measure(path, @options) }
+pub fn Job.for_line(self, path: [Point]) -> Job fails Problem {
+  measure(path, @options, @landmarks)
+}
 
-fn measure(path: [Point], options: Frozen<Options>) -> Job fails Problem {
+fn measure(path: [Point], options: Frozen<Options>, landmarks: Frozen<LandmarkIndex>) -> Job
+    fails Problem {
   require not path.is_empty(), path.all(spot => spot.is_finite())
+  proved require landmarks.has_all(options.landmarks)
 
   claim if succeeds { identical(result.options, options) }
   claim succeeds or fails :beyond_precision
@@ -55,7 +64,15 @@ fn measure(path: [Point], options: Frozen<Options>) -> Job fails Problem {
   }
 
   segments = SegmentTree.new(route)
-  job = Job { route, segments, options, room, extent: largest, grain: largest * relative_grain }
+  job = Job {
+    route,
+    segments,
+    options,
+    landmarks,
+    room,
+    extent: largest,
+    grain: largest * relative_grain,
+  }
 
   // Beyond these, a sum could overflow, or rounding could take a visible part of the margin.
   is_in_range = [largest, options.page.width, options.page.height].all(n => 1e-150 < n < 1e150)
@@ -70,6 +87,11 @@ pub fn Job.as_coarse_as(self, other: Job) -> Job {
   } else {
     self
   }
+}
+
+// Returns the landmarks whose clearance could reach this line, in the request's order.
+pub fn Job.landmarks_along(self) -> List<Landmark> {
+  @landmarks.near(Bounds.around(@route.points)).map(entry => entry.landmark)
 }
 
 // Returns the most that the finished pages may be off by, in ground units.

@@ -166,8 +166,9 @@ pub fn Walker.avoid_landmarks(self, job: Job, fewest: Joins, even: Layout) -> Jo
   // Every join gets a little clearance before any gets more, since one that's right on top of a
   // landmark does the most harm.
   var latest = copy fewest, detours = fewest.no_detours()
+  landmarks = job.landmarks_along()
   for fraction in clearance_steps {
-    wanted = job.options.landmarks.map(landmark => Zones.of(job, landmark, fraction))
+    wanted = landmarks.map(landmark => Zones.of(job, landmark, fraction))
     @add_detours(edit latest, edit detours, wanted)
   }
 

@@ -1,4 +1,7 @@
 // Finds a corner of a page where a legend hides nothing.
+import arrays
+
+import ./enclosure { corners_enclose }
 import ./frame { Frame }
 import ./geometry { Bounds, Dimensions, Point, TurnedBox, distance_between, point }
 import ./job { Job }
@@ -68,10 +71,32 @@ fn Legend.with_margin(self, margin: F64, page: Dimensions) -> Bounds {
 }
 
 fn misses_landmarks(job: Job, frame: Frame, box: Bounds) -> Bool {
+  claim if result {
+    every landmark in job.options.landmarks {
+      not box.meets(Bounds.at(frame.to_paper(landmark.at)))
+    }
+  }
+
   axis = frame.axis()
-  not job.options.landmarks.any(
-    landmark => box.meets(Bounds.at(frame.to_paper_along(axis, landmark.at)))
-  )
+  nearby = job.landmarks.without(ground => is_off_to_one_side(frame, axis, ground, box))
+  not nearby.any(entry => box.meets(Bounds.at(frame.to_paper_along(axis, entry.landmark.at))))
+}
+
+// Whether all of a box on the ground is beyond one side of a box on the paper.
+fn is_off_to_one_side(frame: Frame, axis: Point, ground: Bounds, paper: Bounds) -> Bool {
+  claim every spot: Point {
+    if result and ground.encloses(spot) {
+      not paper.meets(Bounds.at(frame.to_paper_along(axis, spot)))
+    }
+  } by {
+    corners_enclose(frame, axis, ground, spot)
+  }
+
+  corners = arrays.map(ground.corners(), corner => frame.to_paper_along(axis, corner))
+  corners.all(corner => corner.x < paper.low.x)
+    or corners.all(corner => corner.x > paper.high.x)
+    or corners.all(corner => corner.y < paper.low.y)
+    or corners.all(corner => corner.y > paper.high.y)
 }
 
 // `needed` is on the paper.

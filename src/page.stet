@@ -1,9 +1,10 @@
 // The finished pages.
 import ./frame { Frame }
-import ./geometry { Point, onto_axis }
+import ./geometry { Bounds, Point, onto_axis }
 import ./job { Job }
 import ./joins { Joins }
 import ./junction { Junction }
+import ./landmark_index { Entry }
 import ./legend { Legend }
 import ./network { Network }
 import ./options { Options }
@@ -130,7 +131,7 @@ fn mark_for(job: Job, frame: Frame, distance: F64, page: Int) -> Mark {
   ground = job.route.point_at(distance)
   heading = heading_of_join(job, frame, distance)
   var too_close_to = List<Int>()
-  for index, landmark in job.options.landmarks {
+  for Entry { index, landmark } in job.landmarks.near(Bounds.at(ground)) {
     if is_too_close(job, ground, landmark) { too_close_to.push(index) }
   }
 

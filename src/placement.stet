@@ -93,7 +93,8 @@ fn frame_for(job: Job, fit: Fit, slide: Point) -> Frame {
 // itself, since a route that's only one point has no segment to keep the legend off it.
 pub fn spots_near(job: Job, on_page: Point) -> List<Point> {
   diagonal = job.options.page.width.hypot(job.options.page.height) * job.options.scale
-  spots = job.options.landmarks.map(landmark => landmark.at) + [on_page]
+  nearby = job.landmarks.near(Bounds.at(on_page).padded(diagonal + job.tolerance()))
+  spots = nearby.map(entry => entry.landmark.at) + [on_page]
   spots.filter(spot => distance_between(spot, on_page) <= diagonal)
 }
 

@@ -16,7 +16,7 @@ pub fn Zones.empty() -> Zones { Zones { stretches: [] } }
 
 // Finds where the route is within some landmark's clearance.
 pub fn Zones.new(job: Job) -> Zones {
-  found = job.options.landmarks.flat_map(landmark => Zones.of(job, landmark, 1.0).stretches)
+  found = job.landmarks_along().flat_map(landmark => Zones.of(job, landmark, 1.0).stretches)
   var zones = Zones.empty()
   for stretch in found.sorted_by(zone => zone.start) { zones.add(stretch) }
   zones
