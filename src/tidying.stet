@@ -144,6 +144,7 @@ data Turned { page: Int, rank: Int, wanted: Int }
 
 // Narrows the overlaps as far as helps such pages, and says if they did narrow.
 fn narrow_for_rotations(edit draft: Draft) -> Bool {
+  if draft.joins.overlap == draft.job.options.overlap { return false }
   var turned = List<Turned>()
   for page in 0..=draft.joins.places.size {
     wanted = draft.rank_if_freed(page) else continue
