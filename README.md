@@ -84,7 +84,7 @@ A split gives a line room that its joins were planned without. So in a line that
 2. **A join that's too close moves clear** if it can take the nearest clear place on either side, at the overlap that you asked for, without costing a page or another join's clearance. Other joins may make way for it. If it can't move, its marks still say what it's too close to.
 3. **A page takes a more wanted rotation** that can't hold its stretch, if that would hold it with a legend at the same joins and the overlap that you asked for. A page that the more wanted rotation does hold may still turn to clear a corner before the overlaps narrow.
 
-They come in that order. None of this is done if it would cost a page its legend. The line's overlaps stay equal, and narrow where they must, but never below what you asked for. A split that's no longer needed is undone. `max_pages` counts the pages that are left.
+They come in that order. None of this is done if it would cost a page its legend. The line's overlaps stay equal, and narrow where they must, but never below what you asked for. A split that's no longer needed is undone. `max_pages` counts the pages that are left. Each line counts only its own pages, so a main page whose stretch has changed may no longer carry a side trail.
 
 ## Side trails
 A side trail leaves at the place on the main route that's nearest to its first point, and rejoins at the place nearest to its last. Of places that are equally near, it takes the earliest. Any gap is bridged by a straight line that's part of the side trail, so one point is enough for a hut. To draw a bridge, get its junction from a mark, as `page.frame.to_ground(mark.at)`. A junction's *home* is the main page between whose joins it lies, or the later page if it's on a join.
@@ -146,6 +146,7 @@ It isn't proved that the search always gets past the audit, since the prover can
 - If the joins can all be clear of the landmarks on the fewest pages, they are. Otherwise a join stays near a landmark only if leaving it would cost a page or some other clearance.
 - A legend is in its corner, and keeps the margin from all of the path and the side trails that cross its page or run along its edge.
 - A page is split, or has no legend, only if none of the turns and slides that are tried clears a corner. No more pages lack one than would if they were split at the overlap that you asked for.
+- After a split, no page, close join or turn is left that the rules above would remove, and none of that costs a legend. That joins make way for one another is only tried on examples.
 - Where a side trail's junctions and bridges are, which page carries it, and that the page is centered and keeps its legend.
 - Which pages have junction marks, their order, places and headings, and which of the pages that show a junction is named.
 - With no legend, the main route has the same stretches and rotations as it would alone, and a side trail's own pages are those that it would get alone.
