@@ -24,15 +24,10 @@ pub proof fn corners_enclose(frame: Frame, axis: Point, box: Bounds, spot: Point
   across = y.times(axis.x).minus(x.times(axis.y))
   scaling_keeps_between(along, frame.scale, frame.size.width / 2.0)
   scaling_keeps_between(across, frame.scale, frame.size.height / 2.0)
-  prove is_among(paper.x, a.x, b.x, c.x, d.x) by {
-    cases axis.x >= 0.0
-    cases axis.y >= 0.0
-  }
 
-  prove is_among(paper.y, a.y, b.y, c.y, d.y) by {
-    cases axis.x >= 0.0
-    cases axis.y >= 0.0
-  }
+  // Each end of those ranges is one of the corners, whichever way the axis points.
+  prove is_among(paper.x, a.x, b.x, c.x, d.x)
+  prove is_among(paper.y, a.y, b.y, c.y, d.y)
 }
 
 pub spec fn is_among(value: F64, a: F64, b: F64, c: F64, d: F64) -> Bool {

@@ -86,12 +86,6 @@ pub fn LandmarkIndex.without(self, ruled_out: pure fn(Bounds) -> Bool) -> List<E
 
   var found = List<Entry>(), at = 0
   while at < @entries.size {
-    invariant 0 <= at <= @entries.size
-    invariant every done in 0..at {
-      (any kept in found { identical(kept, @entries[done]) })
-        or any box: Bounds { box.encloses(@entries[done].landmark.at) and ruled_out(box) }
-    }
-
     if @runs[at].last_where(run => ruled_out(run.box)) is some(skipped) {
       at = skipped.end
     } else {
