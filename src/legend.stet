@@ -1,6 +1,4 @@
 // Finds a corner of a page where a legend hides nothing.
-import arrays
-
 import ./enclosure { corners_enclose }
 import ./frame { Frame }
 import ./geometry { Bounds, Dimensions, Point, TurnedBox, distance_between, point }
@@ -92,7 +90,7 @@ fn is_off_to_one_side(frame: Frame, axis: Point, ground: Bounds, paper: Bounds) 
     corners_enclose(frame, axis, ground, spot)
   }
 
-  corners = arrays.map(ground.corners(), corner => frame.to_paper_along(axis, corner))
+  corners = ground.corners().map(corner => frame.to_paper_along(axis, corner))
   corners.all(corner => corner.x < paper.low.x)
     or corners.all(corner => corner.x > paper.high.x)
     or corners.all(corner => corner.y < paper.low.y)
