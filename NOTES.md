@@ -1,33 +1,27 @@
 # Notes
 
-## Open questions
-- After a split, should the main route keep a close join or a turn if that lets it carry a side
-  trail? Today it doesn't: each line counts only its own pages, and side trails take their turns
-  afterward. So a moved join or a narrower overlap can send a side trail to a page of its own.
-
 ## Rules that must always hold
-A *line* is the main route, or a side trail that has pages of its own.
-1. No part of my route is missing: all of it is on some page, with the full margin around it.
+README.md says what a line, a stretch and a join are.
+1. No part of my route or of a side trail is missing. All of it is on a page, with the full margin
+   around it. A side trail is on the page that carries it, or on its own pages.
 2. Every page has the size and exactly the scale that I asked for, and a rotation that I allowed.
 3. Each page shares at least the length of path that I asked for with the next on its line.
 4. Each line's pages are numbered in travel order, and a continuation mark names the page that really
    follows on that line.
-5. I don't print more pages than a line needs, except to make room for a legend.
-6. If the joins can all stay clear of my points of interest without an extra page, they do.
-7. A legend never hides the route, a side trail, their margins or a point of interest.
-8. No page takes a rotation that I want less just to get more overlap than I asked for.
-9. With no legend, keeping to the rotations that I want most never costs me a page, and never leaves
-   a join too close to a landmark when all of the joins could have been clear.
-10. All of every side trail is on the page that carries it, or on its own pages, with the full margin
-    and at the same scale.
-11. A junction mark names a page that really shows that junction.
-12. Reading forward never changes how many pages there are, or the ground that any of them shows.
-13. Reading forward never costs a page its legend.
-14. Every arrow shows the way that its line runs around the mark, over a fortieth of the page's
-    shorter side inside its margins each way.
-15. Splitting a page for its legend never leaves a page, a close join or a turn that the rules under
-    "After a split" in README.md would remove.
-16. None of those rules costs a page its legend, or any of the overlap that I asked for.
+5. A junction mark names a page that really shows that junction.
+6. Every arrow shows the way that its line runs around the mark, over a fortieth of the page's
+   shorter side inside its margins each way.
+7. I don't print more pages than a line needs, except to make room for a legend.
+8. If the joins can all stay clear of my points of interest without an extra page, they do.
+9. No page takes a rotation that I want less just to get more overlap than I asked for. With no
+   legend, keeping to the rotations that I want most never costs me a page, and never leaves a join
+   too close to a landmark when all of the joins could have been clear.
+10. A legend never hides the route, a side trail, their margins or a point of interest.
+11. Splitting a page for its legend never leaves a page, a close join or a turn that the rules under
+    "After a split" in README.md would remove. None of those rules costs a page its legend, or any of
+    the overlap that I asked for.
+12. Reading forward never changes how many pages there are or the ground that any of them shows, and
+    never costs a page its legend.
 
 ## Other rules that a user would notice
 - These come in order, and none is given up for a later one: the fewest pages, the joins' clearance,

@@ -84,7 +84,7 @@ A split gives a line room that its joins were planned without. So in a line that
 2. **A join that's too close moves clear** if it can take the nearest clear place on either side, at the overlap that you asked for, without costing a page or another join's clearance. Other joins may make way for it. If it can't move, its marks still say what it's too close to.
 3. **A page takes a more wanted rotation** that can't hold its stretch, if that would hold it with a legend at the same joins and the overlap that you asked for. A page that the more wanted rotation does hold may still turn to clear a corner before the overlaps narrow.
 
-They come in that order. None of this is done if it would cost a page its legend. The line's overlaps stay equal, and narrow where they must, but never below what you asked for. A split that's no longer needed is undone. `max_pages` counts the pages that are left. Each line counts only its own pages, so a main page whose stretch has changed may no longer carry a side trail.
+They come in that order. None of this is done if it would cost a page its legend. The line's overlaps stay equal, and narrow where they must, but never below what you asked for. A split that's no longer needed is undone. `max_pages` counts the pages that are left. Each line counts only its own pages, so the main route keeps no close join or turn in order to carry a side trail. A main page whose stretch has changed may then no longer carry one.
 
 ## Side trails
 A side trail leaves at the place on the main route that's nearest to its first point, and rejoins at the place nearest to its last. Of places that are equally near, it takes the earliest. Any gap is bridged by a straight line that's part of the side trail, so one point is enough for a hut. To draw a bridge, get its junction from a mark, as `page.frame.to_ground(mark.at)`. A junction's *home* is the main page between whose joins it lies, or the later page if it's on a join.
