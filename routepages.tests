@@ -1,4 +1,4 @@
-import ./src/geometry { point }
+import ./tests/helpers { east, joins_of, point, stretches }
 
 expect rotations_within(0.0) == [0.0]
 expect rotations_within(20.0, 10.0) == [0.0, 10.0, -10.0, 20.0, -20.0]
@@ -10,13 +10,6 @@ const usual = Options {
   page: Dimensions { width: 120.0, height: 80.0 },
   margin: 10.0,
   overlap: 100.0,
-}
-
-fn east(length: F64) -> List<Point> { [point(0.0, 0.0), point(length, 0.0)] }
-
-// Returns each page's start and end, to the nearest hundredth.
-fn stretches(pages: [Page]) -> List<(F64, F64)> {
-  pages.map(sheet => (sheet.start.round_to(2), sheet.end.round_to(2)))
 }
 
 test "a short path is centered on one page" {
@@ -127,10 +120,6 @@ test "slack that a wider overlap can't use is shared among the pages" {
 fn plan_past(length: F64, spots: [(F64, F64)]) -> List<Page> {
   landmarks = spots.map(((x, clearance)) => Landmark { at: point(x, 0.0), clearance })
   plan(east(length), Options { ..usual, landmarks })
-}
-
-fn joins_of(pages: [Page]) -> List<F64> {
-  pages.filter_map(sheet => sheet.next).map(mark => mark.distance.round_to(2))
 }
 
 test "a landmark that's clear of the even joins changes nothing" {

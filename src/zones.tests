@@ -1,3 +1,4 @@
+import /tests/helpers { landmark }
 import ./geometry { Dimensions, point }
 import ./options { Landmark, Options }
 
@@ -10,8 +11,6 @@ fn job_with(landmarks: [Landmark]) -> Job {
 fn ends_of(zones: Zones) -> List<(F64, F64)> {
   zones.stretches.map(zone => (zone.start.round_to(6), zone.end.round_to(6)))
 }
-
-fn landmark(x: F64, y: F64, clearance: F64) -> Landmark { Landmark { at: point(x, y), clearance } }
 
 test "a landmark has a zone each time that the route passes it" {
   job = job_with([])

@@ -1,23 +1,14 @@
-// Tries which way the continuation marks and the junction marks point.
+// Tries which way the continuation marks and the junction marks point. On these pages, a heading
+// looks 100 each way.
 import random
 
-import routepages { Dimensions, Options, Page, Point, SideTrail, plan }
+import routepages { Options, Page, Point, SideTrail, plan }
 
-// The room inside the margins is 6175 by 4000 on the ground, so a heading looks 100 each way.
-const usual = Options {
-  scale: 25.0,
-  page: Dimensions { width: 277.0, height: 190.0 },
-  margin: 15.0,
-  overlap: 500.0,
-}
-
-fn point(x: F64, y: F64) -> Point { Point { x, y } }
-
-fn rounded(spot: Point) -> Point { spot.map(part => part.round_to(4)) }
+import ./helpers { a4, east, point, rounded }
 
 fn plan_with(points: [Point], rejoins: Bool = false) -> List<Page> {
-  options = Options { ..usual, side_trails: [SideTrail { points, rejoins }] }
-  plan([point(0.0, 0.0), point(9000.0, 0.0)], options)
+  options = Options { ..a4, side_trails: [SideTrail { points, rejoins }] }
+  plan(east(9000.0), options)
 }
 
 fn junction_headings(pages: [Page]) -> List<Point> {
@@ -48,9 +39,9 @@ test "nor either arrow of an alternative" {
 test "a step back doesn't turn a continuation arrow around" {
   path = [point(0.0, 0.0), point(4500.5, 0.0), point(4499.5, 0.0), point(9000.0, 0.0)]
   onward = List.filled(2, (4501.0, point(1.0, 0.0)))
-  expect continuations(plan(path, usual)) == onward
+  expect continuations(plan(path, a4)) == onward
 
-  turned = plan(path.reversed(), Options { ..usual, rotations: [0.0, 180.0], read_forward: true })
+  turned = plan(path.reversed(), Options { ..a4, rotations: [0.0, 180.0], read_forward: true })
   expect turned.map(page => page.frame.rotation) == [180.0, 180.0]
   expect continuations(turned) == onward
 }
@@ -74,7 +65,7 @@ test "rounding doesn't aim an arrow whose line comes back to the same place" {
   // The join is at the spike's tip, to within rounding.
   foot = point(4500.0, 0.0)
   spike = [point(0.0, 0.0), foot, point(4500.0, 100.0), foot, point(9000.0, 0.0)]
-  for (distance, heading) in continuations(plan(spike, usual)) {
+  for (distance, heading) in continuations(plan(spike, a4)) {
     expect distance == 4600.0 and heading.abs() == point(0.0, 1.0)
   }
 }
@@ -88,14 +79,15 @@ fn shaky(from: Point, heading: Point, count: Size, edit rng: random.Rng) -> List
 
 test "noise in a track swings no arrow far" (seed: u64, is_carried: Bool) {
   var rng = random.new(seed)
-  (east, north) = (point(1.0, 0.0), point(0.0, 1.0))
-  path = shaky(Point.zero(), east, 4500, edit rng)
-  points = shaky(east * rng.float() * 9000.0, north, if is_carried { 500 } else { 3000 }, edit rng)
-  for page in plan(path, Options { ..usual, side_trails: [SideTrail { points }] }) {
-    expect page.junctions.all(mark => mark.heading.dot(north) > 0.9)
+  (eastward, northward) = (point(1.0, 0.0), point(0.0, 1.0))
+  path = shaky(Point.zero(), eastward, 4500, edit rng)
+  points =
+    shaky(eastward * rng.float() * 9000.0, northward, if is_carried { 500 } else { 3000 }, edit rng)
+  for page in plan(path, Options { ..a4, side_trails: [SideTrail { points }] }) {
+    expect page.junctions.all(mark => mark.heading.dot(northward) > 0.9)
     for slot in [page.previous, page.next] {
       mark = slot else continue
-      expect mark.heading.dot(if page.side_trail is none { east } else { north }) > 0.9
+      expect mark.heading.dot(if page.side_trail is none { eastward } else { northward }) > 0.9
     }
   }
 }

@@ -1,31 +1,16 @@
 // Worked examples of reading forward, as a user of the package sees them.
 import routepages { Dimensions, Landmark, Mark, Options, Page, Point, SideTrail, plan }
 
-// The room inside the margins is 6175 by 4000 on the ground.
-const usual = Options {
-  scale: 25.0,
-  page: Dimensions { width: 277.0, height: 190.0 },
-  margin: 15.0,
-  overlap: 500.0,
-  rotations: [0.0, 90.0, -90.0, 180.0],
-  read_forward: true,
-}
+import ./helpers { a4, a4_with_legend, center_of, east, point, rotations_of, rounded }
 
+const usual = Options { ..a4, rotations: [0.0, 90.0, -90.0, 180.0], read_forward: true }
 const off = Options { ..usual, read_forward: false }
-const with_legend = Options { ..usual, legend: Dimensions { width: 60.0, height: 35.0 } }
+const with_legend = Options { ..usual, legend: a4_with_legend.legend }
 const origin = point(0.0, 0.0)
 const right = point(1.0, 0.0)
 const up = point(0.0, 1.0)
 
-fn point(x: F64, y: F64) -> Point { Point { x, y } }
-
-fn west(length: F64) -> List<Point> { [point(length, 0.0), origin] }
-
-fn rounded(spot: Point) -> Point { spot.map(part => part.round_to(4)) }
-
-fn rotations(pages: [Page]) -> List<F64> { pages.map(page => page.frame.rotation) }
-
-fn centers(pages: [Page]) -> List<Point> { pages.map(page => rounded(page.frame.center)) }
+fn west(length: F64) -> List<Point> { east(length).reversed() }
 
 // Returns a mark's place and heading, and the page that it names.
 fn summary(slot: Mark?) -> (Point, Point, Int) {
@@ -41,28 +26,27 @@ expect not Options { scale: 1.0, page: usual.page }.read_forward
 
 test "a route that runs west has its pages and their marks turned" {
   pages = plan(west(9000.0), usual)
-  expect rotations(pages) == [180.0, 180.0]
-  expect centers(pages) == [point(5912.5, 0.0), point(3087.5, 0.0)]
+  expect rotations_of(pages) == [180.0, 180.0]
+  expect pages.map(center_of) == [point(5912.5, 0.0), point(3087.5, 0.0)]
   expect summary(pages[0].next) == (point(195.0, 95.0), right, 2)
   expect summary(pages[1].previous) == (point(82.0, 95.0), right, 1)
 }
 
 test "with the option off, it still reads backward" {
   pages = plan(west(9000.0), off)
-  expect rotations(pages) == [0.0, 0.0]
+  expect rotations_of(pages) == [0.0, 0.0]
   expect summary(pages[0].next) == (point(82.0, 95.0), -right, 2)
 }
 
 test "a route that runs east doesn't change" {
-  east = west(9000.0).reversed()
-  expect plan(east, usual) == plan(east, off)
+  expect plan(east(9000.0), usual) == plan(east(9000.0), off)
 }
 
 test "a route that runs south reads up one page and across the next" {
   south = [point(0.0, 9000.0), origin]
-  expect rotations(plan(south, off)) == [0.0, 90.0]
+  expect rotations_of(plan(south, off)) == [0.0, 90.0]
   pages = plan(south, usual)
-  expect rotations(pages) == [180.0, -90.0]
+  expect rotations_of(pages) == [180.0, -90.0]
   expect summary(pages[0].next) == (point(138.5, 151.5), up, 2)
   expect summary(pages[1].previous) == (point(38.5, 95.0), right, 1)
 }
@@ -75,12 +59,12 @@ test "the longer direction decides, and a tie goes across the page" {
     (point(999.0, -1000.0), 180.0),
   )
 
-  expect rotations(plan([origin, end], usual)) == [rotation]
+  expect rotations_of(plan([origin, end], usual)) == [rotation]
 }
 
 test "a page goes by the ends of its stretch, and not by its marks" {
   pages = plan([origin, point(9000.0, 0.0), point(9000.0, 1000.0), point(0.0, 1000.0)], usual)
-  expect rotations(pages) == [0.0, 0.0, 180.0]
+  expect rotations_of(pages) == [0.0, 0.0, 180.0]
   expect (pages[1].start.round_to(2), pages[1].end.round_to(2)) == (2825.0, 16175.0)
   expect summary(pages[1].next) == (point(82.0, 115.0), -right, 3)
   expect summary(pages[2].previous) == (point(82.0, 95.0), right, 2)
@@ -89,15 +73,15 @@ test "a page goes by the ends of its stretch, and not by its marks" {
 test "a loop isn't backward, and nor is a single point" {
   path: List<Point> =
     each([origin, point(-2000.0, 0.0), point(-2000.0, -1000.0), origin], [point(5.0, 5.0)])
-  expect rotations(plan(path, usual)) == [0.0]
+  expect rotations_of(plan(path, usual)) == [0.0]
 }
 
 test "junction marks turn with their pages, and a side trail's page goes by that trail" {
   side_trails =
     [point(8000.0, 3000.0), point(1000.0, -5000.0)].map(hut => SideTrail { points: [hut] })
   pages = plan(west(9000.0), Options { ..usual, side_trails })
-  expect rotations(pages) == [180.0, 180.0, -90.0]
-  expect centers(pages)[0] == point(5912.5, 1500.0) and pages[0].carries == [0]
+  expect rotations_of(pages) == [180.0, 180.0, -90.0]
+  expect center_of(pages[0]) == point(5912.5, 1500.0) and pages[0].carries == [0]
   expect pages[2].side_trail == 1
   expect junctions(pages[0]) == [(point(55.0, 155.0), -up, 1)]
   expect junctions(pages[1]) == [(point(222.0, 95.0), up, 3)]
@@ -108,7 +92,7 @@ test "the legend takes the first clear corner of the turned page" {
   landmarks: List<Landmark> = [Landmark { at: point(200.0, 2000.0), clearance: 0.0 }]
   (plain, crowded) =
     (plan(west(6000.0), with_legend), plan(west(6000.0), Options { ..with_legend, landmarks }))
-  expect rotations(plain) == [180.0] and centers(plain) == [point(3000.0, 0.0)]
+  expect rotations_of(plain) == [180.0] and plain.map(center_of) == [point(3000.0, 0.0)]
   expect plain[0].legend?.corner == :bottom_right
   expect crowded.size == 1 and crowded[0].frame == plain[0].frame
   expect crowded[0].legend?.corner == :bottom_left
@@ -121,13 +105,14 @@ test "a page stays backward if the rotation that it needs isn't allowed" {
 
   // That doesn't stop another page from turning.
   south = [point(0.0, 9000.0), origin]
-  expect rotations(plan(south, Options { ..usual, rotations: [0.0, 90.0, -90.0] })) == [0.0, -90.0]
+  expect rotations_of(plan(south, Options { ..usual, rotations: [0.0, 90.0, -90.0] }))
+    == [0.0, -90.0]
 }
 
 test "a page takes the first half turn in the list, as it's written there" {
   opposite = each(-180.0, 540.0)
   options = Options { ..usual, rotations: [0.0, opposite, 180.0] }
-  expect rotations(plan(west(1000.0), options)) == [opposite]
+  expect rotations_of(plan(west(1000.0), options)) == [opposite]
 }
 
 test "a half turn counts though rounding leaves it inexact" {
@@ -135,7 +120,7 @@ test "a half turn counts though rounding leaves it inexact" {
     rotation = F64(tenths) * 0.1
     for opposite in [rotation + 180.0, rotation - 180.0, F64(tenths + 1800) * 0.1] {
       path = [origin, point(-rotation.to_radians().cos(), -rotation.to_radians().sin())]
-      expect rotations(plan(path, Options { ..usual, rotations: [rotation, opposite] }))
+      expect rotations_of(plan(path, Options { ..usual, rotations: [rotation, opposite] }))
         == [opposite]
     }
   }
@@ -145,7 +130,7 @@ test "a difference that's only rounding doesn't count, but a slightly larger one
   (gap, rotation) = each((1e-11, 0.0), (1e-8, 180.0))
   almost_loop = [origin, point(0.0, 1000.0), point(-gap, 0.0)]
   almost_tie = [origin, point(1000.0, -1000.0 - gap)]
-  expect rotations(plan(each(almost_loop[..], almost_tie[..]), usual)) == [rotation]
+  expect rotations_of(plan(each(almost_loop[..], almost_tie[..]), usual)) == [rotation]
 }
 
 test "a side trail's loop isn't backward, though its route has far coarser rounding" {
@@ -153,7 +138,7 @@ test "a side trail's loop isn't backward, though its route has far coarser round
   options = Options { ..usual, side_trails: [SideTrail { points }] }
   pages = plan([point(-1e5, 0.0), point(100.0, 0.0)], options)
   own = pages.filter(page => page.side_trail == 0)
-  expect rotations(own) == [90.0]
+  expect rotations_of(own) == [90.0]
 }
 
 test "the middle page of a route that comes back the same way isn't backward" {

@@ -3,6 +3,7 @@ import random
 
 import routepages { Dimensions, Landmark, Options, Page, Point, plan }
 
+import ./helpers { are_joins_clear }
 import ./model
 import ./samples { Request, Shape, crowded_sample }
 
@@ -70,9 +71,9 @@ test "joins that can only just be clear are, in any units" (seed: u64) {
   }
 
   pages = plan([Point.zero(), Point { x: F64(length) * unit, y: 0.0 }], options)
-  is_clear = pages.filter_map(page => page.next).all(mark => mark.too_close_to.is_empty())
   stride = 8 - 2 * half_overlap
-  expect is_clear == can_pass(posts, half_overlap, length - half_overlap, stride, pages.size)
+  expect are_joins_clear(pages)
+    == can_pass(posts, half_overlap, length - half_overlap, stride, pages.size)
 }
 
 test "a page is split for its legend if any place that would do is clear" (seed: u64) {

@@ -3,6 +3,7 @@ import random
 
 import routepages { Dimensions, Landmark, Options, Point, plan }
 
+import ./helpers { are_joins_clear }
 import ./samples { Request, Shape, sample }
 
 // A page of 8 by 6 holds these lengths of a line due east, at these rotations.
@@ -47,8 +48,7 @@ test "the rotations are the best of all that work, in any units" (seed: u64) {
 
   pages = plan([Point.zero(), Point { x: F64(length) * unit, y: 0.0 }], options)
   working = all_choices(pages.size).filter(ranks => line.is_covered_by(ranks))
-  is_clear = pages.filter_map(page => page.next).all(mark => mark.too_close_to.is_empty())
-  expect is_clear != working.is_empty()
+  expect are_joins_clear(pages) != working.is_empty()
   if working.min_by(ranks => (ranks.max() else panic("no pages"), ranks[..])) is some(best) {
     expect pages.map(page => page.frame.rotation) == best.map(rank => rotations[rank])
   }

@@ -2,18 +2,11 @@
 import routepages { Dimensions, Landmark, Options, Page, Point, plan, rotations_within }
 
 import ./corners
+import ./helpers { a4, are_joins_clear, joins_of }
 import ./model
 import ./samples { Request, Shape, crowded_sample, sample }
 
-// A page holds 6,175 by 4,000 on the ground.
-const within_45 = Options {
-  scale: 25.0,
-  page: Dimensions { width: 277.0, height: 190.0 },
-  margin: 15.0,
-  overlap: 500.0,
-  rotations: rotations_within(45.0),
-}
-
+const within_45 = Options { ..a4, rotations: rotations_within(45.0) }
 const upright_first = Options { ..within_45, rotations: [0.0, 90.0] }
 
 fn line_to(x: F64, y: F64) -> List<Point> { [Point.zero(), Point { x, y }] }
@@ -46,17 +39,11 @@ test "if either page could take the less wanted rotation, the later one does" {
     == [(90.0, 0.0, 6175.0), (90.0, 2825.0, 9000.0)]
 }
 
-// Returns each join to the nearest tenth, and whether it's clear of the landmarks.
-fn joins_of(pages: [Page]) -> List<(F64, Bool)> {
-  marks = pages.filter_map(page => page.next)
-  marks.map(mark => (mark.distance.round_to(1), mark.too_close_to.is_empty()))
-}
-
 test "a page turns if that's the only way to clear a landmark" {
   hut = Landmark { at: Point { x: 0.0, y: 3500.0 }, clearance: 600.0 }
   pages = plan(line_to(0.0, 7000.0), Options { ..upright_first, landmarks: [hut] })
   expect outline(pages) == [(0.0, 0.0, 4000.0), (90.0, 825.0, 7000.0)]
-  expect joins_of(pages) == [(2412.5, true)]
+  expect joins_of(pages) == [2412.5] and are_joins_clear(pages)
 }
 
 test "pages don't turn to win back the overlap that a landmark took" {
@@ -64,7 +51,7 @@ test "pages don't turn to win back the overlap that a landmark took" {
   legend = Dimensions { width: 60.0, height: 35.0 }
   pages = plan(line_to(9000.0, 0.0), Options { ..within_45, landmarks: [hut], legend })
   expect outline(pages) == [(0.0, 0.0, 5775.0), (0.0, 2825.0, 9000.0)]
-  expect joins_of(pages) == [(4300.0, true)]
+  expect joins_of(pages) == [4300.0] and are_joins_clear(pages)
   expect pages.all(page => page.legend?.corner == :bottom_right)
 }
 
@@ -74,7 +61,7 @@ test "pages that turned for a landmark share the slack that they then have" {
   town = Landmark { at: Point { x: 0.0, y: 2900.0 }, clearance: 2900.0 }
   pages = plan(line_to(0.0, 12575.0), Options { ..upright_first, landmarks: [town] })
   expect pages.map(page => page.frame.rotation) == [90.0, 0.0, 0.0]
-  expect joins_of(pages) == [(5800.0, true), (8975.0, true)]
+  expect joins_of(pages) == [5800.0, 8975.0] and are_joins_clear(pages)
 }
 
 // Returns every way that the pages could have better rotations, as options for each page. Either

@@ -3,6 +3,7 @@ import random
 
 import routepages { Dimensions, Landmark, Options, Point, SideTrail }
 
+import ./helpers { a4 }
 import ./model
 
 // A grid's segments run along the page's edges and fill it exactly, which is where rounding hurts.
@@ -96,9 +97,7 @@ pub fn cramped_sample(seed: u64) -> Request {
   })
 
   options = Options {
-    scale: 25.0,
-    page: Dimensions { width: 277.0, height: 190.0 },
-    margin: 15.0,
+    ..a4,
     overlap: F64(rng.below(3) * 500),
     rotations: [0.0, 90.0, 45.0].first_items(1 + rng.below(3)),
     landmarks,

@@ -1,36 +1,13 @@
 // Worked examples of side trails, as a user of the package sees them.
 import routepages { Dimensions, Options, Page, Point, SideTrail, plan }
 
-// The room inside the margins is 6175 by 4000 on the ground.
-const usual = Options {
-  scale: 25.0,
-  page: Dimensions { width: 277.0, height: 190.0 },
-  margin: 15.0,
-  overlap: 500.0,
-}
-
-const with_legend = Options { ..usual, legend: Dimensions { width: 60.0, height: 35.0 } }
-
-fn point(x: F64, y: F64) -> Point { Point { x, y } }
-
-fn east(length: F64) -> List<Point> { [point(0.0, 0.0), point(length, 0.0)] }
-
-fn hut(x: F64, y: F64) -> SideTrail { SideTrail { points: [point(x, y)] } }
+import ./helpers { a4, a4_with_legend, center_of, east, hut, point, rounded, stretches }
 
 fn spur(x: F64, y: F64) -> SideTrail { SideTrail { points: [point(x, 0.0), point(x, y)] } }
 
-// At the usual length, the main route's pages show 0 to 6175 and 2825 to 9000, and join at 4500.
-fn guide(side_trails: [SideTrail], options: Options = usual, length: F64 = 9000.0) -> List<Page> {
+// At the default length, the main route's pages show 0 to 6175 and 2825 to 9000, and join at 4500.
+fn guide(side_trails: [SideTrail], options: Options = a4, length: F64 = 9000.0) -> List<Page> {
   plan(east(length), Options { ..options, side_trails })
-}
-
-fn rounded(spot: Point) -> Point { spot.map(part => part.round_to(4)) }
-
-fn center_of(page: Page) -> Point { rounded(page.frame.center) }
-
-// Returns each page's start and end, to the nearest hundredth.
-fn stretches(pages: [Page]) -> List<(F64, F64)> {
-  pages.map(page => (page.start.round_to(2), page.end.round_to(2)))
 }
 
 test "a hut that's on the main route is refused" {
@@ -38,8 +15,8 @@ test "a hut that's on the main route is refused" {
 }
 
 test "a main page's legend keeps off a side trail, and off its bridge" {
-  expect guide([], with_legend, 6000.0)[0].legend?.corner == :bottom_right
-  pages = guide([each(spur(5500.0, -5000.0), hut(5500.0, -5000.0))], with_legend, 6000.0)
+  expect guide([], a4_with_legend, 6000.0)[0].legend?.corner == :bottom_right
+  pages = guide([each(spur(5500.0, -5000.0), hut(5500.0, -5000.0))], a4_with_legend, 6000.0)
   expect center_of(pages[0]) == point(3000.0, 0.0)
   expect pages.map(page => page.side_trail) == [none, some(0), some(0)]
   expect pages.filter_map(page => page.legend?.corner)
@@ -48,15 +25,15 @@ test "a main page's legend keeps off a side trail, and off its bridge" {
 
 test "it keeps off one that leaves from another page" {
   points: List<Point> = [point(8000.0, -2000.0), point(5500.0, -2000.0)]
-  pages = guide([SideTrail { points }, hut(8500.0, 100.0), hut(7000.0, 100.0)], with_legend)
+  pages = guide([SideTrail { points }, hut(8500.0, 100.0), hut(7000.0, 100.0)], a4_with_legend)
   expect pages[0].legend?.corner == :bottom_left
 }
 
 test "a side trail's legend keeps off the main route, and off other side trails" {
   north = spur(5500.0, 5000.0)
-  expect guide([north], with_legend, 6000.0)[1].legend?.corner == :bottom_right
-  expect guide([north], with_legend)[2].legend?.corner == :top_right
-  expect guide([north, spur(8000.0, 5000.0)], with_legend)[2].legend?.corner == :top_left
+  expect guide([north], a4_with_legend, 6000.0)[1].legend?.corner == :bottom_right
+  expect guide([north], a4_with_legend)[2].legend?.corner == :top_right
+  expect guide([north, spur(8000.0, 5000.0)], a4_with_legend)[2].legend?.corner == :top_left
 }
 
 const long_spurs: List<SideTrail> = [spur(8000.0, 7000.0), spur(1000.0, -4100.0)]
@@ -71,26 +48,23 @@ test "side trails' own pages come after the main route's, in order of leaving" {
 }
 
 test "max_pages counts the side trails' pages" {
-  expect guide(long_spurs, Options { ..usual, max_pages: 6 }).size == 6
-  expect guide(long_spurs, Options { ..usual, max_pages: 5 }) fails :too_many_pages(5)
-  expect guide(long_spurs, Options { ..usual, max_pages: 2 }) fails :too_many_pages(2)
+  expect guide(long_spurs, Options { ..a4, max_pages: 6 }).size == 6
+  expect guide(long_spurs, Options { ..a4, max_pages: 5 }) fails :too_many_pages(5)
+  expect guide(long_spurs, Options { ..a4, max_pages: 2 }) fails :too_many_pages(2)
 }
 
 test "max_pages stops the search along a side trail" {
   // Going on would end in a different problem, at the bend.
   bent = SideTrail { points: [point(15000.0, 0.0), point(15000.0, 9000.0)] }
-  wide = Options { ..usual, overlap: 4500.0 }
+  wide = Options { ..a4, overlap: 4500.0 }
   expect guide([bent], wide) fails :side_trail_overlap_too_long(0, _)
   expect guide([bent], Options { ..wide, max_pages: 4 }) fails :too_many_pages(4)
 }
 
 test "a side trail whose own pages can't hold the overlap is named" {
   trails = [hut(8000.0, 100.0), spur(1000.0, 9000.0)]
-  expect guide(trails, Options { ..usual, overlap: 4500.0 }) fails :side_trail_overlap_too_long(
-    1,
-    _,
-  )
-  expect guide(trails, Options { ..usual, overlap: 7000.0 }) fails :overlap_too_long(_)
+  expect guide(trails, Options { ..a4, overlap: 4500.0 }) fails :side_trail_overlap_too_long(1, _)
+  expect guide(trails, Options { ..a4, overlap: 7000.0 }) fails :overlap_too_long(_)
 }
 
 fn loads(pages: [Page]) -> List<List<Int>> { pages.map(page => page.carries) }
@@ -127,12 +101,12 @@ test "the home is tried first, and then another page that has the junction" {
 test "the other pages are tried in order" {
   // The three pages start at 0, 1412.5 and 2825, and the last is the home of 6000.
   trails = [hut(6000.0, 3000.0), hut(6000.0, -3000.0)]
-  expect loads(guide(trails, Options { ..usual, overlap: 4000.0 })) == [[1], [], [0]]
+  expect loads(guide(trails, Options { ..a4, overlap: 4000.0 })) == [[1], [], [0]]
 }
 
 test "a junction that's on a join has the later page as its home" {
   unit = F64(each(1..40)) / 10.0
-  options = Options { ..usual, scale: 25.0 * unit, overlap: 500.0 * unit }
+  options = Options { ..a4, scale: 25.0 * unit, overlap: 500.0 * unit }
   expect loads(guide([hut(4500.0 * unit, 100.0)], options, 9000.0 * unit)) == [[], [0]]
   expect loads(guide([hut(4499.999 * unit, 100.0)], options, 9000.0 * unit)) == [[0], []]
 }
@@ -153,11 +127,11 @@ test "a side trail that rejoins is carried only by a page that has both of its j
 const out_and_back: List<Point> = east(9000.0) + [point(0.0, 0.0)]
 
 test "on a route that comes back the same way, a side trail is carried on the way out" {
-  pages = plan(out_and_back, Options { ..usual, side_trails: [hut(1000.0, 500.0)] })
+  pages = plan(out_and_back, Options { ..a4, side_trails: [hut(1000.0, 500.0)] })
   expect loads(pages) == [[0], [], []] and center_of(pages[0]) == point(3087.5, 250.0)
 }
 
-const with_turn = Options { ..usual, rotations: [0.0, 90.0] }
+const with_turn = Options { ..a4, rotations: [0.0, 90.0] }
 
 test "a main page doesn't turn to carry a side trail" {
   pages = guide([hut(1000.0, 5000.0)], with_turn, 3000.0)
@@ -167,22 +141,21 @@ test "a main page doesn't turn to carry a side trail" {
 
 test "a page that carries a side trail slides for its legend" {
   // The legend takes 1000 of the room's height.
-  strip = Options { ..usual, legend: Dimensions { width: 277.0, height: 40.0 } }
+  strip = Options { ..a4, legend: Dimensions { width: 277.0, height: 40.0 } }
   pages = guide([hut(1000.0, 2500.0)], strip, 3000.0)
   expect loads(pages) == [[0]] and center_of(pages[0]) == point(1500.0, 1625.0)
   expect pages[0].legend?.corner == :top_right
 }
 
 test "a page that would lose its legend doesn't carry it, but one that has none does" {
-  strip = Options { ..usual, legend: Dimensions { width: 277.0, height: 40.0 } }
+  strip = Options { ..a4, legend: Dimensions { width: 277.0, height: 40.0 } }
   pages = guide([hut(1000.0, 3500.0)], strip, 3000.0)
   expect pages[0].carries == [] and pages[0].legend is not none
-  expect loads(guide([hut(1000.0, 3500.0)], Options { ..usual, legend: usual.page }, 3000.0))
-    == [[0]]
+  expect loads(guide([hut(1000.0, 3500.0)], Options { ..a4, legend: a4.page }, 3000.0)) == [[0]]
 }
 
 test "a side trail that's carried needs neither a page nor room for the overlap" {
-  options = Options { ..usual, overlap: 7000.0, max_pages: 1 }
+  options = Options { ..a4, overlap: 7000.0, max_pages: 1 }
   expect loads(guide([hut(1000.0, 3000.0)], options, 3000.0)) == [[0]]
 }
 
@@ -220,7 +193,7 @@ test "a side trail's own page and its junction's home name each other" {
 
 test "every main page marks the junctions in its stretch, and no others" {
   expect pages_named(guide(in_overlap)) == [[2, 1], [2, 1]]
-  pages = plan(out_and_back, Options { ..usual, side_trails: [hut(1000.0, 500.0)] })
+  pages = plan(out_and_back, Options { ..a4, side_trails: [hut(1000.0, 500.0)] })
   expect pages_named(pages) == [[1], [], []] and pages[0].junctions[0].distance == 1000.0
 }
 
@@ -259,6 +232,6 @@ test "marks are in order of distance, then index, then leaving before rejoining"
 }
 
 test "a main route that's only a point can have side trails" {
-  pages = guide([hut(0.0, 3000.0), hut(0.0, -3000.0)], usual, 0.0)
+  pages = guide([hut(0.0, 3000.0), hut(0.0, -3000.0)], a4, 0.0)
   expect loads(pages) == [[0], []] and pages_named(pages) == [[1, 2], [1]]
 }

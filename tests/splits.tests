@@ -1,23 +1,7 @@
 // Worked examples of lines that have a page split for its legend.
-import routepages { Dimensions, Landmark, Options, Page, Point, plan }
+import routepages { Landmark, Options, Page, Point, plan }
 
-// The room inside the margins is 6175 by 4000 on the ground.
-const usual = Options {
-  scale: 25.0,
-  page: Dimensions { width: 277.0, height: 190.0 },
-  margin: 15.0,
-  overlap: 500.0,
-  legend: Dimensions { width: 60.0, height: 35.0 },
-}
-
-// The coordinates are in thousands.
-fn through(spots: [(Int, Int)]) -> List<Point> {
-  spots.map(((x, y)) => Point { x: F64(x), y: F64(y) } * 1000.0)
-}
-
-fn landmark(x: F64, y: F64, clearance: F64) -> Landmark {
-  Landmark { at: Point { x, y }, clearance }
-}
+import ./helpers { a4_with_legend, are_joins_clear, joins_of, landmark, through }
 
 // Whether there are this many pages, each with a legend, whose overlaps are equal and at least 500.
 fn is_sound(pages: [Page], count: Int) -> Bool {
@@ -27,60 +11,52 @@ fn is_sound(pages: [Page], count: Int) -> Bool {
     and overlaps.all(overlap => overlap >= 500.0 and overlap.is_near(overlaps[0], 1e-6))
 }
 
-fn are_clear(pages: [Page]) -> Bool {
-  pages.filter_map(page => page.next).all(mark => mark.too_close_to.is_empty())
-}
-
 const zigzag: List<Point> = through([(0, 0), (-1, 4), (-6, 3), (-2, 6), (0, 6), (-5, 7)])
 
 test "a page goes if its neighbors have legends and share the overlap" {
-  pages = plan(zigzag, usual)
+  pages = plan(zigzag, a4_with_legend)
   expect is_sound(pages, 2)
-  expect plan(zigzag, Options { ..usual, max_pages: 2 }) == pages
+  expect plan(zigzag, Options { ..a4_with_legend, max_pages: 2 }) == pages
 }
 
 test "it stays if the new join would be too close to a landmark" {
-  pages = plan(zigzag, Options { ..usual, landmarks: [landmark(-5200.0, 3600.0, 900.0)] })
-  expect is_sound(pages, 3) and are_clear(pages)
+  pages = plan(zigzag, Options { ..a4_with_legend, landmarks: [landmark(-5200.0, 3600.0, 900.0)] })
+  expect is_sound(pages, 3) and are_joins_clear(pages)
 }
 
 const hook: List<Point> = through([(0, 0), (-1, -4), (-7, -5), (-7, -1)])
 
 test "a join moves clear of a landmark once a split gives it the room" {
-  options = Options { ..usual, landmarks: [landmark(-900.0, -3700.0, 500.0)] }
+  options = Options { ..a4_with_legend, landmarks: [landmark(-900.0, -3700.0, 500.0)] }
   pages = plan(hook, options)
-  expect is_sound(pages, 3) and are_clear(pages)
+  expect is_sound(pages, 3) and are_joins_clear(pages)
   expect pages[0].next?.distance.round_to(1) == 3308.4
 
   [first, _] = plan(hook, Options { ..options, legend: none }) else panic("not two pages")
   expect first.next?.distance.round_to(1) == 3685.2 and first.next?.too_close_to == [0]
 }
 
-fn joins_of(pages: [Page]) -> List<F64> {
-  pages.filter_map(page => page.next?.distance.round_to(1))
-}
-
 test "the join after it makes way, and stays clear" {
   // The split puts the joins at 17,327.5 and 22,208.6, and the first is too close.
   path = through([(0, 0), (6, 3), (6, -1), (3, 2), (1, -4), (7, -3)])
   landmarks: List<Landmark> = [landmark(2200.0, -500.0, 1000.0), landmark(1900.0, -1400.0, 800.0)]
-  pages = plan(path, Options { ..usual, landmarks })
-  expect is_sound(pages, 3) and are_clear(pages)
-  expect joins_of(pages) == [16576.0, 20292.4]
+  pages = plan(path, Options { ..a4_with_legend, landmarks })
+  expect is_sound(pages, 3) and are_joins_clear(pages)
+  expect joins_of(pages, places: 1) == [16576.0, 20292.4]
 }
 
 test "so does the join before it" {
   // The split puts the joins at 6,212.4 and 12,041, and the second is too close.
   path = through([(0, 0), (5, 0), (0, -2), (1, -7), (6, -3), (1, -3)])
   landmarks: List<Landmark> = [landmark(0.0, -2200.0, 1000.0), landmark(300.0, -3400.0, 900.0)]
-  pages = plan(path, Options { ..usual, landmarks })
-  expect is_sound(pages, 3) and are_clear(pages)
-  expect joins_of(pages) == [6680.6, 12716.6]
+  pages = plan(path, Options { ..a4_with_legend, landmarks })
+  expect is_sound(pages, 3) and are_joins_clear(pages)
+  expect joins_of(pages, places: 1) == [6680.6, 12716.6]
 }
 
 test "split pages don't turn to keep overlap that wasn't asked for" {
   path = through([(0, 0), (6, -6), (10, -6), (10, -12), (6, -11)])
-  pages = plan(path, Options { ..usual, rotations: [0.0, 90.0] })
+  pages = plan(path, Options { ..a4_with_legend, rotations: [0.0, 90.0] })
   expect is_sound(pages, 4)
   expect pages.map(page => page.frame.rotation) == [0.0, 0.0, 0.0, 0.0]
 }
