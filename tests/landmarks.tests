@@ -10,8 +10,8 @@ import ./samples { Request, Shape, crowded_sample }
 // Returns some of the places that the join between two pages could have, with no other join moving.
 fn other_places(path: [Point], options: Options, earlier: Page, later: Page) -> List<Point> {
   half = options.overlap / 2.0
-  start = earlier.previous.map(mark => mark.distance - half) else earlier.start
-  end = later.next.map(mark => mark.distance + half) else later.end
+  (start, end) =
+    model.least_stretch(earlier.previous?.distance, later.next?.distance, later.end, options)
   List
     .filled_by(100, step => start + (end - start) * F64(step) / 100.0)
     .filter(join => model.fits(path, options, start, join + half, slack: -1e-3))

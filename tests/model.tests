@@ -62,6 +62,18 @@ pub fn piece_of(path: [Point], start: F64, end: F64) -> List<Point> {
   piece
 }
 
+// Returns the start and the end of a page between two joins, at the overlap that was asked for. A
+// line's first page has no join to come `from`, and its last runs on to the line's `length`.
+pub fn least_stretch(from: F64?, to: F64?, length: F64, options: Options) -> (F64, F64) {
+  half = options.overlap / 2.0
+  (from.map(join => join - half) else 0.0, to.map(join => join + half) else length)
+}
+
+// Does the same for a finished page, at the joins that it has.
+pub fn least_stretch_of(page: Page, options: Options) -> (F64, F64) {
+  least_stretch(page.previous?.distance, page.next?.distance, page.end, options)
+}
+
 // Returns how far a place is inside the nearest edge of a page, in ground units.
 pub fn depth_inside(frame: Frame, spot: Point) -> F64 {
   corners = frame.corners()

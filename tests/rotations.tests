@@ -139,10 +139,8 @@ test "which rotations are most wanted costs no page and no clearance" (shape: Sh
 
 test "no page could be turned less by giving up its extra overlap" (shape: Shape, seed: u64) {
   Request { path, options } = each(sample(shape, seed), crowded_sample(shape, seed))
-  half = options.overlap / 2.0
   for page in plan(path, Options { ..options, legend: none }) {
-    start = page.previous.map(mark => mark.distance - half) else page.start
-    end = page.next.map(mark => mark.distance + half) else page.end
+    (start, end) = model.least_stretch_of(page, options)
     expect not model.fits(path, most_wanted(options, rank_of(page, options)), start, end, 1e-8)
   }
 }

@@ -226,15 +226,9 @@ test "a page is split only if it has no corner, and its parts do" (shape: Shape,
 test "a line that needs no split keeps its joins" (shape: Shape, seed: u64) {
   Request { path, options } = sample(shape, seed)
   bare = plan(path, Options { ..options, legend: none })
-  half = options.overlap / 2.0
   have_corners = bare.all(page => {
-    start = page.previous.map(mark => mark.distance - half) else page.start
-    corners.has_corner(
-      path,
-      options,
-      start,
-      page.next.map(mark => mark.distance + half) else page.end,
-    )
+    (start, end) = model.least_stretch_of(page, options)
+    corners.has_corner(path, options, start, end)
   })
 
   if not have_corners { return }
@@ -244,10 +238,8 @@ test "a line that needs no split keeps its joins" (shape: Shape, seed: u64) {
 
 test "no more pages lack a legend than at the least overlap, split" (shape: Shape, seed: u64) {
   Request { path, options } = each(sample(shape, seed), cramped_sample(seed))
-  half = options.overlap / 2.0
   hopeless = plan(path, Options { ..options, legend: none }).count(page => {
-    start = page.previous.map(mark => mark.distance - half) else page.start
-    end = page.next.map(mark => mark.distance + half) else page.end
+    (start, end) = model.least_stretch_of(page, options)
     not (corners.has_corner(path, options, start, end)
       or corners.can_split(path, options, start, end))
   })

@@ -27,11 +27,8 @@ fn Line.joins(self) -> List<F64> { @pages.filter_map(page => page.next?.distance
 
 fn Line.legends(self) -> List<Bool> { @pages.map(page => page.legend is not none) }
 
-// Returns a page's start and end, at the overlap that was asked for.
 fn Line.least_stretch(self, joins: [F64], page: Int) -> (F64, F64) {
-  half = @options.overlap / 2.0
-  start = joins.get(page - 1).map(join => join - half) else 0.0
-  (start, joins.get(page).map(join => join + half) else model.length_of(@points))
+  model.least_stretch(joins.get(page - 1), joins.get(page), model.length_of(@points), @options)
 }
 
 // Whether the line could have these joins at the overlap that was asked for, with a corner on each
