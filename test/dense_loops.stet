@@ -5,6 +5,8 @@ import random
 
 import routepages { Dimensions, Options, Point }
 
+import ./timing { timed_plan }
+
 // Returns a loop with a random shape, which fits on one page.
 fn loop_trail(seed: u64, point_count: Size) -> List<Point> {
   var rng = random.new(seed)
@@ -26,9 +28,7 @@ fn seconds_to_plan(trail: [Point]) -> F64 {
     legend: Dimensions { width: 130.0, height: 90.0 },
   }
 
-  started = Clock.monotonic()
-  _ = routepages.plan(trail, options)
-  (Clock.monotonic() - started).float_seconds()
+  timed_plan(trail, options).1
 }
 
 fn main() -> u8 {
@@ -39,7 +39,5 @@ fn main() -> u8 {
   }
 
   Console.print("{coarse.to_fixed(2)} s with 100 points, {fine.to_fixed(2)} s with 100,000")
-
-  // The times are compared, and not limited, so that a slow machine passes too.
   if fine <= 100.0 * coarse { 0 } else { 1 }
 }

@@ -5,6 +5,8 @@ import random
 
 import routepages { Dimensions, Landmark, Options, Page, Point, SideTrail }
 
+import ./timing { timed_plan }
+
 // Returns points that are 4 m apart, and drift back toward a bearing.
 pub fn wander(start: Point, bearing: F64, count: Int, edit rng: random.Rng) -> List<Point> {
   var trail: List<Point> = [start], heading = 0.0
@@ -43,30 +45,27 @@ pub fn options_for(trail: [Point]) -> Options {
   }
 }
 
-// Returns the pages, and the seconds that they took.
-pub fn timed_plan(trail: [Point], options: Options) -> (List<Page>, F64) {
-  started = Clock.monotonic()
-  pages = routepages.plan(trail, options)
-  taken = Clock.monotonic() - started
+// Prints a line about the pages, and returns them with the seconds that they took.
+pub fn plan_and_report(trail: [Point], options: Options) -> (List<Page>, F64) {
+  (pages, seconds) = timed_plan(trail, options)
   without_legend = pages.count(page => page.legend is none)
   carried = pages.sum(page => page.carries.size)
   Console.print(
-    "{pages.size} pages in {taken}, {without_legend} with no legend, carrying {carried}"
+    "{pages.size} pages in {seconds.to_fixed(2)} s, {without_legend} with no legend, carrying {carried}"
   )
-  (pages, taken.float_seconds())
+  (pages, seconds)
 }
 
 fn main() -> u8 {
   var rng = random.new(7)
   trail = wander(Point { x: 5e5, y: 4e6 }, 0.0, 1_000_000, edit rng)
   options = options_for(trail)
-  (pages, alone) = timed_plan(trail, options)
+  (pages, alone) = plan_and_report(trail, options)
 
   // A page is at least 6,175 m long inside its margins, so even a straight trail takes only 705.
   if pages.size > 705 or pages.any(page => page.legend is none) { return 1 }
 
-  // The times are compared, and not limited, so that a slow machine passes too.
   (_, together) =
-    timed_plan(trail, Options { ..options, side_trails: side_trails_of(trail, edit rng) })
+    plan_and_report(trail, Options { ..options, side_trails: side_trails_of(trail, edit rng) })
   if together <= 10.0 * alone { 0 } else { 1 }
 }

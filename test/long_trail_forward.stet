@@ -3,7 +3,7 @@ import random
 
 import routepages { Options, Point }
 
-import ./long_trail { options_for, side_trails_of, timed_plan, wander }
+import ./long_trail { options_for, plan_and_report, side_trails_of, wander }
 
 fn main() -> u8 {
   var rng = random.new(7)
@@ -15,7 +15,7 @@ fn main() -> u8 {
     read_forward: true,
   }
 
-  (pages, _) = timed_plan(trail, options)
+  (pages, _) = plan_and_report(trail, options)
   main_pages = pages.filter(page => page.side_trail is none)
   turned = main_pages.count(page => page.frame.rotation.abs() > 90.0)
   if turned > main_pages.size / 2 and main_pages.all(page => page.legend is not none) {

@@ -1,9 +1,10 @@
 // Plans a pipeline with a landmark at each weld. The time should grow in step with its length.
 import random
 
-import routepages { Dimensions, Landmark, Options, Page, Point, SideTrail }
+import routepages { Dimensions, Landmark, Options, Point, SideTrail }
 
 import ./long_trail { wander }
+import ./timing { timed_plan }
 
 data Pipeline { path: List<Point>, options: Options }
 
@@ -48,21 +49,13 @@ fn winding(variety: Variety, length: Int) -> Pipeline {
   Pipeline { path, options }
 }
 
-// Returns the pages, and the seconds that they took.
-fn timed_plan(pipeline: Pipeline) -> (List<Page>, F64) {
-  started = Clock.monotonic()
-  pages = routepages.plan(pipeline.path, pipeline.options)
-  (pages, (Clock.monotonic() - started).float_seconds())
-}
-
-// Whether eight times the length takes nearer 8 times as long than 64. The times are
-// compared, and not limited, so that a slow machine passes too. Each is the best of three, since
-// other scripts run beside this one.
+// Whether eight times the length takes nearer 8 times as long than 64. Each time is the best of
+// three, since other scripts run beside this one.
 fn is_in_step(name: Str, short: Pipeline, long: Pipeline) -> Bool {
   var short_time = F64.infinity(), long_time = F64.infinity()
   for _ in 0..3 {
-    short_time = min(short_time, timed_plan(short).1)
-    long_time = min(long_time, timed_plan(long).1)
+    short_time = min(short_time, timed_plan(short.path, short.options).1)
+    long_time = min(long_time, timed_plan(long.path, long.options).1)
   }
 
   Console.print("{name}: {short_time.to_fixed(2)} s, and then {long_time.to_fixed(2)} s")
@@ -76,7 +69,8 @@ fn main() -> u8 {
 
   if too_slow > 0 { return 1 }
   for (length, count) in [(500_000, 2203), (2_000_000, 8811)] {
-    (pages, _) = timed_plan(straight(length))
+    Pipeline { path, options } = straight(length)
+    pages = routepages.plan(path, options)
     if pages.size != count or pages.any(page => page.legend is none) { return 1 }
   }
 
