@@ -53,7 +53,7 @@ test "an overlap that fills a page is refused, unless one page is enough" {
   expect plan(east(1000.0), options).size == 1
 }
 
-test "the refusal says where the pages got stuck" {
+test "the refusal of an overlap says where the pages got stuck" {
   path = [point(0.0, 0.0), point(3000.0, 0.0), point(3000.0, 3000.0)]
   _ = plan(path, Options { ..usual, overlap: 700.0 }) catch e {
     expect e is :overlap_too_long(start) and 3000.0 - 700.0 < start < 3600.0
@@ -77,7 +77,7 @@ test "max_pages stops the search, and doesn't just refuse its answer" {
   expect plan(east(1.5e10), Options { ..usual, max_pages: 5 }) fails :too_many_pages(5)
 }
 
-test "both pages mark the middle of what they share, and name each other" {
+test "two pages in a row mark the middle of what they share, and name each other" {
   north = [point(0.0, 0.0), point(0.0, 1900.0)]
   [first, second] = plan(north, Options { ..usual, rotations: [90.0] }) else panic("not two pages")
   expect first.previous is none and second.next is none
@@ -185,13 +185,13 @@ test "a landmark that a join can't get clear of doesn't keep it on another" {
 const small_legend = Dimensions { width: 30.0, height: 20.0 }
 const with_legend = Options { ..usual, legend: small_legend }
 
-test "the legend goes at the bottom right if that's clear" {
+test "a legend goes at the bottom right if that's clear" {
   expect plan(east(300.0), usual)[0].legend is none
   expect plan(east(300.0), with_legend)[0].legend
     == Legend { corner: :bottom_right, at: point(90.0, 0.0), size: small_legend }
 }
 
-test "it keeps off the path, and off a landmark" {
+test "a legend keeps off the path, and off a landmark" {
   downhill = [point(0.0, 600.0), point(1000.0, 0.0)]
   expect plan(downhill, with_legend)[0].legend?.corner == :bottom_left
   landmarks: List<Landmark> = [Landmark { at: point(50.0, 50.0), clearance: 0.0 }]
@@ -199,14 +199,14 @@ test "it keeps off the path, and off a landmark" {
     == Legend { corner: :top_right, at: point(90.0, 60.0), size: small_legend }
 }
 
-test "it keeps off a landmark at the far end of the page, right up to the edge" {
+test "a legend keeps off a landmark at the far end of the page, right up to the edge" {
   // The page runs from (-100, -400) to (1100, 400), and starts at the other end from the legend.
   at = each(point(1000.0, -350.0), point(1100.0, -400.0), point(701.0, -101.0))
   options = Options { ..with_legend, landmarks: [Landmark { at, clearance: 0.0 }] }
   expect plan(east(1000.0), options)[0].legend?.corner == :bottom_left
 }
 
-test "it ignores a landmark that's beyond its margin, or off the page" {
+test "a legend ignores a landmark that's beyond its margin, or off the page" {
   at = each(
     point(699.0, -350.0),
     point(1000.0, -99.0),
@@ -217,13 +217,13 @@ test "it ignores a landmark that's beyond its margin, or off the page" {
   expect plan(east(1000.0), options)[0].legend?.corner == :bottom_right
 }
 
-test "so does a legend that's as tall as the page" {
+test "a legend that's as tall as the page ignores a landmark just off the page" {
   column = Options { ..usual, legend: Dimensions { width: 30.0, height: 80.0 } }
   landmarks: List<Landmark> = [Landmark { at: point(600.0, each(401.0, -401.0)), clearance: 0.0 }]
   expect plan(east(300.0), Options { ..column, landmarks }) == plan(east(300.0), column)
 }
 
-test "it keeps off a landmark that's a whole diagonal from the path's start" {
+test "a legend keeps off a landmark that's a whole diagonal from the path's start" {
   // With no margin, the path starts in the top left corner, and the landmark is in the bottom
   // right.
   scale = F64(each(1..40)) / 10.0
@@ -234,12 +234,12 @@ test "it keeps off a landmark that's a whole diagonal from the path's start" {
   expect sheet.legend?.corner == :bottom_left or paper.x > 120.0 or paper.y < 0.0
 }
 
-test "it keeps off a later part of the path that crosses the page" {
+test "a legend keeps off a later part of the path that crosses the page" {
   path = [point(0.0, 0.0), point(3000.0, 0.0), point(3000.0, -300.0), point(900.0, -300.0)]
   expect plan(path, with_legend)[0].legend?.corner == :bottom_left
 }
 
-test "it keeps off a path that runs along the page's very edge" {
+test "a legend keeps off a path that runs along the page's very edge" {
   // The path is as long as the page, so no slide can take it out from under this legend.
   column = Options { ..usual, margin: 0.0, legend: Dimensions { width: 30.0, height: 80.0 } }
   y = each(0.0, 0.1, 4000000.3)
@@ -247,7 +247,7 @@ test "it keeps off a path that runs along the page's very edge" {
     is none
 }
 
-test "a page slides or turns to make room" {
+test "a page slides or turns to make room for its legend" {
   tall = Options { ..usual, legend: Dimensions { width: 30.0, height: 40.0 } }
   slid = plan(east(1000.0), tall)[0]
   expect slid.legend?.corner == :top_right and slid.frame.center == point(500.0, 150.0)
@@ -278,7 +278,7 @@ test "overlap that wasn't asked for is given up before a page is added" {
   expect pages.map(sheet => sheet.legend?.corner) == [some(:bottom_left), some(:bottom_right)]
 }
 
-test "no more quarters of that overlap are given up than the legend needs" {
+test "no more quarters of the extra overlap are given up than a legend needs" {
   // The overlap is 850 more than was asked for, and each quarter of that shortens a page by 106.25.
   (width, end) = each((10.0, 893.75), (20.0, 787.5), (30.0, 681.25))
   column = Options { ..usual, legend: Dimensions { width, height: 80.0 } }
@@ -309,7 +309,7 @@ test "overlap that wasn't asked for doesn't stop a split" {
   expect pages.all(sheet => sheet.legend is not none)
 }
 
-test "the split keeps clear of landmarks, or isn't made" {
+test "a split keeps clear of landmarks, or isn't made" {
   column = Options { ..usual, legend: Dimensions { width: 40.0, height: 80.0 } }
   expect joins_of(plan(east(800.0), column)) == [400.0]
   beside: List<Landmark> = [Landmark { at: point(400.0, 0.0), clearance: 50.0 }]

@@ -13,24 +13,24 @@ fn sample() -> (Job, List<Page>) {
   (network.main, pages_for(network, network.main, Joins { places: [95.0], overlap: 10.0 }))
 }
 
-test "good pages pass" {
+test "good pages pass the audit" {
   (job, pages) = sample()
   expect passes_audit(job, pages)
 }
 
-test "missing or misordered pages don't" {
+test "missing or misordered pages fail the audit" {
   (job, pages) = sample()
   expect not passes_audit(job, [])
   expect not passes_audit(job, pages[..1]) and not passes_audit(job, pages[1..])
   expect not passes_audit(job, [pages[0], pages[1], pages[0], pages[1]])
 }
 
-test "nor does a short overlap" {
+test "a short overlap fails the audit" {
   (job, pages) = sample()
   expect not passes_audit(job, [pages[0], Page { ..pages[1], start: 90.001 }])
 }
 
-test "nor does a margin that's cut on any side" {
+test "a margin that's cut on any side fails the audit" {
   (job, pages) = sample()
   var first = copy pages[0]
   first.frame.center += each(
@@ -42,7 +42,7 @@ test "nor does a margin that's cut on any side" {
   expect not passes_audit(job, [first, pages[1]])
 }
 
-test "nor does a page that holds both ends of its stretch, but not a bend between them" {
+test "a page fails the audit if it holds both ends of its stretch, but not a bend between them" {
   size = Dimensions { width: 120.0, height: 80.0 }
   path = [point(0.0, 0.0), point(50.0, each(60.0, -60.0)), point(100.0, 0.0)]
   network = Network.new(path, Options { scale: 1.0, page: size, margin: 10.0 })
@@ -62,14 +62,14 @@ fn sample_guide() -> (Network, List<Page>) {
   (network, plan_guide(network))
 }
 
-test "a guide passes, but not with any of its pages missing" {
+test "a guide passes the audit, but not with any of its pages missing" {
   (network, pages) = sample_guide()
   expect guide_passes_audit(network, pages)
   number = each(1..=4)
   expect not guide_passes_audit(network, pages.filter(sheet => sheet.number != number))
 }
 
-test "nor if a side trail loses its margin, or no page carries it" {
+test "a guide fails the audit if a side trail loses its margin, or no page carries it" {
   (network, good) = sample_guide()
   var pages = copy good
   (index, shift) = each((0, -0.001), (3, 0.001))
@@ -78,7 +78,7 @@ test "nor if a side trail loses its margin, or no page carries it" {
   expect not guide_passes_audit(network, good.map(sheet => Page { ..sheet, carries: [] }))
 }
 
-test "nor if a junction mark names a page that doesn't show its junction" {
+test "a guide fails the audit if a junction mark names a page without its junction" {
   (network, good) = sample_guide()
   var pages = copy good
   pages[each(1, 2)].junctions[0].page = each(0, 1, 4, 5)

@@ -5,7 +5,7 @@ test "quarter turns are exact, however they're written" {
   expect direction_of(each(270.0, -90.0)) == point(0.0, -1.0)
 }
 
-test "other turns go counterclockwise" {
+test "a turn that isn't a quarter goes counterclockwise" {
   expect distance_between(direction_of(30.0), point(0.75.sqrt(), 0.5)) < 1e-15
 }
 

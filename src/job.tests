@@ -16,7 +16,7 @@ test "numbers that floats can't resolve are refused" {
   expect job_at(F64.max_value(), 1.0) fails :beyond_precision
 }
 
-test "the limits are where NOTES.md says" {
+test "the limits on precision are 30 million pages out, and sizes from 1e-150 to 1e150" {
   // The page is 300 by 200.
   expect job_at(200.0 * 3.1e7, 1.0) succeeds
   expect job_at(200.0 * 3.2e7, 1.0) fails :beyond_precision

@@ -30,7 +30,7 @@ test "rounding doesn't move a junction to the way back" {
   expect junction_for(job_for(path), hut).distance.is_near(10.0, 1e-6)
 }
 
-test "the way back has it if that's nearer by more than rounding" {
+test "a junction is on the way back if that's nearer by more than rounding" {
   job = job_for([point(0.0, 0.0), point(90.0, 0.0), point(0.0, 1e-9)])
   expect junction_for(job, point(10.0, 5.0)).distance.is_near(170.0, 1e-6)
 }
@@ -43,7 +43,7 @@ test "an extra point on a straight route doesn't move a junction" {
 // Small whole numbers make ties.
 type Small = Int where -4 <= it <= 4
 
-test "it finds just what a plain scan does" (rest: List<(Small, Small)>, x: Small, y: Small) {
+test "a junction is where a plain scan puts it" (rest: List<(Small, Small)>, x: Small, y: Small) {
   path = [point(0.0, 0.0)] + rest.map(pair => point(F64(pair.0), F64(pair.1)))
   spot = point(F64(x), F64(y))
   var least = spot.length(), expected = 0.0, passed = 0.0

@@ -2,7 +2,7 @@ import random
 
 import ./geometry { point }
 
-test "it finds every landmark whose clearance meets an area, once and in order" (seed: u64) {
+test "the index finds every landmark whose clearance meets an area, once and in order" (seed: u64) {
   var rng = random.new(seed)
   landmarks = List.filled_by(rng.below(700), _ => {
     unit = if rng.below(50) == 0 { 1e306 } else { 1.0 }
@@ -24,7 +24,7 @@ fn reaches(landmark: Landmark, area: Bounds) -> Bool {
   Bounds.at(landmark.at).padded(landmark.clearance).meets(area)
 }
 
-test "it finds few others, whichever way a line runs and in whatever order it's listed" {
+test "the index finds few distant landmarks, in any direction and in any order" {
   step = each(point(12.0, 0.0), point(0.0, -12.0), point(-9.0, 8.0))
   var landmarks = List.filled_by(5000, at => Landmark { at: step * F64(at), clearance: 2.0 })
   var rng = random.new(1)

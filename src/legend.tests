@@ -6,7 +6,7 @@ test "a segment crosses a box even if both of its ends are outside" {
   expect crosses(square, point(4.0, 4.0), point(4.0, 4.0))
 }
 
-test "it doesn't if it stops short, or passes a corner" {
+test "a segment misses a box if it stops short, or passes a corner" {
   expect not crosses(square, point(-5.0, 5.0), point(-1.0, 5.0))
   expect not crosses(square, point(-2.0, 9.0), point(1.0, 12.0))
 }

@@ -26,7 +26,7 @@ fn fits_plainly(points: [Point], degrees: F64) -> Bool {
   }))
 }
 
-test "the stretch fits, and a longer one fits at no rotation" (seed: u64, turns: [i8; 5]) {
+test "a page's reach fits, and nothing longer fits at any rotation" (seed: u64, turns: [i8; 5]) {
   var rng = random.new(seed), path: List<Point> = [point(0.0, 0.0)]
   for index in 0..200 {
     path.push(path[index] + point(rng.float() - 0.3, rng.float() - 0.4) * 6.0)

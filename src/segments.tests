@@ -1,6 +1,6 @@
 import ./geometry { direction_of, point }
 
-test "it finds just what a plain scan does" (rest: List<(i8, i8)>, x: i8, y: i8, reach: u8) {
+test "the tree finds what a plain scan does" (rest: List<(i8, i8)>, x: i8, y: i8, reach: u8) {
   route = Route.new([point(0.0, 0.0)] + rest.map(pair => point(F64(pair.0), F64(pair.1))))
   area = Bounds.at(point(F64(x), F64(y))).padded(F64(reach))
   var expected = List<Int>()

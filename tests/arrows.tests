@@ -27,7 +27,7 @@ test "a small gap doesn't turn a spur's arrow around" {
   expect pages.size == 2 and rounded(pages[0].junctions[0].at) == point(55.0, 35.0002)
 }
 
-test "nor either arrow of an alternative" {
+test "a small gap turns neither arrow of an alternative around" {
   points = [point(2000.0, -3.0), point(2000.0, 1000.0), point(2500.0, 1000.0), point(2500.0, -3.0)]
   pages = plan_with(points, rejoins: true)
   expect junction_headings(pages) == [point(0.0, 1.0), point(0.0, -1.0)]

@@ -32,7 +32,7 @@ test "lengths of any size are planned or refused" (seed: u64, count: Small) {
   expect 1 <= pages.size <= 20 and pages.all(sheet => sheet.frame.center.is_finite())
 }
 
-test "the units don't change how many pages it takes" (shape: Shape, seed: u64, power: i8) {
+test "the units don't change how many pages a path takes" (shape: Shape, seed: u64, power: i8) {
   Request { path, options } = sample(shape, seed)
   unit = 3.0.powi(Int(power))
   landmarks = options.landmarks.map(spot => {
@@ -90,7 +90,7 @@ type Trails = List<(Spots, Bool)> where it.size <= 6
 
 fn points_of(spots: Spots) -> List<Point> { spots.map(((x, y)) => Point { x: F64(x), y: F64(y) }) }
 
-test "nor does one among side trails" (
+test "a tie among side trails never breaks a plan" (
   spots: Spots,
   trails: Trails,
   sides: (Small, Small),

@@ -32,13 +32,13 @@ test "a route that runs west has its pages and their marks turned" {
   expect summary(pages[1].previous) == (point(82.0, 95.0), right, 1)
 }
 
-test "with the option off, it still reads backward" {
+test "with read_forward off, a route that runs west reads backward" {
   pages = plan(west(9000.0), off)
   expect rotations_of(pages) == [0.0, 0.0]
   expect summary(pages[0].next) == (point(82.0, 95.0), -right, 2)
 }
 
-test "a route that runs east doesn't change" {
+test "reading forward doesn't change a route that runs east" {
   expect plan(east(9000.0), usual) == plan(east(9000.0), off)
 }
 
@@ -51,7 +51,7 @@ test "a route that runs south reads up one page and across the next" {
   expect summary(pages[1].previous) == (point(38.5, 95.0), right, 1)
 }
 
-test "the longer direction decides, and a tie goes across the page" {
+test "the longer direction decides if a page is backward, and a tie goes across the page" {
   (end, rotation) = each(
     (point(-1000.0, 1000.0), 180.0),
     (point(1000.0, -1000.0), 0.0),
@@ -62,7 +62,7 @@ test "the longer direction decides, and a tie goes across the page" {
   expect rotations_of(plan([origin, end], usual)) == [rotation]
 }
 
-test "a page goes by the ends of its stretch, and not by its marks" {
+test "a page is backward by the ends of its stretch, and not by its marks" {
   pages = plan([origin, point(9000.0, 0.0), point(9000.0, 1000.0), point(0.0, 1000.0)], usual)
   expect rotations_of(pages) == [0.0, 0.0, 180.0]
   expect (pages[1].start.round_to(2), pages[1].end.round_to(2)) == (2825.0, 16175.0)
@@ -126,7 +126,7 @@ test "a half turn counts though rounding leaves it inexact" {
   }
 }
 
-test "a difference that's only rounding doesn't count, but a slightly larger one does" {
+test "rounding doesn't make a page backward, but a slightly larger difference does" {
   (gap, rotation) = each((1e-11, 0.0), (1e-8, 180.0))
   almost_loop = [origin, point(0.0, 1000.0), point(-gap, 0.0)]
   almost_tie = [origin, point(1000.0, -1000.0 - gap)]
@@ -149,7 +149,7 @@ test "the middle page of a route that comes back the same way isn't backward" {
   expect pages.size == 3 and pages[1].frame.rotation == 0.0
 }
 
-test "a tie is still a tie where the search has left a join a little short" {
+test "a tie in direction is still a tie where the search has left a join a little short" {
   // Page 1 ends 4,000 to the left and 4,000 up, less a billionth or so across.
   options = Options { ..usual, page: Dimensions { width: 190.0, height: 190.0 } }
   pages = plan([origin, point(0.0, 4000.0), point(-6000.0, 4000.0)], options)

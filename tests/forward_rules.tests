@@ -52,7 +52,7 @@ test "just the backward pages turn, if their half turn is allowed" (shape: Shape
   }
 }
 
-test "every page shows the same ground, and marks the same places" (shape: Shape, seed: u64) {
+test "a turned page shows the same ground, and marks the same places" (shape: Shape, seed: u64) {
   Request { path, options } = forward_sample(shape, seed)
   for (before, after) in both_ways(path, options) {
     expect without_turn(after) == without_turn(before)
@@ -64,7 +64,7 @@ test "every page shows the same ground, and marks the same places" (shape: Shape
   }
 }
 
-test "a page keeps its legend, in the first corner that's clear" (shape: Shape, seed: u64) {
+test "a turned page keeps its legend, in the first clear corner" (shape: Shape, seed: u64) {
   Request { path, options } = forward_sample(shape, seed)
   for (before, after) in both_ways(path, options) {
     expect after.legend?.size == before.legend?.size

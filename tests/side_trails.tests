@@ -23,7 +23,7 @@ test "a main page's legend keeps off a side trail, and off its bridge" {
     == [:bottom_left, :bottom_right, :bottom_right]
 }
 
-test "it keeps off one that leaves from another page" {
+test "a legend keeps off a side trail that leaves from another page" {
   points: List<Point> = [point(8000.0, -2000.0), point(5500.0, -2000.0)]
   pages = guide([SideTrail { points }, hut(8500.0, 100.0), hut(7000.0, 100.0)], a4_with_legend)
   expect pages[0].legend?.corner == :bottom_left
@@ -93,12 +93,12 @@ test "a page carries as many as fit, exactly, and is centered on them all" {
 
 const in_overlap: List<SideTrail> = [hut(5000.0, 3000.0), hut(5500.0, -3000.0)]
 
-test "the home is tried first, and then another page that has the junction" {
+test "a side trail is offered to its home first, and then to another page that has its junction" {
   pages = guide(in_overlap)
   expect loads(pages) == [[1], [0]] and center_of(pages[0]) == point(3087.5, -1500.0)
 }
 
-test "the other pages are tried in order" {
+test "after its home, a side trail is offered to the other pages in order" {
   // The three pages start at 0, 1412.5 and 2825, and the last is the home of 6000.
   trails = [hut(6000.0, 3000.0), hut(6000.0, -3000.0)]
   expect loads(guide(trails, Options { ..a4, overlap: 4000.0 })) == [[1], [], [0]]
@@ -147,7 +147,7 @@ test "a page that carries a side trail slides for its legend" {
   expect pages[0].legend?.corner == :top_right
 }
 
-test "a page that would lose its legend doesn't carry it, but one that has none does" {
+test "a page that would lose its legend carries no side trail, but one that has none does" {
   strip = Options { ..a4, legend: Dimensions { width: 277.0, height: 40.0 } }
   pages = guide([hut(1000.0, 3500.0)], strip, 3000.0)
   expect pages[0].carries == [] and pages[0].legend is not none
@@ -197,7 +197,7 @@ test "every main page marks the junctions in its stretch, and no others" {
   expect pages_named(pages) == [[1], [], []] and pages[0].junctions[0].distance == 1000.0
 }
 
-test "a stretch includes its ends" {
+test "a page marks a junction at either end of its stretch" {
   [first, second] = guide([]) else panic("not two pages")
   places = [0.0, second.start - 0.001, second.start, first.end, first.end + 0.001, 9000.0]
   expect pages_named(guide(places.map(x => hut(x, 100.0)))) == [[1, 1, 1, 2], [1, 2, 2, 2]]
@@ -224,7 +224,7 @@ test "a junction mark turns with its page" {
   expect marks_on(pages[1]) == ["0 leaves at 1000: (38.5, 95) heading (1, 0), page 1"]
 }
 
-test "marks are in order of distance, then index, then leaving before rejoining" {
+test "junction marks are in order of distance, then index, then leaving before rejoining" {
   there_and_back = SideTrail { ..hut(2000.0, -500.0), rejoins: true }
   marks = guide([there_and_back, bypass(2000.0, 1000.0), hut(1000.0, 100.0)])[0].junctions
   expect marks.map(mark => "{mark.side_trail} {mark.kind.name}")

@@ -19,7 +19,7 @@ test "a page goes if its neighbors have legends and share the overlap" {
   expect plan(zigzag, Options { ..a4_with_legend, max_pages: 2 }) == pages
 }
 
-test "it stays if the new join would be too close to a landmark" {
+test "a spare page stays if the new join would be too close to a landmark" {
   pages = plan(zigzag, Options { ..a4_with_legend, landmarks: [landmark(-5200.0, 3600.0, 900.0)] })
   expect is_sound(pages, 3) and are_joins_clear(pages)
 }
@@ -36,7 +36,7 @@ test "a join moves clear of a landmark once a split gives it the room" {
   expect first.next?.distance.round_to(1) == 3685.2 and first.next?.too_close_to == [0]
 }
 
-test "the join after it makes way, and stays clear" {
+test "a later join makes way for one that's leaving a landmark, and stays clear" {
   // The split puts the joins at 17,327.5 and 22,208.6, and the first is too close.
   path = through([(0, 0), (6, 3), (6, -1), (3, 2), (1, -4), (7, -3)])
   landmarks: List<Landmark> = [landmark(2200.0, -500.0, 1000.0), landmark(1900.0, -1400.0, 800.0)]
@@ -45,7 +45,7 @@ test "the join after it makes way, and stays clear" {
   expect joins_of(pages, places: 1) == [16576.0, 20292.4]
 }
 
-test "so does the join before it" {
+test "an earlier join makes way for one that's leaving a landmark, and stays clear" {
   // The split puts the joins at 6,212.4 and 12,041, and the second is too close.
   path = through([(0, 0), (5, 0), (0, -2), (1, -7), (6, -3), (1, -3)])
   landmarks: List<Landmark> = [landmark(0.0, -2200.0, 1000.0), landmark(300.0, -3400.0, 900.0)]

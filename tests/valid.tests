@@ -30,7 +30,7 @@ fn moved(request: Request, unit: F64, origin: Point) -> Request {
   }
 }
 
-test "a path is planned at any size, as far out as NOTES.md allows" (shape: Shape, seed: u64) {
+test "a path is planned at any size, up to the limit on precision" (shape: Shape, seed: u64) {
   var rng = random.new(seed +% 1)
   unit = 10.0.pow(rng.float() * 280.0 - 140.0)
 
