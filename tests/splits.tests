@@ -1,7 +1,9 @@
 // Worked examples of lines that have a page split for its legend.
-import routepages { Landmark, Options, Page, Point, plan }
+import routepages { Landmark, Options, Page, Point, SideTrail, plan }
 
-import ./helpers { a4_with_legend, are_joins_clear, joins_of, landmark, through }
+import ./helpers {
+  a4_with_legend, are_joins_clear, joins_of, landmark, rotations_of, stretches, through,
+}
 
 // Whether there are this many pages, each with a legend, whose overlaps are equal and at least 500.
 fn is_sound(pages: [Page], count: Int) -> Bool {
@@ -22,6 +24,17 @@ test "a page goes if its neighbors have legends and share the overlap" {
 test "a spare page stays if the new join would be too close to a landmark" {
   pages = plan(zigzag, Options { ..a4_with_legend, landmarks: [landmark(-5200.0, 3600.0, 900.0)] })
   expect is_sound(pages, 3) and are_joins_clear(pages)
+}
+
+test "a side trail's spare page goes too, before the page limit and reading forward" {
+  options = Options { ..a4_with_legend, max_pages: 3, side_trails: [SideTrail { points: zigzag }] }
+  pages = plan([zigzag[0]], options)
+  expect pages.map(page => page.side_trail) == [none, some(0), some(0)]
+  expect stretches(pages[1..], places: 1) == [(0.0, 10888.8), (9612.5, 21321.1)]
+  expect pages[1].legend?.corner == :bottom_left and pages[2].legend?.corner == :top_right
+
+  turned = plan([zigzag[0]], Options { ..options, rotations: [0.0, 180.0], read_forward: true })
+  expect rotations_of(turned) == [0.0, 180.0, 0.0] and turned[1].legend?.corner == :top_right
 }
 
 const hook: List<Point> = through([(0, 0), (-1, -4), (-7, -5), (-7, -1)])
@@ -58,5 +71,5 @@ test "split pages don't turn to keep overlap that wasn't asked for" {
   path = through([(0, 0), (6, -6), (10, -6), (10, -12), (6, -11)])
   pages = plan(path, Options { ..a4_with_legend, rotations: [0.0, 90.0] })
   expect is_sound(pages, 4)
-  expect pages.map(page => page.frame.rotation) == [0.0, 0.0, 0.0, 0.0]
+  expect rotations_of(pages) == [0.0, 0.0, 0.0, 0.0]
 }
