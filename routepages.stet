@@ -9,8 +9,8 @@ import ./src/coverage { has_ordinary_units, shows_all, shows_side_trails }
 import ./src/frame as frames
 import ./src/geometry
 import ./src/guide { plan_guide }
-import ./src/job { Job }
 import ./src/legend
+import ./src/line { Line }
 import ./src/network { Network }
 import ./src/options as request
 import ./src/page { is_in_sequence }
@@ -61,9 +61,12 @@ pub fn plan(path: [Point], options: Options) -> List<Page> fails Problem {
 
   // These hold because every plan is audited before it's returned. That the search always gets past
   // the audit is only tested.
-  claim if succeeds { passes_audit(Job.new(path, options), pages_of(result, none)) }
   claim if succeeds {
-    is_gapless(pages_of(result, none), Job.new(path, options).route.length(), options.overlap)
+    passes_audit(Line.new(path, options), pages_of(result, none))
+  }
+
+  claim if succeeds {
+    is_gapless(pages_of(result, none), Line.new(path, options).route.length(), options.overlap)
   }
 
   claim if succeeds and has_ordinary_units(options) {
@@ -75,7 +78,7 @@ pub fn plan(path: [Point], options: Options) -> List<Page> fails Problem {
   }
 
   claim if succeeds {
-    marks_lead_to_junctions(result, Job.new(path, options).route, options)
+    marks_lead_to_junctions(result, Line.new(path, options).route, options)
   }
 
   network = Network.new(path, options)

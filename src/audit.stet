@@ -2,7 +2,7 @@
 // in the search can't reach the printer.
 import ./frame { Frame }
 import ./geometry { Point }
-import ./job { Job }
+import ./line { Line }
 import ./network { Network }
 import ./options { Options }
 import ./page { JunctionMark, Page }
@@ -31,7 +31,7 @@ pub fn guide_passes_audit(network: Network, pages: [Page]) -> Bool {
 
 // Whether the page that a mark names has the junction inside its margin. A side trail may start a
 // rounding error away from its junction, so this allows for more than one line's tolerance.
-fn leads_to_junction(main: Job, pages: [Page], mark: JunctionMark) -> Bool {
+fn leads_to_junction(main: Line, pages: [Page], mark: JunctionMark) -> Bool {
   named = pages.get(mark.page - 1) else return false
   paper = named.frame.to_paper(main.route.point_at(mark.distance))
   size = main.options.page
@@ -42,21 +42,21 @@ fn leads_to_junction(main: Job, pages: [Page], mark: JunctionMark) -> Bool {
 fn side_trail_passes_audit(network: Network, pages: [Page], side_trail: Int) -> Bool {
   claim if result { is_side_trail_audited(network, pages, side_trail) }
 
-  job = network.branches[side_trail].job
+  line = network.branches[side_trail].line
   carrier = pages.first_where(sheet => sheet.carries.has(side_trail))
-    else return passes_audit(job, pages_of(pages, side_trail))
+    else return passes_audit(line, pages_of(pages, side_trail))
 
   // The page was placed with the main route's rounding.
-  passes_audit(job.as_coarse_as(network.main), [only_page(job, carrier.frame)])
+  passes_audit(line.as_coarse_as(network.main), [only_page(line, carrier.frame)])
 }
 
 // Returns a page that says it shows the whole of a line.
-pub fn only_page(job: Job, frame: Frame) -> Page {
+pub fn only_page(line: Line, frame: Frame) -> Page {
   Page {
     number: 1,
     frame,
     start: 0.0,
-    end: job.route.length(),
+    end: line.route.length(),
     previous: none,
     next: none,
     legend: none,
@@ -69,11 +69,11 @@ pub fn pages_of(pages: [Page], side_trail: Int?) -> List<Page> {
 }
 
 // Checks the pages of one line.
-pub fn passes_audit(job: Job, pages: [Page]) -> Bool {
-  claim if result { is_audited(job, pages) }
+pub fn passes_audit(line: Line, pages: [Page]) -> Bool {
+  claim if result { is_audited(line, pages) }
 
-  leaves_no_gap(pages, job.route.length(), job.options.overlap)
-    and pages.all(sheet => is_sound(job, sheet.frame) and keeps_margin(job, sheet))
+  leaves_no_gap(pages, line.route.length(), line.options.overlap)
+    and pages.all(sheet => is_sound(line, sheet.frame) and keeps_margin(line, sheet))
 }
 
 // Whether the pages run in order from one end of the path to the other, with the overlap.
@@ -93,38 +93,38 @@ fn follows(earlier: Page, later: Page, overlap: F64) -> Bool {
 }
 
 // Whether a frame is near the route, and turning it changes no lengths.
-pub fn is_sound(job: Job, frame: Frame) -> Bool {
+pub fn is_sound(line: Line, frame: Frame) -> Bool {
   axis = frame.axis()
-  frame.center.max_abs_component() <= job.extent * 2.0
+  frame.center.max_abs_component() <= line.extent * 2.0
     and axis.max_abs_component() <= 1.0
     and axis.length_squared().is_near(1.0, 1e-14)
 }
 
 // A page is convex, so it holds a whole segment if it holds both ends, as convexity.stet proves.
-fn keeps_margin(job: Job, sheet: Page) -> Bool {
-  claim if result { holds_bends(job, sheet) }
+fn keeps_margin(line: Line, sheet: Page) -> Bool {
+  claim if result { holds_bends(line, sheet) }
 
   axis = sheet.frame.axis()
-  points = job.route.points_of(Stretch { start: sheet.start, end: sheet.end })
-  points.all(ground => is_inside(job, sheet.frame.to_paper_along(axis, ground)))
+  points = line.route.points_of(Stretch { start: sheet.start, end: sheet.end })
+  points.all(ground => is_inside(line, sheet.frame.to_paper_along(axis, ground)))
 }
 
-pub fn is_inside(job: Job, paper: Point) -> Bool {
-  margin = job.options.margin - job.tolerance() / job.options.scale
-  size = job.options.page
+pub fn is_inside(line: Line, paper: Point) -> Bool {
+  margin = line.options.margin - line.tolerance() / line.options.scale
+  size = line.options.page
   margin <= paper.x <= size.width - margin and margin <= paper.y <= size.height - margin
 }
 
 pub spec fn is_side_trail_audited(network: Network, pages: [Page], side_trail: Int) -> Bool {
   branch = network.branches.get(side_trail) else return false
   carrier = pages.first_where(sheet => sheet.carries.has(side_trail))
-    else return is_audited(branch.job, pages_of(pages, side_trail))
-  is_audited(branch.job.as_coarse_as(network.main), [only_page(branch.job, carrier.frame)])
+    else return is_audited(branch.line, pages_of(pages, side_trail))
+  is_audited(branch.line.as_coarse_as(network.main), [only_page(branch.line, carrier.frame)])
 }
 
-pub spec fn is_audited(job: Job, pages: [Page]) -> Bool {
-  is_gapless(pages, job.route.length(), job.options.overlap)
-    and every sheet in pages { is_sound(job, sheet.frame) and holds_bends(job, sheet) }
+pub spec fn is_audited(line: Line, pages: [Page]) -> Bool {
+  is_gapless(pages, line.route.length(), line.options.overlap)
+    and every sheet in pages { is_sound(line, sheet.frame) and holds_bends(line, sheet) }
 }
 
 // Whether the pages run from 0 to `length`, and each shares at least `overlap` with the next.
@@ -136,11 +136,11 @@ pub spec fn is_gapless(pages: [Page], length: F64, overlap: F64) -> Bool {
 }
 
 // Whether a page holds the ends of its stretch, and each of the route's points between them.
-pub spec fn holds_bends(job: Job, sheet: Page) -> Bool {
-  is_inside(job, sheet.frame.to_paper(job.route.point_at(sheet.start)))
-    and is_inside(job, sheet.frame.to_paper(job.route.point_at(sheet.end)))
-    and every index in job.route.index_after(sheet.start)..job.route.index_after(sheet.end) {
-      is_inside(job, sheet.frame.to_paper(job.route.points[index]))
+pub spec fn holds_bends(line: Line, sheet: Page) -> Bool {
+  is_inside(line, sheet.frame.to_paper(line.route.point_at(sheet.start)))
+    and is_inside(line, sheet.frame.to_paper(line.route.point_at(sheet.end)))
+    and every index in line.route.index_after(sheet.start)..line.route.index_after(sheet.end) {
+      is_inside(line, sheet.frame.to_paper(line.route.points[index]))
     }
 }
 

@@ -6,7 +6,7 @@ import ./options { Options, SideTrail }
 import ./page { pages_for }
 
 // The first page runs from 0 to 100, with no room to spare, and the second from 90 to 190.
-fn sample() -> (Job, List<Page>) {
+fn sample() -> (Line, List<Page>) {
   size = Dimensions { width: 120.0, height: 80.0 }
   path = [point(0.0, 0.0), point(100.0, 0.0), point(100.0, 45.0), point(145.0, 45.0)]
   network = Network.new(path, Options { scale: 1.0, page: size, margin: 10.0, overlap: 10.0 })
@@ -14,24 +14,24 @@ fn sample() -> (Job, List<Page>) {
 }
 
 test "good pages pass the audit" {
-  (job, pages) = sample()
-  expect passes_audit(job, pages)
+  (line, pages) = sample()
+  expect passes_audit(line, pages)
 }
 
 test "missing or misordered pages fail the audit" {
-  (job, pages) = sample()
-  expect not passes_audit(job, [])
-  expect not passes_audit(job, pages[..1]) and not passes_audit(job, pages[1..])
-  expect not passes_audit(job, [pages[0], pages[1], pages[0], pages[1]])
+  (line, pages) = sample()
+  expect not passes_audit(line, [])
+  expect not passes_audit(line, pages[..1]) and not passes_audit(line, pages[1..])
+  expect not passes_audit(line, [pages[0], pages[1], pages[0], pages[1]])
 }
 
 test "a short overlap fails the audit" {
-  (job, pages) = sample()
-  expect not passes_audit(job, [pages[0], Page { ..pages[1], start: 90.001 }])
+  (line, pages) = sample()
+  expect not passes_audit(line, [pages[0], Page { ..pages[1], start: 90.001 }])
 }
 
 test "a margin that's cut on any side fails the audit" {
-  (job, pages) = sample()
+  (line, pages) = sample()
   var first = copy pages[0]
   first.frame.center += each(
     point(0.001, 0.0),
@@ -39,18 +39,18 @@ test "a margin that's cut on any side fails the audit" {
     point(0.0, 31.0),
     point(0.0, -31.0),
   )
-  expect not passes_audit(job, [first, pages[1]])
+  expect not passes_audit(line, [first, pages[1]])
 }
 
 test "a page fails the audit if it holds both ends of its stretch, but not a bend between them" {
   size = Dimensions { width: 120.0, height: 80.0 }
   path = [point(0.0, 0.0), point(50.0, each(60.0, -60.0)), point(100.0, 0.0)]
   network = Network.new(path, Options { scale: 1.0, page: size, margin: 10.0 })
-  job = network.main
-  var pages = pages_for(network, job, Joins { places: [], overlap: 0.0 })
-  expect passes_audit(job, pages)
+  line = network.main
+  var pages = pages_for(network, line, Joins { places: [], overlap: 0.0 })
+  expect passes_audit(line, pages)
   pages[0].frame.center.y = 0.0
-  expect not passes_audit(job, pages)
+  expect not passes_audit(line, pages)
 }
 
 // There are two main pages. The first carries side trail 0, and 1 has the third and fourth pages.

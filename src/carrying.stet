@@ -1,5 +1,5 @@
 // Puts side trails on the main pages that have room for them.
-import ./job { Job }
+import ./line { Line }
 import ./network { Branch, Network, has_no_repeats }
 import ./options { Options }
 import ./page { Page, are_well_made, home_of, pages_including }
@@ -46,7 +46,7 @@ fn carry(
     invariant identical(pages, old pages) and are_allowed(fits, options)
 
     held = fits.get_or_insert_by(at, () => fit_of_stretch(main, pages[at]))
-    fit = held.including(main, branch.job.route.points) else continue
+    fit = held.including(main, branch.line.route.points) else continue
     (frame, legend) = place_among(network, main, [fit])
     if legend is none and pages[at].legend is not none { continue }
     prove is_allowed(fit.rotation, options)
@@ -61,7 +61,7 @@ fn carry(
 
 // Returns the indexes of the pages whose stretch includes each of a side trail's junctions, in the
 // order that they're tried.
-fn candidates_for(main: Job, pages: [Page], branch: Branch) -> List<Int> {
+fn candidates_for(main: Line, pages: [Page], branch: Branch) -> List<Int> {
   var candidates = pages_including(main, pages, branch.leaves)
   if branch.rejoins is some(junction) {
     with_rejoining = pages_including(main, pages, junction)
@@ -72,7 +72,7 @@ fn candidates_for(main: Job, pages: [Page], branch: Branch) -> List<Int> {
   candidates.sorted_by(at => at != home)
 }
 
-fn fit_of_stretch(main: Job, sheet: Page) -> Fit {
+fn fit_of_stretch(main: Line, sheet: Page) -> Fit {
   claim identical(result.rotation, sheet.frame.rotation)
 
   points = main.route.points_of(Stretch { start: sheet.start, end: sheet.end })

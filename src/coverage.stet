@@ -7,7 +7,7 @@ import ./audit {
 import ./convexity { Paper, Place, Segment, between, is_within }
 import ./frame { Frame }
 import ./geometry { Point, distance_between, point }
-import ./job { Job }
+import ./line { Line }
 import ./network { Network, runs_through }
 import ./options { Options, is_valid, room_of }
 import ./page { Page }
@@ -36,9 +36,9 @@ pub spec fn shows_side_trails(pages: [Page], network: Network, options: Options)
   }
 }
 
-spec fn shows_side_trail(pages: [Page], index: Int, line: [Point], options: Options) -> Bool {
-  shows_all(pages_of(pages, index), line, options) or any sheet in pages {
-    sheet.carries.has(index) and shows_all([sheet], line, options)
+spec fn shows_side_trail(pages: [Page], index: Int, path: [Point], options: Options) -> Bool {
+  shows_all(pages_of(pages, index), path, options) or any sheet in pages {
+    sheet.carries.has(index) and shows_all([sheet], path, options)
   }
 }
 
@@ -53,23 +53,23 @@ pub spec fn has_ordinary_units(options: Options) -> Bool {
     and 1e-12 <= options.page.height <= 1e12
 }
 
-pub proof fn audited_pages_show_all(job: Job, path: [Point], pages: [Page]) {
-  require is_valid(path, job.options), has_ordinary_units(job.options)
-  require job.route.follows(path), job.measures(path), is_audited(job, pages)
-  require every sheet in pages { is_as_asked(sheet.frame, job.options) }
+pub proof fn audited_pages_show_all(line: Line, path: [Point], pages: [Page]) {
+  require is_valid(path, line.options), has_ordinary_units(line.options)
+  require line.route.follows(path), line.measures(path), is_audited(line, pages)
+  require every sheet in pages { is_as_asked(sheet.frame, line.options) }
 
-  claim shows_all(pages, path, job.options)
+  claim shows_all(pages, path, line.options)
 
-  job_is_precise(job, path)
+  line_is_precise(line, path)
   prove every index in 0..path.size {
     every fraction: F64 {
       if 0.0 <= fraction <= 1.0 {
-        is_shown(pages, between(path[max(index - 1, 0)], path[index], fraction), job.options)
+        is_shown(pages, between(path[max(index - 1, 0)], path[index], fraction), line.options)
       }
     }
   } by {
     if 0.0 <= fraction <= 1.0 {
-      step_is_shown(job, pages, path[max(index - 1, 0)], path[index], fraction)
+      step_is_shown(line, pages, path[max(index - 1, 0)], path[index], fraction)
     }
   }
 }
@@ -111,54 +111,54 @@ proof fn side_trail_is_shown(
 
   branch = network.branches[index]
   if pages.first_where(sheet => sheet.carries.has(index)) is some(carrier) {
-    whole = only_page(branch.job, carrier.frame)
-    audited_pages_show_all(branch.job.as_coarse_as(network.main), branch.path, [whole])
+    whole = only_page(branch.line, carrier.frame)
+    audited_pages_show_all(branch.line.as_coarse_as(network.main), branch.path, [whole])
     same_frame_shows_same(whole, carrier, branch.path, options)
   } else {
-    audited_pages_show_all(branch.job, branch.path, pages_of(pages, index))
+    audited_pages_show_all(branch.line, branch.path, pages_of(pages, index))
   }
 }
 
-proof fn same_frame_shows_same(sheet: Page, other: Page, line: [Point], options: Options) {
-  require identical(sheet.frame, other.frame), shows_all([sheet], line, options)
+proof fn same_frame_shows_same(sheet: Page, other: Page, path: [Point], options: Options) {
+  require identical(sheet.frame, other.frame), shows_all([sheet], path, options)
 
-  claim shows_all([other], line, options)
+  claim shows_all([other], path, options)
 }
 
-spec fn paper_of(job: Job) -> Paper {
-  Options { scale, page, margin, .. } = job.options
+spec fn paper_of(line: Line) -> Paper {
+  Options { scale, page, margin, .. } = line.options
   Paper {
     scale,
     shorter: min(page.width, page.height),
     margin,
-    tolerance: job.tolerance() / scale,
-    extent: job.extent,
+    tolerance: line.tolerance() / scale,
+    extent: line.extent,
   }
 }
 
-spec fn is_precise(job: Job) -> Bool {
-  paper = paper_of(job)
+spec fn is_precise(line: Line) -> Bool {
+  paper = paper_of(line)
   paper.is_precise()
-    and paper.has_side(job.options.page.width)
-    and paper.has_side(job.options.page.height)
-    and rises_from_zero(job.route.distances)
-    and job.route.length() <= job.extent
-    and job.options.overlap >= 0.0
-    and every spot in job.route.points { is_within(spot, job.extent) }
+    and paper.has_side(line.options.page.width)
+    and paper.has_side(line.options.page.height)
+    and rises_from_zero(line.route.distances)
+    and line.route.length() <= line.extent
+    and line.options.overlap >= 0.0
+    and every spot in line.route.points { is_within(spot, line.extent) }
 }
 
-proof fn job_is_precise(job: Job, path: [Point]) {
-  require is_valid(path, job.options), has_ordinary_units(job.options)
-  require job.route.follows(path), job.measures(path)
+proof fn line_is_precise(line: Line, path: [Point]) {
+  require is_valid(path, line.options), has_ordinary_units(line.options)
+  require line.route.follows(path), line.measures(path)
 
-  claim is_precise(job)
+  claim is_precise(line)
 
-  Options { scale, page, margin, .. } = job.options
+  Options { scale, page, margin, .. } = line.options
   shorter = min(page.width, page.height)
   longer = max(page.width, page.height)
   rounding.half_is_less(margin, shorter)
-  room_is_least_on_shorter_side(job.options)
-  rounding.tolerance_is_small(shorter, longer, margin, scale, job.extent)
+  room_is_least_on_shorter_side(line.options)
+  rounding.tolerance_is_small(shorter, longer, margin, scale, line.extent)
 }
 
 proof fn room_is_least_on_shorter_side(options: Options) {
@@ -170,37 +170,37 @@ proof fn room_is_least_on_shorter_side(options: Options) {
   claim min(room.x, room.y) * 1e-6 <= (shorter - options.margin * 2.0) * options.scale * 1e-6
 }
 
-spec fn is_checked(job: Job, pages: [Page]) -> Bool {
-  is_precise(job)
-    and is_audited(job, pages)
-    and every sheet in pages { is_as_asked(sheet.frame, job.options) }
+spec fn is_checked(line: Line, pages: [Page]) -> Bool {
+  is_precise(line)
+    and is_audited(line, pages)
+    and every sheet in pages { is_as_asked(sheet.frame, line.options) }
 }
 
 // A step of the path is a segment of the route, or one of its points, to within rounding.
-proof fn step_is_shown(job: Job, pages: [Page], from: Point, to: Point, fraction: F64) {
-  require is_checked(job, pages), route.has_step(job.route.points, job.route.distances, from, to)
-  require is_within(from, job.extent), is_within(to, job.extent), 0.0 <= fraction <= 1.0
+proof fn step_is_shown(line: Line, pages: [Page], from: Point, to: Point, fraction: F64) {
+  require is_checked(line, pages), route.has_step(line.route.points, line.route.distances, from, to)
+  require is_within(from, line.extent), is_within(to, line.extent), 0.0 <= fraction <= 1.0
 
-  claim is_shown(pages, between(from, to, fraction), job.options)
+  claim is_shown(pages, between(from, to, fraction), line.options)
 
-  Route { points, distances } = job.route
+  Route { points, distances } = line.route
   spot = between(from, to, fraction)
   if range_list(0, points.size).first_where(at => is_step_at(points, distances, at, from, to))
       is some(at) {
-    stand_in_is_near(points[at], distances[at], from, job.extent)
+    stand_in_is_near(points[at], distances[at], from, line.extent)
     if stands_for(points[at], distances[at], to) {
-      stand_in_is_near(points[at], distances[at], to, job.extent)
+      stand_in_is_near(points[at], distances[at], to, line.extent)
       convexity.has_places_of_twin(
-        Segment { from: points[at], to: points[at], extent: job.extent },
+        Segment { from: points[at], to: points[at], extent: line.extent },
         from,
         to,
         fraction,
       )
-      bend_is_shown(job, pages, at, Place { spot, fraction })
+      bend_is_shown(line, pages, at, Place { spot, fraction })
     } else {
       // The caller's place is as good as one on the route's own segment.
-      convexity.has_places_of_twin(segment_to(job, at + 1), from, to, fraction)
-      segment_is_shown(job, pages, at + 1, Place { spot, fraction })
+      convexity.has_places_of_twin(segment_to(line, at + 1), from, to, fraction)
+      segment_is_shown(line, pages, at + 1, Place { spot, fraction })
     }
   }
 }
@@ -216,10 +216,10 @@ proof fn stand_in_is_near(kept: Point, so_far: F64, given: Point, extent: F64) {
   }
 }
 
-spec fn segment_to(job: Job, index: Int) -> Segment {
-  require 1 <= index < job.route.points.size
+spec fn segment_to(line: Line, index: Int) -> Segment {
+  require 1 <= index < line.route.points.size
 
-  Segment { from: job.route.points[index - 1], to: job.route.points[index], extent: job.extent }
+  Segment { from: line.route.points[index - 1], to: line.route.points[index], extent: line.extent }
 }
 
 // Returns how far along the segment that ends at `index` a distance is, from 0 to 1.
@@ -232,23 +232,23 @@ spec fn fraction_at(distances: [F64], index: Int, distance: F64) -> F64 {
 }
 
 // The place is on the last page that starts no later than it.
-proof fn segment_is_shown(job: Job, pages: [Page], index: Int, place: Place) {
-  require is_checked(job, pages), 1 <= index < job.route.points.size
-  require segment_to(job, index).has(place.spot, place.fraction)
+proof fn segment_is_shown(line: Line, pages: [Page], index: Int, place: Place) {
+  require is_checked(line, pages), 1 <= index < line.route.points.size
+  require segment_to(line, index).has(place.spot, place.fraction)
 
-  claim is_shown(pages, place.spot, job.options)
+  claim is_shown(pages, place.spot, line.options)
 
-  distances = job.route.distances
+  distances = line.route.distances
   rounding.fractions_rise(distances[0], pages[0].start, pages[0].start, distances[1])
   prove starts_by(distances, pages[0].start, index, place.fraction)
   if pages.find_last_where(sheet => starts_by(distances, sheet.start, index, place.fraction))
       is some(at) {
     if at + 1 < pages.size {
-      rounding.overlap_leaves_no_gap(pages[at].end, pages[at + 1].start, job.options.overlap)
+      rounding.overlap_leaves_no_gap(pages[at].end, pages[at + 1].start, line.options.overlap)
       no_place_falls_between(distances, pages[at + 1].start, pages[at].end, index, place.fraction)
     }
 
-    page_shows(job, pages[at], index, place)
+    page_shows(line, pages[at], index, place)
   }
 }
 
@@ -275,81 +275,83 @@ proof fn no_place_falls_between(distances: [F64], start: F64, end: F64, index: I
   }
 }
 
-proof fn page_shows(job: Job, sheet: Page, index: Int, place: Place) {
-  require is_precise(job), 1 <= index < job.route.points.size
-  require is_as_asked(sheet.frame, job.options), is_sound(job, sheet.frame), holds_bends(job, sheet)
-  require segment_to(job, index).has(place.spot, place.fraction)
-  require starts_by(job.route.distances, sheet.start, index, place.fraction)
-  require reaches(job.route.distances, sheet.end, index, place.fraction)
+proof fn page_shows(line: Line, sheet: Page, index: Int, place: Place) {
+  require is_precise(line), 1 <= index < line.route.points.size
+  require is_as_asked(sheet.frame, line.options),
+    is_sound(line, sheet.frame),
+    holds_bends(line, sheet)
+  require segment_to(line, index).has(place.spot, place.fraction)
+  require starts_by(line.route.distances, sheet.start, index, place.fraction)
+  require reaches(line.route.distances, sheet.end, index, place.fraction)
 
-  claim has_margin(sheet.frame, place.spot, job.options)
+  claim has_margin(sheet.frame, place.spot, line.options)
 
-  nearest_is_on_segment(job, index, sheet.start)
-  nearest_is_on_segment(job, index, sheet.end)
+  nearest_is_on_segment(line, index, sheet.start)
+  nearest_is_on_segment(line, index, sheet.end)
   frame_is_convex(
-    job,
+    line,
     sheet.frame,
-    segment_to(job, index),
-    nearest(job, index, sheet.start),
+    segment_to(line, index),
+    nearest(line, index, sheet.start),
     place,
-    nearest(job, index, sheet.end),
+    nearest(line, index, sheet.end),
   )
 }
 
 // Returns the place on a segment that's nearest to a distance along the route.
-spec fn nearest(job: Job, index: Int, distance: F64) -> Place {
-  require 1 <= index < job.route.points.size
+spec fn nearest(line: Line, index: Int, distance: F64) -> Place {
+  require 1 <= index < line.route.points.size
 
-  Route { points, distances } = job.route
+  Route { points, distances } = line.route
   spot = if distance < distances[index - 1] {
     points[index - 1]
   } else if distance >= distances[index] {
     points[index]
   } else {
-    job.route.point_at(distance)
+    line.route.point_at(distance)
   }
 
   Place { spot, fraction: fraction_at(distances, index, distance) }
 }
 
-proof fn nearest_is_on_segment(job: Job, index: Int, distance: F64) {
-  require is_precise(job), 1 <= index < job.route.points.size, distance == distance
+proof fn nearest_is_on_segment(line: Line, index: Int, distance: F64) {
+  require is_precise(line), 1 <= index < line.route.points.size, distance == distance
 
-  spec place = nearest(job, index, distance)
-  claim segment_to(job, index).has(place.spot, place.fraction)
-  claim (job.route.index_after(distance) >= index) == (distance >= job.route.distances[index - 1])
-  claim (job.route.index_after(distance) > index) == (distance >= job.route.distances[index])
+  spec place = nearest(line, index, distance)
+  claim segment_to(line, index).has(place.spot, place.fraction)
+  claim (line.route.index_after(distance) >= index) == (distance >= line.route.distances[index - 1])
+  claim (line.route.index_after(distance) > index) == (distance >= line.route.distances[index])
 
-  distances = job.route.distances
+  distances = line.route.distances
   if distances[index - 1] <= distance < distances[index] {
     rounding.fractions_rise(distances[index - 1], distance, distance, distances[index])
   }
 
-  convexity.has_its_places(segment_to(job, index), place.fraction)
+  convexity.has_its_places(segment_to(line, index), place.fraction)
 }
 
 proof fn frame_is_convex(
-  job: Job,
+  line: Line,
   frame: Frame,
   segment: Segment,
   first: Place,
   middle: Place,
   last: Place,
 ) {
-  require is_precise(job), is_as_asked(frame, job.options), is_sound(job, frame)
-  require segment.is_bounded(), identical(segment.extent, job.extent)
+  require is_precise(line), is_as_asked(frame, line.options), is_sound(line, frame)
+  require segment.is_bounded(), identical(segment.extent, line.extent)
   require segment.has(first.spot, first.fraction),
     segment.has(middle.spot, middle.fraction),
     segment.has(last.spot, last.fraction)
   require first.fraction <= middle.fraction <= last.fraction
-  require is_inside(job, frame.to_paper(first.spot)), is_inside(job, frame.to_paper(last.spot))
+  require is_inside(line, frame.to_paper(first.spot)), is_inside(line, frame.to_paper(last.spot))
 
-  claim has_margin(frame, middle.spot, job.options)
+  claim has_margin(frame, middle.spot, line.options)
 
   convexity.components_are_within(frame.axis(), 1.0)
-  size = point(job.options.page.width, job.options.page.height)
+  size = point(line.options.page.width, line.options.page.height)
   convexity.page_is_convex(
-    paper_of(job),
+    paper_of(line),
     size,
     frame.axis(),
     frame.center,
@@ -361,23 +363,23 @@ proof fn frame_is_convex(
 }
 
 // A point of the route starts a segment, or else it's where the last page ends.
-proof fn bend_is_shown(job: Job, pages: [Page], index: Int, place: Place) {
-  require is_checked(job, pages), 0 <= index < job.route.points.size
+proof fn bend_is_shown(line: Line, pages: [Page], index: Int, place: Place) {
+  require is_checked(line, pages), 0 <= index < line.route.points.size
 
-  spec bend = job.route.points[index]
-  spec dot = Segment { from: bend, to: bend, extent: job.extent }
+  spec bend = line.route.points[index]
+  spec dot = Segment { from: bend, to: bend, extent: line.extent }
 
   require dot.has(place.spot, place.fraction)
 
-  claim is_shown(pages, place.spot, job.options)
+  claim is_shown(pages, place.spot, line.options)
 
-  if index + 1 < job.route.points.size {
-    convexity.has_places_at_start(segment_to(job, index + 1), place)
-    segment_is_shown(job, pages, index + 1, Place { ..place, fraction: 0.0 })
+  if index + 1 < line.route.points.size {
+    convexity.has_places_at_start(segment_to(line, index + 1), place)
+    segment_is_shown(line, pages, index + 1, Place { ..place, fraction: 0.0 })
   } else {
     convexity.has_its_places(dot, 0.0)
     frame_is_convex(
-      job,
+      line,
       pages[pages.size - 1].frame,
       dot,
       Place { spot: bend, fraction: 0.0 },

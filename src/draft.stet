@@ -1,7 +1,7 @@
 // A line's joins while they're revised. It takes no change that would cost a page its legend, or
 // any of the overlap that was asked for.
-import ./job { Job }
 import ./joins { Joins, stretch_between }
+import ./line { Line }
 import ./network { Network }
 import ./placement { Fit, fit_at, fits_of, place_among }
 
@@ -13,7 +13,7 @@ pub data Outcome { rank: Int, has_legend: Bool }
 
 pub type Draft {
   network: read Network,
-  pub readonly job: read Job,
+  pub readonly line: read Line,
   pub readonly joins: Joins,
   // The overlaps that the joins may narrow to, widest first.
   steps: List<F64>,
@@ -23,10 +23,10 @@ pub type Draft {
   obstacles: List<F64> = [],
 }
 
-pub fn Draft.new(network: Network, job: Job, take joins: Joins, steps: [F64]) -> Draft {
-  require steps.all(step => step >= job.options.overlap)
+pub fn Draft.new(network: Network, line: Line, take joins: Joins, steps: [F64]) -> Draft {
+  require steps.all(step => step >= line.options.overlap)
 
-  Draft { network, job, joins, steps: steps.sorted_by(step => -step) }
+  Draft { network, line, joins, steps: steps.sorted_by(step => -step) }
 }
 
 // Returns the overlap that the joins have, and then each narrower one that they may take.
@@ -37,7 +37,7 @@ pub fn Draft.overlaps(self) -> List<F64> {
 // Makes the change that needs the most wanted rotations, of those that can be made, or returns
 // false. The first wins a tie.
 pub fn Draft.make_best(edit self, changes: [Change]) -> Bool {
-  ranked = changes.map(change => (@worst_rank(change, @job.options.overlap), change))
+  ranked = changes.map(change => (@worst_rank(change, @line.options.overlap), change))
   ranked.sorted_by(((rank, _)) => rank else Int.max_value()).any(((_, change)) => @make(change))
 }
 
@@ -48,7 +48,7 @@ pub fn Draft.make(edit self, change: Change) -> Bool {
 
 // Narrows the overlaps and moves no join, or returns false.
 pub fn Draft.narrow_to(edit self, overlap: F64) -> Bool {
-  require @job.options.overlap <= overlap <= @joins.overlap
+  require @line.options.overlap <= overlap <= @joins.overlap
 
   if not @can_narrow(overlap, none) { return false }
   @joins.overlap = overlap
@@ -86,8 +86,8 @@ pub fn Draft.rank_between(
   overlap: F64,
   needs_legend: Bool,
 ) -> Int? {
-  (first, last) = (overlap / 2.0, @job.route.length() - overlap / 2.0)
-  if (to else last) <= (from else first) + @job.grain { return none }
+  (first, last) = (overlap / 2.0, @line.route.length() - overlap / 2.0)
+  if (to else last) <= (from else first) + @line.grain { return none }
   outcome = try @outcome_between(from, to, overlap)
   if needs_legend and not outcome.has_legend { none } else { outcome.rank }
 }
@@ -129,10 +129,10 @@ pub fn Draft.outcome_of(edit self, page: Int, overlap: F64) -> Outcome? {
 
 // Returns none if no rotation holds the page between two joins.
 fn Draft.outcome_between(edit self, from: F64?, to: F64?, overlap: F64) -> Outcome? {
-  stretch = stretch_between(from, to, overlap, @job.route.length())
+  stretch = stretch_between(from, to, overlap, @line.route.length())
   @outcomes.get_or_insert_by(
     (stretch.start.bits(), stretch.end.bits()),
-    () => outcome_for(@network, @job, fits_of(@job, stretch)),
+    () => outcome_for(@network, @line, fits_of(@line, stretch)),
   )
 }
 
@@ -141,17 +141,18 @@ fn Draft.outcome_between(edit self, from: F64?, to: F64?, overlap: F64) -> Outco
 pub fn Draft.rank_if_freed(edit self, page: Int) -> Int? {
   rank = @outcome_now(page).rank
   (from, to) = (@joins.places.get(page - 1), @joins.places.get(page))
-  route = @job.route
+  route = @line.route
   now = route.points_of(stretch_between(from, to, @joins.overlap, route.length()))
-  least = route.points_of(stretch_between(from, to, @job.options.overlap, route.length()))
-  too_tight = @job.options.rotations[..rank].filter(turn => fit_at(@job, now, turn) is none)
-  outcome = try outcome_for(@network, @job, too_tight.filter_map(turn => fit_at(@job, least, turn)))
+  least = route.points_of(stretch_between(from, to, @line.options.overlap, route.length()))
+  too_tight = @line.options.rotations[..rank].filter(turn => fit_at(@line, now, turn) is none)
+  outcome =
+    try outcome_for(@network, @line, too_tight.filter_map(turn => fit_at(@line, least, turn)))
   if outcome.has_legend { outcome.rank } else { none }
 }
 
-fn outcome_for(network: Network, job: Job, fits: [Fit]) -> Outcome? {
+fn outcome_for(network: Network, line: Line, fits: [Fit]) -> Outcome? {
   if fits.is_empty() { return none }
-  (frame, legend) = place_among(network, job, fits)
-  rank = job.options.rotations.find(frame.rotation) else panic("a rotation isn't allowed")
+  (frame, legend) = place_among(network, line, fits)
+  rank = line.options.rotations.find(frame.rotation) else panic("a rotation isn't allowed")
   Outcome { rank, has_legend: legend is not none }
 }

@@ -5,8 +5,8 @@ import ./joins { Walker }
 import ./placement { place }
 
 fn legends_of(network: Network, joins: Joins) -> List<Bool> {
-  job = network.main
-  joins.stretches(job.route.length()).map(stretch => place(network, job, stretch).1 is not none)
+  line = network.main
+  joins.stretches(line.route.length()).map(stretch => place(network, line, stretch).1 is not none)
 }
 
 test "a draft narrows just when no page would lose its legend" (seed: u64) {

@@ -1,14 +1,14 @@
 // Turns the pages that read backward half a turn, which shows the same ground the other way up.
 import ./frame { Frame }
 import ./geometry { direction_of, onto_axis }
-import ./job { Job }
 import ./legend { clear_legend, opposite_legend }
+import ./line { Line }
 import ./network { Network }
 import ./page { Mark, Page, are_well_made, is_well_made }
 import ./placement { spots_near }
 
 // Rounding can leave the axes of 0.1 and 180.1 degrees this far from opposite. That moves no place
-// on a page by as much as its job's grain.
+// on a page by as much as its line's grain.
 const axis_rounding = 4e-15
 
 // The pages mustn't have their junction marks yet.
@@ -20,47 +20,47 @@ pub fn turn_forward(network: Network, edit pages: List<Page>) {
   claim every at, sheet in pages { is_at_most_turned((old pages)[at], sheet) }
 
   for edit sheet in pages {
-    job = if sheet.side_trail is some(index) { network.branches[index].job } else { network.main }
-    if is_backward(network, job, sheet) { turn_around(network, job, edit sheet) }
+    line = if sheet.side_trail is some(index) { network.branches[index].line } else { network.main }
+    if is_backward(network, line, sheet) { turn_around(network, line, edit sheet) }
   }
 }
 
-fn is_backward(network: Network, job: Job, sheet: Page) -> Bool {
-  rounding = rounding_of_ends(network, job, sheet)
-  (from, to) = (job.route.point_at(sheet.start), job.route.point_at(sheet.end))
+fn is_backward(network: Network, line: Line, sheet: Page) -> Bool {
+  rounding = rounding_of_ends(network, line, sheet)
+  (from, to) = (line.route.point_at(sheet.start), line.route.point_at(sheet.end))
   travel = onto_axis(to - from, sheet.frame.axis())
   progress = if travel.x.abs() >= travel.y.abs() - rounding { travel.x } else { travel.y }
   progress < -rounding
 }
 
 // Returns how far rounding may have moved the ends of a page's stretch, in ground units.
-fn rounding_of_ends(network: Network, job: Job, sheet: Page) -> F64 {
+fn rounding_of_ends(network: Network, line: Line, sheet: Page) -> F64 {
   // A side trail's junctions were found with the main route's rounding.
-  tolerance = max(job.tolerance(), network.main.tolerance())
+  tolerance = max(line.tolerance(), network.main.tolerance())
   if sheet.previous is none and sheet.next is none { return tolerance }
-  max(tolerance, job.join_rounding())
+  max(tolerance, line.join_rounding())
 }
 
 // Leaves the page as it is if the rotation that it needs isn't allowed, or would cost its legend.
-fn turn_around(network: Network, job: Job, edit sheet: Page) {
-  proved require is_well_made(sheet, job.options)
+fn turn_around(network: Network, line: Line, edit sheet: Page) {
+  proved require is_well_made(sheet, line.options)
 
-  claim is_well_made(sheet, job.options) and is_at_most_turned(old sheet, sheet)
+  claim is_well_made(sheet, line.options) and is_at_most_turned(old sheet, sheet)
 
-  rotation = job.options.rotations.first_where(other => is_half_turn(sheet.frame.rotation, other))
+  rotation = line.options.rotations.first_where(other => is_half_turn(sheet.frame.rotation, other))
     else return
   frame = Frame { ..sheet.frame, rotation }
   var legend = sheet.legend
   if sheet.legend is some(before) {
     // A corner has to be clear by more than rounding. If it only just was, the search can miss it
     // after the turn, but it's still safe to use.
-    spots = spots_near(job, job.route.point_at(sheet.start))
-    legend =
-      clear_legend(network, job, frame, before.size, spots) else opposite_legend(job, frame, before)
+    spots = spots_near(line, line.route.point_at(sheet.start))
+    legend = clear_legend(network, line, frame, before.size, spots)
+      else opposite_legend(line, frame, before)
     if legend is none { return }
   }
 
-  sheet.move_to(job, frame, legend)
+  sheet.move_to(line, frame, legend)
 }
 
 fn is_half_turn(from: F64, to: F64) -> Bool {

@@ -1,10 +1,10 @@
 // Puts the main route and its side trails into one run of pages.
 import ./carrying { carry_side_trails }
 import ./forward { turn_forward }
-import ./job { Job }
 import ./joins { Walker }
 import ./junction_marks { marks_by_page }
 import ./legend_room { make_room_for_legends }
+import ./line { Line }
 import ./network { Network }
 import ./options { Problem, is_about_bridged_trail, is_limit }
 import ./page { Page, are_well_made, pages_for }
@@ -25,8 +25,8 @@ pub fn plan_guide(network: Network) -> List<Page> fails Problem {
     invariant pages.size >= 1 and pages[pages.size - 1].side_trail == left_over.get(turn - 1)
     invariant are_well_made(pages, options, 0)
 
-    job = network.branches[index].job
-    own = plan_line(network, job, index, pages.size) catch :overlap_too_long(start) {
+    line = network.branches[index].line
+    own = plan_line(network, line, index, pages.size) catch :overlap_too_long(start) {
       fail :side_trail_overlap_too_long(index, start)
     }
 
@@ -41,25 +41,28 @@ pub fn plan_guide(network: Network) -> List<Page> fails Problem {
 }
 
 // Plans the pages of the main route, or the ones that a side trail has to itself.
-fn plan_line(network: Network, job: Job, side_trail: Int?, pages_before: Size) -> List<Page>
+fn plan_line(network: Network, line: Line, side_trail: Int?, pages_before: Size) -> List<Page>
     fails Problem {
-  proved require if side_trail is some(index) { 0 <= index < job.options.side_trails.size }
+  proved require if side_trail is some(index) { 0 <= index < line.options.side_trails.size }
 
-  claim if succeeds { are_well_made(result, job.options, pages_before) }
+  claim if succeeds { are_well_made(result, line.options, pages_before) }
   claim if succeeds {
     every sheet in result { sheet.side_trail == side_trail }
   }
 
-  claim if succeeds and job.options.max_pages is some(limit) { pages_before + result.size <= limit }
+  claim if succeeds and line.options.max_pages is some(limit) {
+    pages_before + result.size <= limit
+  }
+
   claim if fails problem { is_limit(problem) }
 
-  walker = Walker.new(job)
-  fewest = walker.extend(job.options.overlap, job.options.max_pages, pages_before)
-  even = walker.even_out(walker.turn_pages(job, fewest))
-  clear = walker.avoid_landmarks(job, fewest, even).without_idle_pages(job)
-  joins = make_room_for_legends(network, job, walker, clear)
-  pages = pages_for(network, job, joins, side_trail, pages_before)
-  if job.options.max_pages is some(limit) and pages_before + pages.size > limit {
+  walker = Walker.new(line)
+  fewest = walker.extend(line.options.overlap, line.options.max_pages, pages_before)
+  even = walker.even_out(walker.turn_pages(line, fewest))
+  clear = walker.avoid_landmarks(line, fewest, even).without_idle_pages(line)
+  joins = make_room_for_legends(network, line, walker, clear)
+  pages = pages_for(network, line, joins, side_trail, pages_before)
+  if line.options.max_pages is some(limit) and pages_before + pages.size > limit {
     fail :too_many_pages(limit)
   }
 

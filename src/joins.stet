@@ -3,7 +3,7 @@
 // A join is the middle of the stretch that two pages share, as a distance along the route. Every
 // step here rests on one fact: a page that starts later never has to end sooner.
 import ./geometry { Point, direction_of }
-import ./job { Job }
+import ./line { Line }
 import ./options { Problem }
 import ./placement { first_rotation }
 import ./reach { Gauge }
@@ -63,9 +63,9 @@ pub fn stretch_between(from: F64?, to: F64?, overlap: F64, length: F64) -> Stret
 }
 
 // Returns the overlaps that the joins may narrow to, down to the one that was asked for.
-pub fn Joins.narrower_overlaps(self, job: Job) -> List<F64> {
-  surplus = @overlap - job.options.overlap
-  surplus_fractions.map(fraction => job.options.overlap + surplus * fraction)
+pub fn Joins.narrower_overlaps(self, line: Line) -> List<F64> {
+  surplus = @overlap - line.options.overlap
+  surplus_fractions.map(fraction => line.options.overlap + surplus * fraction)
 }
 
 spec fn Joins.is_finite(self) -> Bool {
@@ -88,11 +88,11 @@ fn sum_rounded_up(start: F64, length: F64) -> F64 {
 
 // Leaves out any page that shows nothing but overlap. A route can get one if it needs another page
 // by no more than rounding, and two joins then move to the same side of a landmark.
-pub fn Joins.without_idle_pages(self, job: Job) -> Joins {
-  (first, last) = (@overlap / 2.0, job.route.length() - @overlap / 2.0)
+pub fn Joins.without_idle_pages(self, line: Line) -> Joins {
+  (first, last) = (@overlap / 2.0, line.route.length() - @overlap / 2.0)
   var places = List<F64>()
   for place in @places {
-    if (places.last() else first) + job.grain < place < last - job.grain { places.push(place) }
+    if (places.last() else first) + line.grain < place < last - line.grain { places.push(place) }
   }
 
   Joins { places, overlap: @overlap }
@@ -109,10 +109,10 @@ pub data Layout { joins: Joins, turns: Turns }
 // Walks a route a page at a time, in either direction. `all_turns` has every allowed rotation.
 pub type Walker { route: Route, backward: Route, gauge: Gauge, all_turns: Turns }
 
-pub fn Walker.new(job: Job) -> Walker {
-  gauge = Gauge.new(job.room, job.grain)
-  all_turns = Turns.among(job.options.rotations)
-  Walker { route: job.route, backward: job.route.reversed(), gauge, all_turns }
+pub fn Walker.new(line: Line) -> Walker {
+  gauge = Gauge.new(line.room, line.grain)
+  all_turns = Turns.among(line.options.rotations)
+  Walker { route: line.route, backward: line.route.reversed(), gauge, all_turns }
 }
 
 // Extends each page as far as it can go, which takes the fewest pages. `pages_before` are those of
@@ -136,8 +136,8 @@ pub fn Walker.extend(self, overlap: F64, max_pages: Int?, pages_before: Size) ->
 }
 
 // Gives the pages the most wanted rotations that need no more of them.
-pub fn Walker.turn_pages(self, job: Job, fewest: Joins) -> Layout {
-  @choose_turns(job, fewest, fewest.no_detours())
+pub fn Walker.turn_pages(self, line: Line, fewest: Joins) -> Layout {
+  @choose_turns(line, fewest, fewest.no_detours())
 }
 
 // Shares out the room that the pages have left, so that every join gets the same overlap.
@@ -159,21 +159,21 @@ pub fn Walker.even_out(self, layout: Layout) -> Layout {
 
 // Moves the `even` joins away from the landmarks. The overlap narrows as far as that takes, but not
 // below that of `fewest`, and the pages may take any rotation that it needs.
-pub fn Walker.avoid_landmarks(self, job: Job, fewest: Joins, even: Layout) -> Joins {
-  whole = Zones.new(job)
+pub fn Walker.avoid_landmarks(self, line: Line, fewest: Joins, even: Layout) -> Joins {
+  whole = Zones.new(line)
   if even.joins.places.all(place => whole.is_clear(place)) { return even.joins }
 
   // Every join gets a little clearance before any gets more, since one that's right on top of a
   // landmark does the most harm.
   var latest = copy fewest, detours = fewest.no_detours()
-  landmarks = job.landmarks_along()
+  landmarks = line.landmarks_along()
   for fraction in clearance_steps {
-    wanted = landmarks.map(landmark => Zones.of(job, landmark, fraction))
+    wanted = landmarks.map(landmark => Zones.of(line, landmark, fraction))
     @add_detours(edit latest, edit detours, wanted)
   }
 
   // Pages that are turned another way have other slack to share.
-  clear = @choose_turns(job, latest, detours)
+  clear = @choose_turns(line, latest, detours)
   targets = if clear.turns == even.turns {
     even.joins.places
   } else {
@@ -228,8 +228,8 @@ fn landmarks_by_join(wanted: [Zones], earliest: [F64], latest: [F64]) -> List<Li
 //
 // `place` finds the same rotations again. If a finished page fit at a more wanted one, it would
 // have been given that one here.
-fn Walker.choose_turns(self, job: Job, latest: Joins, detours: Detours) -> Layout {
-  Layout { joins, turns } = @drop_least_wanted(job.options.rotations, latest, detours)
+fn Walker.choose_turns(self, line: Line, latest: Joins, detours: Detours) -> Layout {
+  Layout { joins, turns } = @drop_least_wanted(line.options.rotations, latest, detours)
   if turns is :any_of([_]) { return Layout { joins, turns } }
 
   overlap = joins.overlap
@@ -238,7 +238,7 @@ fn Walker.choose_turns(self, job: Job, latest: Joins, detours: Detours) -> Layou
     // The page has to get as far as `low`. That was measured from the other end of the route, so
     // rounding could put it before the last join, or beyond the page's reach.
     needed = Stretch { start: join - overlap / 2.0, end: max(low, join) + overlap / 2.0 }
-    rotation = first_rotation(job, needed)
+    rotation = first_rotation(line, needed)
     high = joins.places[index]
     limit = (@latest_after([direction_of(rotation)], join, overlap) else high).clamp(low, high)
     join = detours[index].clear_before(limit)
@@ -246,7 +246,11 @@ fn Walker.choose_turns(self, job: Job, latest: Joins, detours: Detours) -> Layou
     rotations.push(rotation)
   }
 
-  rotations.push(first_rotation(job, Stretch { start: join - overlap / 2.0, end: @route.length() }))
+  rotations.push(first_rotation(line, Stretch {
+    start: join - overlap / 2.0,
+    end: @route.length(),
+  }))
+
   Layout { joins: Joins { places, overlap }, turns: :one_each(rotations.map(direction_of)) }
 }
 

@@ -1,6 +1,6 @@
 // Finds where a side trail meets the main route.
 import ./geometry { Point, distance_between }
-import ./job { Job }
+import ./line { Line }
 import ./route { Route }
 
 // A place on the main route, as its distance from the start and as a point on the ground.
@@ -8,7 +8,7 @@ pub data Junction { distance: F64, at: Point }
 
 // Returns the place on the route that's nearest to `spot`. Of those that are equally near, to
 // within rounding, it's the earliest.
-pub fn junction_for(main: Job, spot: Point) -> Junction {
+pub fn junction_for(main: Line, spot: Point) -> Junction {
   points = main.route.points
   nearest = main.segments.nearest(spot, main.tolerance_from(spot), index => {
     distance_between(nearest_on_segment(main.route, index, spot).at, spot)

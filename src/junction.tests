@@ -1,12 +1,12 @@
 import ./geometry { Dimensions, direction_of, point }
 import ./options { Options }
 
-fn job_for(path: [Point]) -> Job {
-  Job.new(path, Options { scale: 1.0, page: Dimensions { width: 30.0, height: 20.0 } })
+fn line_for(path: [Point]) -> Line {
+  Line.new(path, Options { scale: 1.0, page: Dimensions { width: 30.0, height: 20.0 } })
 }
 
 test "a junction can be along a segment, at a bend or at either end" {
-  job = job_for([point(0.0, 0.0), point(90.0, 0.0), point(90.0, 50.0)])
+  line = line_for([point(0.0, 0.0), point(90.0, 0.0), point(90.0, 50.0)])
   (spot, distance, at) = each(
     (point(10.0, 30.0), 10.0, point(10.0, 0.0)),
     (point(80.0, 30.0), 120.0, point(90.0, 30.0)),
@@ -15,29 +15,29 @@ test "a junction can be along a segment, at a bend or at either end" {
     (point(85.0, 70.0), 140.0, point(90.0, 50.0)),
   )
 
-  expect junction_for(job, spot) == Junction { distance, at }
+  expect junction_for(line, spot) == Junction { distance, at }
 }
 
 test "a route with no length has its junctions at its one point" {
   at = point(7.0, 8.0)
-  expect junction_for(job_for([at, at]), point(0.0, 0.0)) == Junction { distance: 0.0, at }
+  expect junction_for(line_for([at, at]), point(0.0, 0.0)) == Junction { distance: 0.0, at }
 }
 
 test "rounding doesn't move a junction to the way back" {
   axis = direction_of(F64(each(0..90)))
   path = [point(0.0, 0.0), point(90.0, 0.0), point(3.0, 0.0)].map(spot => spot.rotate(axis))
   hut = point(10.0, each(0.0, 5.0, 1e6)).rotate(axis)
-  expect junction_for(job_for(path), hut).distance.is_near(10.0, 1e-6)
+  expect junction_for(line_for(path), hut).distance.is_near(10.0, 1e-6)
 }
 
 test "a junction is on the way back if that's nearer by more than rounding" {
-  job = job_for([point(0.0, 0.0), point(90.0, 0.0), point(0.0, 1e-9)])
-  expect junction_for(job, point(10.0, 5.0)).distance.is_near(170.0, 1e-6)
+  line = line_for([point(0.0, 0.0), point(90.0, 0.0), point(0.0, 1e-9)])
+  expect junction_for(line, point(10.0, 5.0)).distance.is_near(170.0, 1e-6)
 }
 
 test "an extra point on a straight route doesn't move a junction" {
-  job = job_for([point(0.0, 4e6), point(999.98, 4e6), point(999.99, 4e6), point(9000.0, 4e6)])
-  expect junction_for(job, point(1000.0, 4e6 + 3000.0)).distance.is_near(1000.0, 1e-9)
+  line = line_for([point(0.0, 4e6), point(999.98, 4e6), point(999.99, 4e6), point(9000.0, 4e6)])
+  expect junction_for(line, point(1000.0, 4e6 + 3000.0)).distance.is_near(1000.0, 1e-9)
 }
 
 // Small whole numbers make ties.
@@ -60,5 +60,5 @@ test "a junction is where a plain scan puts it" (rest: List<(Small, Small)>, x: 
     passed += step.length()
   }
 
-  expect junction_for(job_for(path), spot).distance.is_near(expected, 1e-9)
+  expect junction_for(line_for(path), spot).distance.is_near(expected, 1e-9)
 }

@@ -57,13 +57,13 @@ fn ends_in_order(network: Network) -> List<TrailEnd> {
 }
 
 fn mark_for(network: Network, end: TrailEnd, sheet: Page, named: Page) -> JunctionMark {
-  job = network.branches[end.side_trail].job
+  line = network.branches[end.side_trail].line
 
   // A side trail's junctions were found with the main route's rounding.
-  rounding = max(job.tolerance(), network.main.tolerance())
+  rounding = max(line.tolerance(), network.main.tolerance())
   heading = match end.kind {
-    :leaves => job.heading_around(0.0, rounding)
-    :rejoins => job.heading_around(job.route.length(), rounding)
+    :leaves => line.heading_around(0.0, rounding)
+    :rejoins => line.heading_around(line.route.length(), rounding)
   }
 
   JunctionMark {

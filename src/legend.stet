@@ -2,7 +2,7 @@
 import ./enclosure { corners_enclose }
 import ./frame { Frame }
 import ./geometry { Bounds, Dimensions, Point, TurnedBox, distance_between, point }
-import ./job { Job }
+import ./line { Line }
 import ./network { Network }
 import ./options { Options }
 
@@ -26,19 +26,19 @@ pub data Legend {
 // tried first, so it's quickest if they include the landmarks on the page.
 pub fn clear_legend(
   network: Network,
-  job: Job,
+  line: Line,
   frame: Frame,
   size: Dimensions,
   spots: [Point],
 ) -> Legend? {
   claim if result is some(legend) {
-    identical(legend.size, size) and hides_no_landmark(legend, frame, job.options)
+    identical(legend.size, size) and hides_no_landmark(legend, frame, line.options)
   }
 
   for corner in Corner.all {
     legend = legend_in(corner, frame.size, size)
-    box = legend.with_margin(job.options.margin, frame.size)
-    if is_clear(network, frame, box, spots) and misses_landmarks(job, frame, box) { return legend }
+    box = legend.with_margin(line.options.margin, frame.size)
+    if is_clear(network, frame, box, spots) and misses_landmarks(line, frame, box) { return legend }
   }
 
   none
@@ -46,14 +46,14 @@ pub fn clear_legend(
 
 // Returns a legend that covers the same ground once its page is turned half a turn to `frame`, or
 // none if rounding then puts a landmark within its margin.
-pub fn opposite_legend(job: Job, frame: Frame, before: Legend) -> Legend? {
+pub fn opposite_legend(line: Line, frame: Frame, before: Legend) -> Legend? {
   corner = Corner.all.first_where(other => {
     other.is_right != before.corner.is_right and other.is_top != before.corner.is_top
   }) else panic("a corner has no opposite")
 
   legend = legend_in(corner, frame.size, before.size)
-  box = legend.with_margin(job.options.margin, frame.size)
-  if misses_landmarks(job, frame, box) { legend } else { none }
+  box = legend.with_margin(line.options.margin, frame.size)
+  if misses_landmarks(line, frame, box) { legend } else { none }
 }
 
 fn legend_in(corner: Corner, page: Dimensions, size: Dimensions) -> Legend {
@@ -68,15 +68,15 @@ fn Legend.with_margin(self, margin: F64, page: Dimensions) -> Bounds {
   Bounds { low: box.low.max(Point.zero()), high: box.high.min(point(page.width, page.height)) }
 }
 
-fn misses_landmarks(job: Job, frame: Frame, box: Bounds) -> Bool {
+fn misses_landmarks(line: Line, frame: Frame, box: Bounds) -> Bool {
   claim if result {
-    every landmark in job.options.landmarks {
+    every landmark in line.options.landmarks {
       not box.meets(Bounds.at(frame.to_paper(landmark.at)))
     }
   }
 
   axis = frame.axis()
-  nearby = job.landmarks.without(ground => is_off_to_one_side(frame, axis, ground, box))
+  nearby = line.landmarks.without(ground => is_off_to_one_side(frame, axis, ground, box))
   not nearby.any(entry => box.meets(Bounds.at(frame.to_paper_along(axis, entry.landmark.at))))
 }
 

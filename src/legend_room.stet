@@ -1,6 +1,6 @@
 // Shortens the pages that have no clear corner for the legend.
-import ./job { Job }
 import ./joins { Joins, Walker }
+import ./line { Line }
 import ./network { Network }
 import ./placement { place }
 import ./route { Stretch }
@@ -10,34 +10,34 @@ import ./zones { Zones }
 // How far between its two joins a page may be split, in the order that they're tried.
 const split_fractions = [0.5, 0.375, 0.625, 0.25, 0.75, 0.125, 0.875]
 
-pub fn make_room_for_legends(network: Network, job: Job, walker: Walker, joins: Joins) -> Joins {
-  if job.options.legend is none { return joins }
-  shorter = shorten_pages(network, job, joins)
+pub fn make_room_for_legends(network: Network, line: Line, walker: Walker, joins: Joins) -> Joins {
+  if line.options.legend is none { return joins }
+  shorter = shorten_pages(network, line, joins)
   is_split = shorter.places.size > joins.places.size
-  if is_split { tidy(network, job, walker, joins, shorter) } else { shorter }
+  if is_split { tidy(network, line, walker, joins, shorter) } else { shorter }
 }
 
 // First gives up overlap that wasn't asked for, which costs nothing, and then splits pages.
-fn shorten_pages(network: Network, job: Job, joins: Joins) -> Joins {
-  var best = copy joins, count = count_without_legend(network, job, joins)
-  for overlap in joins.narrower_overlaps(job) {
+fn shorten_pages(network: Network, line: Line, joins: Joins) -> Joins {
+  var best = copy joins, count = count_without_legend(network, line, joins)
+  for overlap in joins.narrower_overlaps(line) {
     if count == 0 { return best }
     narrower = Joins { ..joins, overlap }
-    narrower_count = count_without_legend(network, job, narrower)
+    narrower_count = count_without_legend(network, line, narrower)
     if narrower_count < count {
       best = narrower
       count = narrower_count
     }
   }
 
-  (split, left) = split_pages(network, job, best)
+  (split, left) = split_pages(network, line, best)
   is_cheapest = left == 0 and split.places.size == best.places.size + count
-  if is_cheapest or best.overlap == job.options.overlap { return split }
+  if is_cheapest or best.overlap == line.options.overlap { return split }
 
   // Every part of a page has to hold the overlap, so a wide one can stop a split or add to its
   // parts.
   (narrow_split, narrow_left) =
-    split_pages(network, job, Joins { ..joins, overlap: job.options.overlap })
+    split_pages(network, line, Joins { ..joins, overlap: line.options.overlap })
   if (narrow_left, narrow_split.places.size) < (left, split.places.size) {
     narrow_split
   } else {
@@ -47,12 +47,12 @@ fn shorten_pages(network: Network, job: Job, joins: Joins) -> Joins {
 
 // Splits each page that has no clear corner, but only if all of its parts then have one. It also
 // returns how many pages still have none.
-fn split_pages(network: Network, job: Job, joins: Joins) -> (Joins, Int) {
-  zones = Zones.new(job)
+fn split_pages(network: Network, line: Line, joins: Joins) -> (Joins, Int) {
+  zones = Zones.new(line)
   crowded =
-    joins.stretches(job.route.length()).filter(stretch => not has_legend(network, job, stretch))
+    joins.stretches(line.route.length()).filter(stretch => not has_legend(network, line, stretch))
   splits =
-    crowded.filter_map(stretch => split_for_legends(network, job, zones, stretch, joins.overlap))
+    crowded.filter_map(stretch => split_for_legends(network, line, zones, stretch, joins.overlap))
   places = (joins.places + splits.join([])).sorted_by(join => join)
   (Joins { places, overlap: joins.overlap }, crowded.size - splits.size)
 }
@@ -62,20 +62,20 @@ fn split_pages(network: Network, job: Job, joins: Joins) -> (Joins, Int) {
 // before it.
 fn split_for_legends(
   network: Network,
-  job: Job,
+  line: Line,
   zones: Zones,
   stretch: Stretch,
   overlap: F64,
 ) -> List<F64>? {
-  var unreached = possible_joins(job, zones, stretch, overlap), queue = Deque<List<F64>>()
+  var unreached = possible_joins(line, zones, stretch, overlap), queue = Deque<List<F64>>()
   queue.push_back([])
   while queue.pop_front() is some(passed) {
     start = passed.last().map(join => join - overlap / 2.0) else stretch.start
     for join in copy unreached {
       next_start = join - overlap / 2.0
-      if next_start <= start + job.grain { continue }
-      if not has_legend(network, job, Stretch { start, end: next_start + overlap }) { continue }
-      if has_legend(network, job, Stretch { ..stretch, start: next_start }) {
+      if next_start <= start + line.grain { continue }
+      if not has_legend(network, line, Stretch { start, end: next_start + overlap }) { continue }
+      if has_legend(network, line, Stretch { ..stretch, start: next_start }) {
         return passed + [join]
       }
 
@@ -89,7 +89,7 @@ fn split_for_legends(
 
 // Returns the places where a stretch may be split, with the most wanted first. One that's too close
 // to a landmark gives way to the nearest clear place on each side of it.
-fn possible_joins(job: Job, zones: Zones, stretch: Stretch, overlap: F64) -> List<F64> {
+fn possible_joins(line: Line, zones: Zones, stretch: Stretch, overlap: F64) -> List<F64> {
   (first, last) = (stretch.start + overlap / 2.0, stretch.end - overlap / 2.0)
   wanted = split_fractions.map(fraction => first + (last - first) * fraction)
   var joins = wanted.filter(join => zones.is_clear(join))
@@ -98,13 +98,13 @@ fn possible_joins(job: Job, zones: Zones, stretch: Stretch, overlap: F64) -> Lis
     joins.push_unique(zone.end)
   }
 
-  joins.filter(join => first + job.grain < join < last - job.grain)
+  joins.filter(join => first + line.grain < join < last - line.grain)
 }
 
-fn count_without_legend(network: Network, job: Job, joins: Joins) -> Int {
-  joins.stretches(job.route.length()).count(stretch => not has_legend(network, job, stretch))
+fn count_without_legend(network: Network, line: Line, joins: Joins) -> Int {
+  joins.stretches(line.route.length()).count(stretch => not has_legend(network, line, stretch))
 }
 
-fn has_legend(network: Network, job: Job, stretch: Stretch) -> Bool {
-  place(network, job, stretch).1 is not none
+fn has_legend(network: Network, line: Line, stretch: Stretch) -> Bool {
+  place(network, line, stretch).1 is not none
 }

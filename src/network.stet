@@ -1,7 +1,7 @@
 // The main route with its side trails joined to it.
 import ./geometry { Bounds, Point, TurnedBox, distance_between }
-import ./job { Job }
 import ./junction { Junction, junction_for }
+import ./line { Line }
 import ./options { Options, Problem, SideTrail, is_about_bridged_trail, is_limit, is_valid }
 import ./segments { SegmentTree }
 
@@ -9,13 +9,13 @@ import ./segments { SegmentTree }
 pub data Branch {
   // The side trail's points, with the far end of each bridge.
   path: List<Point>,
-  job: Job,
+  line: Line,
   leaves: Junction,
   rejoins: Junction?,
 }
 
 pub type Network {
-  pub readonly main: Job,
+  pub readonly main: Line,
   // These have the same indexes as the request's side trails.
   pub readonly branches: List<Branch>,
   // Those indexes in order of leaving, which is how the side trails take their turns.
@@ -27,7 +27,7 @@ pub type Network {
 }
 
 pub fn Network.new(path: [Point], options: Options) -> Network fails Problem {
-  claim if succeeds { identical(result.main, Job.new(path, options)) }
+  claim if succeeds { identical(result.main, Line.new(path, options)) }
   claim if succeeds { result.is_for(options) }
   claim if succeeds {
     result.main.route.follows(path) and result.main.measures(path)
@@ -41,14 +41,14 @@ pub fn Network.new(path: [Point], options: Options) -> Network fails Problem {
     fails
   }
 
-  main = Job.new(path, options)
+  main = Line.new(path, options)
   var branches = List<Branch>()
   for index, trail in options.side_trails {
     invariant branches.size == index
     invariant every at, done in branches { done.is_for(options.side_trails[at], options) }
 
     branch = branch_for(main, trail)
-    if branch.job.route.length() == 0.0 { fail :side_trail_without_length(index) }
+    if branch.line.route.length() == 0.0 { fail :side_trail_without_length(index) }
     branches.push(branch)
   }
 
@@ -57,7 +57,7 @@ pub fn Network.new(path: [Point], options: Options) -> Network fails Problem {
     .filled_by(branches.size, index => index)
     .sorted_by(index => branches[index].leaves.distance)
   var tolerance = main.tolerance()
-  for branch in branches { tolerance = max(tolerance, branch.job.tolerance()) }
+  for branch in branches { tolerance = max(tolerance, branch.line.tolerance()) }
   boxes = SegmentTree.over(order.map(index => Bounds.around(branches[index].path)))
   Network { main, branches, order, tolerance, boxes }
 }
@@ -66,15 +66,15 @@ pub fn Network.new(path: [Point], options: Options) -> Network fails Problem {
 // ends.
 pub fn Network.any_segment(self, area: TurnedBox, passes: fn(Point, Point) -> Bool) -> Bool {
   any_segment_of(@main, area, passes)
-    or @boxes.near(area).any(turn => any_segment_of(@branches[@order[turn - 1]].job, area, passes))
+    or @boxes.near(area).any(turn => any_segment_of(@branches[@order[turn - 1]].line, area, passes))
 }
 
-fn any_segment_of(job: Job, area: TurnedBox, passes: fn(Point, Point) -> Bool) -> Bool {
-  points = job.route.points
-  job.segments.near(area).any(index => passes(points[index - 1], points[index]))
+fn any_segment_of(line: Line, area: TurnedBox, passes: fn(Point, Point) -> Bool) -> Bool {
+  points = line.route.points
+  line.segments.near(area).any(index => passes(points[index - 1], points[index]))
 }
 
-fn branch_for(main: Job, trail: SideTrail) -> Branch fails Problem {
+fn branch_for(main: Line, trail: SideTrail) -> Branch fails Problem {
   claim if succeeds { result.is_for(trail, main.options) }
   claim succeeds or fails :beyond_precision
 
@@ -85,11 +85,11 @@ fn branch_for(main: Job, trail: SideTrail) -> Branch fails Problem {
   if needs_bridge(main, leaves, first) { path.push(leaves.at) }
   path.extend(trail.points)
   if rejoins is some(end) and needs_bridge(main, end, last) { path.push(end.at) }
-  job = main.for_line(path)
-  Branch { path, job, leaves, rejoins }
+  line = main.sibling(path)
+  Branch { path, line, leaves, rejoins }
 }
 
-fn needs_bridge(main: Job, junction: Junction, spot: Point) -> Bool {
+fn needs_bridge(main: Line, junction: Junction, spot: Point) -> Bool {
   distance_between(junction.at, spot) > main.tolerance()
 }
 
@@ -99,7 +99,7 @@ fn merge_ties(edit branches: List<Branch>, tolerance: F64) {
   claim branches.size == old branches.size
   claim every index, branch in branches {
     identical(branch.path, (old branches)[index].path)
-      and identical(branch.job, (old branches)[index].job)
+      and identical(branch.line, (old branches)[index].line)
   }
 
   found = branches.map(branch => branch.leaves.distance)
@@ -132,21 +132,21 @@ pub spec fn Network.is_for(self, options: Options) -> Bool {
 }
 
 pub spec fn Branch.is_for(self, trail: SideTrail, options: Options) -> Bool {
-  identical(@job.options.value, options)
+  identical(@line.options.value, options)
     and runs_through(@path, trail.points)
     and (@path.size >= 1 and every spot in @path { spot.is_finite() })
-    and @job.route.follows(@path)
-    and @job.measures(@path)
+    and @line.route.follows(@path)
+    and @line.measures(@path)
 }
 
 // Whether a line has all of a side trail's points in a row, after at most one bridge.
-pub spec fn runs_through(line: [Point], points: [Point]) -> Bool {
-  has_run_at(line, 0, points) or has_run_at(line, 1, points)
+pub spec fn runs_through(path: [Point], points: [Point]) -> Bool {
+  has_run_at(path, 0, points) or has_run_at(path, 1, points)
 }
 
-spec fn has_run_at(line: [Point], start: Int, points: [Point]) -> Bool {
-  0 <= start <= line.size - points.size
-    and every at, spot in points { identical(line[start + at], spot) }
+spec fn has_run_at(path: [Point], start: Int, points: [Point]) -> Bool {
+  0 <= start <= path.size - points.size
+    and every at, spot in points { identical(path[start + at], spot) }
 }
 
 pub spec fn has_no_repeats(indexes: [Int]) -> Bool {

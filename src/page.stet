@@ -1,11 +1,11 @@
 // The finished pages.
 import ./frame { Frame }
 import ./geometry { Bounds, Point, onto_axis }
-import ./job { Job }
 import ./joins { Joins }
 import ./junction { Junction }
 import ./landmark_index { Entry }
 import ./legend { Legend }
+import ./line { Line }
 import ./network { Network }
 import ./options { Options }
 import ./placement { is_as_asked, is_fair_legend, place }
@@ -67,25 +67,25 @@ pub data JunctionMark {
 
 pub fn pages_for(
   network: Network,
-  job: Job,
+  line: Line,
   joins: Joins,
   side_trail: Int? = none,
   pages_before: Size = 0,
 ) -> List<Page> {
   claim is_in_sequence(result, pages_before)
   claim every sheet in result { sheet.side_trail == side_trail }
-  claim every sheet in result { is_as_asked(sheet.frame, job.options) }
-  claim every sheet in result { is_fair_legend(sheet.legend, sheet.frame, job.options) }
+  claim every sheet in result { is_as_asked(sheet.frame, line.options) }
+  claim every sheet in result { is_fair_legend(sheet.legend, sheet.frame, line.options) }
 
   var pages = List<Page>()
-  for index, stretch in joins.stretches(job.route.length()) {
+  for index, stretch in joins.stretches(line.route.length()) {
     invariant pages.size == index
     invariant every at, sheet in pages { has_marks(sheet, at, joins.places, pages_before) }
 
-    (frame, legend) = place(network, job, stretch)
+    (frame, legend) = place(network, line, stretch)
     number = pages_before + index + 1
-    previous = joins.places.get(index - 1).map(join => mark_for(job, frame, join, number - 1))
-    next = joins.places.get(index).map(join => mark_for(job, frame, join, number + 1))
+    previous = joins.places.get(index - 1).map(join => mark_for(line, frame, join, number - 1))
+    next = joins.places.get(index).map(join => mark_for(line, frame, join, number + 1))
     Stretch { start, end } = stretch
     pages.push(Page { number, side_trail, frame, start, end, previous, next, legend })
   }
@@ -94,45 +94,45 @@ pub fn pages_for(
 }
 
 // The page keeps its stretch, so its continuation marks stay at the same places on the ground.
-internal fn Page.move_to(edit self, job: Job, frame: Frame, legend: Legend?) {
+internal fn Page.move_to(edit self, line: Line, frame: Frame, legend: Legend?) {
   @frame = frame
   @legend = legend
-  if edit @previous is some(mark) { mark.move_to(job, frame) }
-  if edit @next is some(mark) { mark.move_to(job, frame) }
+  if edit @previous is some(mark) { mark.move_to(line, frame) }
+  if edit @next is some(mark) { mark.move_to(line, frame) }
 }
 
-fn Mark.move_to(edit self, job: Job, frame: Frame) {
-  @at = frame.to_paper(job.route.point_at(@distance))
-  @heading = heading_of_join(job, frame, @distance)
+fn Mark.move_to(edit self, line: Line, frame: Frame) {
+  @at = frame.to_paper(line.route.point_at(@distance))
+  @heading = heading_of_join(line, frame, @distance)
 }
 
-fn heading_of_join(job: Job, frame: Frame, distance: F64) -> Point {
-  onto_axis(job.heading_around(distance, job.join_rounding()), frame.axis())
+fn heading_of_join(line: Line, frame: Frame, distance: F64) -> Point {
+  onto_axis(line.heading_around(distance, line.join_rounding()), frame.axis())
 }
 
 // Returns the index of the main page between whose joins a junction lies, or of the later page if
 // it's on a join.
-pub fn home_of(main: Job, pages: [Page], junction: Junction) -> Int {
+pub fn home_of(main: Line, pages: [Page], junction: Junction) -> Int {
   pages.partition_point(
     sheet => sheet.next is some(join) and join.distance <= junction.distance + main.tolerance()
   )
 }
 
 // Returns the indexes of the main pages whose stretch includes a junction, even at one of its ends.
-pub fn pages_including(main: Job, pages: [Page], junction: Junction) -> List<Int> {
+pub fn pages_including(main: Line, pages: [Page], junction: Junction) -> List<Int> {
   first = pages.partition_point(sheet => sheet.end < junction.distance - main.tolerance())
   after = pages.partition_point(sheet => sheet.start <= junction.distance + main.tolerance())
   List.filled_by(after - first, offset => first + offset)
 }
 
-fn mark_for(job: Job, frame: Frame, distance: F64, page: Int) -> Mark {
+fn mark_for(line: Line, frame: Frame, distance: F64, page: Int) -> Mark {
   claim result.page == page and identical(result.distance, distance)
 
-  ground = job.route.point_at(distance)
-  heading = heading_of_join(job, frame, distance)
+  ground = line.route.point_at(distance)
+  heading = heading_of_join(line, frame, distance)
   var too_close_to = List<Int>()
-  for Entry { index, landmark } in job.landmarks.near(Bounds.at(ground)) {
-    if is_too_close(job, ground, landmark) { too_close_to.push(index) }
+  for Entry { index, landmark } in line.landmarks.near(Bounds.at(ground)) {
+    if is_too_close(line, ground, landmark) { too_close_to.push(index) }
   }
 
   Mark { page, distance, at: frame.to_paper(ground), heading, too_close_to }

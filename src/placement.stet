@@ -1,8 +1,8 @@
 // Lays a page over its stretch of the route.
 import ./frame { Frame }
 import ./geometry { Bounds, Point, direction_of, distance_between, onto_axis, point }
-import ./job { Job }
 import ./legend { Legend, clear_legend, hides_no_landmark }
+import ./line { Line }
 import ./network { Network }
 import ./options { Options }
 import ./route { Stretch }
@@ -20,59 +20,61 @@ pub data Fit { rotation: F64, origin: Point, box: Bounds }
 
 // Centers a page on a stretch, at the first rotation that holds it. If that leaves no corner for
 // the legend, it tries sliding the page, and then the other rotations.
-pub fn place(network: Network, job: Job, stretch: Stretch) -> (Frame, Legend?) {
-  claim is_as_asked(result.0, job.options)
-  claim is_fair_legend(result.1, result.0, job.options)
+pub fn place(network: Network, line: Line, stretch: Stretch) -> (Frame, Legend?) {
+  claim is_as_asked(result.0, line.options)
+  claim is_fair_legend(result.1, result.0, line.options)
 
-  place_among(network, job, fits_of(job, stretch))
+  place_among(network, line, fits_of(line, stretch))
 }
 
 // Does the same for what has already been measured, with the most wanted rotation first.
-pub fn place_among(network: Network, job: Job, fits: [Fit]) -> (Frame, Legend?) {
-  claim if every fit in fits { is_allowed(fit.rotation, job.options) } {
-    is_as_asked(result.0, job.options)
+pub fn place_among(network: Network, line: Line, fits: [Fit]) -> (Frame, Legend?) {
+  claim if every fit in fits { is_allowed(fit.rotation, line.options) } {
+    is_as_asked(result.0, line.options)
   }
 
-  claim is_fair_legend(result.1, result.0, job.options)
+  claim is_fair_legend(result.1, result.0, line.options)
 
   first = fits.first() else panic("a stretch that was measured to fit has no frame")
-  if job.options.legend is some(size) {
-    spots = spots_near(job, first.origin)
+  if line.options.legend is some(size) {
+    spots = spots_near(line, first.origin)
     for fit in fits {
       for slide in slides {
-        frame = frame_for(job, fit, slide)
-        if clear_legend(network, job, frame, size, spots) is some(legend) { return (frame, legend) }
+        frame = frame_for(line, fit, slide)
+        if clear_legend(network, line, frame, size, spots) is some(legend) {
+          return (frame, legend)
+        }
       }
     }
   }
 
-  (frame_for(job, first, Point.zero()), none)
+  (frame_for(line, first, Point.zero()), none)
 }
 
 // Measures a stretch at each rotation that holds it, with the most wanted first.
-pub fn fits_of(job: Job, stretch: Stretch) -> List<Fit> {
-  points = job.route.points_of(stretch)
-  job.options.rotations.filter_map(rotation => fit_at(job, points, rotation))
+pub fn fits_of(line: Line, stretch: Stretch) -> List<Fit> {
+  points = line.route.points_of(stretch)
+  line.options.rotations.filter_map(rotation => fit_at(line, points, rotation))
 }
 
 // Returns the most wanted rotation that holds a stretch.
-pub fn first_rotation(job: Job, stretch: Stretch) -> F64 {
-  points = job.route.points_of(stretch)
-  job.options.rotations.first_where(rotation => fit_at(job, points, rotation) is not none)
+pub fn first_rotation(line: Line, stretch: Stretch) -> F64 {
+  points = line.route.points_of(stretch)
+  line.options.rotations.first_where(rotation => fit_at(line, points, rotation) is not none)
     else panic("a stretch that was measured to fit has no rotation")
 }
 
-pub fn fit_at(job: Job, points: [Point], rotation: F64) -> Fit? {
+pub fn fit_at(line: Line, points: [Point], rotation: F64) -> Fit? {
   claim if result is some(fit) { identical(fit.rotation, rotation) }
 
-  Fit { rotation, origin: points[0], box: Bounds.at(Point.zero()) }.including(job, points)
+  Fit { rotation, origin: points[0], box: Bounds.at(Point.zero()) }.including(line, points)
 }
 
 // Returns none if the page can't hold these points as well. On a finely sampled route, the search
 // for a corner spends most of its time here.
-pub simd fn Fit.including(self, job: Job, points: [Point]) -> Fit? {
+pub simd fn Fit.including(self, line: Line, points: [Point]) -> Fit? {
   axis = direction_of(@rotation)
-  room = job.room + point(job.tolerance(), job.tolerance())
+  room = line.room + point(line.tolerance(), line.tolerance())
   var box = @box
   for spot in points {
     box = box.including(onto_axis(spot - @origin, axis))
@@ -82,18 +84,18 @@ pub simd fn Fit.including(self, job: Job, points: [Point]) -> Fit? {
   Fit { ..self, box }
 }
 
-fn frame_for(job: Job, fit: Fit, slide: Point) -> Frame {
+fn frame_for(line: Line, fit: Fit, slide: Point) -> Frame {
   axis = direction_of(fit.rotation)
-  play = (job.room - fit.box.span()).max(Point.zero()) / 2.0
+  play = (line.room - fit.box.span()).max(Point.zero()) / 2.0
   center = fit.origin + fit.box.center().rotate(axis) + (play * slide).rotate(axis)
-  Frame { center, rotation: fit.rotation, size: job.options.page, scale: job.options.scale }
+  Frame { center, rotation: fit.rotation, size: line.options.page, scale: line.options.scale }
 }
 
 // Returns the landmarks that could share a page with a place on the route. It adds the place
 // itself, since a route that's only one point has no segment to keep the legend off it.
-pub fn spots_near(job: Job, on_page: Point) -> List<Point> {
-  diagonal = job.options.page.width.hypot(job.options.page.height) * job.options.scale
-  nearby = job.landmarks.near(Bounds.at(on_page).padded(diagonal + job.tolerance()))
+pub fn spots_near(line: Line, on_page: Point) -> List<Point> {
+  diagonal = line.options.page.width.hypot(line.options.page.height) * line.options.scale
+  nearby = line.landmarks.near(Bounds.at(on_page).padded(diagonal + line.tolerance()))
   spots = nearby.map(entry => entry.landmark.at) + [on_page]
   spots.filter(spot => distance_between(spot, on_page) <= diagonal)
 }

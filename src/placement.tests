@@ -11,5 +11,5 @@ test "the landmarks that could share a page are tried first" {
   }
 
   start = point(0.0, 0.0)
-  expect spots_near(Job.new([start], options), start) == [spots[0], spots[1], start]
+  expect spots_near(Line.new([start], options), start) == [spots[0], spots[1], start]
 }

@@ -1,15 +1,15 @@
 // Splitting a page for its legend gives a line room that its joins were planned without. This puts
 // that room to use.
 import ./draft { Change, Draft }
-import ./job { Job }
 import ./joins { Joins, Walker }
+import ./line { Line }
 import ./network { Network }
 import ./zones { Zones }
 
 // `planned` are the joins from before the split.
-pub fn tidy(network: Network, job: Job, walker: Walker, planned: Joins, split: Joins) -> Joins {
-  zones = Zones.new(job)
-  var draft = Draft.new(network, job, split, overlap_steps(job, split))
+pub fn tidy(network: Network, line: Line, walker: Walker, planned: Joins, split: Joins) -> Joins {
+  zones = Zones.new(line)
+  var draft = Draft.new(network, line, split, overlap_steps(line, split))
 
   // One change can make way for another. Each takes away a page, a close join or a step of overlap,
   // so this ends.
@@ -24,10 +24,10 @@ pub fn tidy(network: Network, job: Job, walker: Walker, planned: Joins, split: J
 
 // Besides the usual quarters, the overlaps may narrow to the least that a spare page's neighbors
 // share.
-fn overlap_steps(job: Job, joins: Joins) -> List<F64> {
-  var steps = joins.narrower_overlaps(job), shares = List<F64>()
+fn overlap_steps(line: Line, joins: Joins) -> List<F64> {
+  var steps = joins.narrower_overlaps(line), shares = List<F64>()
   for page in 1..joins.places.size {
-    if shared_around(job, joins.places, page, joins.overlap) is some(share) { shares.push(share) }
+    if shared_around(line, joins.places, page, joins.overlap) is some(share) { shares.push(share) }
   }
 
   if shares.min_by(share => share) is some(least) { steps.push(least) }
@@ -35,10 +35,10 @@ fn overlap_steps(job: Job, joins: Joins) -> List<F64> {
 }
 
 // Returns how much a page's two neighbors share, or none if that's less than was asked for.
-fn shared_around(job: Job, places: [F64], page: Int, overlap: F64) -> F64? {
+fn shared_around(line: Line, places: [F64], page: Int, overlap: F64) -> F64? {
   share = overlap - (places[page] - places[page - 1])
-  if share < job.options.overlap - job.join_rounding() { return none }
-  max(share, job.options.overlap)
+  if share < line.options.overlap - line.join_rounding() { return none }
+  max(share, line.options.overlap)
 }
 
 // Drops each page whose neighbors have legends and share the overlap, and says if there were any.
@@ -63,11 +63,11 @@ fn drop_spare_pages(edit draft: Draft, zones: Zones, widest: F64) -> Bool {
 // One that's too close to a landmark gives way to the nearest clear place on each side of it.
 fn joins_instead_of(draft: Draft, zones: Zones, page: Int, overlap: F64) -> List<F64> {
   places = draft.joins.places
-  share = shared_around(draft.job, places, page, overlap) else return []
+  share = shared_around(draft.line, places, page, overlap) else return []
   middle = (places[page - 1] + places[page]) / 2.0
   var joins = List<F64>()
   for eighths in -4..=4 {
-    join = middle + (share - draft.job.options.overlap) * F64(eighths) / 8.0
+    join = middle + (share - draft.line.options.overlap) * F64(eighths) / 8.0
     joins.push_unique(zones.clear_before(join))
     joins.push_unique(zones.clear_after(join))
   }
@@ -120,7 +120,7 @@ fn with_way_made(
     // A join that's too close has its own turn to move.
     far = try draft.joins.places.get(at)
     if not zones.is_clear(far) { return none }
-    limit = walker.farthest_toward(near, far, draft.job.options.overlap)
+    limit = walker.farthest_toward(near, far, draft.line.options.overlap)
     stops = List.filled_by(8, eighths => {
       stop = limit + (near - limit) * F64(eighths) / 8.0
       if is_onward { zones.clear_before(stop) } else { zones.clear_after(stop) }
@@ -136,7 +136,7 @@ fn with_way_made(
 // Whether a page could run between two joins, at the overlap that was asked for.
 fn can_span(edit draft: Draft, page: Int, near: F64, far: F64?, is_onward: Bool) -> Bool {
   (from, to) = if is_onward { (some(near), far) } else { (far, some(near)) }
-  draft.rank_between(from, to, draft.job.options.overlap, draft.has_legend(page)) is not none
+  draft.rank_between(from, to, draft.line.options.overlap, draft.has_legend(page)) is not none
 }
 
 // A page that has the rotation at `rank`, and is kept from the one at `wanted` by its overlaps.
@@ -144,7 +144,7 @@ data Turned { page: Int, rank: Int, wanted: Int }
 
 // Narrows the overlaps as far as helps such pages, and says if they did narrow.
 fn narrow_for_rotations(edit draft: Draft) -> Bool {
-  if draft.joins.overlap == draft.job.options.overlap { return false }
+  if draft.joins.overlap == draft.line.options.overlap { return false }
   var turned = List<Turned>()
   for page in 0..=draft.joins.places.size {
     wanted = draft.rank_if_freed(page) else continue

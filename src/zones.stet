@@ -1,12 +1,12 @@
 // The stretches of a route that are too close to a landmark for a join.
 import ./geometry { Point, TurnedBox, distance_between, onto_axis, point }
-import ./job { Job }
+import ./line { Line }
 import ./options { Landmark }
 import ./route { Route, Stretch }
 
 // Whether a place lacks a landmark's clearance by more than rounding.
-pub fn is_too_close(job: Job, spot: Point, landmark: Landmark) -> Bool {
-  distance_between(spot, landmark.at) < landmark.clearance - job.tolerance()
+pub fn is_too_close(line: Line, spot: Point, landmark: Landmark) -> Bool {
+  distance_between(spot, landmark.at) < landmark.clearance - line.tolerance()
 }
 
 // The stretches are in order, and don't touch. Their own ends count as clear.
@@ -15,8 +15,8 @@ pub type Zones { pub readonly stretches: List<Stretch> }
 pub fn Zones.empty() -> Zones { Zones { stretches: [] } }
 
 // Finds where the route is within some landmark's clearance.
-pub fn Zones.new(job: Job) -> Zones {
-  found = job.landmarks_along().flat_map(landmark => Zones.of(job, landmark, 1.0).stretches)
+pub fn Zones.new(line: Line) -> Zones {
+  found = line.landmarks_along().flat_map(landmark => Zones.of(line, landmark, 1.0).stretches)
   var zones = Zones.empty()
   for stretch in found.sorted_by(zone => zone.start) { zones.add(stretch) }
   zones
@@ -24,13 +24,13 @@ pub fn Zones.new(job: Job) -> Zones {
 
 // Finds where the route is within `fraction` of one landmark's clearance. A route that passes it
 // twice gets a zone each time.
-pub fn Zones.of(job: Job, landmark: Landmark, fraction: F64) -> Zones {
+pub fn Zones.of(line: Line, landmark: Landmark, fraction: F64) -> Zones {
   // This is between the clearance and what `is_too_close` allows. So in spite of rounding, a place
   // that has exactly the clearance is outside the zone, and the zone's own ends aren't too close.
-  radius = landmark.clearance * fraction - job.tolerance() / 2.0
+  radius = landmark.clearance * fraction - line.tolerance() / 2.0
   var zones = Zones.empty()
-  for index in job.segments.near(TurnedBox.around([landmark.at], point(1.0, 0.0), radius)) {
-    if part_within(job.route, index, landmark.at, radius) is some(part) { zones.add(part) }
+  for index in line.segments.near(TurnedBox.around([landmark.at], point(1.0, 0.0), radius)) {
+    if part_within(line.route, index, landmark.at, radius) is some(part) { zones.add(part) }
   }
 
   zones

@@ -3,9 +3,9 @@ import ./geometry { Dimensions, point }
 import ./options { Landmark, Options }
 
 // The route goes 100 east and comes back.
-fn job_with(landmarks: [Landmark]) -> Job {
+fn line_with(landmarks: [Landmark]) -> Line {
   path = [point(0.0, 0.0), point(50.0, 0.0), point(100.0, 0.0), point(0.0, 0.0)]
-  Job.new(path, Options { scale: 1.0, page: Dimensions { width: 30.0, height: 20.0 }, landmarks })
+  Line.new(path, Options { scale: 1.0, page: Dimensions { width: 30.0, height: 20.0 }, landmarks })
 }
 
 fn ends_of(zones: Zones) -> List<(F64, F64)> {
@@ -13,15 +13,15 @@ fn ends_of(zones: Zones) -> List<(F64, F64)> {
 }
 
 test "a landmark has a zone each time that the route passes it" {
-  job = job_with([])
-  expect ends_of(Zones.of(job, landmark(50.0, 3.0, 5.0), 1.0)) == [(46.0, 54.0), (146.0, 154.0)]
-  expect ends_of(Zones.of(job, landmark(50.0, 3.0, 10.0), 0.5)) == [(46.0, 54.0), (146.0, 154.0)]
-  expect ends_of(Zones.of(job, landmark(50.0, 6.0, 5.0), 1.0)) == []
+  line = line_with([])
+  expect ends_of(Zones.of(line, landmark(50.0, 3.0, 5.0), 1.0)) == [(46.0, 54.0), (146.0, 154.0)]
+  expect ends_of(Zones.of(line, landmark(50.0, 3.0, 10.0), 0.5)) == [(46.0, 54.0), (146.0, 154.0)]
+  expect ends_of(Zones.of(line, landmark(50.0, 6.0, 5.0), 1.0)) == []
 }
 
 test "zones that meet are merged, in whatever order they're given" {
   landmarks = [landmark(98.0, 0.0, 5.0), landmark(90.0, 0.0, 1.0), landmark(90.0, 0.0, 4.0)]
-  expect ends_of(Zones.new(job_with(landmarks))) == [(86.0, 114.0)]
+  expect ends_of(Zones.new(line_with(landmarks))) == [(86.0, 114.0)]
 }
 
 test "zones cover just what was added to them, and never touch" (pairs: List<(u8, u8)>) {

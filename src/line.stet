@@ -1,4 +1,5 @@
-// One line of a request that has been checked, with what every later step needs to know about it.
+// The main route or a side trail, from a request that has been checked, with what every later step
+// needs to know about it.
 import ./geometry { Bounds, Point, distance_between }
 import ./landmark_index { LandmarkIndex }
 import ./options { Landmark, Options, Problem, check_input, is_valid, room_of }
@@ -8,7 +9,7 @@ import ./segments { SegmentTree }
 // A place goes through several roundings, so this is a dozen or more steps of a float.
 const relative_grain = 4e-15
 
-pub type Job {
+pub type Line {
   pub readonly route: Route,
   pub readonly segments: SegmentTree,
   // All of a request's lines share these two.
@@ -23,7 +24,7 @@ pub type Job {
 }
   claim @landmarks.has_all(@options.landmarks)
 
-pub fn Job.new(path: [Point], options: Options) -> Job fails Problem {
+pub fn Line.new(path: [Point], options: Options) -> Line fails Problem {
   claim if succeeds { identical(result.options.value, options) }
   claim if is_valid(path, options) { succeeds or fails :beyond_precision } else { fails }
   claim if succeeds { result.route.follows(path) and result.measures(path) }
@@ -34,12 +35,12 @@ pub fn Job.new(path: [Point], options: Options) -> Job fails Problem {
   measure(path, Frozen.of(options), Frozen.of(landmarks))
 }
 
-// Returns a job for another line of the same request.
-pub fn Job.for_line(self, path: [Point]) -> Job fails Problem {
+// Returns another line of the same request.
+pub fn Line.sibling(self, path: [Point]) -> Line fails Problem {
   measure(path, @options, @landmarks)
 }
 
-fn measure(path: [Point], options: Frozen<Options>, landmarks: Frozen<LandmarkIndex>) -> Job
+fn measure(path: [Point], options: Frozen<Options>, landmarks: Frozen<LandmarkIndex>) -> Line
     fails Problem {
   require not path.is_empty(), path.all(spot => spot.is_finite())
   proved require landmarks.has_all(options.landmarks)
@@ -64,7 +65,7 @@ fn measure(path: [Point], options: Frozen<Options>, landmarks: Frozen<LandmarkIn
   }
 
   segments = SegmentTree.new(route)
-  job = Job {
+  line = Line {
     route,
     segments,
     options,
@@ -76,41 +77,41 @@ fn measure(path: [Point], options: Frozen<Options>, landmarks: Frozen<LandmarkIn
 
   // Beyond these, a sum could overflow, or rounding could take a visible part of the margin.
   is_in_range = [largest, options.page.width, options.page.height].all(n => 1e-150 < n < 1e150)
-  if not (is_in_range and job.tolerance() <= min(room.x, room.y) * 1e-6) { fail :beyond_precision }
-  job
+  if not (is_in_range and line.tolerance() <= min(room.x, room.y) * 1e-6) { fail :beyond_precision }
+  line
 }
 
-// Returns this job with the rounding of `other`, if that's coarser.
-pub fn Job.as_coarse_as(self, other: Job) -> Job {
+// Returns this line with the rounding of `other`, if that's coarser.
+pub fn Line.as_coarse_as(self, other: Line) -> Line {
   if other.extent > @extent {
-    Job { ..self, extent: other.extent, grain: other.grain }
+    Line { ..self, extent: other.extent, grain: other.grain }
   } else {
     self
   }
 }
 
 // Returns the landmarks whose clearance could reach this line, in the request's order.
-pub fn Job.landmarks_along(self) -> List<Landmark> {
+pub fn Line.landmarks_along(self) -> List<Landmark> {
   @landmarks.near(Bounds.around(@route.points)).map(entry => entry.landmark)
 }
 
 // Returns the most that the finished pages may be off by, in ground units.
-pub fn Job.tolerance(self) -> F64 { @grain * 8.0 }
+pub fn Line.tolerance(self) -> F64 { @grain * 8.0 }
 
 // Returns the same for a measurement from a place that may be far beyond the route.
-pub fn Job.tolerance_from(self, spot: Point) -> F64 {
+pub fn Line.tolerance_from(self, spot: Point) -> F64 {
   @tolerance() * max(spot.max_abs_component() / @extent, 1.0)
 }
 
 // Returns how far rounding may have moved a join. Each is only found to about a billionth of a
 // page, and that adds up along the line, as does the rounding of its distances.
-pub fn Job.join_rounding(self) -> F64 {
+pub fn Line.join_rounding(self) -> F64 {
   max(@tolerance(), min(@route.length() * 1e-9, min(@room.x, @room.y) * 1e-6))
 }
 
 // Returns the way that the line runs around a mark, as a unit vector. If it gets no further than
 // `rounding` there, that's the way of the mark's own segment.
-pub fn Job.heading_around(self, distance: F64, rounding: F64) -> Point {
+pub fn Line.heading_around(self, distance: F64, rounding: F64) -> Point {
   each_way = min(@room.x, @room.y) / 40.0
   (from, to) = (@route.point_at(distance - each_way), @route.point_at(distance + each_way))
   gap = distance_between(from, to)
@@ -118,7 +119,7 @@ pub fn Job.heading_around(self, distance: F64, rounding: F64) -> Point {
 }
 
 // Whether `extent` bounds all that it should, and the tolerance is a tiny part of the page.
-pub spec fn Job.measures(self, path: [Point]) -> Bool {
+pub spec fn Line.measures(self, path: [Point]) -> Bool {
   (every spot in path { spot.x.abs() <= @extent and spot.y.abs() <= @extent })
     and @route.length() <= @extent
     and max(@options.page.width, @options.page.height) * @options.scale <= @extent
