@@ -6,8 +6,8 @@ import ./page { Page, are_well_made, home_of, pages_including }
 import ./placement { Fit, fit_at, is_allowed, place_among }
 import ./route { Stretch }
 
-// Offers each side trail in turn to the main route's `pages`, and returns those that none can
-// carry.
+// Offers the side trails to the main route's `pages` in order of leaving, and returns those that
+// none can carry.
 pub fn carry_side_trails(network: Network, edit pages: List<Page>) -> List<Int> {
   proved require are_well_made(pages, network.main.options, 0)
 
@@ -16,8 +16,8 @@ pub fn carry_side_trails(network: Network, edit pages: List<Page>) -> List<Int> 
   claim if has_no_repeats(network.order) { has_no_repeats(result) }
 
   var fits = Map<Int, Fit>(), left_over = List<Int>()
-  for turn, side_trail in network.order {
-    invariant every index in left_over { network.order[..turn].has(index) }
+  for position, side_trail in network.order {
+    invariant every index in left_over { network.order[..position].has(index) }
 
     if not carry(network, side_trail, edit pages, edit fits) { left_over.push(side_trail) }
   }

@@ -21,8 +21,8 @@ pub fn plan_guide(network: Network) -> List<Page> fails Problem {
 
   var pages = plan_line(network, network.main, none, 0)
   left_over = carry_side_trails(network, edit pages)
-  for turn, index in left_over {
-    invariant pages.size >= 1 and pages[pages.size - 1].side_trail == left_over.get(turn - 1)
+  for position, index in left_over {
+    invariant pages.size >= 1 and pages[pages.size - 1].side_trail == left_over.get(position - 1)
     invariant are_well_made(pages, options, 0)
 
     line = network.branches[index].line

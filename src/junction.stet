@@ -10,30 +10,29 @@ pub data Junction { distance: F64, at: Point }
 // within rounding, it's the earliest.
 pub fn junction_for(main: Line, spot: Point) -> Junction {
   points = main.route.points
-  nearest = main.segments.nearest(spot, main.tolerance_from(spot), index => {
-    distance_between(nearest_on_segment(main.route, index, spot).at, spot)
+  nearest = main.segments.nearest(spot, main.tolerance_from(spot), segment => {
+    distance_between(nearest_on_segment(main.route, segment, spot).at, spot)
   })
 
   first = nearest else return Junction { distance: 0.0, at: points[0] }
 
   // A point a little before the nearest place can be as near to within rounding. That's no tie, so
   // this goes on for as long as the route gets nearer.
-  for index in first..points.size {
-    junction = nearest_on_segment(main.route, index, spot)
-    if junction.at != points[index] { return junction }
+  for segment in first..points.size - 1 {
+    junction = nearest_on_segment(main.route, segment, spot)
+    if junction.at != points[segment + 1] { return junction }
   }
 
   Junction { distance: main.route.length(), at: points[points.size - 1] }
 }
 
-// The segment is the one that ends at point `index`.
-fn nearest_on_segment(route: Route, index: Int, spot: Point) -> Junction {
-  (from, to) = (route.points[index - 1], route.points[index])
-  heading = route.heading_to(index)
+fn nearest_on_segment(route: Route, segment: Int, spot: Point) -> Junction {
+  (from, to) = (route.points[segment], route.points[segment + 1])
+  heading = route.heading_of(segment)
   along = max(heading.dot(spot - from), 0.0)
   if along >= distance_between(from, to) {
-    Junction { distance: route.distances[index], at: to }
+    Junction { distance: route.distances[segment + 1], at: to }
   } else {
-    Junction { distance: route.distances[index - 1] + along, at: from + heading * along }
+    Junction { distance: route.distances[segment] + along, at: from + heading * along }
   }
 }

@@ -1,17 +1,18 @@
 // The main route or a side trail, from a request that has been checked, with what every later step
 // needs to know about it.
+import ./box_tree { BoxTree }
 import ./geometry { Bounds, Point, distance_between }
 import ./landmark_index { LandmarkIndex }
 import ./options { Landmark, Options, Problem, check_input, is_valid, room_of }
 import ./route { Route }
-import ./segments { SegmentTree }
 
 // A place goes through several roundings, so this is a dozen or more steps of a float.
 const relative_grain = 4e-15
 
 pub type Line {
   pub readonly route: Route,
-  pub readonly segments: SegmentTree,
+  // Has a box around each of the route's segments.
+  pub readonly segments: BoxTree,
   // All of a request's lines share these two.
   pub readonly options: Frozen<Options>,
   pub readonly landmarks: Frozen<LandmarkIndex>,
@@ -64,7 +65,7 @@ fn measure(path: [Point], options: Frozen<Options>, landmarks: Frozen<LandmarkIn
     largest = max(largest, spot.max_abs_component())
   }
 
-  segments = SegmentTree.new(route)
+  segments = BoxTree.new(route.segment_boxes())
   line = Line {
     route,
     segments,

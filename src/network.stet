@@ -1,9 +1,9 @@
 // The main route with its side trails joined to it.
+import ./box_tree { BoxTree }
 import ./geometry { Bounds, Point, TurnedBox, distance_between }
 import ./junction { Junction, junction_for }
 import ./line { Line }
 import ./options { Options, Problem, SideTrail, is_about_bridged_trail, is_limit, is_valid }
-import ./segments { SegmentTree }
 
 // A side trail that has been joined to the main route.
 pub data Branch {
@@ -18,12 +18,12 @@ pub type Network {
   pub readonly main: Line,
   // These have the same indexes as the request's side trails.
   pub readonly branches: List<Branch>,
-  // Those indexes in order of leaving, which is how the side trails take their turns.
+  // Those indexes in order of leaving, which is how the side trails are given pages.
   pub readonly order: List<Int>,
   // The largest of the lines' tolerances.
   pub readonly tolerance: F64,
-  // Has a box around each side trail. They're in order of leaving, which keeps neighbors together.
-  boxes: SegmentTree,
+  // Has a box around each side trail, at its position in `order`, which keeps neighbors together.
+  boxes: BoxTree,
 }
 
 pub fn Network.new(path: [Point], options: Options) -> Network fails Problem {
@@ -58,7 +58,7 @@ pub fn Network.new(path: [Point], options: Options) -> Network fails Problem {
     .sorted_by(index => branches[index].leaves.distance)
   var tolerance = main.tolerance()
   for branch in branches { tolerance = max(tolerance, branch.line.tolerance()) }
-  boxes = SegmentTree.over(order.map(index => Bounds.around(branches[index].path)))
+  boxes = BoxTree.new(order.map(index => Bounds.around(branches[index].path)))
   Network { main, branches, order, tolerance, boxes }
 }
 
@@ -66,12 +66,13 @@ pub fn Network.new(path: [Point], options: Options) -> Network fails Problem {
 // ends.
 pub fn Network.any_segment(self, area: TurnedBox, passes: fn(Point, Point) -> Bool) -> Bool {
   any_segment_of(@main, area, passes)
-    or @boxes.near(area).any(turn => any_segment_of(@branches[@order[turn - 1]].line, area, passes))
+    or @boxes.near(area)
+      .any(position => any_segment_of(@branches[@order[position]].line, area, passes))
 }
 
 fn any_segment_of(line: Line, area: TurnedBox, passes: fn(Point, Point) -> Bool) -> Bool {
   points = line.route.points
-  line.segments.near(area).any(index => passes(points[index - 1], points[index]))
+  line.segments.near(area).any(segment => passes(points[segment], points[segment + 1]))
 }
 
 fn branch_for(main: Line, trail: SideTrail) -> Branch fails Problem {
@@ -122,8 +123,8 @@ fn moved_back(junction: Junction, distances: [F64]) -> Junction {
   Junction { ..junction, distance: distances[after - 1] }
 }
 
-// Whether the network has a branch for each side trail, none takes two turns, and all of its lines
-// have these options.
+// Whether the network has a branch for each side trail, none is twice in `order`, and all of its
+// lines have these options.
 pub spec fn Network.is_for(self, options: Options) -> Bool {
   identical(@main.options.value, options)
     and @branches.size == options.side_trails.size

@@ -1,7 +1,8 @@
 // A path whose places are named by their distance from its start.
 import ./geometry { Bounds, Point, distance_between, point }
 
-// The distances start at 0 and rise strictly, so every segment has a direction.
+// The distances start at 0 and rise strictly, so every segment has a direction. Segments count
+// from 0, and each starts at the point that has its index.
 pub type Route { pub readonly points: List<Point>, pub readonly distances: List<F64> }
   where points.size >= 1 and distances.size == points.size
 
@@ -70,13 +71,16 @@ pub fn Route.point_at(self, distance: F64) -> Point {
 pub fn Route.heading_at(self, distance: F64) -> Point {
   require @points.size >= 2
 
-  @heading_to(@index_after(distance).clamp(1, @points.size - 1))
+  @heading_of((@index_after(distance) - 1).clamp(0, @points.size - 2))
 }
 
-// Returns the direction of the segment that ends at a point.
-pub fn Route.heading_to(self, index: Int) -> Point {
-  (from, to) = (@points[index - 1], @points[index])
+pub fn Route.heading_of(self, segment: Int) -> Point {
+  (from, to) = (@points[segment], @points[segment + 1])
   (to - from) / distance_between(from, to)
+}
+
+pub fn Route.segment_boxes(self) -> List<Bounds> {
+  List.filled_by(@points.size - 1, at => Bounds.at(@points[at]).including(@points[at + 1]))
 }
 
 // Returns the points that a stretch runs straight between, including its two ends.

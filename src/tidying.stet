@@ -117,7 +117,7 @@ fn with_way_made(
     near = moved[moved.size - 1]
     if can_span(edit draft, page, near, draft.joins.places.get(at), is_onward) { break }
 
-    // A join that's too close has its own turn to move.
+    // A join that's too close is moved for its own sake, and not to make way.
     far = try draft.joins.places.get(at)
     if not zones.is_clear(far) { return none }
     limit = walker.farthest_toward(near, far, draft.line.options.overlap)

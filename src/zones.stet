@@ -29,8 +29,8 @@ pub fn Zones.of(line: Line, landmark: Landmark, fraction: F64) -> Zones {
   // that has exactly the clearance is outside the zone, and the zone's own ends aren't too close.
   radius = landmark.clearance * fraction - line.tolerance() / 2.0
   var zones = Zones.empty()
-  for index in line.segments.near(TurnedBox.around([landmark.at], point(1.0, 0.0), radius)) {
-    if part_within(line.route, index, landmark.at, radius) is some(part) { zones.add(part) }
+  for segment in line.segments.near(TurnedBox.around([landmark.at], point(1.0, 0.0), radius)) {
+    if part_within(line.route, segment, landmark.at, radius) is some(part) { zones.add(part) }
   }
 
   zones
@@ -58,15 +58,15 @@ fn Zones.indexes_touching(self, stretch: Stretch) -> (Int, Int) {
   (first, @stretches.partition_point(zone => zone.start <= stretch.end))
 }
 
-// Returns the part of the segment ending at point `index` that's inside a circle.
-fn part_within(route: Route, index: Int, center: Point, radius: F64) -> Stretch? {
-  offset = onto_axis(center - route.points[index - 1], route.heading_to(index))
+// Returns the part of a segment that's inside a circle.
+fn part_within(route: Route, segment: Int, center: Point, radius: F64) -> Stretch? {
+  offset = onto_axis(center - route.points[segment], route.heading_of(segment))
   aside = offset.y.abs()
   if aside >= radius { return none }
   half_chord = (radius - aside).sqrt() * (radius + aside).sqrt()
-  from = route.distances[index - 1]
+  from = route.distances[segment]
   start = max(from + (offset.x - half_chord), from)
-  end = min(from + (offset.x + half_chord), route.distances[index])
+  end = min(from + (offset.x + half_chord), route.distances[segment + 1])
   if start < end { Stretch { start, end } } else { none }
 }
 

@@ -24,7 +24,7 @@ fn homes_of(pages: [Page], distance: F64) -> List<Int> {
 }
 
 // Returns the side trails' indexes in order of leaving.
-fn in_turn(path: [Point], options: Options) -> List<Int> {
+fn in_leaving_order(path: [Point], options: Options) -> List<Int> {
   List
     .filled_by(options.side_trails.size, index => index)
     .sorted_by(index => model.junctions_of(path, options.side_trails[index])[0].round_to(5))
@@ -66,7 +66,8 @@ test "pages are numbered line by line, and linked only within a line" (shape: Sh
   Request { path, options } = branching_sample(shape, seed)
   pages = plan(path, options)
   expect pages
-    == pages_of(pages, none) + in_turn(path, options).flat_map(index => pages_of(pages, index))
+    == pages_of(pages, none)
+      + in_leaving_order(path, options).flat_map(index => pages_of(pages, index))
   for at, page in pages {
     expect page.number == at + 1
     line = page.side_trail.map(index => model.bridged(path, options.side_trails[index])) else path
@@ -108,7 +109,7 @@ test "a side trail is carried by the first page that can" (shape: Shape, seed: u
   options = Options { ..given, legend: each(given.legend, none) }
   pages = pages_of(plan(path, options), none)
   var carried = List.filled(pages.size, List<Int>())
-  for index in in_turn(path, options) {
+  for index in in_leaving_order(path, options) {
     junctions = model.junctions_of(path, options.side_trails[index])
     able = pages
       .filter(page => {

@@ -1,19 +1,11 @@
-// Finds the segments of a route that are near a place, without looking at the rest.
+// Finds the boxes of a list that are near a place, without looking at the rest.
 import ./geometry { Bounds, Point, TurnedBox }
-import ./route { Route }
 
-// Segments that follow each other are close together, so a tree over runs of them needs no sorting.
-// Each level has the boxes of pairs from the level below, and level 0 has those of the segments.
-pub type SegmentTree { levels: List<List<Bounds>> } where levels.size >= 1
+// Level 0 is the list, and each other level has the boxes around pairs from the level below. That's
+// quick to search if neighbors in the list are close together, as a route's segments are.
+pub type BoxTree { levels: List<List<Bounds>> } where levels.size >= 1
 
-pub fn SegmentTree.new(route: Route) -> SegmentTree {
-  points = route.points
-  boxes = List.filled_by(points.size - 1, at => Bounds.at(points[at]).including(points[at + 1]))
-  SegmentTree.over(boxes)
-}
-
-// Any boxes can take the place of the segments, and are counted from 1 as those are.
-pub fn SegmentTree.over(take leaves: List<Bounds>) -> SegmentTree {
+pub fn BoxTree.new(take leaves: List<Bounds>) -> BoxTree {
   var levels = List<List<Bounds>>(), boxes = leaves
   while boxes.size > 1 {
     decreases boxes.size
@@ -26,27 +18,26 @@ pub fn SegmentTree.over(take leaves: List<Bounds>) -> SegmentTree {
   }
 
   levels.push(boxes)
-  SegmentTree { levels }
+  BoxTree { levels }
 }
 
-// Yields each segment whose box meets `area`, in travel order, as the index of the point it ends
-// at.
-pub fn SegmentTree.near(self, area: TurnedBox) -> Search {
+// Yields the index of each box that meets `area`, in order.
+pub fn BoxTree.near(self, area: TurnedBox) -> Search {
   Search { levels: @levels, area, pending: [(@levels.size - 1, 0)] }
 }
 
-// Returns the first segment that's within `slack` of being the nearest to a place, or none if there
-// are no segments. `gap_to` gives the distance from that place to a segment.
-pub fn SegmentTree.nearest(self, spot: Point, slack: F64, gap_to: fn(Int) -> F64) -> Int? {
+// Returns the index of the first box whose contents are within `slack` of being the nearest to a
+// place, or none if there are no boxes. `gap_to` gives the distance to what a box holds.
+pub fn BoxTree.nearest(self, spot: Point, slack: F64, gap_to: fn(Int) -> F64) -> Int? {
   var least = F64.infinity(), found = List<(Int, F64)>()
   var pending: List<(Int, Int)> = [(@levels.size - 1, 0)]
   while pending.pop() is some((level, at)) {
     box = @levels[level].get(at) else continue
     if box.distance_to(spot) > least + slack { continue }
     if level == 0 {
-      gap = gap_to(at + 1)
+      gap = gap_to(at)
       least = min(least, gap)
-      found.push((at + 1, gap))
+      found.push((at, gap))
       continue
     }
 
@@ -68,7 +59,7 @@ pub Search is Iterator {
     while @pending.pop() is some((level, at)) {
       box = @levels[level].get(at) else continue
       if not @area.meets(box) { continue }
-      if level == 0 { return at + 1 }
+      if level == 0 { return at }
       @pending.extend([(level - 1, 2 * at + 1), (level - 1, 2 * at)])
     }
 
