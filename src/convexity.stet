@@ -1,7 +1,7 @@
 // Proves that a page which holds two places on a segment holds those between them, in spite of
 // rounding. `extent` bounds the coordinates, and each error is measured as a fraction of it.
 import ./geometry { Point, onto_axis }
-import ./rounding { is_mix, is_moderate }
+import ./error_bounds { is_mix, is_moderate }
 
 pub spec fn is_within(spot: Point, limit: F64) -> Bool {
   spot.x.abs() <= limit and spot.y.abs() <= limit
@@ -104,8 +104,8 @@ pub proof fn has_its_places(segment: Segment, fraction: F64) {
   claim segment.has(between(segment.from, segment.to, fraction), fraction)
   claim segment.has(segment.from, 0.0) and segment.has(segment.to, 1.0)
 
-  rounding.mix_is_bounded(segment.from.x, segment.to.x, fraction, segment.extent)
-  rounding.mix_is_bounded(segment.from.y, segment.to.y, fraction, segment.extent)
+  error_bounds.mix_is_bounded(segment.from.x, segment.to.x, fraction, segment.extent)
+  error_bounds.mix_is_bounded(segment.from.y, segment.to.y, fraction, segment.extent)
 }
 
 pub proof fn has_places_at_start(segment: Segment, place: Place) {
@@ -132,10 +132,14 @@ pub proof fn has_places_of_twin(segment: Segment, from: Point, to: Point, fracti
 
   claim segment.has(between(from, to, fraction), fraction)
 
-  rounding.mix_is_bounded(from.x, to.x, fraction, segment.extent)
-  rounding.mix_is_bounded(from.y, to.y, fraction, segment.extent)
-  rounding.mixing_keeps_near(from.x, to.x, segment.from.x, segment.to.x, fraction, segment.extent)
-  rounding.mixing_keeps_near(from.y, to.y, segment.from.y, segment.to.y, fraction, segment.extent)
+  error_bounds.mix_is_bounded(from.x, to.x, fraction, segment.extent)
+  error_bounds.mix_is_bounded(from.y, to.y, fraction, segment.extent)
+  error_bounds.mixing_keeps_near(
+    from.x, to.x, segment.from.x, segment.to.x, fraction, segment.extent,
+  )
+  error_bounds.mixing_keeps_near(
+    from.y, to.y, segment.from.y, segment.to.y, fraction, segment.extent,
+  )
 }
 
 proof fn offset_is_linear(
@@ -158,11 +162,19 @@ proof fn offset_is_linear(
   place = spot - center
   from = segment.from - center
   to = segment.to - center
-  rounding.term_is_linear(axis.x, center.x, segment.from.x, segment.to.x, fraction, spot.x, extent)
-  rounding.term_is_linear(axis.y, center.x, segment.from.x, segment.to.x, fraction, spot.x, extent)
-  rounding.term_is_linear(axis.x, center.y, segment.from.y, segment.to.y, fraction, spot.y, extent)
-  rounding.term_is_linear(axis.y, center.y, segment.from.y, segment.to.y, fraction, spot.y, extent)
-  rounding.sum_is_linear(
+  error_bounds.term_is_linear(
+    axis.x, center.x, segment.from.x, segment.to.x, fraction, spot.x, extent,
+  )
+  error_bounds.term_is_linear(
+    axis.y, center.x, segment.from.x, segment.to.x, fraction, spot.x, extent,
+  )
+  error_bounds.term_is_linear(
+    axis.x, center.y, segment.from.y, segment.to.y, fraction, spot.y, extent,
+  )
+  error_bounds.term_is_linear(
+    axis.y, center.y, segment.from.y, segment.to.y, fraction, spot.y, extent,
+  )
+  error_bounds.sum_is_linear(
     axis.x * place.x,
     axis.x * from.x,
     axis.x * to.x,
@@ -173,7 +185,7 @@ proof fn offset_is_linear(
     extent * 3.1,
     extent * 5e-14,
   )
-  rounding.difference_is_linear(
+  error_bounds.difference_is_linear(
     axis.x * place.y,
     axis.x * from.y,
     axis.x * to.y,
@@ -207,8 +219,8 @@ proof fn side_is_convex(
 
   claim paper.holds(b, side, paper.shorter * 1e-4)
 
-  rounding.mixes_keep_order(from, to, a, first, b, middle, paper.extent)
-  rounding.mixes_keep_order(from, to, b, middle, c, last, paper.extent)
+  error_bounds.mixes_keep_order(from, to, a, first, b, middle, paper.extent)
+  error_bounds.mixes_keep_order(from, to, b, middle, c, last, paper.extent)
 
   // The segment runs either up this side of the page or down it.
   if from <= to {
@@ -229,8 +241,8 @@ proof fn holds_what_is_between(paper: Paper, side: F64, low: F64, offset: F64, h
   claim paper.holds(offset, side, paper.shorter * 1e-4)
 
   Paper { scale, shorter, margin, tolerance, extent } = paper
-  rounding.dividing_keeps_order(low, offset, scale, shorter, extent)
-  rounding.dividing_keeps_order(offset, high, scale, shorter, extent)
-  rounding.centering_keeps_order(low / scale, offset / scale, side, shorter, margin, tolerance)
-  rounding.centering_keeps_order(offset / scale, high / scale, side, shorter, margin, tolerance)
+  error_bounds.dividing_keeps_order(low, offset, scale, shorter, extent)
+  error_bounds.dividing_keeps_order(offset, high, scale, shorter, extent)
+  error_bounds.centering_keeps_order(low / scale, offset / scale, side, shorter, margin, tolerance)
+  error_bounds.centering_keeps_order(offset / scale, high / scale, side, shorter, margin, tolerance)
 }

@@ -12,7 +12,7 @@ import ./network { Network, runs_through }
 import ./options { Options, is_valid, room_of }
 import ./page { Page }
 import ./placement { is_as_asked }
-import ./rounding { is_moderate }
+import ./error_bounds { is_moderate }
 import ./route { Route, is_step_at, rises_from_zero, stands_for }
 
 // Whether every place on every segment of the path is on some page, with its margin. The first
@@ -156,9 +156,9 @@ proof fn line_is_precise(line: Line, path: [Point]) {
   Options { scale, page, margin, .. } = line.options
   shorter = min(page.width, page.height)
   longer = max(page.width, page.height)
-  rounding.half_is_less(margin, shorter)
+  error_bounds.half_is_less(margin, shorter)
   room_is_least_on_shorter_side(line.options)
-  rounding.tolerance_is_small(shorter, longer, margin, scale, line.extent)
+  error_bounds.tolerance_is_small(shorter, longer, margin, scale, line.extent)
 }
 
 proof fn room_is_least_on_shorter_side(options: Options) {
@@ -212,7 +212,7 @@ proof fn stand_in_is_near(kept: Point, so_far: F64, given: Point, extent: F64) {
   claim is_within(given - kept, extent * 3e-16)
 
   if not identical(kept, given) {
-    rounding.lost_step_is_short(so_far, distance_between(kept, given), extent)
+    error_bounds.lost_step_is_short(so_far, distance_between(kept, given), extent)
   }
 }
 
@@ -239,12 +239,12 @@ proof fn segment_is_shown(line: Line, pages: [Page], index: Int, place: Place) {
   claim is_shown(pages, place.spot, line.options)
 
   distances = line.route.distances
-  rounding.fractions_rise(distances[0], pages[0].start, pages[0].start, distances[1])
+  error_bounds.fractions_rise(distances[0], pages[0].start, pages[0].start, distances[1])
   prove starts_by(distances, pages[0].start, index, place.fraction)
   if pages.find_last_where(sheet => starts_by(distances, sheet.start, index, place.fraction))
       is some(at) {
     if at + 1 < pages.size {
-      rounding.overlap_leaves_no_gap(pages[at].end, pages[at + 1].start, line.options.overlap)
+      error_bounds.overlap_leaves_no_gap(pages[at].end, pages[at + 1].start, line.options.overlap)
       no_place_falls_between(distances, pages[at + 1].start, pages[at].end, index, place.fraction)
     }
 
@@ -271,7 +271,7 @@ proof fn no_place_falls_between(distances: [F64], start: F64, end: F64, index: I
   claim starts_by(distances, start, index, fraction) or reaches(distances, end, index, fraction)
 
   if distances[index - 1] <= start and end < distances[index] {
-    rounding.fractions_rise(distances[index - 1], start, end, distances[index])
+    error_bounds.fractions_rise(distances[index - 1], start, end, distances[index])
   }
 }
 
@@ -324,7 +324,7 @@ proof fn nearest_is_on_segment(line: Line, index: Int, distance: F64) {
 
   distances = line.route.distances
   if distances[index - 1] <= distance < distances[index] {
-    rounding.fractions_rise(distances[index - 1], distance, distance, distances[index])
+    error_bounds.fractions_rise(distances[index - 1], distance, distance, distances[index])
   }
 
   convexity.has_its_places(segment_to(line, index), place.fraction)
