@@ -152,4 +152,4 @@ It isn't proved that the search always gets past the audit, since the prover can
 - With no legend, the main route has the same stretches and rotations as it would alone, and a side trail's own pages are those that it would get alone.
 - Which pages turn to read forward, where their marks go, and which corner their legends take. The option changes no other page and no refusal. What this list says of the order of the rotations is about a guide without it.
 
-The claims are at the top of `plan`, and those on reading forward are in src/forward.stet. The proof of coverage is in src/coverage.stet, which rests on src/convexity.stet and src/rounding.stet. That the search for nearby landmarks misses none under a legend rests on src/enclosure.stet. None of those four is compiled into your program.
+The claims are at the top of `plan`, and those on reading forward are in src/forward.stet. The proof of coverage is in src/coverage.stet, which rests on src/convexity.stet and src/error_bounds.stet. That the search for nearby landmarks misses none under a legend rests on src/enclosure.stet. None of those four is compiled into your program.

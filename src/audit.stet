@@ -45,9 +45,12 @@ fn side_trail_passes_audit(network: Network, pages: [Page], side_trail: Int) -> 
   line = network.branches[side_trail].line
   carrier = pages.first_where(sheet => sheet.carries.has(side_trail))
     else return passes_audit(line, pages_of(pages, side_trail))
+  passes_audit(as_carried(line, network.main), [only_page(line, carrier.frame)])
+}
 
-  // The page was placed with the main route's rounding.
-  passes_audit(line.as_coarse_as(network.main), [only_page(line, carrier.frame)])
+// The page that carries a side trail was placed with the main route's rounding.
+pub fn as_carried(side_trail: Line, main: Line) -> Line {
+  side_trail.with_rounding(side_trail.rounding.coarsened_to(main.rounding))
 }
 
 // Returns a page that says it shows the whole of a line.
@@ -95,7 +98,7 @@ fn follows(earlier: Page, later: Page, overlap: F64) -> Bool {
 // Whether a frame is near the route, and turning it changes no lengths.
 pub fn is_sound(line: Line, frame: Frame) -> Bool {
   axis = frame.axis()
-  frame.center.max_abs_component() <= line.extent * 2.0
+  frame.center.max_abs_component() <= line.rounding.extent * 2.0
     and axis.max_abs_component() <= 1.0
     and axis.length_squared().is_near(1.0, 1e-14)
 }
@@ -110,7 +113,7 @@ fn keeps_margin(line: Line, sheet: Page) -> Bool {
 }
 
 pub fn is_inside(line: Line, paper: Point) -> Bool {
-  margin = line.options.margin - line.tolerance() / line.options.scale
+  margin = line.options.margin - line.rounding.tolerance() / line.options.scale
   size = line.options.page
   margin <= paper.x <= size.width - margin and margin <= paper.y <= size.height - margin
 }
@@ -119,7 +122,7 @@ pub spec fn is_side_trail_audited(network: Network, pages: [Page], side_trail: I
   branch = network.branches.get(side_trail) else return false
   carrier = pages.first_where(sheet => sheet.carries.has(side_trail))
     else return is_audited(branch.line, pages_of(pages, side_trail))
-  is_audited(branch.line.as_coarse_as(network.main), [only_page(branch.line, carrier.frame)])
+  is_audited(as_carried(branch.line, network.main), [only_page(branch.line, carrier.frame)])
 }
 
 pub spec fn is_audited(line: Line, pages: [Page]) -> Bool {

@@ -1,7 +1,7 @@
 // Proves that a page which holds two places on a segment holds those between them, in spite of
 // rounding. `extent` bounds the coordinates, and each error is measured as a fraction of it.
-import ./geometry { Point, onto_axis }
 import ./error_bounds { is_mix, is_moderate }
+import ./geometry { Point, onto_axis }
 
 pub spec fn is_within(spot: Point, limit: F64) -> Bool {
   spot.x.abs() <= limit and spot.y.abs() <= limit

@@ -1,10 +1,11 @@
 // Proves that pages which pass the audit show every place on the caller's path and side trails,
 // with its margin.
 import ./audit {
-  has_margin, holds_bends, is_audited, is_gapless, is_inside, is_side_trail_audited, is_sound,
-  only_page, pages_of,
+  as_carried, has_margin, holds_bends, is_audited, is_gapless, is_inside, is_side_trail_audited,
+  is_sound, only_page, pages_of,
 }
 import ./convexity { Paper, Place, Segment, between, is_within }
+import ./error_bounds { is_moderate }
 import ./frame { Frame }
 import ./geometry { Point, distance_between, point }
 import ./line { Line }
@@ -12,7 +13,6 @@ import ./network { Network, runs_through }
 import ./options { Options, is_valid, room_of }
 import ./page { Page }
 import ./placement { is_as_asked }
-import ./error_bounds { is_moderate }
 import ./route { Route, is_step_at, rises_from_zero, stands_for }
 
 // Whether every place on every segment of the path is on some page, with its margin. The first
@@ -112,7 +112,7 @@ proof fn side_trail_is_shown(
   branch = network.branches[index]
   if pages.first_where(sheet => sheet.carries.has(index)) is some(carrier) {
     whole = only_page(branch.line, carrier.frame)
-    audited_pages_show_all(branch.line.as_coarse_as(network.main), branch.path, [whole])
+    audited_pages_show_all(as_carried(branch.line, network.main), branch.path, [whole])
     same_frame_shows_same(whole, carrier, branch.path, options)
   } else {
     audited_pages_show_all(branch.line, branch.path, pages_of(pages, index))
@@ -131,8 +131,8 @@ spec fn paper_of(line: Line) -> Paper {
     scale,
     shorter: min(page.width, page.height),
     margin,
-    tolerance: line.tolerance() / scale,
-    extent: line.extent,
+    tolerance: line.rounding.tolerance() / scale,
+    extent: line.rounding.extent,
   }
 }
 
@@ -142,9 +142,9 @@ spec fn is_precise(line: Line) -> Bool {
     and paper.has_side(line.options.page.width)
     and paper.has_side(line.options.page.height)
     and rises_from_zero(line.route.distances)
-    and line.route.length() <= line.extent
+    and line.route.length() <= line.rounding.extent
     and line.options.overlap >= 0.0
-    and every spot in line.route.points { is_within(spot, line.extent) }
+    and every spot in line.route.points { is_within(spot, line.rounding.extent) }
 }
 
 proof fn line_is_precise(line: Line, path: [Point]) {
@@ -158,7 +158,7 @@ proof fn line_is_precise(line: Line, path: [Point]) {
   longer = max(page.width, page.height)
   error_bounds.half_is_less(margin, shorter)
   room_is_least_on_shorter_side(line.options)
-  error_bounds.tolerance_is_small(shorter, longer, margin, scale, line.extent)
+  error_bounds.tolerance_is_small(shorter, longer, margin, scale, line.rounding.extent)
 }
 
 proof fn room_is_least_on_shorter_side(options: Options) {
@@ -179,7 +179,9 @@ spec fn is_checked(line: Line, pages: [Page]) -> Bool {
 // A step of the path is a segment of the route, or one of its points, to within rounding.
 proof fn step_is_shown(line: Line, pages: [Page], from: Point, to: Point, fraction: F64) {
   require is_checked(line, pages), route.has_step(line.route.points, line.route.distances, from, to)
-  require is_within(from, line.extent), is_within(to, line.extent), 0.0 <= fraction <= 1.0
+  require is_within(from, line.rounding.extent),
+    is_within(to, line.rounding.extent),
+    0.0 <= fraction <= 1.0
 
   claim is_shown(pages, between(from, to, fraction), line.options)
 
@@ -187,11 +189,11 @@ proof fn step_is_shown(line: Line, pages: [Page], from: Point, to: Point, fracti
   spot = between(from, to, fraction)
   if range_list(0, points.size).first_where(at => is_step_at(points, distances, at, from, to))
       is some(at) {
-    stand_in_is_near(points[at], distances[at], from, line.extent)
+    stand_in_is_near(points[at], distances[at], from, line.rounding.extent)
     if stands_for(points[at], distances[at], to) {
-      stand_in_is_near(points[at], distances[at], to, line.extent)
+      stand_in_is_near(points[at], distances[at], to, line.rounding.extent)
       convexity.has_places_of_twin(
-        Segment { from: points[at], to: points[at], extent: line.extent },
+        Segment { from: points[at], to: points[at], extent: line.rounding.extent },
         from,
         to,
         fraction,
@@ -219,7 +221,11 @@ proof fn stand_in_is_near(kept: Point, so_far: F64, given: Point, extent: F64) {
 spec fn segment_to(line: Line, index: Int) -> Segment {
   require 1 <= index < line.route.points.size
 
-  Segment { from: line.route.points[index - 1], to: line.route.points[index], extent: line.extent }
+  Segment {
+    from: line.route.points[index - 1],
+    to: line.route.points[index],
+    extent: line.rounding.extent,
+  }
 }
 
 // Returns how far along the segment that ends at `index` a distance is, from 0 to 1.
@@ -339,7 +345,7 @@ proof fn frame_is_convex(
   last: Place,
 ) {
   require is_precise(line), is_as_asked(frame, line.options), is_sound(line, frame)
-  require segment.is_bounded(), identical(segment.extent, line.extent)
+  require segment.is_bounded(), identical(segment.extent, line.rounding.extent)
   require segment.has(first.spot, first.fraction),
     segment.has(middle.spot, middle.fraction),
     segment.has(last.spot, last.fraction)
@@ -367,7 +373,7 @@ proof fn bend_is_shown(line: Line, pages: [Page], index: Int, place: Place) {
   require is_checked(line, pages), 0 <= index < line.route.points.size
 
   spec bend = line.route.points[index]
-  spec dot = Segment { from: bend, to: bend, extent: line.extent }
+  spec dot = Segment { from: bend, to: bend, extent: line.rounding.extent }
 
   require dot.has(place.spot, place.fraction)
 

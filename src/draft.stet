@@ -87,7 +87,7 @@ pub fn Draft.rank_between(
   needs_legend: Bool,
 ) -> Int? {
   (first, last) = (overlap / 2.0, @line.route.length() - overlap / 2.0)
-  if (to else last) <= (from else first) + @line.grain { return none }
+  if (to else last) <= (from else first) + @line.rounding.grain() { return none }
   outcome = try @outcome_between(from, to, overlap)
   if needs_legend and not outcome.has_legend { none } else { outcome.rank }
 }

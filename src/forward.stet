@@ -26,19 +26,18 @@ pub fn turn_forward(network: Network, edit pages: List<Page>) {
 }
 
 fn is_backward(network: Network, line: Line, sheet: Page) -> Bool {
-  rounding = rounding_of_ends(network, line, sheet)
+  tolerance = tolerance_of_ends(network, line, sheet)
   (from, to) = (line.route.point_at(sheet.start), line.route.point_at(sheet.end))
   travel = onto_axis(to - from, sheet.frame.axis())
-  progress = if travel.x.abs() >= travel.y.abs() - rounding { travel.x } else { travel.y }
-  progress < -rounding
+  progress = if travel.x.abs() >= travel.y.abs() - tolerance { travel.x } else { travel.y }
+  progress < -tolerance
 }
 
 // Returns how far rounding may have moved the ends of a page's stretch, in ground units.
-fn rounding_of_ends(network: Network, line: Line, sheet: Page) -> F64 {
-  // A side trail's junctions were found with the main route's rounding.
-  tolerance = max(line.tolerance(), network.main.tolerance())
-  if sheet.previous is none and sheet.next is none { return tolerance }
-  max(tolerance, line.join_rounding())
+fn tolerance_of_ends(network: Network, line: Line, sheet: Page) -> F64 {
+  rounding = network.rounding_with_main(line)
+  has_joins = sheet.previous is not none or sheet.next is not none
+  if has_joins { rounding.tolerance_at_joins() } else { rounding.tolerance() }
 }
 
 // Leaves the page as it is if the rotation that it needs isn't allowed, or would cost its legend.

@@ -92,7 +92,9 @@ pub fn Joins.without_idle_pages(self, line: Line) -> Joins {
   (first, last) = (@overlap / 2.0, line.route.length() - @overlap / 2.0)
   var places = List<F64>()
   for place in @places {
-    if (places.last() else first) + line.grain < place < last - line.grain { places.push(place) }
+    if (places.last() else first) + line.rounding.grain() < place < last - line.rounding.grain() {
+      places.push(place)
+    }
   }
 
   Joins { places, overlap: @overlap }
@@ -110,7 +112,7 @@ pub data Layout { joins: Joins, turns: Turns }
 pub type Walker { route: Route, backward: Route, gauge: Gauge, all_turns: Turns }
 
 pub fn Walker.new(line: Line) -> Walker {
-  gauge = Gauge.new(line.room, line.grain)
+  gauge = Gauge.new(line.room, line.rounding.grain())
   all_turns = Turns.among(line.options.rotations)
   Walker { route: line.route, backward: line.route.reversed(), gauge, all_turns }
 }

@@ -10,7 +10,7 @@ pub data Junction { distance: F64, at: Point }
 // within rounding, it's the earliest.
 pub fn junction_for(main: Line, spot: Point) -> Junction {
   points = main.route.points
-  nearest = main.segments.nearest(spot, main.tolerance_from(spot), segment => {
+  nearest = main.segments.nearest(spot, main.rounding.tolerance_from(spot), segment => {
     distance_between(nearest_on_segment(main.route, segment, spot).at, spot)
   })
 

@@ -58,12 +58,10 @@ fn ends_in_order(network: Network) -> List<TrailEnd> {
 
 fn mark_for(network: Network, end: TrailEnd, sheet: Page, named: Page) -> JunctionMark {
   line = network.branches[end.side_trail].line
-
-  // A side trail's junctions were found with the main route's rounding.
-  rounding = max(line.tolerance(), network.main.tolerance())
+  tolerance = network.rounding_with_main(line).tolerance()
   heading = match end.kind {
-    :leaves => line.heading_around(0.0, rounding)
-    :rejoins => line.heading_around(line.route.length(), rounding)
+    :leaves => line.heading_around(0.0, tolerance)
+    :rejoins => line.heading_around(line.route.length(), tolerance)
   }
 
   JunctionMark {

@@ -100,15 +100,18 @@ fn is_off_to_one_side(frame: Frame, axis: Point, ground: Bounds, paper: Bounds) 
 // `needed` is on the paper.
 fn is_clear(network: Network, frame: Frame, needed: Bounds, spots: [Point]) -> Bool {
   // Rounding can put a line that runs along the page's edge just outside it.
-  box = needed.padded(network.tolerance / frame.scale)
+  box = needed.padded(network.rounding.tolerance() / frame.scale)
   axis = frame.axis()
   if spots.any(spot => box.meets(Bounds.at(frame.to_paper_along(axis, spot)))) { return false }
 
   // An upright box around a turned legend could hold thousands of segments that miss the legend.
   corners = box.corners().map(corner => frame.to_ground(corner))
-  not network.any_segment(TurnedBox.around(corners, axis, network.tolerance), (from, to) => {
-    crosses(box, frame.to_paper_along(axis, from), frame.to_paper_along(axis, to))
-  })
+  not network.any_segment(
+    TurnedBox.around(corners, axis, network.rounding.tolerance()),
+    (from, to) => {
+      crosses(box, frame.to_paper_along(axis, from), frame.to_paper_along(axis, to))
+    },
+  )
 }
 
 // A segment misses a box only if it's off to one side, or the whole box is to one side of its line.

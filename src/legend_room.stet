@@ -73,7 +73,7 @@ fn split_for_legends(
     start = passed.last().map(join => join - overlap / 2.0) else stretch.start
     for join in copy unreached {
       next_start = join - overlap / 2.0
-      if next_start <= start + line.grain { continue }
+      if next_start <= start + line.rounding.grain() { continue }
       if not has_legend(network, line, Stretch { start, end: next_start + overlap }) { continue }
       if has_legend(network, line, Stretch { ..stretch, start: next_start }) {
         return passed + [join]
@@ -98,7 +98,7 @@ fn possible_joins(line: Line, zones: Zones, stretch: Stretch, overlap: F64) -> L
     joins.push_unique(zone.end)
   }
 
-  joins.filter(join => first + line.grain < join < last - line.grain)
+  joins.filter(join => first + line.rounding.grain() < join < last - line.rounding.grain())
 }
 
 fn count_without_legend(network: Network, line: Line, joins: Joins) -> Int {

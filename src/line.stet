@@ -4,10 +4,8 @@ import ./box_tree { BoxTree }
 import ./geometry { Bounds, Point, distance_between }
 import ./landmark_index { LandmarkIndex }
 import ./options { Landmark, Options, Problem, check_input, is_valid, room_of }
+import ./rounding { Rounding }
 import ./route { Route }
-
-// A place goes through several roundings, so this is a dozen or more steps of a float.
-const relative_grain = 4e-15
 
 pub type Line {
   pub readonly route: Route,
@@ -18,10 +16,7 @@ pub type Line {
   pub readonly landmarks: Frozen<LandmarkIndex>,
   // The page less its margins, in ground units.
   pub readonly room: Point,
-  // The largest of the route's length, its coordinates and the page's sides, in ground units.
-  pub readonly extent: F64,
-  // The most that rounding can move a place on the route by, in ground units.
-  pub readonly grain: F64,
+  pub readonly rounding: Rounding,
 }
   claim @landmarks.has_all(@options.landmarks)
 
@@ -65,65 +60,41 @@ fn measure(path: [Point], options: Frozen<Options>, landmarks: Frozen<LandmarkIn
     largest = max(largest, spot.max_abs_component())
   }
 
-  segments = BoxTree.new(route.segment_boxes())
-  line = Line {
-    route,
-    segments,
-    options,
-    landmarks,
-    room,
-    extent: largest,
-    grain: largest * relative_grain,
-  }
+  rounding = Rounding.new(largest, route.length(), room)
 
   // Beyond these, a sum could overflow, or rounding could take a visible part of the margin.
   is_in_range = [largest, options.page.width, options.page.height].all(n => 1e-150 < n < 1e150)
-  if not (is_in_range and line.tolerance() <= min(room.x, room.y) * 1e-6) { fail :beyond_precision }
-  line
+  if not (is_in_range and rounding.tolerance() <= min(room.x, room.y) * 1e-6) {
+    fail :beyond_precision
+  }
+
+  segments = BoxTree.new(route.segment_boxes())
+  Line { route, segments, options, landmarks, room, rounding }
 }
 
-// Returns this line with the rounding of `other`, if that's coarser.
-pub fn Line.as_coarse_as(self, other: Line) -> Line {
-  if other.extent > @extent {
-    Line { ..self, extent: other.extent, grain: other.grain }
-  } else {
-    self
-  }
-}
+pub fn Line.with_rounding(self, rounding: Rounding) -> Line { Line { ..self, rounding } }
 
 // Returns the landmarks whose clearance could reach this line, in the request's order.
 pub fn Line.landmarks_along(self) -> List<Landmark> {
   @landmarks.near(Bounds.around(@route.points)).map(entry => entry.landmark)
 }
 
-// Returns the most that the finished pages may be off by, in ground units.
-pub fn Line.tolerance(self) -> F64 { @grain * 8.0 }
-
-// Returns the same for a measurement from a place that may be far beyond the route.
-pub fn Line.tolerance_from(self, spot: Point) -> F64 {
-  @tolerance() * max(spot.max_abs_component() / @extent, 1.0)
-}
-
-// Returns how far rounding may have moved a join. Each is only found to about a billionth of a
-// page, and that adds up along the line, as does the rounding of its distances.
-pub fn Line.join_rounding(self) -> F64 {
-  max(@tolerance(), min(@route.length() * 1e-9, min(@room.x, @room.y) * 1e-6))
-}
-
 // Returns the way that the line runs around a mark, as a unit vector. If it gets no further than
-// `rounding` there, that's the way of the mark's own segment.
-pub fn Line.heading_around(self, distance: F64, rounding: F64) -> Point {
+// `tolerance` there, that's the way of the mark's own segment.
+pub fn Line.heading_around(self, distance: F64, tolerance: F64) -> Point {
   each_way = min(@room.x, @room.y) / 40.0
   (from, to) = (@route.point_at(distance - each_way), @route.point_at(distance + each_way))
   gap = distance_between(from, to)
-  if gap > rounding { (to - from) / gap } else { @route.heading_at(distance) }
+  if gap > tolerance { (to - from) / gap } else { @route.heading_at(distance) }
 }
 
-// Whether `extent` bounds all that it should, and the tolerance is a tiny part of the page.
+// Whether the extent bounds all that it should, and the tolerance is a tiny part of the page.
 pub spec fn Line.measures(self, path: [Point]) -> Bool {
-  (every spot in path { spot.x.abs() <= @extent and spot.y.abs() <= @extent })
-    and @route.length() <= @extent
-    and max(@options.page.width, @options.page.height) * @options.scale <= @extent
-    and identical(@tolerance(), @extent * 4e-15 * 8.0)
-    and @tolerance() <= min(room_of(@options).x, room_of(@options).y) * 1e-6
+  (every spot in path {
+    spot.x.abs() <= @rounding.extent and spot.y.abs() <= @rounding.extent
+  })
+    and @route.length() <= @rounding.extent
+    and max(@options.page.width, @options.page.height) * @options.scale <= @rounding.extent
+    and identical(@rounding.tolerance(), @rounding.extent * 4e-15 * 8.0)
+    and @rounding.tolerance() <= min(room_of(@options).x, room_of(@options).y) * 1e-6
 }

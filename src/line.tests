@@ -6,7 +6,7 @@ fn line_at(x: F64, scale: F64) -> Line {
 }
 
 test "a 1:20 survey in meters can be anywhere on Earth" {
-  expect line_at(2e7, 0.02).tolerance() < 1e-6
+  expect line_at(2e7, 0.02).rounding.tolerance() < 1e-6
 }
 
 test "numbers that floats can't resolve are refused" {

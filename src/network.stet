@@ -4,6 +4,7 @@ import ./geometry { Bounds, Point, TurnedBox, distance_between }
 import ./junction { Junction, junction_for }
 import ./line { Line }
 import ./options { Options, Problem, SideTrail, is_about_bridged_trail, is_limit, is_valid }
+import ./rounding { Rounding }
 
 // A side trail that has been joined to the main route.
 pub data Branch {
@@ -20,8 +21,8 @@ pub type Network {
   pub readonly branches: List<Branch>,
   // Those indexes in order of leaving, which is how the side trails are given pages.
   pub readonly order: List<Int>,
-  // The largest of the lines' tolerances.
-  pub readonly tolerance: F64,
+  // The coarsest of any line's.
+  pub readonly rounding: Rounding,
   // Has a box around each side trail, at its position in `order`, which keeps neighbors together.
   boxes: BoxTree,
 }
@@ -52,14 +53,19 @@ pub fn Network.new(path: [Point], options: Options) -> Network fails Problem {
     branches.push(branch)
   }
 
-  merge_ties(edit branches, main.tolerance())
+  merge_ties(edit branches, main.rounding.tolerance())
   order = List
     .filled_by(branches.size, index => index)
     .sorted_by(index => branches[index].leaves.distance)
-  var tolerance = main.tolerance()
-  for branch in branches { tolerance = max(tolerance, branch.line.tolerance()) }
+  var rounding = main.rounding
+  for branch in branches { rounding = rounding.coarsened_to(branch.line.rounding) }
   boxes = BoxTree.new(order.map(index => Bounds.around(branches[index].path)))
-  Network { main, branches, order, tolerance, boxes }
+  Network { main, branches, order, rounding, boxes }
+}
+
+// A side trail's junctions were found with the main route's rounding, so its ends have that too.
+pub fn Network.rounding_with_main(self, line: Line) -> Rounding {
+  line.rounding.coarsened_to(@main.rounding)
 }
 
 // Whether any segment near `area`, of the main route or a side trail, passes a test of its two
@@ -91,7 +97,7 @@ fn branch_for(main: Line, trail: SideTrail) -> Branch fails Problem {
 }
 
 fn needs_bridge(main: Line, junction: Junction, spot: Point) -> Bool {
-  distance_between(junction.at, spot) > main.tolerance()
+  distance_between(junction.at, spot) > main.rounding.tolerance()
 }
 
 // Gives one distance to junctions that only rounding keeps apart, so that it can't decide their

@@ -107,21 +107,23 @@ fn Mark.move_to(edit self, line: Line, frame: Frame) {
 }
 
 fn heading_of_join(line: Line, frame: Frame, distance: F64) -> Point {
-  onto_axis(line.heading_around(distance, line.join_rounding()), frame.axis())
+  onto_axis(line.heading_around(distance, line.rounding.tolerance_at_joins()), frame.axis())
 }
 
 // Returns the index of the main page between whose joins a junction lies, or of the later page if
 // it's on a join.
 pub fn home_of(main: Line, pages: [Page], junction: Junction) -> Int {
   pages.partition_point(
-    sheet => sheet.next is some(join) and join.distance <= junction.distance + main.tolerance()
+    sheet => sheet.next is some(join)
+      and join.distance <= junction.distance + main.rounding.tolerance()
   )
 }
 
 // Returns the indexes of the main pages whose stretch includes a junction, even at one of its ends.
 pub fn pages_including(main: Line, pages: [Page], junction: Junction) -> List<Int> {
-  first = pages.partition_point(sheet => sheet.end < junction.distance - main.tolerance())
-  after = pages.partition_point(sheet => sheet.start <= junction.distance + main.tolerance())
+  first = pages.partition_point(sheet => sheet.end < junction.distance - main.rounding.tolerance())
+  after =
+    pages.partition_point(sheet => sheet.start <= junction.distance + main.rounding.tolerance())
   List.filled_by(after - first, offset => first + offset)
 }
 

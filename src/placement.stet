@@ -74,7 +74,7 @@ pub fn fit_at(line: Line, points: [Point], rotation: F64) -> Fit? {
 // for a corner spends most of its time here.
 pub simd fn Fit.including(self, line: Line, points: [Point]) -> Fit? {
   axis = direction_of(@rotation)
-  room = line.room + point(line.tolerance(), line.tolerance())
+  room = line.room + point(line.rounding.tolerance(), line.rounding.tolerance())
   var box = @box
   for spot in points {
     box = box.including(onto_axis(spot - @origin, axis))
@@ -95,7 +95,7 @@ fn frame_for(line: Line, fit: Fit, slide: Point) -> Frame {
 // itself, since a route that's only one point has no segment to keep the legend off it.
 pub fn spots_near(line: Line, on_page: Point) -> List<Point> {
   diagonal = line.options.page.width.hypot(line.options.page.height) * line.options.scale
-  nearby = line.landmarks.near(Bounds.at(on_page).padded(diagonal + line.tolerance()))
+  nearby = line.landmarks.near(Bounds.at(on_page).padded(diagonal + line.rounding.tolerance()))
   spots = nearby.map(entry => entry.landmark.at) + [on_page]
   spots.filter(spot => distance_between(spot, on_page) <= diagonal)
 }

@@ -37,7 +37,7 @@ fn overlap_steps(line: Line, joins: Joins) -> List<F64> {
 // Returns how much a page's two neighbors share, or none if that's less than was asked for.
 fn shared_around(line: Line, places: [F64], page: Int, overlap: F64) -> F64? {
   share = overlap - (places[page] - places[page - 1])
-  if share < line.options.overlap - line.join_rounding() { return none }
+  if share < line.options.overlap - line.rounding.tolerance_at_joins() { return none }
   max(share, line.options.overlap)
 }
 

@@ -6,7 +6,7 @@ import ./route { Route, Stretch }
 
 // Whether a place lacks a landmark's clearance by more than rounding.
 pub fn is_too_close(line: Line, spot: Point, landmark: Landmark) -> Bool {
-  distance_between(spot, landmark.at) < landmark.clearance - line.tolerance()
+  distance_between(spot, landmark.at) < landmark.clearance - line.rounding.tolerance()
 }
 
 // The stretches are in order, and don't touch. Their own ends count as clear.
@@ -27,7 +27,7 @@ pub fn Zones.new(line: Line) -> Zones {
 pub fn Zones.of(line: Line, landmark: Landmark, fraction: F64) -> Zones {
   // This is between the clearance and what `is_too_close` allows. So in spite of rounding, a place
   // that has exactly the clearance is outside the zone, and the zone's own ends aren't too close.
-  radius = landmark.clearance * fraction - line.tolerance() / 2.0
+  radius = landmark.clearance * fraction - line.rounding.tolerance() / 2.0
   var zones = Zones.empty()
   for segment in line.segments.near(TurnedBox.around([landmark.at], point(1.0, 0.0), radius)) {
     if part_within(line.route, segment, landmark.at, radius) is some(part) { zones.add(part) }
