@@ -1,8 +1,8 @@
 import random
 
 import /tests/samples { Request, cramped_sample }
-import ./joins { Walker }
 import ./placement { place }
+import ./walker { Walker }
 
 fn legends_of(network: Network, joins: Joins) -> List<Bool> {
   line = network.main

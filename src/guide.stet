@@ -1,13 +1,13 @@
 // Puts the main route and its side trails into one run of pages.
 import ./carrying { carry_side_trails }
 import ./forward { turn_forward }
-import ./joins { Walker }
 import ./junction_marks { marks_by_page }
 import ./legend_room { make_room_for_legends }
 import ./line { Line }
 import ./network { Network }
 import ./options { Problem, is_about_bridged_trail, is_limit }
 import ./page { Page, are_well_made, pages_for }
+import ./walker { Walker }
 
 pub fn plan_guide(network: Network) -> List<Page> fails Problem {
   spec options = network.main.options.value

@@ -1,10 +1,11 @@
 // Shortens the pages that have no clear corner for the legend.
-import ./joins { Joins, Walker }
+import ./joins { Joins }
 import ./line { Line }
 import ./network { Network }
 import ./placement { place }
 import ./route { Stretch }
 import ./tidying { tidy }
+import ./walker { Walker }
 import ./zones { Zones }
 
 // How far between its two joins a page may be split, in the order that they're tried.

@@ -1,9 +1,10 @@
 // Splitting a page for its legend gives a line room that its joins were planned without. This puts
 // that room to use.
 import ./draft { Change, Draft }
-import ./joins { Joins, Walker }
+import ./joins { Joins }
 import ./line { Line }
 import ./network { Network }
+import ./walker { Walker }
 import ./zones { Zones }
 
 // `planned` are the joins from before the split.
