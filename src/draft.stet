@@ -1,6 +1,6 @@
 // A line's joins while they're revised. It takes no change that would cost a page its legend, or
 // any of the overlap that was asked for.
-import ./joins { Joins, stretch_between }
+import ./joins { Joins, is_idle, outer_joins, stretch_between }
 import ./line { Line }
 import ./network { Network }
 import ./placement { Fit, fit_at, fits_of, place_among }
@@ -86,8 +86,8 @@ pub fn Draft.rank_between(
   overlap: F64,
   needs_legend: Bool,
 ) -> Int? {
-  (first, last) = (overlap / 2.0, @line.route.length() - overlap / 2.0)
-  if (to else last) <= (from else first) + @line.rounding.grain() { return none }
+  (first, last) = outer_joins(@line.route.whole(), overlap)
+  if is_idle(@line, from else first, to else last) { return none }
   outcome = try @outcome_between(from, to, overlap)
   if needs_legend and not outcome.has_legend { none } else { outcome.rank }
 }

@@ -32,9 +32,8 @@ pub fn Joins.stretches(self, length: F64) -> List<Stretch> {
       }
     }
 
-    next_start = max(place - @overlap / 2.0, start)
-    stretches.push(Stretch { start, end: sum_rounded_up(next_start, @overlap) })
-    start = next_start
+    stretches.push(stretch_up_to(place, start, @overlap))
+    start = start_after(place, start, @overlap)
   }
 
   stretches.push(Stretch { start, end: length })
@@ -44,9 +43,33 @@ pub fn Joins.stretches(self, length: F64) -> List<Stretch> {
 // Returns one of those stretches, for joins that are in order. A line's first page has no join to
 // come `from`, and its last has none to go `to`.
 pub fn stretch_between(from: F64?, to: F64?, overlap: F64, length: F64) -> Stretch {
-  start = from.map(join => max(join - overlap / 2.0, 0.0)) else 0.0
-  end = to.map(join => sum_rounded_up(max(join - overlap / 2.0, start), overlap)) else length
-  Stretch { start, end }
+  start = from.map(join => start_after(join, 0.0, overlap)) else 0.0
+  to.map(join => stretch_up_to(join, start, overlap)) else Stretch { start, end: length }
+}
+
+// Returns where the page after a join starts, which is never before `earliest`.
+fn start_after(join: F64, earliest: F64, overlap: F64) -> F64 {
+  max(join - overlap / 2.0, earliest)
+}
+
+// Returns the stretch of the page before a join, which shares all of the overlap with the next.
+fn stretch_up_to(join: F64, start: F64, overlap: F64) -> Stretch {
+  Stretch { start, end: sum_rounded_up(start_after(join, start, overlap), overlap) }
+}
+
+// The searches try the next two stretches, whose ends can be a float's step away from a finished
+// page's. That step decides a page that only just fits or only just clears a corner, so using the
+// finished stretch in either search would change some answers.
+
+// Returns a stretch as the walker measures one, with half of the overlap beyond each join.
+pub fn walked_stretch(from: F64, to: F64?, overlap: F64, length: F64) -> Stretch {
+  Stretch { start: from - overlap / 2.0, end: to.map(join => join + overlap / 2.0) else length }
+}
+
+// Returns the two parts of a stretch that's split at a join. The first one's end isn't rounded up.
+pub fn split_stretch(whole: Stretch, join: F64, overlap: F64) -> (Stretch, Stretch) {
+  start = join - overlap / 2.0
+  (Stretch { ..whole, end: start + overlap }, Stretch { ..whole, start })
 }
 
 // Returns the overlaps that the joins may narrow to, down to the one that was asked for.
@@ -76,13 +99,25 @@ fn sum_rounded_up(start: F64, length: F64) -> F64 {
 // Leaves out any page that shows nothing but overlap. A route can get one if it needs another page
 // by no more than rounding, and two joins then move to the same side of a landmark.
 pub fn Joins.without_idle_pages(self, line: Line) -> Joins {
-  (first, last) = (@overlap / 2.0, line.route.length() - @overlap / 2.0)
+  (first, last) = outer_joins(line.route.whole(), @overlap)
   var places = List<F64>()
   for place in @places {
-    if (places.last() else first) + line.rounding.grain() < place < last - line.rounding.grain() {
-      places.push(place)
-    }
+    if leaves_no_idle_page(line, places.last() else first, place, last) { places.push(place) }
   }
 
   Joins { places, overlap: @overlap }
+}
+
+// Returns the joins that a page with this stretch would have, if it had a neighbor on each side.
+pub fn outer_joins(stretch: Stretch, overlap: F64) -> (F64, F64) {
+  (stretch.start + overlap / 2.0, stretch.end - overlap / 2.0)
+}
+
+// Whether a page between two joins would show nothing but overlap, to within rounding.
+pub fn is_idle(line: Line, from: F64, to: F64) -> Bool { to <= from + line.rounding.grain() }
+
+// Whether a join between two others leaves more than overlap on both of its pages. The second test
+// measures back from `last`, and has to stay so: `is_idle` can round to the other side of a tie.
+pub fn leaves_no_idle_page(line: Line, first: F64, join: F64, last: F64) -> Bool {
+  not is_idle(line, first, join) and join < last - line.rounding.grain()
 }

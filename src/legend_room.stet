@@ -1,5 +1,5 @@
 // Shortens the pages that have no clear corner for the legend.
-import ./joins { Joins }
+import ./joins { Joins, is_idle, leaves_no_idle_page, outer_joins, split_stretch }
 import ./line { Line }
 import ./network { Network }
 import ./placement { place }
@@ -71,15 +71,14 @@ fn split_for_legends(
   var unreached = possible_joins(line, zones, stretch, overlap), queue = Deque<List<F64>>()
   queue.push_back([])
   while queue.pop_front() is some(passed) {
-    start = passed.last().map(join => join - overlap / 2.0) else stretch.start
+    rest = passed.last().map(join => split_stretch(stretch, join, overlap).1) else stretch
     for join in copy unreached {
-      next_start = join - overlap / 2.0
-      if next_start <= start + line.rounding.grain() { continue }
-      if not has_legend(network, line, Stretch { start, end: next_start + overlap }) { continue }
-      if has_legend(network, line, Stretch { ..stretch, start: next_start }) {
-        return passed + [join]
-      }
+      (before, after) = split_stretch(rest, join, overlap)
 
+      // Two pages' starts are as far apart as their joins.
+      if is_idle(line, before.start, after.start) { continue }
+      if not has_legend(network, line, before) { continue }
+      if has_legend(network, line, after) { return passed + [join] }
       unreached.retain(other => other != join)
       queue.push_back(passed + [join])
     }
@@ -91,7 +90,7 @@ fn split_for_legends(
 // Returns the places where a stretch may be split, with the most wanted first. One that's too close
 // to a landmark gives way to the nearest clear place on each side of it.
 fn possible_joins(line: Line, zones: Zones, stretch: Stretch, overlap: F64) -> List<F64> {
-  (first, last) = (stretch.start + overlap / 2.0, stretch.end - overlap / 2.0)
+  (first, last) = outer_joins(stretch, overlap)
   wanted = split_fractions.map(fraction => first + (last - first) * fraction)
   var joins = wanted.filter(join => zones.is_clear(join))
   for zone in wanted.filter_map(join => zones.around(join)) {
@@ -99,7 +98,7 @@ fn possible_joins(line: Line, zones: Zones, stretch: Stretch, overlap: F64) -> L
     joins.push_unique(zone.end)
   }
 
-  joins.filter(join => first + line.rounding.grain() < join < last - line.rounding.grain())
+  joins.filter(join => leaves_no_idle_page(line, first, join, last))
 }
 
 fn count_without_legend(network: Network, line: Line, joins: Joins) -> Int {

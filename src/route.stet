@@ -39,6 +39,8 @@ pub fn Route.new(path: [Point]) -> Route {
 
 pub fn Route.length(self) -> F64 { @distances[@distances.size - 1] }
 
+pub fn Route.whole(self) -> Stretch { Stretch { start: 0.0, end: @length() } }
+
 // Returns the route as it's seen from its end. The distances are mirrored and not measured again,
 // since a second sum would drift from the first.
 pub fn Route.reversed(self) -> Route {

@@ -1,7 +1,7 @@
 // Searches for a line's joins, and the rotations that go with them. Every step here rests on one
 // fact: a page that starts later never has to end sooner.
 import ./geometry { Point, direction_of }
-import ./joins { Joins }
+import ./joins { Joins, walked_stretch }
 import ./line { Line }
 import ./options { Problem }
 import ./placement { first_rotation }
@@ -155,7 +155,7 @@ fn Walker.choose_turns(self, line: Line, latest: Joins, detours: Detours) -> Lay
   for index, low in @earliest(joins, turns, detours) {
     // The page has to get as far as `low`. That was measured from the other end of the route, so
     // rounding could put it before the last join, or beyond the page's reach.
-    needed = Stretch { start: join - overlap / 2.0, end: max(low, join) + overlap / 2.0 }
+    needed = walked_stretch(join, max(low, join), overlap, @route.length())
     rotation = first_rotation(line, needed)
     high = joins.places[index]
     limit = (@latest_after([direction_of(rotation)], join, overlap) else high).clamp(low, high)
@@ -164,11 +164,7 @@ fn Walker.choose_turns(self, line: Line, latest: Joins, detours: Detours) -> Lay
     rotations.push(rotation)
   }
 
-  rotations.push(first_rotation(line, Stretch {
-    start: join - overlap / 2.0,
-    end: @route.length(),
-  }))
-
+  rotations.push(first_rotation(line, walked_stretch(join, none, overlap, @route.length())))
   Layout { joins: Joins { places, overlap }, turns: :one_each(rotations.map(direction_of)) }
 }
 
