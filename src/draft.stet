@@ -2,31 +2,41 @@
 // any of the overlap that was asked for.
 import ./joins { Joins, is_idle, outer_joins, stretch_between }
 import ./line { Line }
-import ./network { Network }
-import ./placement { Fit, fit_at, fits_of, place_among }
+import ./placement { fit_at }
+import ./route { Stretch }
+import ./trials { Outcome, Trials }
 
 // Puts `places` where `count` joins were, from the one at `index` on.
 pub data Change { index: Int, count: Int, places: List<F64> }
 
-// How a page would be laid. `rank` is the index of its rotation, so lower is more wanted.
-pub data Outcome { rank: Int, has_legend: Bool }
-
 pub type Draft {
-  network: read Network,
+  trials: Trials,
   pub readonly line: read Line,
   pub readonly joins: Joins,
   // The overlaps that the joins may narrow to, widest first.
   steps: List<F64>,
-  // These are by the bits of a stretch's ends. The search for a corner is too slow to repeat.
-  outcomes: Map<(u64, u64), Outcome?> = Map(),
   // A place on each page that has kept the overlaps from narrowing.
   obstacles: List<F64> = [],
 }
 
-pub fn Draft.new(network: Network, line: Line, take joins: Joins, steps: [F64]) -> Draft {
-  require steps.all(step => step >= line.options.overlap)
+pub fn Draft.new(take trials: Trials, take joins: Joins, steps: [F64]) -> Draft {
+  require steps.all(step => step >= trials.line.options.overlap)
 
-  Draft { network, line, joins, steps: steps.sorted_by(step => -step) }
+  Draft { line: trials.line, trials, joins, steps: steps.sorted_by(step => -step) }
+}
+
+// Returns a page's stretch, at the joins that it has and any overlap. `page` counts from 0.
+fn Draft.stretch_of(self, page: Int, overlap: F64) -> Stretch {
+  (from, to) = (@joins.places.get(page - 1), @joins.places.get(page))
+  stretch_between(from, to, overlap, @line.route.length())
+}
+
+pub fn Draft.outcome_of(edit self, page: Int, overlap: F64) -> Outcome? {
+  @trials.outcome(@stretch_of(page, overlap))
+}
+
+pub fn Draft.has_legend(edit self, page: Int) -> Bool {
+  @trials.has_legend(@stretch_of(page, @joins.overlap))
 }
 
 // Returns the overlap that the joins have, and then each narrower one that they may take.
@@ -88,7 +98,7 @@ pub fn Draft.rank_between(
 ) -> Int? {
   (first, last) = outer_joins(@line.route.whole(), overlap)
   if is_idle(@line, from else first, to else last) { return none }
-  outcome = try @outcome_between(from, to, overlap)
+  outcome = try @trials.outcome(stretch_between(from, to, overlap, @line.route.length()))
   if needs_legend and not outcome.has_legend { none } else { outcome.rank }
 }
 
@@ -116,43 +126,16 @@ fn Draft.is_obstacle(edit self, page: Int, change: Change?, overlap: F64) -> Boo
   not narrowed.has_legend and @has_legend(page)
 }
 
-// `page` counts from 0.
-pub fn Draft.outcome_now(edit self, page: Int) -> Outcome {
-  @outcome_of(page, @joins.overlap) else panic("a page doesn't hold its stretch")
-}
+// A page that has the rotation at `rank`, and is kept from the one at `wanted` by its overlaps.
+pub data Turned { page: Int, rank: Int, wanted: Int }
 
-pub fn Draft.has_legend(edit self, page: Int) -> Bool { @outcome_now(page).has_legend }
-
-pub fn Draft.outcome_of(edit self, page: Int, overlap: F64) -> Outcome? {
-  @outcome_between(@joins.places.get(page - 1), @joins.places.get(page), overlap)
-}
-
-// Returns none if no rotation holds the page between two joins.
-fn Draft.outcome_between(edit self, from: F64?, to: F64?, overlap: F64) -> Outcome? {
-  stretch = stretch_between(from, to, overlap, @line.route.length())
-  @outcomes.get_or_insert_by(
-    (stretch.start.bits(), stretch.end.bits()),
-    () => outcome_for(@network, @line, fits_of(@line, stretch)),
-  )
-}
-
-// Of the more wanted rotations that don't hold a page now, returns the rank of the first that would
-// hold it with a legend at the overlap that was asked for.
-pub fn Draft.rank_if_freed(edit self, page: Int) -> Int? {
-  rank = @outcome_now(page).rank
-  (from, to) = (@joins.places.get(page - 1), @joins.places.get(page))
-  route = @line.route
-  now = route.points_of(stretch_between(from, to, @joins.overlap, route.length()))
-  least = route.points_of(stretch_between(from, to, @line.options.overlap, route.length()))
+// Says if a page is turned just for overlap that wasn't asked for. It wants the first of the better
+// rotations that doesn't hold it now, but would hold it with a legend without that surplus.
+pub fn Draft.turned_for_overlap(edit self, page: Int) -> Turned? {
+  rank = @outcome_of(page, @joins.overlap)?.rank else panic("a page doesn't hold its stretch")
+  now = @line.route.points_of(@stretch_of(page, @joins.overlap))
+  least = @line.route.points_of(@stretch_of(page, @line.options.overlap))
   too_tight = @line.options.rotations[..rank].filter(turn => fit_at(@line, now, turn) is none)
-  outcome =
-    try outcome_for(@network, @line, too_tight.filter_map(turn => fit_at(@line, least, turn)))
-  if outcome.has_legend { outcome.rank } else { none }
-}
-
-fn outcome_for(network: Network, line: Line, fits: [Fit]) -> Outcome? {
-  if fits.is_empty() { return none }
-  (frame, legend) = place_among(network, line, fits)
-  rank = line.options.rotations.find(frame.rotation) else panic("a rotation isn't allowed")
-  Outcome { rank, has_legend: legend is not none }
+  outcome = try @trials.outcome_among(too_tight.filter_map(turn => fit_at(@line, least, turn)))
+  if outcome.has_legend { Turned { page, rank, wanted: outcome.rank } } else { none }
 }

@@ -1,6 +1,7 @@
 import random
 
 import /tests/samples { Request, cramped_sample }
+import ./network { Network }
 import ./placement { place }
 import ./walker { Walker }
 
@@ -18,7 +19,7 @@ test "a draft narrows just when no page would lose its legend" (seed: u64) {
       walker.turn_pages(network.main, walker.extend(options.overlap, none, 0))
     ).joins
     var steps = joins.narrower_overlaps(network.main), rng = random.new(seed)
-    var draft = Draft.new(network, network.main, joins, steps)
+    var draft = Draft.new(Trials.new(network, network.main), joins, steps)
     rng.shuffle(edit steps)
     for overlap in steps + steps {
       if overlap > draft.joins.overlap { continue }

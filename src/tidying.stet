@@ -1,16 +1,17 @@
 // Splitting a page for its legend gives a line room that its joins were planned without. This puts
 // that room to use.
-import ./draft { Change, Draft }
+import ./draft { Change, Draft, Turned }
 import ./joins { Joins }
 import ./line { Line }
-import ./network { Network }
+import ./trials { Trials }
 import ./walker { Walker }
 import ./zones { Zones }
 
 // `planned` are the joins from before the split.
-pub fn tidy(network: Network, line: Line, walker: Walker, planned: Joins, split: Joins) -> Joins {
-  zones = Zones.new(line)
-  var draft = Draft.new(network, line, split, overlap_steps(line, split))
+pub fn tidy(take trials: Trials, walker: Walker, planned: Joins, split: Joins) -> Joins {
+  zones = Zones.new(trials.line)
+  steps = overlap_steps(trials.line, split)
+  var draft = Draft.new(trials, split, steps)
 
   // One change can make way for another. Each takes away a page, a close join or a step of overlap,
   // so this ends.
@@ -140,16 +141,12 @@ fn can_span(edit draft: Draft, page: Int, near: F64, far: F64?, is_onward: Bool)
   draft.rank_between(from, to, draft.line.options.overlap, draft.has_legend(page)) is not none
 }
 
-// A page that has the rotation at `rank`, and is kept from the one at `wanted` by its overlaps.
-data Turned { page: Int, rank: Int, wanted: Int }
-
-// Narrows the overlaps as far as helps such pages, and says if they did narrow.
+// Narrows the overlaps as far as helps the pages that are turned for them, and says if they did.
 fn narrow_for_rotations(edit draft: Draft) -> Bool {
   if draft.joins.overlap == draft.line.options.overlap { return false }
   var turned = List<Turned>()
   for page in 0..=draft.joins.places.size {
-    wanted = draft.rank_if_freed(page) else continue
-    turned.push(Turned { page, rank: draft.outcome_now(page).rank, wanted })
+    if draft.turned_for_overlap(page) is some(found) { turned.push(found) }
   }
 
   gains = draft.overlaps()
