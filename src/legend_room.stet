@@ -11,52 +11,67 @@ import ./zones { Zones }
 // How far between its two joins a page may be split, in the order that they're tried.
 const split_fractions = [0.5, 0.375, 0.625, 0.25, 0.75, 0.125, 0.875]
 
+// A line's joins, with how many of its pages have no clear corner.
+data Attempt { joins: Joins, crowded: Int }
+
+// Legends count first, and then pages.
+fn Attempt.cost(self) -> (Int, Int) { (@crowded, @joins.places.size) }
+
+// First gives up overlap that wasn't asked for, which costs nothing, and then splits pages.
 pub fn make_room_for_legends(network: Network, line: Line, walker: Walker, joins: Joins) -> Joins {
   if line.options.legend is none { return joins }
   var trials = Trials.new(network, line)
-  shorter = shorten_pages(edit trials, joins)
-  is_split = shorter.places.size > joins.places.size
-  if is_split { tidy(trials, walker, joins, shorter) } else { shorter }
+  narrowed = narrow_for_legends(edit trials, joins)
+  if narrowed.crowded == 0 { return narrowed.joins }
+
+  zones = Zones.new(line)
+  split = cheapest_split(edit trials, zones, narrowed).joins
+  if split.places.size == joins.places.size { return split }
+  tidy(trials, walker, zones, joins, split)
 }
 
-// First gives up overlap that wasn't asked for, which costs nothing, and then splits pages.
-fn shorten_pages(edit trials: Trials, joins: Joins) -> Joins {
-  var best = copy joins, count = count_without_legend(edit trials, joins)
+// Takes the widest of the overlaps that leave the fewest pages with no corner.
+fn narrow_for_legends(edit trials: Trials, joins: Joins) -> Attempt {
+  var best = Attempt { joins, crowded: crowded_stretches(edit trials, joins).size }
   for overlap in joins.narrower_overlaps(trials.line) {
-    if count == 0 { return best }
+    if best.crowded == 0 { break }
     narrower = Joins { ..joins, overlap }
-    narrower_count = count_without_legend(edit trials, narrower)
-    if narrower_count < count {
-      best = narrower
-      count = narrower_count
+    crowded = crowded_stretches(edit trials, narrower).size
+    if crowded < best.crowded { best = Attempt { joins: narrower, crowded } }
+  }
+
+  best
+}
+
+// Every part of a page has to hold the overlap, so a wide one can stop a split or add to its parts.
+// This splits at the overlap that the joins have and at the one that was asked for, and the wider
+// wins a tie.
+fn cheapest_split(edit trials: Trials, zones: Zones, whole: Attempt) -> Attempt {
+  var overlaps: List<F64> = [whole.joins.overlap], splits = List<Attempt>()
+  overlaps.push_unique(trials.line.options.overlap)
+  for overlap in overlaps {
+    split = split_pages(edit trials, zones, Joins { ..whole.joins, overlap })
+
+    // Nothing does better than to split each crowded page in two.
+    if split.cost() == (0, whole.joins.places.size + whole.crowded) { return split }
+    splits.push(split)
+  }
+
+  splits.min_by(split => split.cost()) else panic("no overlap was tried")
+}
+
+// Splits each page that has no clear corner, but only if all of its parts then have one.
+fn split_pages(edit trials: Trials, zones: Zones, joins: Joins) -> Attempt {
+  var places = copy joins.places, crowded = 0
+  for stretch in crowded_stretches(edit trials, joins) {
+    if split_for_legends(edit trials, zones, stretch, joins.overlap) is some(added) {
+      places.extend(added)
+    } else {
+      crowded += 1
     }
   }
 
-  (split, left) = split_pages(edit trials, best)
-  is_cheapest = left == 0 and split.places.size == best.places.size + count
-  if is_cheapest or best.overlap == trials.line.options.overlap { return split }
-
-  // Every part of a page has to hold the overlap, so a wide one can stop a split or add to its
-  // parts.
-  (narrow_split, narrow_left) =
-    split_pages(edit trials, Joins { ..joins, overlap: trials.line.options.overlap })
-  if (narrow_left, narrow_split.places.size) < (left, split.places.size) {
-    narrow_split
-  } else {
-    split
-  }
-}
-
-// Splits each page that has no clear corner, but only if all of its parts then have one. It also
-// returns how many pages still have none.
-fn split_pages(edit trials: Trials, joins: Joins) -> (Joins, Int) {
-  zones = Zones.new(trials.line)
-  crowded =
-    joins.stretches(trials.line.route.length()).filter(stretch => not trials.has_legend(stretch))
-  splits =
-    crowded.filter_map(stretch => split_for_legends(edit trials, zones, stretch, joins.overlap))
-  places = (joins.places + splits.join([])).sorted_by(join => join)
-  (Joins { places, overlap: joins.overlap }, crowded.size - splits.size)
+  Attempt { joins: Joins { ..joins, places: places.sorted_by(join => join) }, crowded }
 }
 
 // Returns the fewest of the possible joins that leave a corner on every part of a stretch. The
@@ -101,6 +116,7 @@ fn possible_joins(line: Line, zones: Zones, stretch: Stretch, overlap: F64) -> L
   joins.filter(join => leaves_no_idle_page(line, first, join, last))
 }
 
-fn count_without_legend(edit trials: Trials, joins: Joins) -> Int {
-  joins.stretches(trials.line.route.length()).count(stretch => not trials.has_legend(stretch))
+// Returns the stretches of the pages that have no clear corner.
+fn crowded_stretches(edit trials: Trials, joins: Joins) -> List<Stretch> {
+  joins.stretches(trials.line.route.length()).filter(stretch => not trials.has_legend(stretch))
 }

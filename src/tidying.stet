@@ -8,8 +8,13 @@ import ./walker { Walker }
 import ./zones { Zones }
 
 // `planned` are the joins from before the split.
-pub fn tidy(take trials: Trials, walker: Walker, planned: Joins, split: Joins) -> Joins {
-  zones = Zones.new(trials.line)
+pub fn tidy(
+  take trials: Trials,
+  walker: Walker,
+  zones: Zones,
+  planned: Joins,
+  split: Joins,
+) -> Joins {
   steps = overlap_steps(trials.line, split)
   var draft = Draft.new(trials, split, steps)
 
