@@ -7,7 +7,20 @@ import ./route { Stretch }
 import ./trials { Outcome, Trials }
 
 // Puts `places` where `count` joins were, from the one at `index` on.
-pub data Change { index: Int, count: Int, places: List<F64> }
+pub type Change { index: Int, count: Int, places: List<F64> }
+
+// Makes one page of the two that meet at a join.
+pub fn Change.drop_join(index: Int) -> Change { Change { index, count: 1, places: [] } }
+
+// Takes out a page, whose neighbors then meet at `join`.
+pub fn Change.drop_page(page: Int, join: F64) -> Change {
+  Change { index: page - 1, count: 2, places: [join] }
+}
+
+// Moves joins that are in a row, from the one at `first` on.
+pub fn Change.move_joins(first: Int, take places: List<F64>) -> Change {
+  Change { index: first, count: places.size, places }
+}
 
 pub type Draft {
   trials: Trials,
@@ -48,12 +61,23 @@ pub fn Draft.overlaps(self) -> List<F64> {
 // false. The first wins a tie.
 pub fn Draft.make_best(edit self, changes: [Change]) -> Bool {
   ranked = changes.map(change => (@worst_rank(change, @line.options.overlap), change))
-  ranked.sorted_by(((rank, _)) => rank else Int.max_value()).any(((_, change)) => @make(change))
+  for (_, change) in ranked.sorted_by(((rank, _)) => rank else Int.max_value()) {
+    if @make(change) { return true }
+  }
+
+  false
 }
 
 // Makes a change at the widest overlap that allows it, or returns false.
 pub fn Draft.make(edit self, change: Change) -> Bool {
-  @overlaps().any(overlap => @make_at(change, overlap))
+  for overlap in @overlaps() {
+    if @worst_rank(change, overlap) is none or not @can_narrow(overlap, change) { continue }
+    @joins.places.replace_range(change.index, change.index + change.count, change.places)
+    @joins.overlap = overlap
+    return true
+  }
+
+  false
 }
 
 // Narrows the overlaps and moves no join, or returns false.
@@ -61,14 +85,6 @@ pub fn Draft.narrow_to(edit self, overlap: F64) -> Bool {
   require @line.options.overlap <= overlap <= @joins.overlap
 
   if not @can_narrow(overlap, none) { return false }
-  @joins.overlap = overlap
-  true
-}
-
-fn Draft.make_at(edit self, change: Change, overlap: F64) -> Bool {
-  if @worst_rank(change, overlap) is none or not @can_narrow(overlap, change) { return false }
-
-  @joins.places.replace_range(change.index, change.index + change.count, change.places)
   @joins.overlap = overlap
   true
 }

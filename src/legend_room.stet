@@ -1,9 +1,9 @@
 // Shortens the pages that have no clear corner for the legend.
+import ./after_split { revise_after_split }
 import ./joins { Joins, is_idle, leaves_no_idle_page, outer_joins, split_stretch }
 import ./line { Line }
 import ./network { Network }
 import ./route { Stretch }
-import ./tidying { tidy }
 import ./trials { Trials }
 import ./walker { Walker }
 import ./zones { Zones }
@@ -27,7 +27,7 @@ pub fn make_room_for_legends(network: Network, line: Line, walker: Walker, joins
   zones = Zones.new(line)
   split = cheapest_split(edit trials, zones, narrowed).joins
   if split.places.size == joins.places.size { return split }
-  tidy(trials, walker, zones, joins, split)
+  revise_after_split(trials, walker, zones, joins, split)
 }
 
 // Takes the widest of the overlaps that leave the fewest pages with no corner.

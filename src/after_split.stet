@@ -1,5 +1,5 @@
 // Splitting a page for its legend gives a line room that its joins were planned without. This puts
-// that room to use.
+// that room to use, by the rules under "After a split" in README.md.
 import ./draft { Change, Draft, Turned }
 import ./joins { Joins }
 import ./line { Line }
@@ -7,8 +7,9 @@ import ./trials { Trials }
 import ./walker { Walker }
 import ./zones { Zones }
 
-// `planned` are the joins from before the split.
-pub fn tidy(
+// Drops spare pages, moves close joins clear and gives pages better rotations, for as long as any
+// of that can be done. `planned` are the joins from before the split.
+pub fn revise_after_split(
   take trials: Trials,
   walker: Walker,
   zones: Zones,
@@ -18,15 +19,15 @@ pub fn tidy(
   steps = overlap_steps(trials.line, split)
   var draft = Draft.new(trials, split, steps)
 
-  // One change can make way for another. Each takes away a page, a close join or a step of overlap,
-  // so this ends.
-  while drop_spare_pages(edit draft, zones, split.overlap)
-      or clear_close_joins(edit draft, walker, zones)
-      or narrow_for_rotations(edit draft) {
+  // One change can make way for another, so each sends this back to the first rule. Each takes away
+  // a page, a close join or a step of overlap, so this ends.
+  loop {
+    var has_changed = drop_spare_pages(edit draft, zones, split.overlap)
+    if not has_changed { has_changed = clear_close_joins(edit draft, walker, zones) }
+    if not has_changed { has_changed = narrow_for_rotations(edit draft) }
+    if not has_changed { return draft.joins }
     undo_needless_splits(edit draft, planned)
   }
-
-  draft.joins
 }
 
 // Besides the usual quarters, the overlaps may narrow to the least that a spare page's neighbors
@@ -58,9 +59,10 @@ fn drop_spare_pages(edit draft: Draft, zones: Zones, widest: F64) -> Bool {
     places = [draft.joins.overlap, widest].flat_map(
       overlap => joins_instead_of(draft, zones, page, overlap)
     )
-    changes = places.map(place => Change { index: page - 1, count: 2, places: [place] })
+    changes = places.map(place => Change.drop_page(page, place))
     is_spare = not changes.is_empty() and draft.has_legend(page - 1) and draft.has_legend(page + 1)
-    if not (is_spare and draft.make_best(changes)) { page += 1 }
+    if is_spare and draft.make_best(changes) { continue }
+    page += 1
   }
 
   draft.joins.places.size < count
@@ -99,17 +101,16 @@ fn clear_join(edit draft: Draft, walker: Walker, zones: Zones, index: Int) -> Bo
   zone = zones.around(join) else return false
 
   // Splits are made beside landmarks, so the nearest clear place may have a join already.
-  if draft.make(Change { index, count: 1, places: [] }) { return true }
+  if draft.make(Change.drop_join(index)) { return true }
   sides = [zone.start, zone.end].sorted_by(side => (side - join).abs())
-  draft.make_best(sides.map(side => Change { index, count: 1, places: [side] }))
-    or draft.make_best(
-      sides.filter_map(side => with_way_made(edit draft, walker, zones, index, side))
-    )
+  if draft.make_best(sides.map(side => Change.move_joins(index, [side]))) { return true }
+  changes = sides.filter_map(side => move_with_neighbors(edit draft, walker, zones, index, side))
+  draft.make_best(changes)
 }
 
 // Moving a join lengthens the page behind it. This returns a change in which the joins on that side
 // follow it for as long as they have to, each from one clear place to another.
-fn with_way_made(
+fn move_with_neighbors(
   edit draft: Draft,
   walker: Walker,
   zones: Zones,
@@ -136,8 +137,8 @@ fn with_way_made(
     moved.push(try stops.first_where(stop => can_span(edit draft, page, near, stop, is_onward)))
   }
 
-  if is_onward { return Change { index, count: moved.size, places: moved } }
-  Change { index: index + 1 - moved.size, count: moved.size, places: moved.reversed() }
+  if is_onward { return Change.move_joins(index, moved) }
+  Change.move_joins(index + 1 - moved.size, moved.reversed())
 }
 
 // Whether a page could run between two joins, at the overlap that was asked for.
@@ -156,9 +157,12 @@ fn narrow_for_rotations(edit draft: Draft) -> Bool {
 
   gains = draft.overlaps()
     .map(overlap => (turned.sum(page => gain_at(edit draft, page, overlap)), overlap))
-  gains
-    .sorted_by(((gain, _)) => -gain)
-    .any(((gain, overlap)) => gain > 0 and draft.narrow_to(overlap))
+  for (gain, overlap) in gains.sorted_by(((gain, _)) => -gain) {
+    if gain <= 0 { break }
+    if draft.narrow_to(overlap) { return true }
+  }
+
+  false
 }
 
 // Returns how many ranks nearer to what it wants a page would get, with a legend.
@@ -172,7 +176,7 @@ fn undo_needless_splits(edit draft: Draft, planned: Joins) {
   var index = 0
   while draft.joins.places.get(index) is some(join) {
     is_planned = planned.places.get(planned.places.partition_point(place => place < join)) == join
-    if is_planned or not draft.make(Change { index, count: 1, places: [] }) {
+    if is_planned or not draft.make(Change.drop_join(index)) {
       index += 1
     } else {
       // The join before it has a new page too.
