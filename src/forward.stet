@@ -1,11 +1,10 @@
 // Turns the pages that read backward half a turn, which shows the same ground the other way up.
 import ./frame { Frame }
 import ./geometry { direction_of, onto_axis }
-import ./legend { clear_legend, opposite_legend }
+import ./legend { CornerSearch }
 import ./line { Line }
 import ./network { Network }
 import ./page { Mark, Page, are_well_made, is_well_made }
-import ./placement { spots_near }
 
 // Rounding can leave the axes of 0.1 and 180.1 degrees this far from opposite. That moves no place
 // on a page by as much as its line's grain.
@@ -53,9 +52,8 @@ fn turn_around(network: Network, line: Line, edit sheet: Page) {
   if sheet.legend is some(before) {
     // A corner has to be clear by more than rounding. If it only just was, the search can miss it
     // after the turn, but it's still safe to use.
-    spots = spots_near(line, line.route.point_at(sheet.start))
-    legend = clear_legend(network, line, frame, before.size, spots)
-      else opposite_legend(line, frame, before)
+    search = CornerSearch.new(network, line, line.route.point_at(sheet.start))
+    legend = search.clear_legend(frame, before.size) else search.opposite_legend(frame, before)
     if legend is none { return }
   }
 

@@ -21,24 +21,58 @@ pub data Legend {
   size: Dimensions,
 }
 
-// Returns a legend in a corner that's a margin away from the landmarks and `spots`, and from all of
-// the route and the side trails that cross the page, even what belongs to other pages. `spots` are
-// tried first, so it's quickest if they include the landmarks on the page.
-pub fn clear_legend(
-  network: Network,
-  line: Line,
-  frame: Frame,
-  size: Dimensions,
-  spots: [Point],
-) -> Legend? {
+// Looks for one page's legend, in whichever frames the page is tried at.
+pub type CornerSearch {
+  network: read Network,
+  pub readonly line: read Line,
+  // Where the page's stretch starts, and the length of the page's diagonal, on the ground.
+  start: Point,
+  diagonal: F64,
+  // The places of the landmarks within a diagonal of `start`. Leaving any out would only cost time.
+  nearby: List<Point>,
+}
+
+pub fn CornerSearch.new(network: Network, line: Line, start: Point) -> CornerSearch {
+  claim identical(result.line, line)
+
+  diagonal = line.options.page.width.hypot(line.options.page.height) * line.options.scale
+  nearby = line.landmarks.near(Bounds.at(start).padded(diagonal))
+    .map(entry => entry.landmark.at)
+    .filter(spot => distance_between(spot, start) <= diagonal)
+  CornerSearch { network, line, start, diagonal, nearby }
+}
+
+// The part of a page that has to be empty. `box` is a legend with its margin, on the paper, and
+// `padded` is that with any slack for rounding. `axis` is the frame's.
+data Clearing { frame: Frame, axis: Point, box: Bounds, padded: Bounds }
+  where padded.low.x <= box.low.x
+    and padded.low.y <= box.low.y
+    and box.high.x <= padded.high.x
+    and box.high.y <= padded.high.y
+
+fn Clearing.to_paper(self, ground: Point) -> Point { @frame.to_paper_along(@axis, ground) }
+
+fn Clearing.touches(self, ground: Point) -> Bool { @padded.meets(Bounds.at(@to_paper(ground))) }
+
+// Returns a legend in a corner that's a margin away from the landmarks, and from all of the route
+// and the side trails that cross the page, even what belongs to other pages.
+pub fn CornerSearch.clear_legend(self, frame: Frame, size: Dimensions) -> Legend? {
   claim if result is some(legend) {
-    identical(legend.size, size) and hides_no_landmark(legend, frame, line.options)
+    identical(legend.size, size) and hides_no_landmark(legend, frame, @line.options)
   }
 
+  // Rounding can put a line that runs along the page's edge just outside it.
+  slack = @network.rounding.tolerance() / frame.scale
+  axis = frame.axis()
   for corner in Corner.all {
     legend = legend_in(corner, frame.size, size)
-    box = legend.with_margin(line.options.margin, frame.size)
-    if is_clear(network, frame, box, spots) and misses_landmarks(line, frame, box) { return legend }
+    box = legend.with_margin(@line.options.margin, frame.size)
+    clearing = Clearing { frame, axis, box, padded: box.padded(slack) }
+
+    // This shortcut changes no answer. Searching the whole index for each corner takes several
+    // times as long where landmarks crowd the page, but only that search is proved to miss none.
+    if @nearby.any(spot => clearing.touches(spot)) { continue }
+    if @misses_lines(clearing) and @misses_landmarks(clearing) { return legend }
   }
 
   none
@@ -46,14 +80,15 @@ pub fn clear_legend(
 
 // Returns a legend that covers the same ground once its page is turned half a turn to `frame`, or
 // none if rounding then puts a landmark within its margin.
-pub fn opposite_legend(line: Line, frame: Frame, before: Legend) -> Legend? {
+pub fn CornerSearch.opposite_legend(self, frame: Frame, before: Legend) -> Legend? {
   corner = Corner.all.first_where(other => {
     other.is_right != before.corner.is_right and other.is_top != before.corner.is_top
   }) else panic("a corner has no opposite")
 
   legend = legend_in(corner, frame.size, before.size)
-  box = legend.with_margin(line.options.margin, frame.size)
-  if misses_landmarks(line, frame, box) { legend } else { none }
+  box = legend.with_margin(@line.options.margin, frame.size)
+  clearing = Clearing { frame, axis: frame.axis(), box, padded: box }
+  if @misses_landmarks(clearing) { legend } else { none }
 }
 
 fn legend_in(corner: Corner, page: Dimensions, size: Dimensions) -> Legend {
@@ -68,16 +103,23 @@ fn Legend.with_margin(self, margin: F64, page: Dimensions) -> Bounds {
   Bounds { low: box.low.max(Point.zero()), high: box.high.min(point(page.width, page.height)) }
 }
 
-fn misses_landmarks(line: Line, frame: Frame, box: Bounds) -> Bool {
+// Whether a landmark blocks a corner, which allows for rounding. One that measures more than a
+// diagonal from the page's start is off the page or on its very tip, and gets no slack.
+fn CornerSearch.is_in_the_way(self, clearing: Clearing, spot: Point) -> Bool {
+  if distance_between(spot, @start) <= @diagonal { return clearing.touches(spot) }
+  clearing.box.meets(Bounds.at(clearing.to_paper(spot)))
+}
+
+fn CornerSearch.misses_landmarks(self, clearing: Clearing) -> Bool {
   claim if result {
-    every landmark in line.options.landmarks {
-      not box.meets(Bounds.at(frame.to_paper(landmark.at)))
+    every landmark in @line.options.landmarks {
+      not clearing.box.meets(Bounds.at(clearing.to_paper(landmark.at)))
     }
   }
 
-  axis = frame.axis()
-  nearby = line.landmarks.without(ground => is_off_to_one_side(frame, axis, ground, box))
-  not nearby.any(entry => box.meets(Bounds.at(frame.to_paper_along(axis, entry.landmark.at))))
+  Clearing { frame, axis, padded, .. } = clearing
+  left = @line.landmarks.without(ground => is_off_to_one_side(frame, axis, ground, padded))
+  not left.any(entry => @is_in_the_way(clearing, entry.landmark.at))
 }
 
 // Whether all of a box on the ground is beyond one side of a box on the paper.
@@ -97,21 +139,17 @@ fn is_off_to_one_side(frame: Frame, axis: Point, ground: Bounds, paper: Bounds) 
     or corners.all(corner => corner.y > paper.high.y)
 }
 
-// `needed` is on the paper.
-fn is_clear(network: Network, frame: Frame, needed: Bounds, spots: [Point]) -> Bool {
-  // Rounding can put a line that runs along the page's edge just outside it.
-  box = needed.padded(network.rounding.tolerance() / frame.scale)
-  axis = frame.axis()
-  if spots.any(spot => box.meets(Bounds.at(frame.to_paper_along(axis, spot)))) { return false }
+// Whether the route and the side trails all keep out of a clearing.
+fn CornerSearch.misses_lines(self, clearing: Clearing) -> Bool {
+  // A route that's only one point has no segment to keep the legend off it.
+  if clearing.touches(@start) { return false }
 
   // An upright box around a turned legend could hold thousands of segments that miss the legend.
-  corners = box.corners().map(corner => frame.to_ground(corner))
-  not network.any_segment(
-    TurnedBox.around(corners, axis, network.rounding.tolerance()),
-    (from, to) => {
-      crosses(box, frame.to_paper_along(axis, from), frame.to_paper_along(axis, to))
-    },
-  )
+  corners = clearing.padded.corners().map(corner => clearing.frame.to_ground(corner))
+  area = TurnedBox.around(corners, clearing.axis, @network.rounding.tolerance())
+  not @network.any_segment(area, (from, to) => {
+    crosses(clearing.padded, clearing.to_paper(from), clearing.to_paper(to))
+  })
 }
 
 // A segment misses a box only if it's off to one side, or the whole box is to one side of its line.

@@ -50,7 +50,7 @@ fn cheapest_split(edit trials: Trials, zones: Zones, whole: Attempt) -> Attempt 
   var overlaps: List<F64> = [whole.joins.overlap], splits = List<Attempt>()
   overlaps.push_unique(trials.line.options.overlap)
   for overlap in overlaps {
-    split = split_pages(edit trials, zones, Joins { ..whole.joins, overlap })
+    split = split_pages(edit trials, zones, Joins { places: copy whole.joins.places, overlap })
 
     // Nothing does better than to split each crowded page in two.
     if split.cost() == (0, whole.joins.places.size + whole.crowded) { return split }

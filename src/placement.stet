@@ -1,7 +1,7 @@
 // Lays a page over its stretch of the route.
 import ./frame { Frame }
-import ./geometry { Bounds, Point, direction_of, distance_between, onto_axis, point }
-import ./legend { Legend, clear_legend, hides_no_landmark }
+import ./geometry { Bounds, Point, direction_of, onto_axis, point }
+import ./legend { CornerSearch, Legend, hides_no_landmark }
 import ./line { Line }
 import ./network { Network }
 import ./options { Options }
@@ -37,13 +37,11 @@ pub fn place_among(network: Network, line: Line, fits: [Fit]) -> (Frame, Legend?
 
   first = fits.first() else panic("a stretch that was measured to fit has no frame")
   if line.options.legend is some(size) {
-    spots = spots_near(line, first.origin)
+    search = CornerSearch.new(network, line, first.origin)
     for fit in fits {
       for slide in slides {
         frame = frame_for(line, fit, slide)
-        if clear_legend(network, line, frame, size, spots) is some(legend) {
-          return (frame, legend)
-        }
+        if search.clear_legend(frame, size) is some(legend) { return (frame, legend) }
       }
     }
   }
@@ -89,15 +87,6 @@ fn frame_for(line: Line, fit: Fit, slide: Point) -> Frame {
   play = (line.room - fit.box.span()).max(Point.zero()) / 2.0
   center = fit.origin + fit.box.center().rotate(axis) + (play * slide).rotate(axis)
   Frame { center, rotation: fit.rotation, size: line.options.page, scale: line.options.scale }
-}
-
-// Returns the landmarks that could share a page with a place on the route. It adds the place
-// itself, since a route that's only one point has no segment to keep the legend off it.
-pub fn spots_near(line: Line, on_page: Point) -> List<Point> {
-  diagonal = line.options.page.width.hypot(line.options.page.height) * line.options.scale
-  nearby = line.landmarks.near(Bounds.at(on_page).padded(diagonal + line.rounding.tolerance()))
-  spots = nearby.map(entry => entry.landmark.at) + [on_page]
-  spots.filter(spot => distance_between(spot, on_page) <= diagonal)
 }
 
 // Whether a frame has exactly the scale and the size that were asked for, and an allowed rotation.
