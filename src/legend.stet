@@ -54,6 +54,9 @@ fn Clearing.to_paper(self, ground: Point) -> Point { @frame.to_paper_along(@axis
 
 fn Clearing.touches(self, ground: Point) -> Bool { @padded.meets(Bounds.at(@to_paper(ground))) }
 
+// Where landmarks crowd a page, the search for a corner spends most of its time here.
+simd fn Clearing.touches_any(self, spots: [Point]) -> Bool { spots.any(spot => @touches(spot)) }
+
 // Returns a legend in a corner that's a margin away from the landmarks, and from all of the route
 // and the side trails that cross the page, even what belongs to other pages.
 pub fn CornerSearch.clear_legend(self, frame: Frame, size: Dimensions) -> Legend? {
@@ -71,7 +74,7 @@ pub fn CornerSearch.clear_legend(self, frame: Frame, size: Dimensions) -> Legend
 
     // This shortcut changes no answer. Searching the whole index for each corner takes several
     // times as long where landmarks crowd the page, but only that search is proved to miss none.
-    if @nearby.any(spot => clearing.touches(spot)) { continue }
+    if clearing.touches_any(@nearby) { continue }
     if @misses_lines(clearing) and @misses_landmarks(clearing) { return legend }
   }
 
