@@ -24,64 +24,54 @@ README.md says what a line, a stretch and a join are.
     never costs a page its legend.
 
 ## Other rules that a user would notice
-- These come in order, and none is given up for a later one: the fewest pages, the joins' clearance,
-  the rotations, and the width of the overlaps. So a page turns even for a step of a clearance.
-- The least wanted rotation that any page takes is as early in the list as it can be. Within that,
-  page 1 takes the most wanted that it can, then page 2, and so on.
-- Legends come afterward, and a page may take any allowed rotation to clear a corner. If no landmark
-  is in a join's way and every page has a clear corner, neither changes any page's rotation.
-- A page turns for its legend before the overlaps narrow, if the more wanted rotation holds it.
-- No page is added to get a join off a landmark. The mark says what it's too close to.
-- A legend is worth as many extra pages as it takes. If splitting doesn't help, the page stays whole
-  and has no legend.
-- A corner is missed if it needs a slide or a split other than those that are tried. A page's own
-  joins aren't moved to clear one.
-- A landmark beside the path isn't promised a place on a page.
-- A route that passes the same landmarks many times may be slow to plan.
-- A page shows one unbroken stretch. A route that comes back the same way gets those pages again.
-- A join is the middle of the stretch that two pages share. Frames often show more than that stretch.
-- All joins have the same overlap, so one awkward landmark or legend can narrow every one of them.
+### Pages
 - A page takes the first rotation that holds its stretch, and is centered on that and the side trails
-  that it carries, unless the legend needs more.
+  that it carries, unless the legend needs more. Its frame often shows more than its stretch.
+- A path with one point, or with no length, gets one page. Repeated points are ignored.
+- A page has to hold a millionth more than the overlap, unless it's the last. One that would move on
+  by no more than rounding is left out.
+
+### Landmarks
 - A landmark's clearance is a straight-line distance, and counts each time that the route passes it.
   A join that's exactly that far away, to within rounding, is clear.
 - A landmark's clearance is offered in steps: 1/64, 1/32, 1/16, 1/8, and then each quarter. Every join
-  is offered a step from every landmark before any is offered more. Where two compete for the same
-  step, the earlier join wins, and then the landmark that's listed first.
-- After a split, a join that's too close takes the side of its landmarks that needs the more wanted
-  rotations, or else the nearer. If its two pages have a corner as one, the join goes instead.
-- If it can't move alone, the clear joins behind it make way. Each goes to the farthest clear place
-  that its page reaches, or as many eighths of the way back as that page's legend needs.
+  is offered a step from every landmark before any is offered more, and a page turns even for one
+  step. Where two compete for the same step, the earlier join wins, and then the landmark that's
+  listed first.
+
+### Legends
 - A legend touches the page's edges. The corners are tried in the order bottom right, bottom left,
   top right, top left. Of a landmark it avoids the point and the margin, and not the whole clearance.
 - A legend's margin has square corners, and stops at the page's edges. Touching it, to within
-  rounding, counts as inside.
+  rounding, counts as inside. A landmark that's over a page's diagonal from the start of the stretch
+  gets no such allowance.
 - Overlap that wasn't asked for is given up for legends a quarter at a time. All of it goes if that
   lets more of the pages be split, or into fewer parts.
 - A page isn't split for its legend if a new join would have to be too close to a landmark.
+
+### After a split
 - When a page goes, its neighbors join as near the middle of what they shared as they can, unless
   another eighth of it, or a place beside a landmark, gives them more wanted rotations.
-- After a split, the overlaps narrow by quarters too, or to the least that the neighbors of a spare
-  page share. What neighbors shared before that still counts.
-- A path with one point, or with no length, gets one page. Repeated points are ignored.
-- A page that would move on by no more than rounding is left out.
-- A page has to hold a millionth more than the overlap, unless it's the last.
-- `beyond_precision` refuses a path or a bridged side trail whose length or coordinates are over about
-  30 million times the page's shorter side inside its margins, and sizes outside 1e-150 to 1e150.
-- A side trail leaves at the earliest of the nearest places to its first point, and rejoins likewise
-  by its last, even if that's before it left. A gap beyond rounding is bridged.
-- Side trails change the main route's stretches and rotations only by being in a legend's way.
-- Side trails take their turns in order of leaving, and none gives up its page to let more be carried.
+- A join that's too close takes the side of its landmarks that needs the more wanted rotations, or
+  else the nearer. If its two pages have a corner as one, the join goes instead.
+- If that join can't move alone, the clear joins behind it make way. Each goes to the farthest clear
+  place that its page reaches, or as many eighths of the way back as that page's legend needs.
+- The overlaps narrow by quarters, or to the least that the neighbors of a spare page share. What
+  neighbors shared before that still counts.
+
+### Side trails
+- A side trail may rejoin the main route before the place where it left. A gap that's only rounding
+  isn't bridged.
 - Junctions that are within rounding of each other have the same distance, so my list's order decides.
   One that's within rounding of a join, or of a page's `start` or `end`, is on it. Those are the
   numbers that are returned, which can be off a round one by about a billionth of a page's stretch.
 - A page that has no legend can still carry a side trail, and gets one if moving clears a corner.
-- A side trail that's carried is never refused for the overlap.
-- Reading forward comes last, after the legends and the carrying. The lines above on rotations are
-  about the guide before that, so a page may then turn to a rotation that I want less.
+- A side trail that's carried is never refused for the overlap, and never gives up its place to let
+  more be carried.
+
+### Reading forward
 - A backward page takes the first rotation in my list that's half a turn from its own, to within
-  rounding, and has it as I wrote it. So 90 may become -90 or 270. If I listed none, it stays
-  backward.
+  rounding, even if I want that one less. It has it as I wrote it, so 90 may become -90 or 270.
 - On a line of several pages, the rounding that can't make a page backward is a billionth of the
   line's length, up to a millionth of the page's shorter side. On a line of one page it's far less.
 - If rounding leaves a turned page no clear corner, its legend covers the ground that it did before.
