@@ -50,8 +50,9 @@ pub fn plan_and_report(trail: [Point], options: Options) -> (List<Page>, F64) {
   (pages, seconds) = timed_plan(trail, options)
   without_legend = pages.count(page => page.legend is none)
   carried = pages.sum(page => page.carries.size)
+  taken = "{seconds.to_fixed(2)} s"
   Console.print(
-    "{pages.size} pages in {seconds.to_fixed(2)} s, {without_legend} with no legend, carrying {carried}"
+    "{pages.size} pages in {taken}, {without_legend} with no legend, carrying {carried}"
   )
   (pages, seconds)
 }
