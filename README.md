@@ -146,7 +146,7 @@ It isn't proved that the search always gets past the audit, since the prover can
 **Time**
 - Crowded corners can take minutes, even on a small input. A survey of 200 points, back and forth in 100 legs that are 50 km long and 500 m apart, takes over a minute with a legend of 60 by 35 and `rotations_within(180.0)`. With no legend it takes a fraction of a second. Likewise, 500 side trails of 8 km that all leave from one place fill each other's corners, and take over two minutes.
 - A route that passes the same landmarks many times can be slow too.
-- Sheer size costs less. A trail of a million points, with 181 rotations and 2,000 landmarks, takes 3 to 9 seconds, depending on the machine, and 160 MB. With 500 side trails along it, of half a million points in all, it takes about a quarter longer and 240 MB. Reading forward adds no time that can be measured, but listing twice as many rotations for it adds about half.
+- Sheer size costs less. A trail of a million points, with 181 rotations and 2,000 landmarks, takes 3 to 7 seconds, depending on the machine, and 160 MB. With 500 side trails along it, of half a million points in all, it takes about a quarter longer and 240 MB. Reading forward adds no time that can be measured, but listing twice as many rotations for it adds about half.
 - A pipeline of 2,000 km at 1:1,000, with 166,667 landmarks and 8,811 pages, takes under a second. That time grows about in step with the length.
 - Two points can ask for millions of pages, so set `max_pages` for input that you don't trust. Limit its points, rotations, landmarks and side trails too, since they set the time that it takes.
 
